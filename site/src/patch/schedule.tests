@@ -1,0 +1,39 @@
+import ./helpers { add, cord, tangle }
+import ./patch { speaker_id }
+
+test "modules run after what feeds them, whatever order they were added in" {
+  var patch = Patch()
+  (filter, tone) = (add(edit patch, :filter), add(edit patch, :oscillator))
+  patch.plug(cord(filter, speaker_id))
+  patch.plug(cord(tone, filter))
+  expect Schedule.of(patch) == Schedule { order: [tone, filter, speaker_id], delayed: [] }
+}
+
+test "the cord that closes a loop is delayed, until the loop is broken" {
+  var patch = Patch()
+  (tone, filter) = (add(edit patch, :oscillator), add(edit patch, :filter))
+  patch.plug(cord(tone, filter))
+  patch.plug(cord(filter, tone, input: :wobble))
+  patch.plug(cord(tone, filter))
+  expect Schedule.of(patch).delayed == [cord(filter, tone, input: :wobble)]
+  patch.unplug(cord(tone, filter).to)
+  expect Schedule.of(patch).delayed.is_empty()
+}
+
+test "a module that feeds itself is a loop" {
+  var patch = Patch()
+  tone = add(edit patch, :oscillator)
+  patch.plug(cord(tone, tone, input: :wobble))
+  expect Schedule.of(patch).delayed == patch.cords
+}
+
+fn can_walk(cords: [Cord], start: ModuleId, end: ModuleId) -> Bool {
+  start == end or cords.any(it => it.from.module == start and can_walk(cords, it.to.module, end))
+}
+
+test "each delayed cord is the only delay in some loop" (seed: u32) {
+  patch = tangle(seed)
+  delayed = Schedule.of(patch).delayed
+  prompt = patch.cords.filter(it => not delayed.has(it))
+  for late in delayed { expect can_walk(prompt, late.to.module, late.from.module) }
+}
