@@ -1,0 +1,62 @@
+// A running module's knobs and input jacks, laid out so that they're quick to read.
+import ../patch/kinds { Band, Input, Output, Shape, knobs_of }
+import ../patch/knobs { Knob }
+import ../patch/patch { Module, Outlet, most_modules }
+
+// The latest sample from each output is kept in one list, at that output's slot.
+pub const slot_count = most_modules * Output.all.size
+
+pub fn slot_of(outlet: Outlet) -> Int { outlet.module * Output.all.size + Int(outlet.output) }
+
+pub data Wire { input: Input, slot: Int }
+
+data Turning { knob: Knob, target: F64 }
+
+pub type Panel {
+  pub readonly shape: Shape,
+  pub readonly band: Band,
+  values: List<F64>,
+  turning: List<Turning> = [],
+  wires: List<Wire> = [],
+  inputs: List<F64>,
+}
+
+pub fn Panel.new(module: Module) -> Panel {
+  Panel {
+    shape: module.shape,
+    band: module.band,
+    values: Knob.all.map(knob => module.value(knob)),
+    inputs: List.filled(Input.all.size, 0.0),
+  }
+}
+
+pub fn Panel.follow(edit self, module: Module, take wires: List<Wire>) {
+  @shape = module.shape
+  @band = module.band
+  @turning = knobs_of(module.kind).map(knob => Turning { knob, target: module.value(knob) })
+  @wires = wires
+  @inputs.fill(0.0)
+}
+
+// Takes this sample's inputs.
+pub fn Panel.receive(edit self, signals: [F64]) {
+  for wire in @wires { @inputs[Int(wire.input)] = signals[wire.slot] }
+  if not @turning.is_empty() { @ease_knobs() }
+}
+
+// A knob takes a few milliseconds to reach a new value, since a jump would be heard as a click.
+fn Panel.ease_knobs(edit self) {
+  var have_arrived = true
+  for turn in @turning {
+    gap = turn.target - @values[Int(turn.knob)]
+    is_near = gap.abs() < 0.0001
+    @values[Int(turn.knob)] = if is_near { turn.target } else { turn.target - gap * 0.998 }
+    have_arrived = have_arrived and is_near
+  }
+
+  if have_arrived { @turning.clear() }
+}
+
+pub fn Panel.input(self, input: Input) -> F64 { @inputs[Int(input)] }
+pub fn Panel.value(self, knob: Knob) -> F64 { @values[Int(knob)] }
+pub fn Panel.fraction(self, knob: Knob) -> F64 { @value(knob) / 100.0 }
