@@ -1,17 +1,27 @@
 // Runs a patch, sample by sample.
-import ../patch/kinds { Output }
-import ../patch/patch { ModuleId, Outlet, Patch, speaker_id }
+import ../patch/kinds { Kind, outputs_of }
+import ../patch/patch { Cord, ModuleId, Outlet, Patch }
 import ../patch/schedule { Schedule }
 import ./notes { Playing }
 import ./panel { Wire, slot_count, slot_of }
 import ./speaker { limited }
-import ./unit { Unit }
+import ./unit { Unit, samples_per_second }
+import ./probe { Probe }
+import ./report { Report, speaker_outlet }
 
-// The speaker has no output jack, but what it plays is kept like any other signal.
-pub const speaker_outlet = Outlet { module: speaker_id, output: :out }
+const settling_time = samples_per_second * 4 / 10
 
-// The units are in the order in which they run.
-pub type Engine { units: List<Unit> = [], signals: List<F64>, pub playing: Playing = Playing {} }
+// A probe, and the output that it's clipped to.
+data Tap { outlet: Outlet, probe: Probe }
+
+pub type Engine {
+  units: List<Unit> = [],  // These are in the order in which they run.
+  signals: List<F64>,
+  taps: List<Tap> = [],
+  cords: List<Cord> = [],
+  unsettled_for: Int = settling_time,
+  pub playing: Playing = Playing {},
+}
 
 pub fn Engine.new() -> Engine { Engine { signals: List.filled(slot_count, 0.0) } }
 
@@ -27,7 +37,7 @@ pub fn Engine.load(edit self, patch: Patch) {
     var unit = match @units.find_where(it => it.id == id and it.kind == module.kind) {
       some(at) => @units.remove(at)
       none => {
-        @clear_outputs(id)
+        @start_outputs(id, module.kind)
         Unit(id, module, @playing)
       }
     }
@@ -37,11 +47,26 @@ pub fn Engine.load(edit self, patch: Patch) {
   }
 
   @units = units
+  @taps.retain(tap => patch.modules.has(tap.outlet.module))
+  if patch.cords != @cords { @measure_afresh(patch.cords) }
 }
 
-// A new module may have the id of one that was removed, and mustn't inherit its last sample.
-fn Engine.clear_outputs(edit self, module: ModuleId) {
-  for output in Output.all { @signals[slot_of(Outlet { module, output })] = 0.0 }
+// A new module may have the id of one that was removed, and mustn't inherit its signals.
+fn Engine.start_outputs(edit self, module: ModuleId, kind: Kind) {
+  @taps.retain(tap => tap.outlet.module != module)
+  var outlets = outputs_of(kind).map(output => Outlet { module, output })
+  if kind == :speaker { outlets.push(speaker_outlet) }
+  for outlet in outlets {
+    @signals[slot_of(outlet)] = 0.0
+    @taps.push(Tap { outlet, probe: Probe() })
+  }
+}
+
+// Levels that were measured with other wiring say nothing about this.
+fn Engine.measure_afresh(edit self, cords: [Cord]) {
+  @cords = cords
+  @unsettled_for = settling_time
+  for edit tap in @taps { tap.probe.forget_levels() }
 }
 
 fn wires_into(patch: Patch, id: ModuleId) -> List<Wire> {
@@ -54,6 +79,8 @@ fn wires_into(patch: Patch, id: ModuleId) -> List<Wire> {
 // the previous sample still in the slot.
 fn Engine.tick(edit self) {
   for edit unit in @units { unit.run(edit @signals, @playing) }
+  for edit tap in @taps { tap.probe.record(@signals[slot_of(tap.outlet)]) }
+  if @unsettled_for > 0 { @unsettled_for -= 1 }
 }
 
 // The browser plays this block just as it's left here.
@@ -65,4 +92,14 @@ pub fn Engine.fill(edit self, edit block: [F32]) {
     @tick()
     sample = limited(@signals[slot_of(speaker_outlet)])
   }
+}
+
+pub fn Engine.report(self) -> Report {
+  var steps = Map<ModuleId, Int>()
+  for unit in @units {
+    if unit.step() is some(step) { steps[unit.id] = step }
+  }
+
+  readings = Map.of(@taps, tap => (tap.outlet, tap.probe.reading()))
+  Report { readings, steps, is_settled: @unsettled_for == 0 }
 }

@@ -1,7 +1,7 @@
 import random
+import ../patch/patch { speaker_id }
 import ../patch/helpers { add, cord, tangle, turn }
 import ../patch/kinds { Input }
-import ../patch/patch { Cord, Inlet }
 
 fn running(patch: Patch) -> Engine {
   var engine = Engine()
@@ -127,4 +127,19 @@ test "every signal in any patch stays a number within the headroom" (seed: u32) 
     engine.tick()
     expect engine.signals.all(it => it.abs() <= 4.0)
   }
+}
+
+test "each output has its own reading, and a new module doesn't inherit an old one's" {
+  var patch = Patch()
+  (keys, hiss) = (add(edit patch, :keyboard), add(edit patch, :noise))
+  var engine = running(patch)
+  engine.playing = Playing { note: 6, is_down: true }
+  _ = play(edit engine, 4800)
+  expect engine.report().levels(Outlet { module: keys, output: :pitch }).high == 0.25
+  expect engine.report().levels(Outlet { module: keys, output: :gate }).high == 1.0
+  expect engine.report().levels(Outlet { module: hiss, output: :out }).loudness > 1.9
+  patch.remove(hiss)
+  expect add(edit patch, :mixer) == hiss
+  engine.load(patch)
+  expect engine.report().levels(Outlet { module: hiss, output: :out }).loudness == 0.0
 }

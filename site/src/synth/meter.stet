@@ -1,0 +1,80 @@
+// Measures a signal, and in particular whether there's anything in it to hear.
+//
+// Size alone can't say that, since a steady level or a slow wave may be large and still silent. So
+// this follows the signal from peak to trough, and counts only swings that come quickly enough.
+import ./unit { samples_per_second }
+
+// A swing smaller than this can't be heard.
+pub const faintest = 0.0005
+
+// The ear hears nothing slower than about 20 cycles a second.
+pub const longest_cycle = samples_per_second / 20
+
+// What a signal has done lately. `loudness` is the largest of its swings that could be heard.
+pub data Levels { low: F64 = 0.0, high: F64 = 0.0, loudness: F64 = 0.0 }
+
+fn Levels.merged(self, other: Levels) -> Levels {
+  Levels {
+    low: min(@low, other.low),
+    high: max(@high, other.high),
+    loudness: max(@loudness, other.loudness),
+  }
+}
+
+// A meter remembers about a second, in quarters, so that a gap between notes isn't called silence.
+const span_length = samples_per_second / 4
+const spans_kept = 3
+
+pub type Meter {
+  span: Levels = Levels {},
+  span_age: Int = 0,
+  earlier: List<Levels> = [],
+  is_rising: Bool = true,
+  extreme: F64 = 0.0,  // The farthest that the signal has gone since it last turned.
+  trough: F64 = 0.0,
+  since_peak: Int = longest_cycle,
+  was_quick: Bool = false,
+}
+
+pub fn Meter.new() -> Meter { Meter {} }
+
+pub fn Meter.levels(self) -> Levels {
+  var levels = @span
+  for span in @earlier { levels = levels.merged(span) }
+  levels
+}
+
+// Gives true if this sample ends a cycle that could be heard.
+pub fn Meter.measure(edit self, sample: F64) -> Bool {
+  if @span_age == span_length {
+    @earlier.insert(0, @span)
+    @earlier.truncate(spans_kept)
+    @span_age = 0
+  }
+
+  if @span_age == 0 { @span = Levels { low: sample, high: sample } }
+  @span_age += 1
+  swing = @audible_swing(sample)
+  if sample < @span.low { @span.low = sample }
+  if sample > @span.high { @span.high = sample }
+  if swing > @span.loudness { @span.loudness = swing }
+  swing > 0.0
+}
+
+// This is zero except just after a peak. One quick cycle may be a click, so it takes two in a row.
+fn Meter.audible_swing(edit self, sample: F64) -> F64 {
+  if @since_peak <= longest_cycle { @since_peak += 1 }
+  retreat = if @is_rising { @extreme - sample } else { sample - @extreme }
+  if retreat < 0.0 { @extreme = sample }
+  if retreat <= faintest { return 0.0 }
+  turning_point = replace(edit @extreme, sample)
+  @is_rising = not @is_rising
+  if @is_rising {
+    @trough = turning_point
+    return 0.0
+  }
+
+  is_quick = replace(edit @since_peak, 0) <= longest_cycle
+  was_quick = replace(edit @was_quick, is_quick)
+  if is_quick and was_quick { turning_point - @trough } else { 0.0 }
+}

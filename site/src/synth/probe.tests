@@ -1,0 +1,55 @@
+import math { tau }
+
+// Gives the probe `seconds` of a signal, which is a function of the time.
+fn feed(edit probe: Probe, seconds: F64, signal: fn(F64) -> F64) -> Reading {
+  for at in 0..(seconds * 48_000.0).to_int_clamped() { probe.record(signal(F64(at) / 48_000.0)) }
+  probe.reading()
+}
+
+fn reading_of(seconds: F64, signal: fn(F64) -> F64) -> Reading {
+  var probe = Probe()
+  feed(edit probe, seconds, signal)
+}
+
+fn sine(frequency: F64, time: F64) -> F64 { (tau * frequency * time).sin() }
+
+test "a tone's picture is the tone, and stands still whenever it's taken" {
+  reading = reading_of(each(0.2, 0.2013, 0.3071), time => 0.5 * sine(200.0, time))
+  expect reading.is_sound and reading.levels.loudness.is_near(1.0, 0.001)
+  for at, height in reading.trace {
+    expect height.is_near(0.5 * sine(200.0, F64(at) / 6000.0), 0.025)
+  }
+}
+
+test "a very high tone is magnified" {
+  reading = reading_of(0.2, time => sine(3000.0, time))
+  expect reading.trace[..8].count(height => height > 0.01) is 3 | 4
+  expect reading.trace[1].is_near(reading.trace[9], 1e-6)
+    and reading.trace[1].is_near(-reading.trace[5], 1e-6)
+}
+
+test "a slow signal's trace has the newest value first" {
+  reading = reading_of(1.0, time => time)
+  expect not reading.is_sound
+  expect reading.trace[0].is_near(1.0, 0.01) and reading.trace[80].is_near(0.5, 0.01)
+}
+
+test "a large signal is silent if it's steady or slow, and a tiny one whatever its speed" {
+  expect reading_of(1.0, _ => 0.7).levels == Levels { low: 0.7, high: 0.7, loudness: 0.0 }
+  expect reading_of(1.0, time => sine(18.0, time)).levels.loudness == 0.0
+  expect reading_of(1.0, time => (time * 16.0).floor_mod(1.0)).levels.loudness == 0.0
+  expect reading_of(1.0, time => 0.0001 * sine(440.0, time)).levels.loudness == 0.0
+}
+
+test "a low tone is heard, and so is a quiet one on top of a steady level" {
+  expect reading_of(1.0, time => sine(22.0, time)).levels.loudness.is_near(2.0, 0.001)
+  expect reading_of(1.0, time => 3.0 + 0.01 * sine(440.0, time)).levels.loudness
+    .is_near(0.02, 0.001)
+}
+
+test "a sound is remembered for about a second" {
+  var probe = Probe()
+  _ = feed(edit probe, 0.4, time => sine(200.0, time))
+  expect feed(edit probe, 0.7, _ => 0.0).levels.loudness > 1.9
+  expect feed(edit probe, 0.3, _ => 0.0).levels == Levels {}
+}

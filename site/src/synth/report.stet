@@ -1,0 +1,17 @@
+// What the synthesizer tells the page about the signals in it.
+import ../patch/patch { ModuleId, Outlet, speaker_id }
+import ./meter { Levels }
+import ./probe { Reading }
+
+// The speaker has no output jack, but what it plays is kept and measured like any other signal.
+pub const speaker_outlet = Outlet { module: speaker_id, output: :out }
+
+pub data Report {
+  readings: Map<Outlet, Reading> = Map(),
+  steps: Map<ModuleId, Int> = Map(),  // The step that each sequencer is playing.
+  is_settled: Bool = false,  // Whether the present wiring has run for long enough to be judged.
+}
+
+pub fn Report.levels(self, outlet: Outlet) -> Levels {
+  @readings.get(outlet)?.levels else Levels {}
+}
