@@ -1,0 +1,68 @@
+// The front of a module.
+import ../board/layout { area_of, sockets_of }
+import ../patch/kinds { Band, Shape, knobs_of }
+import ../patch/patch { Adjustment, Module, ModuleId }
+import ../state/editor
+import ./dial { Dial }
+import ./glyphs { Glyph, band_outline, shape_outline }
+import ./jack { JackButton }
+
+pub view Faceplate(id: ModuleId, module: Module) {
+  area = area_of(module.kind, module.place)
+
+  <section
+    class="module kind-{module.kind.name}"
+    aria-label={module.name()}
+    style.left="{area.x}px"
+    style.top="{area.y}px"
+    style.width="{area.width}px"
+    style.height="{area.height}px"
+  >
+    <header>
+      <h2>{module.name()}</h2>
+    </header>
+    <Choices id={id} module={module}/>
+    <div class="dials">
+      for knob in knobs_of(module.kind) {
+        <Dial id={id} module_name={module.name()} knob={knob} setting={module.value(knob)}/>
+      }
+    </div>
+    for socket in sockets_of(id, module) {
+      <JackButton jack={socket.jack} x={socket.center.x - area.x} y={socket.center.y - area.y}/>
+    }
+  </section>
+}
+
+view Choices(id: ModuleId, module: Module) {
+  fn choose(adjustment: Adjustment) { editor.change((edit it) => it.adjust(id, adjustment)) }
+
+  if module.kind is :oscillator | :slow_wave {
+    <div class="choices">
+      for shape in Shape.all {
+        <button
+          class="plain"
+          aria-label="{module.name()} {shape.name}"
+          aria-pressed={shape == module.shape}
+          data-tip="A {shape.name} wave"
+          on.click={choose(:shape(shape))}
+        >
+          <Glyph outline={shape_outline(shape)}/>
+        </button>
+      }
+    </div>
+  } else if module.kind == :filter {
+    <div class="choices">
+      for band in Band.all {
+        <button
+          class="plain"
+          aria-label="{module.name()} {band.name}"
+          aria-pressed={band == module.band}
+          data-tip="Keep the {band.name} part of the sound"
+          on.click={choose(:band(band))}
+        >
+          <Glyph outline={band_outline(band)}/>
+        </button>
+      }
+    </div>
+  }
+}

@@ -1,0 +1,43 @@
+import test_tabs { css, open_tab }
+import ./helpers { knob_values, module_names }
+
+with test_tabs
+
+test "a newcomer finds a keyboard, a tone and a speaker" {
+  tab = open_tab("/")
+  expect module_names(tab) == ["Speaker", "Keyboard", "Oscillator"]
+  expect knob_values(tab, "Oscillator") == ["0 st", "0 ct", "12%"]
+  expect tab.is_disabled("Undo")
+}
+
+test "a knob and a shape are changed, undone and redone in turn" {
+  tab = open_tab("/")
+  tab.type("Oscillator Tune", "43")
+  tab.click("Oscillator saw")
+  tab.click("Oscillator saw")
+  expect tab.attribute("Oscillator saw", "aria-pressed") == "true"
+  tab.click("Undo")
+  expect tab.attribute("Oscillator triangle", "aria-pressed") == "true"
+  expect knob_values(tab, "Oscillator")[0] == "+7 st"
+  tab.click("Undo")
+  expect knob_values(tab, "Oscillator")[0] == "0 st"
+  tab.click("Redo")
+  expect knob_values(tab, "Oscillator")[0] == "+7 st"
+}
+
+test "dragging a knob is one step to undo, and a double click resets it" {
+  tab = open_tab("/")
+  dial = css(".kind-speaker .dial")
+  tab.point_at(dial, 20, 40)
+  tab.pointer_down()
+  tab.point_at(dial, 20, 22)
+  tab.point_at(dial, 20, 4)
+  tab.pointer_up()
+  tab.point_at(dial, 20, 60)
+  expect knob_values(tab, "Speaker") == ["60%"]
+  tab.double_click(dial)
+  expect knob_values(tab, "Speaker") == ["40%"]
+  tab.click("Undo")
+  tab.click("Undo")
+  expect knob_values(tab, "Speaker") == ["40%"] and tab.is_disabled("Undo")
+}

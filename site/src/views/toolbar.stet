@@ -1,0 +1,28 @@
+// The bar along the top of the page.
+import icons { Icon }
+import ../state/editor
+import ./glyphs { Glyph, shape_outline }
+
+pub view Toolbar() {
+  <header>
+    <h1><Glyph outline={shape_outline(:sine)}/><span>"Patch Cord Playground"</span></h1>
+    <button
+      class="ghost icon"
+      aria-label="Undo"
+      data-tip="Undo"
+      disabled={not editor.can_undo}
+      on.click={editor.step_back()}
+    >
+      <Icon name={icons.undo_2}/>
+    </button>
+    <button
+      class="ghost icon"
+      aria-label="Redo"
+      data-tip="Redo"
+      disabled={not editor.can_redo}
+      on.click={editor.step_forward()}
+    >
+      <Icon name={icons.redo_2}/>
+    </button>
+  </header>
+}
