@@ -1,13 +1,60 @@
-// The surface that the modules sit on.
+// The surface that the modules sit on, which can be panned and zoomed.
+import icons { Icon }
+import page
+import extra/gestures
+import ../state/camera
 import ../state/editor
 import ./faceplate { Faceplate }
 
 pub view Rack() {
-  <main id="rack" aria-label="Rack">
-    <div class="surface">
+  task measure {
+    await page.watch_rect("#rack", found => if found is some(rect) { camera.resize(rect) })
+  }
+
+  place = camera.placement
+
+  <main
+    id="rack"
+    aria-label="Rack"
+    tabindex="-1"
+    on.wheel.prevent={camera.follow(gestures.wheel(event))}
+  >
+    <Bench/>
+    <div class="surface" style.transform="translate({place.x}px, {place.y}px) scale({place.scale})">
       for id, module in editor.current.modules key (id, module.kind) {
         <Faceplate id={id} module={module}/>
       }
     </div>
+    <ZoomButtons/>
   </main>
+}
+
+// The background, which is dragged or pinched to move the view.
+view Bench() {
+  var pointers = gestures.Pointers.new()
+
+  place = camera.placement
+  spacing = max(28.0 * place.scale, 12.0)
+
+  <div
+    class="bench"
+    style.background-position="{place.x}px {place.y}px"
+    style.background-size="{spacing}px {spacing}px"
+    on.pointerdown={if event.button != 2 { @pointers.press(event) }}
+    on.pointermove={if @pointers.move(event) is some(motion) { camera.follow(motion) }}
+    on.pointerup={@pointers.lift(event)}
+    on.pointercancel={@pointers.cancel(event)}
+  ></div>
+}
+
+view ZoomButtons() {
+  <div class="zoom">
+    <button class="ghost icon" aria-label="Zoom out" on.click={camera.zoom(0.8)}>
+      <Icon name={icons.minus}/>
+    </button>
+    <button class="ghost" on.click={camera.show_all()}>"Show all"</button>
+    <button class="ghost icon" aria-label="Zoom in" on.click={camera.zoom(1.25)}>
+      <Icon name={icons.plus}/>
+    </button>
+  </div>
 }

@@ -1,0 +1,39 @@
+// Which part of the rack is in view.
+import page { Rect }
+import extra/gestures { Motion, Placement }
+import ../board/framing { least_scale, most_scale, showing_all }
+import ../board/layout { Point }
+import ./editor
+
+pub var placement = Placement {}
+
+// Where the rack is in the window.
+pub var frame = Rect { x: 0.0, y: 0.0, width: 1000.0, height: 500.0 }
+
+// Once someone has chosen a view, a change in the window's size doesn't take it from them.
+var is_chosen = false
+
+pub fn resize(rect: Rect) {
+  @frame = rect
+  if not @is_chosen { show_all() }
+}
+
+pub fn show_all() {
+  @placement = showing_all(editor.current, @frame.width, @frame.height)
+  @is_chosen = false
+}
+
+pub fn follow(motion: Motion) {
+  @placement.follow(motion, min_scale: least_scale, max_scale: most_scale)
+  @is_chosen = true
+}
+
+pub fn zoom(scale: F64) {
+  follow(Motion { x: @frame.width / 2.0, y: @frame.height / 2.0, scale })
+}
+
+// The point of the rack that's at this position in the window.
+pub fn point_under(client_x: F64, client_y: F64) -> Point {
+  (x, y) = @placement.point_under(client_x - @frame.x, client_y - @frame.y)
+  Point { x, y }
+}

@@ -1,0 +1,36 @@
+import test_tabs { BrowserTab, css, open_tab, wait }
+
+with test_tabs
+
+pub fn shows_every_module(tab: BrowserTab) -> Bool {
+  rack = tab.bounding_box(css("#rack"))
+  tab.bounding_boxes(css(".module")).all(box => {
+    rack.x <= box.x <= rack.x + rack.width - box.width
+      and rack.y <= box.y <= rack.y + rack.height - box.height
+  })
+}
+
+test "the whole patch is in view at any size of window" {
+  tab = open_tab("/")
+  for width in [1400, 390] {
+    tab.resize(width, 800)
+    wait(100ms)
+    expect shows_every_module(tab) and not tab.overflows_horizontally(css("html"))
+  }
+}
+
+test "the rack is panned and zoomed, and Show all brings it back" {
+  tab = open_tab("/")
+  speaker = css(".module.kind-speaker")
+  before = tab.bounding_box(speaker)
+  tab.point_at(css(".bench"), 10, 10)
+  tab.pointer_down()
+  tab.point_at(css(".bench"), 310, 10)
+  tab.pointer_up()
+  expect tab.bounding_box(speaker).x.is_near(before.x + 300.0, 0.1)
+  tab.click("Zoom in")
+  expect tab.bounding_box(speaker).width.is_near(before.width * 1.25, 0.1)
+  expect not shows_every_module(tab)
+  tab.click("Show all")
+  expect tab.bounding_box(speaker) == before
+}
