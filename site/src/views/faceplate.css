@@ -25,3 +25,5 @@ h2 { flex: 1; margin: 0; font-size: 14px; font-weight: 700; white-space: nowrap;
 .choices button:hover { background: #0001; }
 .choices button[aria-pressed="true"] { background: var(--ink); color: var(--tint); }
 button:focus-visible { outline: 2px solid var(--ink); outline-offset: 1px; }
+.window { height: 72px; padding: 0 10px; background: var(--plate); }
+.turn { width: 18px; border-radius: 50%; background: #0002; font-size: 11px; font-weight: 700; line-height: 18px; text-align: center; }

@@ -5,6 +5,7 @@ import ../patch/patch { Adjustment, Module, ModuleId }
 import ../state/editor
 import ./dial { Dial }
 import ./glyphs { Glyph, band_outline, shape_outline }
+import ./screen { Screen }
 import ./jack { JackButton }
 
 pub view Faceplate(id: ModuleId, module: Module) {
@@ -19,9 +20,13 @@ pub view Faceplate(id: ModuleId, module: Module) {
     style.height="{area.height}px"
   >
     <header>
+      if editor.timing.order.find(id) is some(turn) {
+        <span class="turn" data-tip="This module's turn within each sample">{turn + 1}</span>
+      }
       <h2>{module.name()}</h2>
     </header>
     <Choices id={id} module={module}/>
+    if module.kind == :speaker { <div class="window"><Screen/></div> }
     <div class="dials">
       for knob in knobs_of(module.kind) {
         <Dial id={id} module_name={module.name()} knob={knob} setting={module.value(knob)}/>

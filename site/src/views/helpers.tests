@@ -6,3 +6,30 @@ pub fn module_names(tab: BrowserTab) -> List<Text> { tab.texts(css(".module h2")
 pub fn knob_values(tab: BrowserTab, module: Str) -> List<Text> {
   tab.texts(css("[aria-label='{module}'] .dial .value"))
 }
+
+pub fn has_cord(tab: BrowserTab, name: Str) -> Bool {
+  tab.count(css(".cord[aria-label='{name}']")) == 1
+}
+
+pub fn points_of(tab: BrowserTab, polyline: Str) -> List<(F64, F64)> {
+  text = tab.attribute(css(polyline), "points") else panic("nothing is drawn")
+  text.words().list().map(pair => {
+    (x, y) = pair.cut(',')
+    (x.to_float() else panic("not a number"), y?.to_float() else panic("not a number"))
+  })
+}
+
+pub fn drawn_wave(tab: BrowserTab, cord: Str) -> List<(F64, F64)> {
+  points_of(tab, ".cord[aria-label='{cord}'] .waveform")
+}
+
+// The usual number of points from one crest of a drawn wave to the next. A sound is drawn with
+// 6,000 points to the second.
+pub fn wavelength(points: [(F64, F64)]) -> F64 {
+  var crests = List<Int>()
+  for at in 20..points.size - 20 {
+    if points[at - 1].1 > points[at].1 and points[at].1 <= points[at + 1].1 { crests.push(at) }
+  }
+
+  F64(crests[crests.size - 1] - crests[0]) / F64(crests.size - 1)
+}

@@ -4,6 +4,7 @@ import page
 import extra/gestures
 import ../state/camera
 import ../state/editor
+import ./cords { Cords }
 import ./faceplate { Faceplate }
 
 pub view Rack() {
@@ -24,6 +25,7 @@ pub view Rack() {
       for id, module in editor.current.modules key (id, module.kind) {
         <Faceplate id={id} module={module}/>
       }
+      <Cords/>
     </div>
     <ZoomButtons/>
   </main>

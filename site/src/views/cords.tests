@@ -1,0 +1,38 @@
+import test_tabs { css, open_tab, wait }
+import ./helpers { drawn_wave, points_of, wavelength }
+
+with test_tabs
+
+const tone_cord = "Oscillator out to Speaker in"
+
+test "a cord shows its own signal, and follows it as it changes" {
+  tab = open_tab("/")
+  wait(300ms)
+  expect wavelength(drawn_wave(tab, tone_cord)).is_near(6000.0 / 261.6, 0.3)
+  pitch_cord = drawn_wave(tab, "Keyboard pitch out to Oscillator pitch in")
+  tab.type("Oscillator Tune", "48")
+  wait(300ms)
+  expect wavelength(drawn_wave(tab, tone_cord)).is_near(6000.0 / 523.3, 0.3)
+  expect drawn_wave(tab, "Keyboard pitch out to Oscillator pitch in") == pitch_cord
+}
+
+test "a cord's plugs are in its jacks" {
+  tab = open_tab("/")
+  plugs = tab.bounding_boxes(css(".cord[aria-label='{tone_cord}'] .plug"))
+  for at, name in ["Oscillator out", "Speaker in"] {
+    (plug, jack) = (plugs[at], tab.bounding_box(name))
+    expect (plug.x + plug.width / 2.0).is_near(jack.x + jack.width / 2.0, 0.5)
+    expect (plug.y + plug.height / 2.0).is_near(jack.y + jack.height / 2.0, 0.5)
+  }
+}
+
+test "at 40% volume, the speaker's screen shows the tone 40% of the way to the limit" {
+  tab = open_tab("/")
+  wait(300ms)
+  peak = points_of(tab, ".screen polyline").map(point => point.1).max() else 0.0
+  expect peak.is_near(0.4 * 24.0, 0.3)
+}
+
+test "the modules are numbered in the order that they run" {
+  expect open_tab("/").texts(css(".module .turn")) == ["3", "1", "2"]
+}
