@@ -1,9 +1,10 @@
 import widgets/tooltips
+import ./state/plugging
 import ./views/rack { Rack }
 import ./views/toolbar { Toolbar }
 
 view Page() {
-  <div class="playground dark">
+  <div class="playground dark" on.keydown.escape={plugging.cancel()}>
     <Toolbar/>
     <Rack/>
     <tooltips.Tooltips delay={600ms}/>

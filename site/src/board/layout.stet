@@ -1,7 +1,7 @@
 // Where things are on the rack. The views and the gestures both go by this, so a cord always ends
 // where its jack is drawn.
 import ../patch/kinds { Kind, inputs_of, knobs_of, outputs_of }
-import ../patch/patch { Inlet, Module, ModuleId, Outlet, Patch, Place }
+import ../patch/patch { Cord, Inlet, Module, ModuleId, Outlet, Patch, Place }
 
 pub data Point { x: F64, y: F64 }
 
@@ -83,4 +83,23 @@ pub fn sockets_of(id: ModuleId, module: Module) -> List<Socket> {
 pub fn center_of(patch: Patch, jack: Jack) -> Point? {
   module = try patch.modules.get(jack.module())
   sockets_of(jack.module(), module).first_where(socket => socket.jack == jack)?.center
+}
+
+// A cord needs one end in an output and the other in an input.
+pub fn cord_between(one: Jack, other: Jack) -> Cord? {
+  match (one, other) {
+    (:outlet(from), :inlet(to)) | (:inlet(to), :outlet(from)) => Cord { from, to }
+    else => none
+  }
+}
+
+// The nearest jack within `reach` that could take the other end of a cord from `anchor`.
+pub fn socket_near(patch: Patch, anchor: Jack, point: Point, reach: F64) -> Socket? {
+  var sockets = List<Socket>()
+  for id, module in patch.modules { sockets.append(sockets_of(id, module)) }
+  sockets
+    .filter(
+      it => cord_between(anchor, it.jack) is not none and it.center.distance_to(point) <= reach
+    )
+    .min_by(it => it.center.distance_to(point))
 }

@@ -1,7 +1,6 @@
 // The patch that's being worked on, and its history.
 import extra/undo { History }
 import ../patch/examples
-import ../patch/schedule { Schedule }
 import ../patch/knobs { Knob }
 import ../patch/patch { Adjustment, ModuleId, Patch }
 
@@ -12,7 +11,6 @@ var history = History<Patch>.new()
 // The knob that's being turned, or with no knob the module that's being moved.
 var sliding: (ModuleId, Knob?)? = none
 
-pub live timing = Schedule.of(@current)
 pub live can_undo = @history.can_undo()
 pub live can_redo = @history.can_redo()
 

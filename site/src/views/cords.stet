@@ -2,23 +2,37 @@
 import ../board/curve { Curve, Rib, waveform }
 import ../board/layout { Jack, Point, center_of }
 import ../patch/patch { Cord, Outlet }
-import ../state/editor
+import ../state/plugging
 import ../state/player
 import ../synth/probe { trace_length }
 
 pub view Cords() {
   <svg class="cords" role="group" aria-label="Cords">
-    for cord in editor.current.cords key cord { <PluggedCord cord={cord}/> }
+    for cord in plugging.patch.cords key cord { <PluggedCord cord={cord}/> }
+    if plugging.held is some(held) { <LooseCord held={held}/> }
   </svg>
 }
 
+view LooseCord(held: plugging.Held) {
+  module = plugging.patch.modules.get(held.anchor.module()) else return
+  anchor = center_of(plugging.patch, held.anchor) else return
+  tip = plugging.target?.center else held.tip
+
+  <g class="loose kind-{module.kind.name}">
+    match held.anchor {
+      :outlet(outlet) => <Cable start={anchor} end={tip} source={outlet}/>
+      :inlet(_) => <Cable start={tip} end={anchor} source={none}/>
+    }
+  </g>
+}
+
 view PluggedCord(cord: Cord) {
-  patch = editor.current
+  patch = plugging.patch
   (from, to) = (Jack.outlet(cord.from), Jack.inlet(cord.to))
   source = patch.modules.get(cord.from.module) else return
   start = center_of(patch, from) else return
   end = center_of(patch, to) else return
-  is_delayed = editor.timing.delayed.has(cord)
+  is_delayed = plugging.timing.delayed.has(cord)
   lateness = if is_delayed { ", one sample late" } else { "" }
 
   <g

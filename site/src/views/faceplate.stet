@@ -3,6 +3,7 @@ import ../board/layout { area_of, sockets_of }
 import ../patch/kinds { Band, Shape, knobs_of }
 import ../patch/patch { Adjustment, Module, ModuleId }
 import ../state/editor
+import ../state/plugging
 import ./dial { Dial }
 import ./glyphs { Glyph, band_outline, shape_outline }
 import ./screen { Screen }
@@ -20,7 +21,7 @@ pub view Faceplate(id: ModuleId, module: Module) {
     style.height="{area.height}px"
   >
     <header>
-      if editor.timing.order.find(id) is some(turn) {
+      if plugging.timing.order.find(id) is some(turn) {
         <span class="turn" data-tip="This module's turn within each sample">{turn + 1}</span>
       }
       <h2>{module.name()}</h2>

@@ -33,3 +33,10 @@ pub fn wavelength(points: [(F64, F64)]) -> F64 {
 
   F64(crests[crests.size - 1] - crests[0]) / F64(crests.size - 1)
 }
+
+pub fn cord_count(tab: BrowserTab) -> Int { tab.count(css(".cord")) }
+
+pub fn connect(tab: BrowserTab, from: Str, to: Str) {
+  tab.click(from)
+  tab.click(to)
+}

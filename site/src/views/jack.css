@@ -26,3 +26,5 @@ span {
 
 /* As on real modules, an output's name is printed on a dark patch. */
 .outlet span { right: 30px; left: auto; padding: 0 7px; border-radius: 5px; background: var(--ink); color: var(--plate); }
+
+.jack.inviting { box-shadow: 0 0 0 1px white, 0 0 10px 3px #fff9; }

@@ -1,8 +1,13 @@
 // A jack on the edge of a module.
-import ../board/layout { Jack }
+import ../board/layout { Jack, cord_between }
 import ../state/editor
+import ../state/plugging
 
 pub view JackButton(jack: Jack, x: F64, y: F64) {
+  fn unplug() {
+    if jack is :inlet(inlet) { editor.change((edit it) => it.unplug(inlet)) }
+  }
+
   (label, hint) = match jack {
     :inlet(inlet) => (inlet.input.label, inlet.input.hint)
     :outlet(outlet) => (outlet.output.name, outlet.output.hint)
@@ -11,10 +16,17 @@ pub view JackButton(jack: Jack, x: F64, y: F64) {
   <button
     class="plain jack"
     class.outlet={jack is :outlet(_)}
+    class.inviting={plugging.anchor is some(anchor) and cord_between(anchor, jack) is not none}
     style.left="{x}px"
     style.top="{y}px"
     aria-label={jack.name(editor.current)}
     data-tip={hint}
+    on.pointerdown={plugging.pointer_down(jack, event)}
+    on.pointermove={plugging.pointer_move(event)}
+    on.pointerup={plugging.pointer_up(event)}
+    on.pointercancel={plugging.cancel()}
+    on.click={plugging.click(jack, event)}
+    on.keydown={if event.key is "Delete" | "Backspace" { unplug() }}
   >
     <span>{label}</span>
   </button>

@@ -4,6 +4,7 @@ import page
 import extra/gestures
 import ../state/camera
 import ../state/editor
+import ../state/plugging
 import ./cords { Cords }
 import ./faceplate { Faceplate }
 
@@ -18,6 +19,7 @@ pub view Rack() {
     id="rack"
     aria-label="Rack"
     tabindex="-1"
+    on.pointermove={plugging.pointer_move(event)}
     on.wheel.prevent={camera.follow(gestures.wheel(event))}
   >
     <Bench/>
@@ -44,7 +46,7 @@ view Bench() {
     style.background-size="{spacing}px {spacing}px"
     on.pointerdown={if event.button != 2 { @pointers.press(event) }}
     on.pointermove={if @pointers.move(event) is some(motion) { camera.follow(motion) }}
-    on.pointerup={@pointers.lift(event)}
+    on.pointerup={if @pointers.lift(event) { plugging.click_bench(event) }}
     on.pointercancel={@pointers.cancel(event)}
   ></div>
 }

@@ -1,0 +1,93 @@
+import test_tabs { BrowserTab, css, open_blank_tab, open_tab, wait }
+import ./helpers { connect, cord_count, has_cord, points_of }
+
+with test_tabs
+
+const tone_cord = "Oscillator out to Speaker in"
+
+fn pull_out_tone_cord(tab: BrowserTab) {
+  tab.point_at("Speaker in", 15, 15)
+  tab.pointer_down()
+  tab.point_at(css(".bench"), 30, 10)
+}
+
+test "a cord is dragged from either end, and replaces the one that was in its input" {
+  tab = open_tab("/")
+  tab.drag("Keyboard gate out", "Speaker in")
+  tab.drag("Oscillator wobble in", "Keyboard gate out")
+  expect has_cord(tab, "Keyboard gate out to Speaker in") and not has_cord(tab, tone_cord)
+  expect has_cord(tab, "Keyboard gate out to Oscillator wobble in")
+  expect cord_count(tab) == 3 and tab.count(css(".loose")) == 0
+}
+
+test "a cord that closes a loop is marked" {
+  tab = open_tab("/")
+  expect tab.count(css(".delay")) == 0
+  connect(tab, "Oscillator out", "Oscillator wobble in")
+  expect has_cord(tab, "Oscillator out to Oscillator wobble in, one sample late")
+  expect tab.texts(css(".delay")) == ["1 sample late"]
+}
+
+test "two outputs can't be joined" {
+  tab = open_tab("/")
+  tab.drag("Keyboard gate out", "Oscillator out")
+  connect(tab, "Keyboard gate out", "Oscillator out")
+  tab.click("Oscillator out")
+  expect tab.count(css(".loose")) == 0 and tab.is_disabled("Undo")
+}
+
+test "a pulled plug stops the sound at once, and dropping it removes the cord" {
+  tab = open_tab("/")
+  pull_out_tone_cord(tab)
+  wait(400ms)
+  expect tab.count(css(".loose .waveform")) == 1
+  expect points_of(tab, ".screen polyline").all(point => point.1 == 0.0)
+  tab.pointer_up()
+  expect cord_count(tab) == 1 and tab.count(css(".loose")) == 0
+  tab.click("Undo")
+  expect has_cord(tab, tone_cord)
+}
+
+test "a pulled plug that's put back, or let go by Escape, changes nothing" {
+  tab = open_tab("/")
+  pull_out_tone_cord(tab)
+  if each(true, false) { tab.press("escape") } else { tab.point_at("Speaker in", 0, 0) }
+  tab.pointer_up()
+  expect has_cord(tab, tone_cord) and tab.is_disabled("Undo") and tab.count(css(".loose")) == 0
+}
+
+test "moving a plug to another input is one step" {
+  tab = open_tab("/")
+  tab.drag("Oscillator pitch in", "Oscillator wobble in")
+  expect has_cord(tab, "Keyboard pitch out to Oscillator wobble in") and cord_count(tab) == 2
+  tab.click("Undo")
+  expect has_cord(tab, "Keyboard pitch out to Oscillator pitch in") and tab.is_disabled("Undo")
+}
+
+test "a touch that the browser interrupts leaves the cord where it was" {
+  tab = open_blank_tab()
+  tab.add_touch_screen()
+  tab.visit("/")
+  tab.finger_down("Speaker in", 15, 15)
+  tab.finger_move(css(".bench"), 30, 10)
+  expect not has_cord(tab, tone_cord)
+  tab.cancel_touch()
+  expect has_cord(tab, tone_cord)
+}
+
+test "cords are plugged in and pulled out without a pointer" {
+  tab = open_tab("/")
+  tab.press_in("Speaker in", "delete")
+  expect not has_cord(tab, tone_cord)
+  tab.press_in("Oscillator out", "enter")
+  tab.press_in("Speaker in", "enter")
+  expect has_cord(tab, tone_cord)
+}
+
+test "Undo lets go of a cord that has been picked up" {
+  tab = open_tab("/")
+  connect(tab, "Keyboard gate out", "Speaker in")
+  tab.click("Speaker in")
+  tab.click("Undo")
+  expect has_cord(tab, tone_cord) and tab.count(css(".loose")) == 0
+}
