@@ -38,6 +38,12 @@
   background: var(--bench);
 }
 
+@media (width < 900px) {
+  .playground {
+    grid-template: "toolbar" auto "drawer" auto "guide" auto "rack" minmax(220px, 1fr) "desk" auto / minmax(0, 1fr);
+  }
+}
+
 .glyph {
   flex: none;
   width: 24px;

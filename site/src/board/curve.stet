@@ -1,5 +1,6 @@
 // The shape of a hanging cord, and of the waveform that's drawn along it.
-import ./layout { Point }
+import ../patch/patch { Patch }
+import ./layout { Point, center_of }
 
 // A cubic Bézier curve, which leaves an output to the right and enters an input from the left.
 pub data Curve { start: Point, leaving: Point, arriving: Point, end: Point }
@@ -15,6 +16,14 @@ pub fn Curve.hanging(start: Point, end: Point) -> Curve {
     arriving: Point { x: end.x - reach, y: end.y + sag },
     end,
   }
+}
+
+pub fn curves_of(patch: Patch) -> List<Curve> {
+  patch.cords.filter_map(cord => {
+    some(
+      Curve.hanging(try center_of(patch, :outlet(cord.from)), try center_of(patch, :inlet(cord.to)))
+    )
+  })
 }
 
 pub fn Curve.at(self, t: F64) -> Point {

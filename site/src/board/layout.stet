@@ -9,7 +9,26 @@ pub fn Point.distance_to(self, other: Point) -> F64 { (@x - other.x).hypot(@y - 
 
 pub data Area { x: F64, y: F64, width: F64, height: F64 }
 
-// These match the sizes in views/faceplate.css.
+pub fn Area.right(self) -> F64 { @x + @width }
+pub fn Area.bottom(self) -> F64 { @y + @height }
+
+pub fn Area.has(self, point: Point) -> Bool {
+  @x <= point.x <= @right() and @y <= point.y <= @bottom()
+}
+
+pub fn Area.covers(self, other: Area) -> Bool {
+  @x <= other.x and other.right() <= @right() and @y <= other.y and other.bottom() <= @bottom()
+}
+
+pub fn Area.overlaps(self, other: Area) -> Bool {
+  @x < other.right() and other.x < @right() and @y < other.bottom() and other.y < @bottom()
+}
+
+pub fn Area.grown(self, across: F64, down: F64) -> Area {
+  Area { x: @x - across, y: @y - down, width: @width + 2.0 * across, height: @height + 2.0 * down }
+}
+
+// These match the sizes in the style sheets of a faceplate and its parts.
 const title_height = 38.0
 const choices_height = 32.0
 const screen_height = 72.0

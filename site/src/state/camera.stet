@@ -2,7 +2,7 @@
 import page { Rect }
 import extra/gestures { Motion, Placement }
 import ../board/framing { least_scale, most_scale, showing_all }
-import ../board/layout { Point }
+import ../board/layout { Area, Point }
 import ./editor
 
 pub var placement = Placement {}
@@ -13,6 +13,13 @@ pub var frame = Rect { x: 0.0, y: 0.0, width: 1000.0, height: 500.0 }
 // Once someone has chosen a view, a change in the window's size doesn't take it from them.
 var is_chosen = false
 
+pub live visible = Area {
+  x: -@placement.x / @placement.scale,
+  y: -@placement.y / @placement.scale,
+  width: @frame.width / @placement.scale,
+  height: @frame.height / @placement.scale,
+}
+
 pub fn resize(rect: Rect) {
   @frame = rect
   if not @is_chosen { show_all() }
@@ -21,6 +28,10 @@ pub fn resize(rect: Rect) {
 pub fn show_all() {
   @placement = showing_all(editor.current, @frame.width, @frame.height)
   @is_chosen = false
+}
+
+pub fn bring_into_view(area: Area) {
+  if not @visible.covers(area) { show_all() }
 }
 
 pub fn follow(motion: Motion) {

@@ -6,6 +6,7 @@ import ../state/editor
 import ../state/plugging
 import ./dial { Dial }
 import ./glyphs { Glyph, band_outline, shape_outline }
+import ./title { Title }
 import ./screen { Screen }
 import ./jack { JackButton }
 
@@ -20,18 +21,15 @@ pub view Faceplate(id: ModuleId, module: Module) {
     style.width="{area.width}px"
     style.height="{area.height}px"
   >
-    <header>
-      if plugging.timing.order.find(id) is some(turn) {
-        <span class="turn" data-tip="This module's turn within each sample">{turn + 1}</span>
-      }
-      <h2>{module.name()}</h2>
-    </header>
-    <Choices id={id} module={module}/>
-    if module.kind == :speaker { <div class="window"><Screen/></div> }
-    <div class="dials">
-      for knob in knobs_of(module.kind) {
-        <Dial id={id} module_name={module.name()} knob={knob} setting={module.value(knob)}/>
-      }
+    <div class="face">
+      <Title id={id} module={module}/>
+      <Choices id={id} module={module}/>
+      if module.kind == :speaker { <div class="window"><Screen/></div> }
+      <div class="dials">
+        for knob in knobs_of(module.kind) {
+          <Dial id={id} module_name={module.name()} knob={knob} setting={module.value(knob)}/>
+        }
+      </div>
     </div>
     for socket in sockets_of(id, module) {
       <JackButton jack={socket.jack} x={socket.center.x - area.x} y={socket.center.y - area.y}/>

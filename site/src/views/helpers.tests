@@ -40,3 +40,11 @@ pub fn connect(tab: BrowserTab, from: Str, to: Str) {
   tab.click(from)
   tab.click(to)
 }
+
+pub fn shows_every_module(tab: BrowserTab) -> Bool {
+  rack = tab.bounding_box(css("#rack"))
+  tab.bounding_boxes(css(".module")).all(box => {
+    rack.x <= box.x <= rack.x + rack.width - box.width
+      and rack.y <= box.y <= rack.y + rack.height - box.height
+  })
+}

@@ -1,14 +1,7 @@
 import test_tabs { BrowserTab, css, open_tab, wait }
+import ./helpers { shows_every_module }
 
 with test_tabs
-
-pub fn shows_every_module(tab: BrowserTab) -> Bool {
-  rack = tab.bounding_box(css("#rack"))
-  tab.bounding_boxes(css(".module")).all(box => {
-    rack.x <= box.x <= rack.x + rack.width - box.width
-      and rack.y <= box.y <= rack.y + rack.height - box.height
-  })
-}
 
 test "the whole patch is in view at any size of window" {
   tab = open_tab("/")
