@@ -38,7 +38,19 @@
   background: var(--bench);
 }
 
+.desk {
+  display: grid;
+  grid-area: desk;
+  grid-template-columns: minmax(0, 2fr) minmax(0, 3fr);
+  gap: 8px 20px;
+  padding: 10px 12px;
+  border-top: 1px solid var(--seam);
+  background: var(--case);
+}
+
 @media (width < 900px) {
+  .desk { grid-template-columns: minmax(0, 1fr); padding: 8px; }
+
   .playground {
     grid-template: "toolbar" auto "drawer" auto "guide" auto "rack" minmax(220px, 1fr) "desk" auto / minmax(0, 1fr);
   }

@@ -1,14 +1,23 @@
 import widgets/tooltips
-import ./state/plugging
+import ./state/commands
+import ./state/keys
+import ./views/keyboard { Keyboard }
 import ./views/drawer { Drawer }
 import ./views/rack { Rack }
 import ./views/toolbar { Toolbar }
 
 view Page() {
-  <div class="playground dark" on.keydown.escape={plugging.cancel()}>
+  <div
+    class="playground dark"
+    on.keydown={commands.key_down(event)}
+    on.keyup={keys.lift(:typed(event.code))}
+  >
     <Toolbar/>
     <Drawer/>
     <Rack/>
+    <footer class="desk">
+      <Keyboard/>
+    </footer>
     <tooltips.Tooltips delay={600ms}/>
   </div>
 }

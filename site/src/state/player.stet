@@ -2,6 +2,7 @@
 import ../synth/engine { Engine }
 import ../synth/report { Report }
 import ../synth/unit { samples_per_second }
+import ./keys
 import ./plugging
 
 pub var signals = Report {}
@@ -15,6 +16,7 @@ task run_silently {
     // A hidden tab gets no frames, and there's no need to catch up afterward.
     seconds = min(now - replace(edit last_frame, now), 100.0) / 1000.0
     var unheard = List.filled((seconds * F64(samples_per_second)).to_int_clamped(low: 0), F32(0.0))
+    engine.playing = keys.playing
     engine.load(plugging.patch)
     engine.fill(edit unheard)
     @signals = engine.report()
