@@ -1,10 +1,13 @@
 import widgets/tooltips
 import ./state/commands
 import ./state/keys
+import ./state/player { Audio, BrowserAudio }
 import ./views/keyboard { Keyboard }
 import ./views/drawer { Drawer }
 import ./views/rack { Rack }
 import ./views/toolbar { Toolbar }
+
+with Audio = BrowserAudio {}
 
 view Page() {
   <div

@@ -2,14 +2,16 @@
 import widgets/shortcuts { Command, Listener }
 import ./editor
 import ./keys
+import ./player
 import ./plugging
 
-pub type Deed = octave_down | octave_up | hold | let_go | undo | redo
+pub type Deed = octave_down | octave_up | hold | mute | let_go | undo | redo
 
 pub const all: List<Command<Deed>> = [
   Command { id: :octave_down, label: "Play an octave lower", keys: "z" },
   Command { id: :octave_up, label: "Play an octave higher", keys: "x" },
   Command { id: :hold, label: "Hold the last note", keys: "c" },
+  Command { id: :mute, label: "Turn the sound on or off", keys: "m" },
   Command { id: :let_go, label: "Put back the cord in your hand", keys: "escape" },
   Command { id: :undo, label: "Undo", keys: "mod+z" },
   Command { id: :redo, label: "Redo", keys: "mod+shift+z" },
@@ -30,6 +32,7 @@ fn run(deed: Deed) {
     :octave_down => keys.shift_octave(-1)
     :octave_up => keys.shift_octave(1)
     :hold => keys.toggle_hold()
+    :mute => player.toggle()
     :let_go => plugging.cancel()
     :undo => editor.step_back()
     :redo => editor.step_forward()

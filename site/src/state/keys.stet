@@ -1,6 +1,7 @@
 // The notes that are being played, on the piano or by typing.
 import ../board/piano { key_typed_by }
 import ../synth/hands { Finger, Hands }
+import ./player
 
 pub const lowest_octave = -3
 pub const highest_octave = 1
@@ -12,7 +13,11 @@ pub live playing = @hands.playing()
 
 pub fn note_of(key_number: Int) -> Int { 12 * @octave + key_number }
 
-pub fn press(finger: Finger, key_number: Int) { @hands.press(finger, note_of(key_number)) }
+pub fn press(finger: Finger, key_number: Int) {
+  @hands.press(finger, note_of(key_number))
+  player.wake()
+}
+
 pub fn lift(finger: Finger) { @hands.lift(finger) }
 pub fn toggle_hold() { @hands.is_holding = not @hands.is_holding }
 

@@ -1,14 +1,72 @@
 // Keeps the patch running, and the page's view of its signals up to date.
+//
+// A browser allows no sound until it's asked for. So the engine first runs on the page's own
+// thread, just to bring the cords to life, and then another takes over on the audio thread.
 import ../synth/engine { Engine }
 import ../synth/report { Report }
 import ../synth/unit { samples_per_second }
 import ./keys
 import ./plugging
 
+import browser
+import sound
+import worker
+
+// A page test has no audio thread, so this is a port that a test can answer.
+pub port Audio {
+  is_supported() -> Bool
+}
+
+pub data BrowserAudio {}
+
+pub BrowserAudio is Audio {
+  fn is_supported(self) -> Bool { window.supports("AudioWorkletNode") }
+}
+
+pub type Switch = untouched | on | muted | unavailable
+
+pub var switch = Switch.untouched
 pub var signals = Report {}
 
-// The patch runs on the page's own thread, and its sound is thrown away.
+var context: AudioContext? = none
+var fader: GainNode? = none  // This is there once the audio thread has taken over.
+var is_frame_due = false
+
+pub fn toggle() {
+  if @switch == :on { @switch = :muted } else { turn_on() }
+}
+
+// Playing a note turns the sound on, unless it was muted on purpose.
+pub fn wake() {
+  if @switch is :untouched | :on { turn_on() }
+}
+
+fn turn_on() {
+  if @context is none and Audio.is_supported() {
+    @context = AudioContext(sample_rate: F64(samples_per_second))
+  }
+
+  @switch = if @context is none { :unavailable } else { :on }
+  resume()
+}
+
+// A browser may refuse the first try, or suspend the sound later, as for a phone call.
+action resume() {
+  restart if running
+
+  audio = @context else return
+  await audio.resume() catch _ { give_up() }
+}
+
+fn give_up() {
+  @switch = :unavailable
+  @context = none
+  @fader = none
+}
+
 task run_silently {
+  run while @fader is none
+
   var engine = Engine(), last_frame = await Window.next_frame()
   loop {
     now = await Window.next_frame()
@@ -21,4 +79,55 @@ task run_silently {
     engine.fill(edit unheard)
     @signals = engine.report()
   }
+}
+
+task run_aloud {
+  run while @context is not none
+
+  audio = @context else return
+  var (node, engine) = await sound.keep(audio, () => Engine(), Engine.fill) else return give_up()
+  await audio.resume() catch _ { return give_up() }
+
+  // The fader only ever turns the sound down, so the volume limit holds after it too.
+  gain = GainNode(audio, gain: 0.0)
+  node.connect(gain)
+  gain.connect(audio.destination)
+  @fader = gain
+  await keep_in_step(edit engine)
+}
+
+// Notes and changes are sent at once, and the signals are fetched once a frame.
+fn keep_in_step(edit engine: worker.Kept<Engine>) {
+  loop {
+    (patch, playing) = (plugging.patch, keys.playing)
+    await engine.run((edit it) => {
+      it.load(patch)
+      it.playing = playing
+    })
+
+    loop {
+      await until @is_frame_due or plugging.patch != patch or keys.playing != playing
+      if replace(edit @is_frame_due, false) {
+        @signals = await engine.run((edit it) => it.report())
+      }
+
+      if plugging.patch != patch or keys.playing != playing { break }
+    }
+  }
+}
+
+task count_frames {
+  run while @fader is not none
+
+  loop {
+    _ = await Window.next_frame()
+    @is_frame_due = true
+  }
+}
+
+task fade {
+  restart on @switch, @fader is none
+
+  (some(audio), some(gain)) = (@context, @fader) else return
+  gain.gain.set_target_at_time(if @switch == :on { 1.0 } else { 0.0 }, audio.current_time, 0.015)
 }

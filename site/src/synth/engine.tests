@@ -113,7 +113,10 @@ test "a runaway loop at full volume comes up to the limit, and no further" {
   (tone, mixer) = (add(edit patch, :oscillator), add(edit patch, :mixer))
   patch.plug(cord(tone, mixer, input: :a))
   patch.plug(cord(mixer, mixer, input: :b))
-  patch.plug(cord(mixer, mixer, input: :c))
+
+  // One cord back keeps the loop howling. A second jams it at the headroom, with a thump.
+  turn(edit patch, mixer, :level_b, 100.0)
+  if each(false, true) { patch.plug(cord(mixer, mixer, input: :c)) }
   patch.plug(cord(mixer, speaker_id))
   turn(edit patch, speaker_id, :volume, 100.0)
   var engine = running(patch)

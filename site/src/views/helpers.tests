@@ -1,5 +1,13 @@
 // Steps and questions that the page's tests share.
 import test_tabs { BrowserTab, css }
+import ../state/player { Audio }
+
+// With no audio, the engine stays on the page's thread, where it follows a test's clock.
+pub data NoAudio {}
+
+pub NoAudio is Audio {
+  fn is_supported(self) -> Bool { false }
+}
 
 pub fn module_names(tab: BrowserTab) -> List<Text> { tab.texts(css(".module h2")) }
 

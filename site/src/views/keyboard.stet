@@ -2,6 +2,7 @@
 import icons { Icon }
 import ../board/piano { PianoKey, black_length, key_at, note_name, piano_keys, white_key_count }
 import ../state/keys
+import ../state/player
 import ../synth/hands { Finger }
 
 pub view Keyboard() {
@@ -46,11 +47,17 @@ view Keys() {
     keys.press(:pointer(event.id), number)
   }
 
+  // On a touch screen, the browser allows sound only once a finger has been lifted.
+  fn let_go(event: PointerEvent) {
+    if keys.hands.is_pressing(:pointer(event.id)) { player.wake() }
+    keys.lift(:pointer(event.id))
+  }
+
   <div
     class="keys"
     on.pointerdown={if event.button == 0 { touch(event) }}
     on.pointermove={if keys.hands.is_pressing(:pointer(event.id)) { touch(event) }}
-    on.pointerup={keys.lift(:pointer(event.id))}
+    on.pointerup={let_go(event)}
     on.pointercancel={keys.lift(:pointer(event.id))}
     on.contextmenu={event.prevent_default()}
   >

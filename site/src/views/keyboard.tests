@@ -1,7 +1,8 @@
 import test_tabs { BrowserTab, css, open_blank_tab, open_tab, wait }
-import ./helpers { connect, drawn_wave, has_cord, wavelength }
+import ../state/player { Audio }
+import ./helpers { NoAudio, connect, drawn_wave, has_cord, wavelength }
 
-with test_tabs
+with test_tabs, Audio = NoAudio {}
 
 fn lit_key(tab: BrowserTab) -> Text? {
   lit = css(".key[aria-pressed=true]")

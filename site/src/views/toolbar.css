@@ -10,3 +10,11 @@ header {
 
 h1 { display: flex; flex: 1; align-items: center; gap: 10px; margin: 0; color: var(--amber); font-size: 18px; white-space: nowrap; }
 h1 span { color: var(--plate); }
+.sound { min-width: 150px; margin-left: 8px; }
+
+/* On a phone the words go, except for screen readers. */
+@media (width < 760px) {
+  header { gap: 0; padding: 4px 8px; }
+  span { position: absolute; width: 1px; overflow: hidden; clip-path: inset(50%); }
+  .sound { min-width: 0; }
+}

@@ -1,6 +1,7 @@
 // The bar along the top of the page.
 import icons { Icon }
 import ../state/editor
+import ../state/player
 import ./glyphs { Glyph, shape_outline }
 
 pub view Toolbar() {
@@ -24,5 +25,17 @@ pub view Toolbar() {
     >
       <Icon name={icons.redo_2}/>
     </button>
+    <SoundButton/>
   </header>
+}
+
+view SoundButton() {
+  is_on = player.switch == :on
+
+  <button class="sound" class.primary={not is_on} on.click={player.toggle()}>
+    <Icon name={if is_on { icons.volume_x } else { icons.volume_2 }}/>
+    <span>
+      if is_on { "Mute" } else { "Turn sound on" }
+    </span>
+  </button>
 }
