@@ -101,5 +101,5 @@ pub fn Engine.report(self) -> Report {
   }
 
   readings = Map.of(@taps, tap => (tap.outlet, tap.probe.reading()))
-  Report { readings, steps, is_settled: @unsettled_for == 0 }
+  Report { readings, steps, settled_wiring: if @unsettled_for == 0 { @cords } else { none } }
 }

@@ -11,13 +11,13 @@ pub const faintest = 0.0005
 pub const longest_cycle = samples_per_second / 20
 
 // What a signal has done lately. `loudness` is the largest of its swings that could be heard.
-pub data Levels { low: F64 = 0.0, high: F64 = 0.0, loudness: F64 = 0.0 }
+pub data Levels { latest: F64 = 0.0, high: F64 = 0.0, loudness: F64 = 0.0 }
 
-fn Levels.merged(self, other: Levels) -> Levels {
+fn Levels.after(self, earlier: Levels) -> Levels {
   Levels {
-    low: min(@low, other.low),
-    high: max(@high, other.high),
-    loudness: max(@loudness, other.loudness),
+    latest: @latest,
+    high: max(@high, earlier.high),
+    loudness: max(@loudness, earlier.loudness),
   }
 }
 
@@ -40,7 +40,7 @@ pub fn Meter.new() -> Meter { Meter {} }
 
 pub fn Meter.levels(self) -> Levels {
   var levels = @span
-  for span in @earlier { levels = levels.merged(span) }
+  for span in @earlier { levels = levels.after(span) }
   levels
 }
 
@@ -52,10 +52,10 @@ pub fn Meter.measure(edit self, sample: F64) -> Bool {
     @span_age = 0
   }
 
-  if @span_age == 0 { @span = Levels { low: sample, high: sample } }
+  if @span_age == 0 { @span = Levels { high: sample } }
   @span_age += 1
   swing = @audible_swing(sample)
-  if sample < @span.low { @span.low = sample }
+  @span.latest = sample
   if sample > @span.high { @span.high = sample }
   if swing > @span.loudness { @span.loudness = swing }
   swing > 0.0

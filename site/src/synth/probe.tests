@@ -35,7 +35,7 @@ test "a slow signal's trace has the newest value first" {
 }
 
 test "a large signal is silent if it's steady or slow, and a tiny one whatever its speed" {
-  expect reading_of(1.0, _ => 0.7).levels == Levels { low: 0.7, high: 0.7, loudness: 0.0 }
+  expect reading_of(1.0, _ => 0.7).levels == Levels { latest: 0.7, high: 0.7, loudness: 0.0 }
   expect reading_of(1.0, time => sine(18.0, time)).levels.loudness == 0.0
   expect reading_of(1.0, time => (time * 16.0).floor_mod(1.0)).levels.loudness == 0.0
   expect reading_of(1.0, time => 0.0001 * sine(440.0, time)).levels.loudness == 0.0

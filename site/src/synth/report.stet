@@ -1,5 +1,5 @@
 // What the synthesizer tells the page about the signals in it.
-import ../patch/patch { ModuleId, Outlet, speaker_id }
+import ../patch/patch { Cord, ModuleId, Outlet, speaker_id }
 import ./meter { Levels }
 import ./probe { Reading }
 
@@ -8,8 +8,8 @@ pub const speaker_outlet = Outlet { module: speaker_id, output: :out }
 
 pub data Report {
   readings: Map<Outlet, Reading> = Map(),
-  steps: Map<ModuleId, Int> = Map(),  // The step that each sequencer is playing.
-  is_settled: Bool = false,  // Whether the present wiring has run for long enough to be judged.
+  steps: Map<ModuleId, Int> = Map(),   // The step that each sequencer is playing.
+  settled_wiring: List<Cord>? = none,  // The cords, once they've run for long enough to be judged.
 }
 
 pub fn Report.levels(self, outlet: Outlet) -> Levels {

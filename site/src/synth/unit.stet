@@ -15,7 +15,7 @@ const rate = F64(samples_per_second)
 const middle_c = 261.6256
 
 // As in a real rack, no signal can rise above the power supply, so a runaway loop levels off.
-const headroom = 4.0
+pub const headroom = 4.0
 
 type Circuit =
   | oscillator(Wave)

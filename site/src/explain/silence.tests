@@ -1,0 +1,142 @@
+import ../patch/helpers { add, cord, tangle, turn }
+import ../patch/kinds { Kind }
+import ../patch/patch { speaker_id }
+import ../synth/engine { Engine }
+import ../synth/notes { Playing }
+
+fn report_after(patch: Patch, samples: Size, is_down: Bool) -> Report {
+  var engine = Engine(), block = List.filled(samples, F32(0.0))
+  engine.playing = Playing { is_down }
+  engine.load(patch)
+  engine.fill(edit block)
+  engine.report()
+}
+
+// Plays the patch for a little over a second. It gives none if that's still sounding.
+fn blame(patch: Patch, is_down: Bool = false) -> (ModuleId, Cause)? {
+  match diagnose(patch, report_after(patch, 61_000, is_down)) {
+    :silent(finding) => (finding.module, finding.cause)
+    :sounding => none
+    :listening => panic("a second is long enough to judge")
+  }
+}
+
+// The modules get the ids 1, 2 and so on. Each feeds the next, and the last feeds the speaker.
+fn chain(kinds: [Kind]) -> Patch {
+  var patch = Patch()
+  for kind in kinds {
+    id = add(edit patch, kind)
+    if id > 1 {
+      patch.plug(cord(id - 1, id, input: if kind == :mixer { :b } else { :sound }))
+    }
+
+    patch.plug(cord(id, speaker_id))
+  }
+
+  patch
+}
+
+test "a tone through every effect is sounding" {
+  expect blame(chain([:oscillator, :filter, :folder, :mixer, :echo])) is none
+}
+
+test "nothing is blamed until the present wiring has been listened to" {
+  patch = chain([:filter])
+  expect diagnose(patch, report_after(patch, 1000, false)) == :listening
+  expect diagnose(chain([:oscillator, :filter]), report_after(patch, 48_000, false)) == :listening
+}
+
+test "an empty input is found, however far back it is" {
+  expect blame(chain([])) == (speaker_id, :unplugged(:sound))
+  expect blame(chain([:folder, :echo, :amplifier, :filter])) == (1, :unplugged(:sound))
+  expect blame(chain([:mixer, :echo])) == (1, :unplugged(:a))
+}
+
+test "a knob is blamed only where a signal reaches it" {
+  var patch = chain([:noise, :mixer])
+  turn(edit patch, speaker_id, :volume, 0.0)
+  expect blame(patch) == (speaker_id, :turned_down(:volume))
+  turn(edit patch, 2, :level_b, 0.0)
+  expect blame(patch) == (2, :turned_down(:level_b))
+  turn(edit patch, 1, :size, 0.0)
+  expect blame(patch) == (1, :turned_down(:size))
+}
+
+test "a shut amplifier is followed back through whatever should open it" {
+  var patch = chain([:oscillator, :amplifier])
+  (envelope, keys) = (add(edit patch, :envelope), add(edit patch, :keyboard))
+  expect blame(patch) == (2, :unplugged(:level))
+  patch.plug(cord(envelope, 2, input: :level))
+  expect blame(patch) == (envelope, :unplugged(:gate))
+  patch.plug(cord(keys, envelope, input: :gate, output: :pitch))
+  expect blame(patch, is_down: true) == (keys, :stays_low)
+  patch.plug(cord(keys, envelope, input: :gate, output: :gate))
+  expect blame(patch) == (keys, :no_key)
+  expect blame(patch, is_down: true) is none
+  turn(edit patch, envelope, :sustain, 0.0)
+  turn(edit patch, envelope, :decay, 0.05)
+  expect blame(patch, is_down: true) == (envelope, :spent)
+  turn(edit patch, 2, :depth, 0.0)
+  expect blame(patch) == (2, :turned_down(:depth))
+}
+
+test "a filter can take all of a tone" {
+  var patch = chain([:oscillator, :filter])
+  turn(edit patch, 2, :cutoff, 20.0)
+  expect blame(patch) == (2, :filtered_out)
+}
+
+test "a signal can reach the speaker and be too slow to hear" {
+  expect blame(chain([each(Kind.slow_wave, Kind.envelope), :mixer])) == (1, :not_a_sound)
+  var patch = chain([:oscillator])
+  sequencer = add(edit patch, :sequencer)
+  patch.plug(cord(sequencer, 1, input: :pitch, output: :pitch))
+  turn(edit patch, 1, :tune, -36.0)
+  for knob in [Knob.tempo, Knob.step_1, Knob.step_2] { turn(edit patch, sequencer, knob, knob.low) }
+  expect blame(patch) == (1, :too_deep)
+}
+
+test "feedback is blamed only if nothing else feeds the loop" {
+  var patch = chain([:mixer, :echo])
+  patch.plug(cord(2, 1, input: :a))
+  expect blame(patch) == (2, :empty_loop)
+  filter = add(edit patch, :filter)
+  patch.plug(cord(filter, 1, input: :c))
+  expect blame(patch) == (filter, :unplugged(:sound))
+}
+
+test "too much feedback jams a mixer" {
+  var patch = chain([:oscillator, :mixer, :filter])
+  patch.plug(cord(2, 2, input: :a))
+  patch.plug(cord(2, 2, input: :c))
+  expect blame(patch) == (2, :jammed)
+}
+
+test "a long echo with none of the direct sound is still on its way" {
+  var patch = chain([:oscillator, :echo])
+  turn(edit patch, 2, :blend, 100.0)
+  turn(edit patch, 2, :time, 1.0)
+  expect diagnose(patch, report_after(patch, 24_000, false))
+    is :silent(Finding { cause: :still_coming, .. })
+}
+
+test "in any patch, the trail runs unbroken from the speaker to a fault that's really there" (
+  seed: u32,
+) {
+  set_time_limit(120s)
+  patch = tangle(seed, most: 6)
+  :silent(finding) = diagnose(patch, report_after(patch, 19_200, seed % 2 == 0)) else return
+  var reached = speaker_id
+  for link in finding.trail {
+    expect patch.cords.has(link) and link.to.module == reached
+    reached = link.from.module
+  }
+
+  expect reached == finding.module
+  match finding.cause {
+    :unplugged(input) => expect patch.source_of(Inlet { module: reached, input }) is none
+    :turned_down(knob) => expect (patch.modules.get(reached)?.value(knob) else 100.0) <= 15.0
+    :empty_loop => expect finding.trail.any(link => link.to.module == reached)
+    else => {}
+  }
+}
