@@ -5,6 +5,7 @@ import ./state/player { Audio, BrowserAudio }
 import ./views/keyboard { Keyboard }
 import ./views/drawer { Drawer }
 import ./views/rack { Rack }
+import ./views/status { Status }
 import ./views/toolbar { Toolbar }
 
 with Audio = BrowserAudio {}
@@ -19,6 +20,7 @@ view Page() {
     <Drawer/>
     <Rack/>
     <footer class="desk">
+      <Status/>
       <Keyboard/>
     </footer>
     <tooltips.Tooltips delay={600ms}/>

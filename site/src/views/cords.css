@@ -6,3 +6,4 @@ path, polyline { fill: none; stroke: var(--tint); stroke-linejoin: round; }
 .plug { fill: var(--tint); stroke: var(--ink); stroke-width: 2; }
 .delay rect { fill: var(--bench); stroke: var(--tint); stroke-width: 1.5; }
 .delay text { fill: var(--plate); font-size: 12px; font-weight: 600; text-anchor: middle; }
+.dead .core { stroke: var(--alarm); stroke-dasharray: 3 9; stroke-opacity: 1; stroke-width: 9; }

@@ -2,6 +2,7 @@
 import ../board/curve { Curve, Rib, waveform }
 import ../board/layout { Jack, Point, center_of }
 import ../patch/patch { Cord, Outlet }
+import ../state/diagnosis
 import ../state/plugging
 import ../state/player
 import ../synth/probe { trace_length }
@@ -37,6 +38,7 @@ view PluggedCord(cord: Cord) {
 
   <g
     class="cord kind-{source.kind.name}"
+    class.dead={diagnosis.fault is some(fault) and fault.trail.has(cord)}
     role="img"
     aria-label="{from.name(patch)} to {to.name(patch)}{lateness}"
   >

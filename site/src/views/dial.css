@@ -20,3 +20,5 @@ circle { fill: var(--ink); }
 .pointer { stroke: var(--plate); stroke-width: 2.5; stroke-linecap: round; }
 .name { font-size: 12px; font-weight: 600; }
 .value { color: var(--faint-ink); font-size: 11px; font-variant-numeric: tabular-nums; }
+.dial.blamed circle { fill: #c62f2f; }
+.dial.playing circle { fill: color-mix(in oklab, var(--tint), black 30%); }

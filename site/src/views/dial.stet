@@ -1,7 +1,9 @@
 // A knob. It's dragged with a pointer, and a hidden slider serves the keyboard and screen readers.
-import ../patch/knobs { Knob }
+import ../patch/knobs { Knob, steps }
 import ../patch/patch { ModuleId }
+import ../state/diagnosis
 import ../state/editor
+import ../state/player
 
 const pixels_per_full_turn = 180.0
 
@@ -9,6 +11,8 @@ data Grip { pointer: Int, turn: F64, x: F64, y: F64 }
 
 pub view Dial(id: ModuleId, module_name: Str, knob: Knob, setting: F64) {
   var grip: Grip? = none
+
+  live is_playing = player.signals.steps.get(id) is some(step) and steps[step] == knob
 
   fn turn_to(turn: F64) { editor.slide(id, :turn(knob, knob.value_at(turn))) }
 
@@ -35,6 +39,8 @@ pub view Dial(id: ModuleId, module_name: Str, knob: Knob, setting: F64) {
 
   <div
     class="dial"
+    class.playing={@is_playing}
+    class.blamed={diagnosis.blames(id, :turned_down(knob))}
     on.pointerdown={grab(event)}
     on.pointermove={follow(event)}
     on.pointerup={let_go()}

@@ -15,3 +15,4 @@
 .choices button[aria-pressed="true"] { background: var(--ink); color: var(--tint); }
 button:focus-visible { outline: 2px solid var(--ink); outline-offset: 1px; }
 .window { height: 72px; padding: 0 10px; }
+.module.blamed { outline: 3px solid var(--alarm); outline-offset: 3px; box-shadow: 0 0 36px #ff6b6b66; }

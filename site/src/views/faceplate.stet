@@ -2,6 +2,7 @@
 import ../board/layout { area_of, sockets_of }
 import ../patch/kinds { Band, Shape, knobs_of }
 import ../patch/patch { Adjustment, Module, ModuleId }
+import ../state/diagnosis
 import ../state/editor
 import ../state/plugging
 import ./dial { Dial }
@@ -15,6 +16,7 @@ pub view Faceplate(id: ModuleId, module: Module) {
 
   <section
     class="module kind-{module.kind.name}"
+    class.blamed={diagnosis.fault?.module == id}
     aria-label={module.name()}
     style.left="{area.x}px"
     style.top="{area.y}px"

@@ -28,3 +28,4 @@ span {
 .outlet span { right: 30px; left: auto; padding: 0 7px; border-radius: 5px; background: var(--ink); color: var(--plate); }
 
 .jack.inviting { box-shadow: 0 0 0 1px white, 0 0 10px 3px #fff9; }
+.jack.blamed { --rim: var(--alarm); }

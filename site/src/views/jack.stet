@@ -1,5 +1,6 @@
 // A jack on the edge of a module.
 import ../board/layout { Jack, cord_between }
+import ../state/diagnosis
 import ../state/editor
 import ../state/plugging
 
@@ -17,6 +18,7 @@ pub view JackButton(jack: Jack, x: F64, y: F64) {
     class="plain jack"
     class.outlet={jack is :outlet(_)}
     class.inviting={plugging.anchor is some(anchor) and cord_between(anchor, jack) is not none}
+    class.blamed={jack is :inlet(inlet) and diagnosis.blames(inlet.module, :unplugged(inlet.input))}
     style.left="{x}px"
     style.top="{y}px"
     aria-label={jack.name(editor.current)}

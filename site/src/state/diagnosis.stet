@@ -1,0 +1,21 @@
+// What the page makes of the signals that it has measured.
+import ../explain/silence { Cause, Finding, diagnose }
+import ../patch/patch { ModuleId }
+import ../synth/report { speaker_outlet }
+import ../synth/speaker { knee, volume_limit }
+import ./player
+import ./plugging
+
+pub live verdict = diagnose(plugging.patch, player.signals)
+pub live is_at_limit = player.signals.levels(speaker_outlet).high > knee * volume_limit
+
+// A keyboard that's waiting to be played is explained too, but there's nothing wrong to point at.
+pub live fault: Finding? = if @verdict is :silent(finding) and finding.cause != :no_key {
+  finding
+} else {
+  none
+}
+
+pub fn blames(module: ModuleId, cause: Cause) -> Bool {
+  @fault is some(fault) and fault.module == module and fault.cause == cause
+}

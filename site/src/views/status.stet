@@ -1,0 +1,49 @@
+// Says whether the patch is sounding, and if it isn't, why.
+import ../explain/silence { Finding }
+import ../explain/wording { explain }
+import ../patch/patch { speaker_id }
+import ../state/diagnosis
+import ../state/player
+import ../state/plugging
+
+pub view Status() {
+  <section
+    class="verdict"
+    class.sounding={diagnosis.verdict == :sounding}
+    class.faulty={diagnosis.fault is not none}
+    role="status"
+  >
+    match diagnosis.verdict {
+      :sounding => <Sounding/>
+      :listening => <h2>"Listening…"</h2>
+      :silent(finding) => <Silent finding={finding}/>
+    }
+  </section>
+}
+
+view Sounding() {
+  <h2>"Signal at the speaker"</h2>
+  <p class="problem">
+    match player.switch {
+      :untouched => "Turn the sound on, or play a key, to hear it."
+      :on => "Your patch is playing."
+      :muted => "The sound is muted."
+      :unavailable => "This browser can't play the sound, but the cords still show it."
+    }
+  </p>
+  if diagnosis.is_at_limit {
+    <p class="remedy">"Its peaks are being held under the volume limit."</p>
+  }
+}
+
+view Silent(finding: Finding) {
+  patch = plugging.patch
+  module = patch.modules.get(finding.module) else return
+  words = explain(module, finding.cause)
+  passed = [speaker_id] + finding.trail.map(cord => cord.from.module)
+
+  <h2>"Silent"</h2>
+  <p class="trail">{passed.map(id => patch.name_of(id)).join(" ← ")}</p>
+  <p class="problem">{words.problem}</p>
+  <p class="remedy">{words.remedy}</p>
+}

@@ -1,0 +1,57 @@
+import test_tabs { BrowserTab, css, open_tab, wait }
+import ../state/player { Audio }
+import ./helpers { NoAudio, connect }
+
+with test_tabs, Audio = NoAudio {}
+
+fn verdict(tab: BrowserTab) -> List<Text> {
+  tab.set_frame_rate(10)
+  wait(1.3s)
+  tab.texts(css(".verdict p"))
+}
+
+test "a newcomer who follows each explanation gets her sound back" {
+  tab = open_tab("/")
+  expect verdict(tab) == ["Turn the sound on, or play a key, to hear it."]
+  tab.click("Add Amplifier")
+  connect(tab, "Amplifier out", "Speaker in")
+  expect verdict(tab)[..2] == ["Speaker ← Amplifier", "Amplifier has nothing in its “in”."]
+  connect(tab, "Oscillator out", "Amplifier in")
+  expect verdict(tab)[2] == "Plug an Envelope into its “level”, or turn up Open."
+  tab.click("Add Envelope")
+  connect(tab, "Envelope out", "Amplifier level in")
+  expect verdict(tab)[1] == "Envelope has nothing in its “gate”, so it never starts."
+  expect tab.texts(css(".module.blamed h2")) == ["Envelope"]
+  expect tab.attribute(css(".jack.blamed"), "aria-label") == "Envelope gate in"
+  expect tab.count(css(".cord.dead")) == 2 and tab.count(css(".dead.kind-oscillator")) == 0
+  connect(tab, "Keyboard gate out", "Envelope gate in")
+  expect verdict(tab) == [
+    "Speaker ← Amplifier ← Envelope ← Keyboard",
+    "Keyboard is waiting for a note.",
+    "Play a key, or press Hold.",
+  ]
+  expect tab.count(css(".blamed, .dead")) == 0
+  tab.key_down("a")
+  expect verdict(tab) == ["This browser can't play the sound, but the cords still show it."]
+}
+
+test "a fading note blames nothing on its way to silence" {
+  tab = open_tab("/")
+  for name in ["Amplifier", "Envelope"] { tab.click("Add {name}") }
+  connect(tab, "Keyboard gate out", "Envelope gate in")
+  connect(tab, "Envelope out", "Amplifier level in")
+  connect(tab, "Oscillator out", "Amplifier in")
+  connect(tab, "Amplifier out", "Speaker in")
+  tab.press("a")
+  always(() => tab.count(css(".blamed")) == 0, () => wait(2s))
+  expect tab.is_visible("Keyboard is waiting for a note.")
+}
+
+test "the volume is blamed at zero, and said to be limited at full" {
+  tab = open_tab("/")
+  tab.type("Speaker Volume", "0")
+  expect verdict(tab) == ["Speaker", "Speaker has its Volume knob at 0%.", "Turn it up."]
+  expect tab.texts(css(".dial.blamed .name")) == ["Volume"]
+  tab.type("Speaker Volume", "100")
+  expect verdict(tab)[1] == "Its peaks are being held under the volume limit."
+}
