@@ -1,6 +1,7 @@
-// Adding modules to the rack, and taking them off it.
+// Adding modules to the rack, laying them out and taking them off it.
 import ../board/layout { Point, area_of }
 import ../board/room { centered_on, free_place }
+import ../board/tidy { line_up }
 import ../patch/kinds { Kind }
 import ../patch/patch { ModuleId, Place, most_modules }
 import ./camera
@@ -29,3 +30,8 @@ fn put(kind: Kind, place: Place) {
 }
 
 pub fn remove(id: ModuleId) { editor.change((edit it) => it.remove(id)) }
+
+pub fn tidy_up() {
+  editor.change((edit it) => line_up(edit it))
+  camera.show_all()
+}

@@ -16,3 +16,6 @@
 button:focus-visible { outline: 2px solid var(--ink); outline-offset: 1px; }
 .window { height: 72px; padding: 0 10px; }
 .module.blamed { outline: 3px solid var(--alarm); outline-offset: 3px; box-shadow: 0 0 36px #ff6b6b66; }
+
+/* Knobs come out from under the cords when they're wanted. */
+.face:hover, .face:has(:focus-visible) { position: relative; z-index: 1; }

@@ -2,6 +2,7 @@
 import icons { Icon }
 import page
 import extra/gestures
+import ../state/arranging
 import ../state/camera
 import ../state/editor
 import ../state/plugging
@@ -29,7 +30,7 @@ pub view Rack() {
       }
       <Cords/>
     </div>
-    <ZoomButtons/>
+    <ViewButtons/>
   </main>
 }
 
@@ -51,8 +52,15 @@ view Bench() {
   ></div>
 }
 
-view ZoomButtons() {
+view ViewButtons() {
   <div class="zoom">
+    <button
+      class="ghost"
+      data-tip="Line the modules up from left to right"
+      on.click={arranging.tidy_up()}
+    >
+      "Tidy"
+    </button>
     <button class="ghost icon" aria-label="Zoom out" on.click={camera.zoom(0.8)}>
       <Icon name={icons.minus}/>
     </button>

@@ -1,5 +1,5 @@
 import test_tabs { BrowserTab, css, open_tab, wait }
-import ./helpers { shows_every_module }
+import ./helpers { connect, shows_every_module }
 
 with test_tabs
 
@@ -26,4 +26,15 @@ test "the rack is panned and zoomed, and Show all brings it back" {
   expect not shows_every_module(tab)
   tab.click("Show all")
   expect tab.bounding_box(speaker) == before
+}
+
+test "Tidy puts a new module between the two that it joins" {
+  tab = open_tab("/")
+  tab.click("Add Echo")
+  connect(tab, "Oscillator out", "Echo in")
+  connect(tab, "Echo out", "Speaker in")
+  tab.click("Tidy")
+  expect tab.bounding_box("Oscillator out").x < tab.bounding_box("Echo in").x
+  expect tab.bounding_box("Echo out").x < tab.bounding_box("Speaker in").x
+  expect shows_every_module(tab)
 }
