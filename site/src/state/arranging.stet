@@ -3,7 +3,7 @@ import ../board/layout { Point, area_of }
 import ../board/room { centered_on, free_place }
 import ../board/tidy { line_up }
 import ../patch/kinds { Kind }
-import ../patch/patch { ModuleId, Place, most_modules }
+import ../patch/patch { ModuleId, Patch, Place, most_modules }
 import ./camera
 import ./editor
 
@@ -30,6 +30,12 @@ fn put(kind: Kind, place: Place) {
 }
 
 pub fn remove(id: ModuleId) { editor.change((edit it) => it.remove(id)) }
+
+// Undo brings back the patch that this replaces.
+pub fn open(patch: Patch) {
+  editor.change((edit it) => it = patch)
+  camera.show_all()
+}
 
 pub fn tidy_up() {
   editor.change((edit it) => line_up(edit it))

@@ -56,3 +56,8 @@ pub fn shows_every_module(tab: BrowserTab) -> Bool {
       and rack.y <= box.y <= rack.y + rack.height - box.height
   })
 }
+
+pub fn open_example(tab: BrowserTab, title: Str) {
+  tab.click("Examples")
+  tab.click(title)
+}

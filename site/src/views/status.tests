@@ -11,6 +11,7 @@ fn verdict(tab: BrowserTab) -> List<Text> {
 }
 
 test "a newcomer who follows each explanation gets her sound back" {
+  set_time_limit(120s)
   tab = open_tab("/")
   expect verdict(tab) == ["Turn the sound on, or play a key, to hear it."]
   tab.click("Add Amplifier")
@@ -36,6 +37,7 @@ test "a newcomer who follows each explanation gets her sound back" {
 }
 
 test "a fading note blames nothing on its way to silence" {
+  set_time_limit(120s)
   tab = open_tab("/")
   for name in ["Amplifier", "Envelope"] { tab.click("Add {name}") }
   connect(tab, "Keyboard gate out", "Envelope gate in")

@@ -1,5 +1,8 @@
 // The bar along the top of the page.
 import icons { Icon }
+import widgets/menus
+import ../patch/examples
+import ../state/arranging
 import ../state/editor
 import ../state/player
 import ./glyphs { Glyph, shape_outline }
@@ -7,6 +10,7 @@ import ./glyphs { Glyph, shape_outline }
 pub view Toolbar() {
   <header>
     <h1><Glyph outline={shape_outline(:sine)}/><span>"Patch Cord Playground"</span></h1>
+    <ExampleMenu/>
     <button
       class="ghost icon"
       aria-label="Undo"
@@ -27,6 +31,21 @@ pub view Toolbar() {
     </button>
     <SoundButton/>
   </header>
+}
+
+view ExampleMenu() {
+  <menus.Menu class="ghost">
+    view label() {
+      "Examples"
+      <Icon name={icons.chevron_down}/>
+    }
+    <menus.MenuItem on.click={arranging.open(examples.one_tone())}>
+      "Start over with one tone"
+    </menus.MenuItem>
+    for example in examples.all {
+      <menus.MenuItem on.click={arranging.open(example.patch)}>{example.title}</menus.MenuItem>
+    }
+  </menus.Menu>
 }
 
 view SoundButton() {

@@ -1,0 +1,25 @@
+import ../board/layout { area_of }
+import ../synth/engine { Engine }
+import ../synth/notes { Playing }
+import ../synth/report { speaker_outlet }
+import ./schedule { Schedule }
+
+test "every example is loud enough, and uses all of its modules" {
+  patch = all[each(0..all.size)].patch
+  var engine = Engine(), block = List.filled(24_000, F32(0.0))
+  engine.playing = Playing { is_down: true }
+  engine.load(patch)
+  engine.fill(edit block)
+  expect 0.2 < engine.report().levels(speaker_outlet).loudness < 0.8
+  for id, _ in patch.modules {
+    expect id == speaker_id or patch.cords.any(cord => cord.from.module == id)
+  }
+}
+
+test "no example has one module on top of another" {
+  areas = all[each(0..all.size)].patch.modules.map((_, it) => area_of(it.kind, it.place))
+  for area in areas { expect areas.count(other => other.overlaps(area)) == 1 }
+}
+
+expect all.filter(it => Schedule.of(it.patch).delayed.size > 0).map(it => it.title)
+  == ["Feedback beast"]

@@ -1,0 +1,22 @@
+import test_tabs { css, open_tab, wait }
+import ./helpers { cord_count, module_names, open_example, shows_every_module }
+
+with test_tabs
+
+test "an example opens in view, and Undo brings back the patch that it replaced" {
+  tab = open_tab("/")
+  tab.click("Add Folder")
+  open_example(tab, "Acid line")
+  expect cord_count(tab) == 7 and shows_every_module(tab)
+  tab.click("Undo")
+  expect module_names(tab) == ["Speaker", "Keyboard", "Oscillator", "Folder"]
+}
+
+test "a sequencer lights the step that it's playing" {
+  tab = open_tab("/")
+  open_example(tab, "Acid line")
+
+  // At 200 beats a minute, each step lasts 150 ms.
+  wait(380ms)
+  expect tab.texts(css(".dial.playing .name")) == ["Step 3"]
+}
