@@ -56,6 +56,9 @@
   }
 }
 
+/* Notices stay clear of the piano. */
+.toasts { --toasts-inset: 60px 12px auto auto; }
+
 .glyph {
   flex: none;
   width: 24px;

@@ -1,3 +1,4 @@
+import widgets/toasts
 import widgets/tooltips
 import ./state/commands
 import ./state/keys
@@ -23,6 +24,7 @@ view Page() {
       <Status/>
       <Keyboard/>
     </footer>
+    <toasts.ToastList/>
     <tooltips.Tooltips delay={600ms}/>
   </div>
 }

@@ -58,7 +58,7 @@ pub type Patch { pub readonly modules: Map<ModuleId, Module>, pub readonly cords
   claim @modules.has(speaker_id)
   claim every id, module in @modules { (module.kind == :speaker) == (id == speaker_id) }
 
-Patch is Json
+pub Patch is Json
 
 fn has_outlet(modules: Map<ModuleId, Module>, outlet: Outlet) -> Bool {
   module = modules.get(outlet.module) else return false

@@ -1,16 +1,17 @@
 // The patch that's being worked on, and its history.
 import extra/undo { History }
-import ../patch/examples
 import ../patch/knobs { Knob }
 import ../patch/patch { Adjustment, ModuleId, Patch }
+import ./keeping
 
-pub var current = examples.one_tone()
+pub var current = keeping.last_saved()
 
 var history = History<Patch>.new()
 
 // The knob that's being turned, or with no knob the module that's being moved.
 var sliding: (ModuleId, Knob?)? = none
 
+pub live is_sliding = @sliding is not none
 pub live can_undo = @history.can_undo()
 pub live can_redo = @history.can_redo()
 

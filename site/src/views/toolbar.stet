@@ -4,6 +4,7 @@ import widgets/menus
 import ../patch/examples
 import ../state/arranging
 import ../state/editor
+import ../state/keeping
 import ../state/player
 import ./glyphs { Glyph, shape_outline }
 
@@ -28,6 +29,14 @@ pub view Toolbar() {
       on.click={editor.step_forward()}
     >
       <Icon name={icons.redo_2}/>
+    </button>
+    <button
+      class="ghost icon"
+      aria-label="Copy a link to this patch"
+      data-tip="Copy a link to this patch"
+      on.click={keeping.share()}
+    >
+      <Icon name={icons.link}/>
     </button>
     <SoundButton/>
   </header>

@@ -1,0 +1,52 @@
+// Keeps the patch between visits, and passes it to others in a link.
+import browser
+import router
+import storage
+import widgets/toasts
+import ../patch/examples
+import ../patch/link
+import ../patch/patch { Patch }
+import ./arranging
+import ./editor
+
+live saved = storage.slot("patch", examples.one_tone())
+
+// The patch as it was last saved or opened. Only a change to it is saved, so that merely following
+// someone's link doesn't replace a person's own work.
+var unchanged: Patch = @saved.value
+
+pub fn last_saved() -> Patch { @saved.value }
+
+task save {
+  restart on editor.current, editor.is_sliding
+
+  if editor.current == @unchanged { return }
+  if editor.is_sliding { await sleep(250ms) }
+  @unchanged = editor.current
+  @saved.set(editor.current)
+  if not router.fragment().is_empty() { router.replace("/") }
+}
+
+task open_link {
+  restart on router.fragment()
+
+  if router.fragment().is_empty() { return }
+  patch = link.from_fragment(router.fragment()) else return toasts.show(
+    "That link doesn't hold a patch. It may have been cut short.",
+    kind: :error,
+  )
+
+  @unchanged = patch
+  arranging.open(patch)
+}
+
+pub action share() {
+  skip if running
+
+  if await Clipboard.write("{window.location.origin}/#{link.to_fragment(editor.current)}") {
+    toasts.show("A link to this patch has been copied.", kind: :success)
+  } else {
+    router.replace("/#{link.to_fragment(editor.current)}")
+    toasts.show("The link couldn't be copied, so it's in the address bar.")
+  }
+}

@@ -1,0 +1,40 @@
+import test_tabs { open_tab, wait }
+import ../views/helpers { connect, has_cord, knob_values, module_names, open_example }
+
+with test_tabs
+
+test "a patch is as it was left after a reload" {
+  tab = open_tab("/")
+  connect(tab, "Oscillator out", "Oscillator wobble in")
+  tab.type("Speaker Volume", "25")
+  wait(300ms)
+  tab.reload()
+  expect has_cord(tab, "Oscillator out to Oscillator wobble in, one sample late")
+  expect knob_values(tab, "Speaker") == ["25%"]
+}
+
+test "a friend's link replaces the saved patch only once it's changed" {
+  friend = open_tab("/", browser: "friend")
+  friend.click("Add Echo")
+  friend.click("Copy a link to this patch")
+  copied = friend.copied() else ""
+  address = "/#{copied.cut('#').1 else ""}"
+
+  own = open_tab("/")
+  own.click("Add Noise")
+  visit = open_tab(address)
+  own.reload()
+  expect module_names(visit)[3..] == ["Echo"] and module_names(own)[3..] == ["Noise"]
+  visit.click("Add Mixer")
+  visit.reload()
+  expect module_names(visit)[3..] == ["Echo", "Mixer"] and visit.address() == "/"
+}
+
+test "a broken link or a damaged save leaves a patch that works" {
+  tab = open_tab("/#eyJtb2R1")
+  expect tab.is_visible("That link doesn't hold a patch. It may have been cut short.")
+  tab.click("Add Noise")
+  tab.store(:local, "patch", `{"modules":[],"cords":[]}`)
+  tab.reload()
+  expect module_names(tab) == ["Speaker", "Keyboard", "Oscillator"]
+}
