@@ -59,6 +59,13 @@
 /* Notices stay clear of the piano. */
 .toasts { --toasts-inset: 60px 12px auto auto; }
 
+/* The tour points at whatever its next step needs. */
+.suggested { outline: 2px solid white; animation: beckon 0.9s ease-in-out infinite alternate; }
+
+@keyframes beckon { to { outline-color: #fff3; } }
+
+@media (prefers-reduced-motion) { .suggested { animation: none; } }
+
 .glyph {
   flex: none;
   width: 24px;

@@ -3,6 +3,7 @@ import widgets/tooltips
 import ./state/commands
 import ./state/keys
 import ./state/player { Audio, BrowserAudio }
+import ./views/guide { Guide }
 import ./views/keyboard { Keyboard }
 import ./views/drawer { Drawer }
 import ./views/rack { Rack }
@@ -19,6 +20,7 @@ view Page() {
   >
     <Toolbar/>
     <Drawer/>
+    <Guide/>
     <Rack/>
     <footer class="desk">
       <Status/>

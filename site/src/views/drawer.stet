@@ -2,6 +2,7 @@
 import extra/sortable/dragging
 import ../patch/kinds { Family, Kind }
 import ../state/arranging
+import ../state/coach
 import ./glyphs { Glyph, kind_outline }
 
 pub view Drawer() {
@@ -30,6 +31,7 @@ pub view Drawer() {
       for kind in Kind.all.filter(kind => kind.family == family) {
         <button
           class="plain item kind-{kind.name}"
+          class.suggested={coach.asked_for == some(:add(kind))}
           aria-label="Add {kind.label}"
           disabled={arranging.is_full}
           on.pointerdown={@drag.begin(kind, event.handle)}

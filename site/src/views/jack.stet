@@ -1,5 +1,6 @@
 // A jack on the edge of a module.
 import ../board/layout { Jack, cord_between }
+import ../state/coach
 import ../state/diagnosis
 import ../state/editor
 import ../state/plugging
@@ -19,6 +20,7 @@ pub view JackButton(jack: Jack, x: F64, y: F64) {
     class.outlet={jack is :outlet(_)}
     class.inviting={plugging.anchor is some(anchor) and cord_between(anchor, jack) is not none}
     class.blamed={jack is :inlet(inlet) and diagnosis.blames(inlet.module, :unplugged(inlet.input))}
+    class.suggested={coach.asked_for is some(step) and step.points_to(editor.current, jack)}
     style.left="{x}px"
     style.top="{y}px"
     aria-label={jack.name(editor.current)}

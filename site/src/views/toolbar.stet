@@ -3,6 +3,7 @@ import icons { Icon }
 import widgets/menus
 import ../patch/examples
 import ../state/arranging
+import ../state/coach
 import ../state/editor
 import ../state/keeping
 import ../state/player
@@ -43,14 +44,17 @@ pub view Toolbar() {
 }
 
 view ExampleMenu() {
+  fn start_over() {
+    arranging.open(examples.one_tone())
+    coach.show_tour(true)
+  }
+
   <menus.Menu class="ghost">
     view label() {
       "Examples"
       <Icon name={icons.chevron_down}/>
     }
-    <menus.MenuItem on.click={arranging.open(examples.one_tone())}>
-      "Start over with one tone"
-    </menus.MenuItem>
+    <menus.MenuItem on.click={start_over()}>"Start over with one tone"</menus.MenuItem>
     for example in examples.all {
       <menus.MenuItem on.click={arranging.open(example.patch)}>{example.title}</menus.MenuItem>
     }

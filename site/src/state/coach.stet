@@ -1,0 +1,26 @@
+// What the bar above the rack has to say.
+import storage
+import ../explain/tour { Step, next_step }
+import ../patch/examples
+import ./editor
+
+pub type Advice = caption(title: Text, words: Text) | lesson(index: Int, step: Step) | finished
+
+live shows_tour = storage.slot("shows_tour", true)
+
+// An example keeps its caption for as long as it keeps its wiring.
+live example = examples.all.first_where(it => it.patch.cords == editor.current.cords)
+
+pub live advice: Advice? = if @example is some(example) {
+  Advice.caption(example.title, example.caption)
+} else if not @shows_tour.value {
+  none
+} else if next_step(editor.current) is some((index, step)) {
+  Advice.lesson(index, step)
+} else {
+  Advice.finished
+}
+
+pub live asked_for: Step? = if @advice is some(:lesson(_, step)) { step } else { none }
+
+pub fn show_tour(is_shown: Bool) { @shows_tour.set(is_shown) }

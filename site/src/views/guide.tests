@@ -1,0 +1,50 @@
+import test_tabs { BrowserTab, css, open_tab, wait }
+import ./helpers { open_example }
+
+with test_tabs
+
+fn instruction(tab: BrowserTab) -> Text { tab.texts(css(".guide p"))[0] }
+
+fn take_suggested_module(tab: BrowserTab) { tab.click(css("aside .suggested")) }
+
+fn join_suggested_jacks(tab: BrowserTab) {
+  tab.drag(css(".jack.suggested.outlet"), css(".jack.suggested:not(.outlet)"))
+}
+
+test "doing what the tour points at builds a synthesizer that plays" {
+  set_time_limit(120s)
+  tab = open_tab("/")
+  expect instruction(tab) == "Take the Slow wave from the drawer."
+  take_suggested_module(tab)
+  expect instruction(tab) == "Drag a cord from the Slow wave's “out” to the Oscillator's “wobble”."
+  join_suggested_jacks(tab)
+  tab.type("Oscillator Wobble", "30")
+  expect tab.is_visible("2 of 4")
+  for lesson in ["filter", "amplifier", "envelope"] {
+    take_suggested_module(tab)
+    join_suggested_jacks(tab)
+    join_suggested_jacks(tab)
+    if lesson == "filter" { tab.type("Filter Cutoff", "60") }
+  }
+
+  join_suggested_jacks(tab)
+  expect instruction(tab) == "Play a note, and drag the Filter's Ring knob up and down."
+  tab.type("Filter Ring", "60")
+  expect tab.is_visible("You've built a synthesizer") and tab.count(css(".delay")) == 1
+  tab.click("Hold")
+  wait(100ms)
+  expect tab.is_visible("Signal at the speaker")
+  tab.click("Undo")
+  expect tab.is_visible("4 of 4")
+}
+
+test "a hidden tour stays hidden until she starts over, but examples keep their captions" {
+  tab = open_tab("/")
+  tab.click("Hide the tour")
+  tab.reload()
+  expect tab.count(css(".guide, .suggested")) == 0
+  open_example(tab, "North wind")
+  expect tab.texts(css(".guide h2")) == ["North wind"]
+  open_example(tab, "Start over with one tone")
+  expect tab.is_visible("1 of 4")
+}
