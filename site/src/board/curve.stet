@@ -6,17 +6,22 @@ import ./layout { Point, center_of }
 pub data Curve { start: Point, leaving: Point, arriving: Point, end: Point }
 
 pub fn Curve.hanging(start: Point, end: Point) -> Curve {
-  // A cord that runs backward swings low, to pass under its modules.
-  backward = ((start.x - end.x + 30.0) / 200.0).clamp(0.0, 1.0)
+  // A cord that runs backward swings low, to pass under its modules. If one of those is well above
+  // the other, it winds through the gap between them instead.
+  backward = ((start.x - end.x + 30.0) / 130.0).clamp(0.0, 1.0)
+  winding = backward * (((start.y - end.y).abs() - 130.0) / 70.0).clamp(0.0, 1.0)
+  gap = min(start.y, end.y) + 50.0
   reach = (start.distance_to(end) * 0.35).clamp(20.0, 150.0) + 70.0 * backward
   sag = min((end.x - start.x).abs() * 0.16, 50.0) + 110.0 * backward
   Curve {
     start,
-    leaving: Point { x: start.x + reach, y: start.y + sag },
-    arriving: Point { x: end.x - reach, y: end.y + sag },
+    leaving: Point { x: start.x + reach, y: blend(start.y + sag, gap, winding) },
+    arriving: Point { x: end.x - reach, y: blend(end.y + sag, gap, winding) },
     end,
   }
 }
+
+fn blend(from: F64, to: F64, amount: F64) -> F64 { from + (to - from) * amount }
 
 pub fn curves_of(patch: Patch) -> List<Curve> {
   patch.cords.filter_map(cord => {
@@ -45,7 +50,7 @@ pub data Rib { rest: Point, swing: Point }
 // Every cord has the same spacing, so a higher tone looks tighter whichever cord it's in. Only a
 // cord that's too long for its trace is stretched.
 const rib_spacing = 1.5
-const full_swing = 12.0
+const full_swing = 16.0
 const taper_length = 22.0
 const pieces = 96
 
@@ -53,7 +58,7 @@ pub fn Curve.ribs(self, most: Size) -> List<Rib> {
   corners = List.filled_by(pieces + 1, at => @at(F64(at) / F64(pieces)))
   lengths = List.filled_by(pieces, at => corners[at].distance_to(corners[at + 1]))
   whole = lengths.sum()
-  spacing = max(rib_spacing, whole / F64(most))
+  spacing = max(rib_spacing, (whole - 0.5) / F64(most - 1))
   var ribs = List<Rib>(), passed = 0.0
   for at, length in lengths {
     while ribs.size < most and F64(ribs.size) * spacing < passed + length {

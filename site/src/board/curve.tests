@@ -11,8 +11,8 @@ fn level(from: F64, to: F64) -> Curve {
 test "a signal is drawn across the cord, with high above and low below" {
   trace = [0.0, 1.0, -0.5, 4.0]
   expect waveform(level(0.0, 300.0).ribs(400)[100..104], trace)
-    == "1500,1000 1515,880 1530,1060 1545,790 "
-  expect waveform(level(300.0, 0.0).ribs(400)[100..102], trace) == "1500,1000 1485,880 "
+    == "1500,1000 1515,840 1530,1080 1545,720 "
+  expect waveform(level(300.0, 0.0).ribs(400)[100..102], trace) == "1500,1000 1485,840 "
 }
 
 test "a waveform runs from jack to jack, wherever they are" (x: i16, y: i16) {
@@ -20,5 +20,5 @@ test "a waveform runs from jack to jack, wherever they are" (x: i16, y: i16) {
   ribs = Curve.hanging(start, end).ribs(400)
   expect 2 <= ribs.size <= 400
   expect waveform(ribs[..1], [1.0]) == "0,0 "
-  expect ribs[ribs.size - 1].rest.distance_to(end) < 3.0 + start.distance_to(end) / 390.0
+  expect ribs[ribs.size - 1].rest.distance_to(end) < 3.0
 }

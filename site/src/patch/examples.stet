@@ -49,14 +49,14 @@ pub fn one_tone() -> Patch {
 }
 
 fn brass_lead() -> Patch {
-  var sketch = Sketch(1130, 0)
+  var sketch = Sketch(1240, 0)
   keys = sketch.add(:keyboard, 0, 330, knobs: [(:glide, 0.06)])
   upper = sketch.add(:oscillator, 270, 0, shape: :saw, knobs: [(:tune, -12.0), (:fine, 8.0)])
   lower = sketch.add(:oscillator, 270, 232, shape: :saw, knobs: [(:tune, -12.0), (:fine, -8.0)])
   mixer = sketch.add(:mixer, 560, 30)
   filter = sketch.add(:filter, 850, 0, knobs: [(:cutoff, 260.0), (:sweep, 65.0)])
   envelope = sketch.add(:envelope, 600, 380, knobs: [(:attack, 0.07), (:sustain, 70.0)])
-  amplifier = sketch.add(:amplifier, 1070, 320)
+  amplifier = sketch.add(:amplifier, 1120, 350)
   sketch.wire(keys, upper, :pitch, output: :pitch)
   sketch.wire(keys, lower, :pitch, output: :pitch)
   sketch.wire(keys, envelope, :gate, output: :gate)
@@ -89,10 +89,10 @@ fn rubber_mallets() -> Patch {
 fn acid_line() -> Patch {
   var sketch = Sketch(1230, 0)
   keys = sketch.add(:keyboard, 0, 0)
-  sequencer = sketch.add(:sequencer, 20, 290, knobs: [(:tempo, 200.0)])
+  sequencer = sketch.add(:sequencer, 60, 310, knobs: [(:tempo, 200.0)])
   tone = sketch.add(:oscillator, 400, 0, shape: :saw, knobs: [(:tune, -24.0)])
   envelope =
-    sketch.add(:envelope, 440, 380, knobs: [(:attack, 0.003), (:sustain, 0.0), (:release, 0.2)])
+    sketch.add(:envelope, 500, 400, knobs: [(:attack, 0.003), (:sustain, 0.0), (:release, 0.2)])
   filter =
     sketch.add(:filter, 740, 40, knobs: [(:cutoff, 200.0), (:resonance, 68.0), (:sweep, 62.0)])
   echo = sketch.add(:echo, 990, 370, knobs: [(:time, 0.225), (:blend, 25.0)])

@@ -2,7 +2,7 @@
 path, polyline { fill: none; stroke: var(--tint); stroke-linejoin: round; }
 .sleeve { stroke: color-mix(in oklab, var(--tint) 18%, var(--bench)); stroke-opacity: 0.8; stroke-width: 13; }
 .core { stroke-opacity: 0.25; stroke-width: 1; }
-.waveform { stroke-width: 22; }
+.waveform { stroke-width: 26; }
 .plug { fill: var(--tint); stroke: var(--ink); stroke-width: 2; }
 .delay rect { fill: var(--bench); stroke: var(--tint); stroke-width: 1.5; }
 .delay text { fill: var(--plate); font-size: 12px; font-weight: 600; text-anchor: middle; }
