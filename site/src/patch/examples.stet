@@ -38,11 +38,12 @@ pub const all: List<Example> = [
   },
 ]
 
-// Where a newcomer starts.
-pub fn one_tone() -> Patch {
-  var sketch = Sketch(840, 0)
+// Where a newcomer starts. For a narrow screen, it's folded into two rows.
+pub fn one_tone(is_narrow: Bool = false) -> Patch {
+  (speaker_x, tone_x, tone_y) = if is_narrow { (320.0, 20.0, 230.0) } else { (840.0, 360.0, 0.0) }
+  var sketch = Sketch(speaker_x, 0)
   keys = sketch.add(:keyboard, 0, 0)
-  tone = sketch.add(:oscillator, 360, 0, shape: :triangle)
+  tone = sketch.add(:oscillator, tone_x, tone_y, shape: :triangle)
   sketch.wire(keys, tone, :pitch, output: :pitch)
   sketch.wire(tone, speaker_id, :sound)
   sketch.patch

@@ -13,9 +13,11 @@ live saved = storage.slot("patch", examples.one_tone())
 
 // The patch as it was last saved or opened. Only a change to it is saved, so that merely following
 // someone's link doesn't replace a person's own work.
-var unchanged: Patch = @saved.value
+var unchanged: Patch = last_saved()
 
-pub fn last_saved() -> Patch { @saved.value }
+pub fn last_saved() -> Patch { @saved.found else first_patch() }
+
+pub fn first_patch() -> Patch { examples.one_tone(is_narrow: Window.size().0 < 600) }
 
 task save {
   restart on editor.current, editor.is_sliding

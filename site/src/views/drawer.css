@@ -22,5 +22,6 @@ small { display: block; color: var(--muted-foreground); font-size: 12px; line-he
   aside { display: flex; width: auto; padding: 2px 4px; border-right: 0; border-bottom: 1px solid var(--seam); }
   h2, small { display: none; }
   p { flex: none; }
+  .suggested { order: -1; outline-offset: -2px; }
   .item { flex: none; gap: 6px; width: auto; }
 }

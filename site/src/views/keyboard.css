@@ -28,5 +28,6 @@
 @media (width < 600px) {
   .keyboard { flex-direction: column; gap: 4px; height: 128px; }
   .controls { display: flex; justify-content: space-between; }
+  .key { font-size: 0; }
   .controls button { min-height: 32px; padding-block: 0; }
 }

@@ -1,4 +1,4 @@
-import test_tabs { BrowserTab, css, open_tab, wait }
+import test_tabs { BrowserTab, css, open_blank_tab, open_tab, wait }
 import ./helpers { connect, shows_every_module }
 
 with test_tabs
@@ -37,4 +37,11 @@ test "Tidy puts a new module between the two that it joins" {
   expect tab.bounding_box("Oscillator out").x < tab.bounding_box("Echo in").x
   expect tab.bounding_box("Echo out").x < tab.bounding_box("Speaker in").x
   expect shows_every_module(tab)
+}
+
+test "on a phone, the first patch is large enough to touch" {
+  tab = open_blank_tab()
+  tab.resize(390, 800)
+  tab.visit("/")
+  expect shows_every_module(tab) and tab.bounding_box("Speaker in").width > 18.0
 }

@@ -45,7 +45,7 @@ pub view Toolbar() {
 
 view ExampleMenu() {
   fn start_over() {
-    arranging.open(examples.one_tone())
+    arranging.open(keeping.first_patch())
     coach.show_tour(true)
   }
 
