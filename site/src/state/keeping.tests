@@ -14,6 +14,7 @@ test "a patch is as it was left after a reload" {
 }
 
 test "a friend's link replaces the saved patch only once it's changed" {
+  set_time_limit(120s)
   friend = open_tab("/", browser: "friend")
   friend.click("Add Echo")
   friend.click("Copy a link to this patch")

@@ -8,6 +8,7 @@ import ../state/editor
 import ../state/keeping
 import ../state/player
 import ./glyphs { Glyph, shape_outline }
+import ./help { HelpButton }
 
 pub view Toolbar() {
   <header>
@@ -39,6 +40,7 @@ pub view Toolbar() {
     >
       <Icon name={icons.link}/>
     </button>
+    <HelpButton/>
     <SoundButton/>
   </header>
 }

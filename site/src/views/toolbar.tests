@@ -20,3 +20,13 @@ test "a sequencer lights the step that it's playing" {
   wait(380ms)
   expect tab.texts(css(".dial.playing .name")) == ["Step 3"]
 }
+
+test "the help lists the shortcuts, and they work once it's closed" {
+  tab = open_tab("/")
+  tab.click("Add Echo")
+  tab.click("Help")
+  expect tab.is_visible("Hold the last note")
+  tab.press("escape")
+  tab.press("ctrl+z")
+  expect module_names(tab).size == 3
+}

@@ -1,0 +1,58 @@
+// The button that opens a page of help.
+import icons { Icon }
+import widgets/dialog
+import widgets/shortcuts
+import ../state/commands
+
+pub view HelpButton() {
+  var is_open = false
+
+  <button class="ghost icon" aria-label="Help" data-tip="Help" on.click={@is_open = true}>
+    <Icon name={icons.info}/>
+  </button>
+  if @is_open {
+    <dialog.Dialog class="help" aria-label="How it works" on.close={@is_open = false}>
+      <div class="heading">
+        <h2>"How it works"</h2>
+        <button class="ghost icon" aria-label="Close" on.click={@is_open = false}>
+          <Icon name={icons.x}/>
+        </button>
+      </div>
+      <Topics/>
+    </dialog.Dialog>
+  }
+}
+
+view Topics() {
+  <div class="topics">
+    <div>
+      <h3>"Patching"</h3>
+      <p>
+        "Signals leave a module on the right, and enter on the left. "
+        "Drag from one jack to another, or click them in turn."
+      </p>
+      <p>
+        "An input holds one cord, and an output feeds any number. "
+        "To remove a cord, pull it from its input and drop it."
+      </p>
+      <p>"Drag a knob up or down to turn it. A double click resets it."</p>
+      <h3>"Reading a cord"</h3>
+      <p>
+        "A slow signal travels along its cord. "
+        "A sound is too quick for that, so you see a still picture of it. Taller is louder."
+      </p>
+      <p>
+        "The modules run 48,000 times a second, in the order of the numbers in their corners. "
+        "In a loop something has to go first, so one cord is marked “1 sample late”."
+      </p>
+    </div>
+    <div>
+      <h3>"Keys"</h3>
+      <p>
+        "The row from A to L plays the white notes, and the row above it plays the black ones. "
+        "On a jack, Enter picks up a cord or plugs it in, and Delete empties an input."
+      </p>
+      <shortcuts.Sheet commands={commands.all}/>
+    </div>
+  </div>
+}
