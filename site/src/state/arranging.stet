@@ -1,4 +1,4 @@
-// Adding modules to the rack, laying them out and taking them off it.
+// The changes that add, remove or rearrange modules, after which the view may have to follow.
 import ../board/layout { Point, area_of }
 import ../board/room { centered_on, free_place }
 import ../board/tidy { line_up }
@@ -35,6 +35,16 @@ pub fn remove(id: ModuleId) { editor.change((edit it) => it.remove(id)) }
 pub fn open(patch: Patch) {
   editor.change((edit it) => it = patch)
   camera.show_all()
+}
+
+pub fn undo() {
+  editor.step_back()
+  camera.keep_all_in_view()
+}
+
+pub fn redo() {
+  editor.step_forward()
+  camera.keep_all_in_view()
 }
 
 pub fn tidy_up() {

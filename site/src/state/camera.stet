@@ -2,7 +2,7 @@
 import page { Rect }
 import extra/gestures { Motion, Placement }
 import ../board/framing { least_scale, most_scale, showing_all }
-import ../board/layout { Area, Point }
+import ../board/layout { Area, Point, area_of }
 import ./editor
 
 pub var placement = Placement {}
@@ -32,6 +32,11 @@ pub fn show_all() {
 
 pub fn bring_into_view(area: Area) {
   if not @visible.covers(area) { show_all() }
+}
+
+pub fn keep_all_in_view() {
+  if @is_chosen { return }
+  for _, module in editor.current.modules { bring_into_view(area_of(module.kind, module.place)) }
 }
 
 pub fn follow(motion: Motion) {

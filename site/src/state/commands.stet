@@ -1,6 +1,6 @@
 // The keyboard shortcuts. The piano has the two rows of letters above these.
 import widgets/shortcuts { Command, Listener }
-import ./editor
+import ./arranging
 import ./keys
 import ./player
 import ./plugging
@@ -34,7 +34,7 @@ fn run(deed: Deed) {
     :hold => keys.toggle_hold()
     :mute => player.toggle()
     :let_go => plugging.cancel()
-    :undo => editor.step_back()
-    :redo => editor.step_forward()
+    :undo => arranging.undo()
+    :redo => arranging.redo()
   }
 }

@@ -37,6 +37,8 @@ test "Tidy puts a new module between the two that it joins" {
   expect tab.bounding_box("Oscillator out").x < tab.bounding_box("Echo in").x
   expect tab.bounding_box("Echo out").x < tab.bounding_box("Speaker in").x
   expect shows_every_module(tab)
+  tab.click("Undo")
+  expect shows_every_module(tab)
 }
 
 test "on a phone, the first patch is large enough to touch" {

@@ -19,7 +19,7 @@ pub view Toolbar() {
       aria-label="Undo"
       data-tip="Undo"
       disabled={not editor.can_undo}
-      on.click={editor.step_back()}
+      on.click={arranging.undo()}
     >
       <Icon name={icons.undo_2}/>
     </button>
@@ -28,7 +28,7 @@ pub view Toolbar() {
       aria-label="Redo"
       data-tip="Redo"
       disabled={not editor.can_redo}
-      on.click={editor.step_forward()}
+      on.click={arranging.redo()}
     >
       <Icon name={icons.redo_2}/>
     </button>
