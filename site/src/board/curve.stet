@@ -10,7 +10,7 @@ pub fn Curve.hanging(start: Point, end: Point) -> Curve {
   // the other, it winds through the gap between them instead.
   backward = ((start.x - end.x + 30.0) / 130.0).clamp(0.0, 1.0)
   winding = backward * (((start.y - end.y).abs() - 130.0) / 70.0).clamp(0.0, 1.0)
-  gap = min(start.y, end.y) + 50.0
+  gap = min(start.y, end.y) + 80.0
   reach = (start.distance_to(end) * 0.35).clamp(20.0, 150.0) + 70.0 * backward
   sag = min((end.x - start.x).abs() * 0.16, 50.0) + 110.0 * backward
   Curve {

@@ -93,7 +93,7 @@ fn acid_line() -> Patch {
   sequencer = sketch.add(:sequencer, 60, 310, knobs: [(:tempo, 200.0)])
   tone = sketch.add(:oscillator, 400, 0, shape: :saw, knobs: [(:tune, -24.0)])
   envelope =
-    sketch.add(:envelope, 500, 400, knobs: [(:attack, 0.003), (:sustain, 0.0), (:release, 0.2)])
+    sketch.add(:envelope, 470, 400, knobs: [(:attack, 0.003), (:sustain, 0.0), (:release, 0.2)])
   filter =
     sketch.add(:filter, 740, 40, knobs: [(:cutoff, 200.0), (:resonance, 68.0), (:sweep, 62.0)])
   echo = sketch.add(:echo, 990, 370, knobs: [(:time, 0.225), (:blend, 25.0)])

@@ -9,6 +9,10 @@ import ./plugging
 pub live verdict = diagnose(plugging.patch, player.signals)
 pub live is_at_limit = player.signals.levels(speaker_outlet).high > knee * volume_limit
 
+pub live has_keyboard = plugging.patch.cords.any(cord => {
+  plugging.patch.modules.get(cord.from.module)?.kind == some(:keyboard)
+})
+
 // A keyboard that's waiting to be played is explained too, but there's nothing wrong to point at.
 pub live fault: Finding? = if @verdict is :silent(finding) and finding.cause != :no_key {
   finding

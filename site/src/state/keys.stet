@@ -19,7 +19,11 @@ pub fn press(finger: Finger, key_number: Int) {
 }
 
 pub fn lift(finger: Finger) { @hands.lift(finger) }
-pub fn toggle_hold() { @hands.is_holding = not @hands.is_holding }
+
+pub fn toggle_hold() {
+  @hands.is_holding = not @hands.is_holding
+  player.wake()
+}
 
 pub fn shift_octave(by: Int) {
   @octave = (@octave + by).clamp(lowest_octave, highest_octave)

@@ -1,7 +1,8 @@
 import test_tabs { BrowserTab, css, open_tab, wait }
-import ./helpers { open_example }
+import ../state/player { Audio }
+import ./helpers { NoAudio, open_example }
 
-with test_tabs
+with test_tabs, Audio = NoAudio {}
 
 fn instruction(tab: BrowserTab) -> Text { tab.texts(css(".guide p"))[0] }
 

@@ -31,6 +31,9 @@ view Sounding() {
       :unavailable => "This browser can't play the sound, but the cords still show it."
     }
   </p>
+  if not diagnosis.has_keyboard {
+    <p class="remedy">"No Keyboard is plugged in, so the keys won't change it."</p>
+  }
   if diagnosis.is_at_limit {
     <p class="remedy">"Its peaks are being held under the volume limit."</p>
   }

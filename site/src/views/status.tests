@@ -57,3 +57,9 @@ test "the volume is blamed at zero, and said to be limited at full" {
   tab.type("Speaker Volume", "100")
   expect verdict(tab)[1] == "Its peaks are being held under the volume limit."
 }
+
+test "the page says so when the keys can't affect the sound" {
+  tab = open_tab("/")
+  tab.press_in("Oscillator pitch in", "delete")
+  expect verdict(tab)[1] == "No Keyboard is plugged in, so the keys won't change it."
+}
