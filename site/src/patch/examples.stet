@@ -3,40 +3,40 @@ import ./kinds { Band, Input, Kind, Output, Shape }
 import ./knobs { Knob }
 import ./patch { Cord, Inlet, ModuleId, Outlet, Patch, Place, speaker_id }
 
-pub data Example { key title: Text, caption: Text, patch: Patch }
+pub table Example | title: Str {
+  brass           | "Brass lead"
+  mallets         | "Rubber mallets"
+  acid            | "Acid line"
+  wind            | "North wind"
+  computer        | "Ship's computer"
+  beast           | "Feedback beast"
+}
 
-pub const all: List<Example> = [
-  Example {
-    title: "Brass lead",
-    caption: "Play some keys. Two saws drift in and out of step, and one envelope opens both the filter and the amplifier.",
-    patch: brass_lead(),
-  },
-  Example {
-    title: "Rubber mallets",
-    caption: "Play some keys. Each note starts as a creased wave, and relaxes into a plain sine as it fades.",
-    patch: rubber_mallets(),
-  },
-  Example {
-    title: "Acid line",
-    caption: "This one plays itself. Turn Cutoff and Ring as it runs, and press a key to move the whole tune.",
-    patch: acid_line(),
-  },
-  Example {
-    title: "North wind",
-    caption: "There's no oscillator here. A ringing filter picks a whistle out of noise, and one slow wave hurries another.",
-    patch: north_wind(),
-  },
-  Example {
-    title: "Ship's computer",
-    caption: "A random wave chooses the notes, and a slower wave decides how quickly it thinks.",
-    patch: ships_computer(),
-  },
-  Example {
-    title: "Feedback beast",
-    caption: "Each oscillator bends the other. A slow wave lets the feedback in, and the hum turns into a growl.",
-    patch: feedback_beast(),
-  },
-]
+pub table caption_of(example: Example) -> Str {
+  :brass    => "Play some keys. Two saws drift apart, and one envelope opens filter and amplifier."
+  :mallets  => "Play some keys. Each note starts creased, and relaxes into a sine as it fades."
+  :acid     => "This plays itself. Turn Cutoff and Ring, and press a key to move the whole tune."
+  :wind     => "There's no oscillator here. A ringing filter picks a whistle out of noise."
+  :computer => "A random wave chooses the notes, and a slower one decides how quickly it thinks."
+  :beast    => "Each oscillator bends the other. As the feedback rises, the hum becomes a growl."
+}
+
+pub fn Example.patch(self) -> Patch {
+  match self {
+    :brass => brass_lead()
+    :mallets => rubber_mallets()
+    :acid => acid_line()
+    :wind => north_wind()
+    :computer => ships_computer()
+    :beast => feedback_beast()
+  }
+}
+
+const wirings: List<List<Cord>> = Example.all.map(example => example.patch().cords)
+
+pub fn Example.wired_as(cords: [Cord]) -> Example? {
+  Example.all.first_where(example => wirings[Int(example)] == cords)
+}
 
 // Where a newcomer starts. For a narrow screen, it's folded into two rows.
 pub fn one_tone(is_narrow: Bool = false) -> Patch {

@@ -5,7 +5,7 @@ import ../synth/report { speaker_outlet }
 import ./schedule { Schedule }
 
 test "every example is loud enough, and uses all of its modules" {
-  patch = all[each(0..all.size)].patch
+  patch = Example.all[each(0..Example.all.size)].patch()
   var engine = Engine(), block = List.filled(24_000, F32(0.0))
   engine.playing = Playing { is_down: true }
   engine.load(patch)
@@ -17,9 +17,10 @@ test "every example is loud enough, and uses all of its modules" {
 }
 
 test "no example has one module on top of another" {
-  areas = all[each(0..all.size)].patch.modules.map((_, it) => area_of(it.kind, it.place))
+  areas = Example.all[each(0..Example.all.size)].patch().modules
+    .map((_, it) => area_of(it.kind, it.place))
   for area in areas { expect areas.count(other => other.overlaps(area)) == 1 }
 }
 
-expect all.filter(it => Schedule.of(it.patch).delayed.size > 0).map(it => it.title)
+expect Example.all.filter(it => Schedule.of(it.patch()).delayed.size > 0).map(it => it.title)
   == ["Feedback beast"]

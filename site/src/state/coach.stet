@@ -1,7 +1,7 @@
 // What the bar above the rack has to say.
 import storage
 import ../explain/tour { Step, next_step }
-import ../patch/examples
+import ../patch/examples { Example }
 import ./editor
 
 pub type Advice = caption(title: Text, words: Text) | lesson(index: Int, step: Step) | finished
@@ -9,10 +9,10 @@ pub type Advice = caption(title: Text, words: Text) | lesson(index: Int, step: S
 live shows_tour = storage.slot("shows_tour", true)
 
 // An example keeps its caption for as long as it keeps its wiring.
-live example = examples.all.first_where(it => it.patch.cords == editor.current.cords)
+live example = Example.wired_as(editor.current.cords)
 
 pub live advice: Advice? = if @example is some(example) {
-  Advice.caption(example.title, example.caption)
+  Advice.caption(example.title, examples.caption_of(example))
 } else if not @shows_tour.value {
   none
 } else if next_step(editor.current) is some((index, step)) {

@@ -1,7 +1,7 @@
 // The bar along the top of the page.
 import icons { Icon }
 import widgets/menus
-import ../patch/examples
+import ../patch/examples { Example }
 import ../state/arranging
 import ../state/coach
 import ../state/editor
@@ -57,8 +57,8 @@ view ExampleMenu() {
       <Icon name={icons.chevron_down}/>
     }
     <menus.MenuItem on.click={start_over()}>"Start over with one tone"</menus.MenuItem>
-    for example in examples.all {
-      <menus.MenuItem on.click={arranging.open(example.patch)}>{example.title}</menus.MenuItem>
+    for example in Example.all {
+      <menus.MenuItem on.click={arranging.open(example.patch())}>{example.title}</menus.MenuItem>
     }
   </menus.Menu>
 }
