@@ -41,3 +41,10 @@ test "dragging a knob is one step to undo, and a double click resets it" {
   tab.click("Undo")
   expect knob_values(tab, "Speaker") == ["40%"] and tab.is_disabled("Undo")
 }
+
+test "a filter's band is chosen" {
+  tab = open_tab("/")
+  tab.click("Add Filter")
+  tab.click("Filter high")
+  expect tab.attribute(css(".kind-filter [aria-pressed=true]"), "aria-label") == "Filter high"
+}

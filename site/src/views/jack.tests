@@ -38,6 +38,8 @@ test "two outputs can't be joined" {
 
 test "a pulled plug stops the sound at once, and dropping it removes the cord" {
   tab = open_tab("/")
+  wait(200ms)
+  expect points_of(tab, ".screen polyline").any(point => point.1 > 5.0)
   pull_out_tone_cord(tab)
   wait(400ms)
   expect tab.count(css(".loose .waveform")) == 1
@@ -90,4 +92,22 @@ test "Undo lets go of a cord that has been picked up" {
   tab.click("Speaker in")
   tab.click("Undo")
   expect has_cord(tab, tone_cord) and tab.count(css(".loose")) == 0
+}
+
+test "a plug that's put back into a loop doesn't take the loop's mark" {
+  tab = open_tab("/")
+  tab.click("Add Filter")
+  connect(tab, "Oscillator out", "Filter in")
+  connect(tab, "Filter out", "Oscillator wobble in")
+  connect(tab, "Filter in", "Filter in")
+  expect has_cord(tab, "Oscillator out to Filter in")
+}
+
+test "a plug that's picked up by a click is dropped by a click on the background" {
+  tab = open_tab("/")
+  tab.click("Speaker in")
+  tab.point_at(css(".bench"), 30, 10)
+  tab.pointer_down()
+  tab.pointer_up()
+  expect cord_count(tab) == 1 and tab.count(css(".loose")) == 0
 }

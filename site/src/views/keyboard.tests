@@ -78,3 +78,11 @@ test "leaving the page lets go of the keys" {
   tab.show()
   expect lit_key(tab) is none
 }
+
+test "the octave buttons move the piano, as far as its top" {
+  tab = open_tab("/")
+  tab.click("Octave up")
+  expect tab.texts(css(".octave span")) == ["C5"] and tab.is_disabled("Octave up")
+  tab.click("Octave down")
+  expect tab.texts(css(".octave span")) == ["C4"]
+}
