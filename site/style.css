@@ -60,7 +60,7 @@
 .toasts { --toasts-inset: 60px 12px auto auto; }
 
 /* The tour points at whatever its next step needs. */
-.suggested { outline: 2px solid white; animation: beckon 0.9s ease-in-out infinite alternate; }
+.suggested { outline: 2px solid white; animation: beckon 0.9s ease-in-out 6 alternate; }
 
 @keyframes beckon { to { outline-color: #fff3; } }
 

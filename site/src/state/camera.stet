@@ -2,7 +2,8 @@
 import page { Rect }
 import extra/gestures { Motion, Placement }
 import ../board/framing { least_scale, most_scale, showing_all }
-import ../board/layout { Area, Point, area_of }
+import ../board/layout { Area, Point }
+import ../board/room { occupied }
 import ./editor
 
 pub var placement = Placement {}
@@ -34,9 +35,10 @@ pub fn bring_into_view(area: Area) {
   if not @visible.covers(area) { show_all() }
 }
 
+// This leaves room for the mark in the middle of a delayed cord.
 pub fn keep_all_in_view() {
   if @is_chosen { return }
-  for _, module in editor.current.modules { bring_into_view(area_of(module.kind, module.place)) }
+  for area in occupied(editor.current) { bring_into_view(area.grown(0.0, 14.0)) }
 }
 
 pub fn follow(motion: Motion) {

@@ -107,6 +107,8 @@ pub fn put_down(jack: Jack?) {
     if cord.pulled_from is some(inlet) and jack != Jack.inlet(inlet) { it.unplug(inlet) }
     if jack is some(end) and cord_between(cord.anchor, end) is some(joined) { it.plug(joined) }
   })
+
+  camera.keep_all_in_view()
 }
 
 // A click on the background drops the cord there.

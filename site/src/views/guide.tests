@@ -15,6 +15,7 @@ fn join_suggested_jacks(tab: BrowserTab) {
 test "doing what the tour points at builds a synthesizer that plays" {
   set_time_limit(120s)
   tab = open_tab("/")
+  tab.resize(1280, 680)
   expect instruction(tab) == "Take the Slow wave from the drawer."
   take_suggested_module(tab)
   expect instruction(tab) == "Drag a cord from the Slow wave's “out” to the Oscillator's “wobble”."
@@ -32,6 +33,8 @@ test "doing what the tour points at builds a synthesizer that plays" {
   expect instruction(tab) == "Play a note, and drag the Filter's Ring knob up and down."
   tab.type("Filter Ring", "60")
   expect tab.is_visible("You've built a synthesizer") and tab.count(css(".delay")) == 1
+  (mark, rack) = (tab.bounding_box(css(".delay")), tab.bounding_box(css("#rack")))
+  expect mark.y + mark.height <= rack.y + rack.height
   tab.click("Hold")
   wait(100ms)
   expect tab.is_visible("Signal at the speaker")
