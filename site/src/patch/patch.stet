@@ -91,13 +91,22 @@ pub fn Patch.name_of(self, id: ModuleId) -> Text { @modules.get(id)?.name() else
 
 // Gives none if the rack is full, or for a second speaker.
 pub fn Patch.add(edit self, kind: Kind, place: Place) -> ModuleId? {
+  claim (result is none) == (kind == :speaker or (old @modules).size == most_modules)
   claim @cords == old @cords
   claim if result is some(id) {
-    not (old @modules).has(id) and @modules.get(id)?.kind == kind
+    not (old @modules).has(id)
+      and @modules.get(id) is some(added)
+      and identical(added, Module { kind, number: added.number, place })
   } else {
     identical(self, old self)
   }
 
+  // No other module is made, lost or changed.
+  claim every other: ModuleId {
+    result == other or identical(@modules.get(other), (old @modules).get(other))
+  }
+
+  proof pigeonhole_in_range(@modules.keys(), id => id, 0, most_modules)
   if kind == :speaker { return none }
   for id in 0..most_modules {
     if @modules.has(id) { continue }
@@ -105,6 +114,7 @@ pub fn Patch.add(edit self, kind: Kind, place: Place) -> ModuleId? {
     return id
   }
 
+  proof pigeonhole(range_list(0, most_modules), id => id, @modules.keys().map(id => Int(id)))
   none
 }
 
@@ -147,6 +157,14 @@ pub fn Patch.remove(edit self, id: ModuleId) {
 pub fn Patch.plug(edit self, cord: Cord) {
   spec fits = has_outlet(old @modules, cord.from) and has_inlet(old @modules, cord.to)
   claim if fits { @cords.has(cord) } else { @cords == old @cords }
+
+  // A new cord goes last and the rest keep their order, which decides where a loop is marked.
+  claim if (old @cords).has(cord) {
+    @cords == old @cords
+  } else if fits {
+    @cords == (old @cords).filter(other => other.to != cord.to) + [cord]
+  }
+
   claim every other in old @cords { other.to == cord.to or @cords.has(other) }
   claim every other in @cords { other == cord or (old @cords).has(other) }
   claim identical(@modules, old @modules)
@@ -169,6 +187,15 @@ pub type Adjustment = turn(Knob, F64) | shape(Shape) | band(Band) | move(Place)
 
 pub fn Patch.adjust(edit self, id: ModuleId, adjustment: Adjustment) {
   claim @cords == old @cords
+  claim every other: ModuleId {
+    other == id or identical(@modules.get(other), (old @modules).get(other))
+  }
+
+  claim if (old @modules).get(id) is some(before) {
+    @modules.get(id) is some(after) and is_adjusted(before, after, adjustment)
+  } else {
+    not @modules.has(id)
+  }
 
   if edit @modules.get(id) is some(module) {
     match adjustment {
@@ -177,5 +204,17 @@ pub fn Patch.adjust(edit self, id: ModuleId, adjustment: Adjustment) {
       :band(band) => module.band = band
       :move(place) => module.place = place
     }
+  }
+}
+
+// The one setting has changed, and nothing else about the module has.
+spec fn is_adjusted(before: Module, after: Module, adjustment: Adjustment) -> Bool {
+  match adjustment {
+    :turn(knob, value) => identical(after, Module { ..before, turned: after.turned })
+      and after.value(knob) == knob.fit(value)
+      and every other: Knob { other == knob or after.value(other) == before.value(other) }
+    :shape(shape) => identical(after, Module { ..before, shape })
+    :band(band) => identical(after, Module { ..before, band })
+    :move(place) => identical(after, Module { ..before, place })
   }
 }
