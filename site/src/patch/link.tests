@@ -1,5 +1,5 @@
 import ./examples
-import ./helpers { tangle }
+import ./helpers { add, tangle }
 
 test "any patch comes back from its link" (seed: u32) {
   expect from_fragment(to_fragment(tangle(seed))) == tangle(seed)
@@ -15,6 +15,19 @@ test "a link that breaks a rule is refused" {
   expect forged(`"module":2,"input":"pitch"`, `"module":0,"input":"sound"`) is none
   expect forged(`"module":2,"input":"pitch"`, `"module":7,"input":"pitch"`) is none
   expect forged(`"speaker"`, `"echo"`) is none
+}
+
+test "a link can't bring in two modules of one name, or a name that the drawer wouldn't give" {
+  expect forged(`"keyboard","number":1`, `"sequencer","number":24`)?.name_of(1) == "Sequencer 24"
+  for number in [-5, 0, 25] {
+    expect forged(`"oscillator","number":1`, `"oscillator","number":` + "{number}") is none
+  }
+
+  var patch = examples.one_tone()
+  _ = add(edit patch, :oscillator)
+  twins = json.encode(patch).replace(`"number":2`, `"number":1`)
+  expect from_fragment(to_fragment(patch)) == patch
+  expect from_fragment(codec.base64_url(twins)) is none
 }
 
 test "a link can't turn a knob past its end" {

@@ -57,6 +57,12 @@ pub type Patch { pub readonly modules: Map<ModuleId, Module>, pub readonly cords
   // There's always exactly one speaker.
   claim @modules.has(speaker_id)
   claim every id, module in @modules { (module.kind == :speaker) == (id == speaker_id) }
+  // No two modules of a kind have the same number, so that a name means one module.
+  claim every _, module in @modules { 1 <= module.number <= most_modules }
+  // allow(slow-guard): there are only 24 ids.
+  claim every i, a in @modules {
+    every j, b in @modules { i == j or a.kind != b.kind or a.number != b.number }
+  }
 
 pub Patch is Json
 
@@ -89,6 +95,12 @@ pub fn Patch.source_of(self, inlet: Inlet) -> Outlet? {
 
 pub fn Patch.name_of(self, id: ModuleId) -> Text { @modules.get(id)?.name() else "" }
 
+// An explanation names the module that it blames, so no other may have that name.
+pub proof fn each_name_means_one_module(patch: Patch, a: ModuleId, b: ModuleId) {
+  require patch.modules.has(a), patch.modules.has(b), a != b
+  claim patch.name_of(a) != patch.name_of(b)
+}
+
 // Gives none if the rack is full, or for a second speaker.
 pub fn Patch.add(edit self, kind: Kind, place: Place) -> ModuleId? {
   claim (result is none) == (kind == :speaker or (old @modules).size == most_modules)
@@ -119,13 +131,23 @@ pub fn Patch.add(edit self, kind: Kind, place: Place) -> ModuleId? {
 }
 
 fn Patch.unused_number(self, kind: Kind) -> Int {
-  for number in 1..most_modules {
+  proved require @modules.size < most_modules
+  claim never panics
+  claim 1 <= result <= most_modules
+  claim every _, module in @modules { module.kind != kind or module.number != result }
+
+  for number in 1..=most_modules {
     if not @modules.any((_, module) => module.kind == kind and module.number == number) {
       return number
     }
   }
 
-  most_modules
+  proof pigeonhole(
+    range_list(1, most_modules + 1),
+    it => it,
+    @modules.values().map(it => it.number),
+  )
+  panic("there are more numbers than modules")
 }
 
 // The speaker can't be removed.

@@ -6,10 +6,11 @@ import widgets/toasts
 import ../patch/examples
 import ../patch/link
 import ../patch/patch { Patch }
+import ../patch/saved { read_saved }
 import ./arranging
 import ./editor
 
-live saved = storage.slot("patch", examples.one_tone())
+live saved = storage.slot("patch", examples.one_tone(), from_text: read_saved)
 
 // The patch as it was last saved or opened. Only a change to it is saved, so that merely following
 // someone's link doesn't replace a person's own work.

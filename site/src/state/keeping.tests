@@ -1,4 +1,6 @@
+import json
 import test_tabs { open_tab, wait }
+import ../patch/examples
 import ../views/helpers { connect, has_cord, knob_values, module_names, open_example }
 
 with test_tabs
@@ -38,4 +40,13 @@ test "a broken link or a damaged save leaves a patch that works" {
   tab.store(:local, "patch", `{"modules":[],"cords":[]}`)
   tab.reload()
   expect module_names(tab) == ["Speaker", "Keyboard", "Oscillator"]
+}
+
+test "a saved patch whose names clash is kept, under names that don't" {
+  tab = open_tab("/")
+  twins = json.encode(examples.Example.brass.patch()).replace(`"number":2`, `"number":1`)
+  tab.store(:local, "patch", twins)
+  tab.reload()
+  expect module_names(tab)[..4] == ["Speaker", "Keyboard", "Oscillator 2", "Oscillator 3"]
+  expect has_cord(tab, "Oscillator 3 out to Mixer 4 B in")
 }
