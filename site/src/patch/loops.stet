@@ -1,6 +1,6 @@
-// The proof that a marked delay breaks every loop. None of this runs.
+// The proofs that a marked delay breaks every loop, and stays where it is. None of this runs.
 import ./patch { Cord, Patch }
-import ./schedule { Schedule, is_timed_as_marked }
+import ./schedule { Schedule, are_marked_as_closing, is_timed_as_marked, same_unmarked }
 
 // Each cord starts at the module where the one before it ends.
 spec fn is_chain(cords: [Cord]) -> Bool {
@@ -33,4 +33,28 @@ proof fn unmarked_cords_lead_onward(planned: Schedule, chain: [Cord]) {
   }
 
   if chain.size > 1 { unmarked_cords_lead_onward(planned, chain[..chain.size - 1]) }
+}
+
+// Plugging a cord into an empty input can mark that cord, but never marks or unmarks another.
+pub proof fn a_new_cord_moves_no_mark(before: Patch, after: Patch, added: Cord) {
+  require after.cords == before.cords + [added]
+  claim every cord in before.cords {
+    Schedule.of(after).delayed.has(cord) == Schedule.of(before).delayed.has(cord)
+  }
+
+  (earlier, later) = (Schedule.of(before).delayed, Schedule.of(after).delayed)
+  marks_agree(before.cords, after.cords, earlier, later, before.cords.size)
+}
+
+proof fn marks_agree(fewer: [Cord], more: [Cord], earlier: [Cord], later: [Cord], count: Int) {
+  require 0 <= count <= fewer.size <= more.size, fewer == more[..fewer.size]
+  require are_marked_as_closing(fewer, earlier), are_marked_as_closing(more, later)
+  claim every cord in fewer[..count] { earlier.has(cord) == later.has(cord) }
+
+  if count > 0 {
+    marks_agree(fewer, more, earlier, later, count - 1)
+    prove fewer[..count - 1] == more[..count - 1]
+    same_unmarked(fewer[..count - 1], earlier, later)
+    prove earlier.has(fewer[count - 1]) == later.has(more[count - 1])
+  }
 }

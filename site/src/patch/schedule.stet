@@ -4,6 +4,8 @@
 // a loop. So the mark lands on the cord that a person would call the feedback.
 import ./patch { Cord, ModuleId, Patch, most_modules }
 
+part proofs/schedule
+
 pub data Schedule { order: List<ModuleId>, delayed: List<Cord> }
 
 pub fn Schedule.of(patch: Patch) -> Schedule {
@@ -14,6 +16,10 @@ pub fn Schedule.of(patch: Patch) -> Schedule {
   // No cord is delayed for nothing.
   claim every cord in result.delayed { leads_to(patch.cords, cord.to.module, cord.from.module) }
 
+  // The marked cord is the one that closed its loop.
+  claim every cord in result.delayed { patch.cords.has(cord) }
+  claim are_marked_as_closing(patch.cords, result.delayed)
+
   var feeding = Feeding(), delayed = List<Cord>()
   for at, cord in patch.cords {
     invariant every done in patch.cords[..at] {
@@ -21,16 +27,32 @@ pub fn Schedule.of(patch: Patch) -> Schedule {
     }
 
     invariant every late in delayed { feeding.feeds(late.to.module, late.from.module) }
-    invariant every a: ModuleId {
-      every b: ModuleId {
-        if feeding.feeds(a, b) { leads_to(patch.cords, a, b) }
-      }
-    }
+    invariant every late in delayed { patch.cords[..at].has(late) }
+    invariant feeding.follows(patch.cords)
+    invariant feeding.follows(unmarked(patch.cords[..at], delayed))
+    invariant are_marked_as_closing(patch.cords[..at], delayed)
 
+    spec older = patch.cords[..at]
+    spec marked = delayed
+    spec before = feeding
+    prove not older.has(cord)
+    prove patch.cords[..at + 1] == older + [cord]
+    proof feeds_all_it_leads_to(feeding, unmarked(older, delayed), cord.to.module, cord.from.module)
+    prove closes_loop(cord, older, delayed) == feeding.feeds(cord.to.module, cord.from.module)
     if feeding.feeds(cord.to.module, cord.from.module) {
       delayed.push(cord)
+      proof older_marks_stay(older, cord, marked, delayed)
     } else {
       feeding = feeding.joined(cord.from.module, cord.to.module)
+      proof older_marks_stay(older, cord, marked, delayed)
+      proof joining_follows(before, feeding, cord, patch.cords, patch.cords)
+      proof joining_follows(
+        before,
+        feeding,
+        cord,
+        unmarked(older, marked),
+        unmarked(older + [cord], delayed),
+      )
     }
   }
 
@@ -56,6 +78,21 @@ pub spec fn is_timed_as_marked(schedule: Schedule, cord: Cord) -> Bool {
       }
     }
   }
+}
+
+// Exactly those cords are marked that closed a loop.
+pub spec fn are_marked_as_closing(cords: [Cord], marked: [Cord]) -> Bool {
+  opaque
+  every at, cord in cords { marked.has(cord) == closes_loop(cord, cords[..at], marked) }
+}
+
+// The cord makes a loop with older cords, none of which is marked already.
+pub spec fn closes_loop(cord: Cord, older: [Cord], marked: [Cord]) -> Bool {
+  leads_to(unmarked(older, marked), cord.to.module, cord.from.module)
+}
+
+pub spec fn unmarked(cords: [Cord], marked: [Cord]) -> [Cord] {
+  cords.filter(cord => not marked.has(cord))
 }
 
 // Cords lead from `start` to `end` if there's no way to fence them apart: every group of modules
@@ -95,6 +132,15 @@ fn Feeding.feeds(self, a: ModuleId, b: ModuleId) -> Bool { @rows[b][a] }
 
 spec fn Feeding.is_upstream(self, a: ModuleId, b: ModuleId) -> Bool { a != b and @feeds(a, b) }
 
+// It has nothing that these cords don't account for.
+spec fn Feeding.follows(self, cords: [Cord]) -> Bool {
+  every a: ModuleId {
+    every b: ModuleId {
+      if @feeds(a, b) { leads_to(cords, a, b) }
+    }
+  }
+}
+
 fn Feeding.feeder_count(self, id: ModuleId) -> Int { @rows[id].count(feeds => feeds) }
 
 fn Feeding.joined(self, from: ModuleId, to: ModuleId) -> Feeding {
@@ -110,20 +156,4 @@ fn Feeding.joined(self, from: ModuleId, to: ModuleId) -> Feeding {
   })
 
   Feeding { rows }
-}
-
-proof fn count_grows(fewer: [Bool], more: [Bool], extra: Int) {
-  require fewer.size == more.size,
-    every i, is_set in fewer {
-      if is_set { more[i] }
-    }
-
-  claim fewer.count(it => it) <= more.count(it => it)
-  claim if 0 <= extra < more.size and more[extra] and not fewer[extra] {
-    fewer.count(it => it) < more.count(it => it)
-  }
-
-  if more.size > 0 {
-    count_grows(fewer[..more.size - 1], more[..more.size - 1], extra)
-  }
 }

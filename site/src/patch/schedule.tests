@@ -20,6 +20,24 @@ test "the cord that closes a loop is delayed, until the loop is broken" {
   expect Schedule.of(patch).delayed.is_empty()
 }
 
+test "a loop is marked at its last cord, in whichever order it's wired" {
+  var patch = Patch()
+  (a, b, c) = (add(edit patch, :echo), add(edit patch, :echo), add(edit patch, :echo))
+  ring = [cord(a, b), cord(b, c), cord(c, a)]
+  (last, stride) = (each(0..3), each(1, 2))
+  for step in 1..=3 { patch.plug(ring[(last + step * stride) % 3]) }
+  expect Schedule.of(patch).delayed == [ring[last]]
+}
+
+test "a cord needs no mark if the loop that it closes has one already" {
+  var patch = Patch()
+  (tone, mixer) = (add(edit patch, :oscillator), add(edit patch, :mixer))
+  patch.plug(cord(tone, mixer, input: :a))
+  patch.plug(cord(mixer, tone, input: :wobble))
+  patch.plug(cord(tone, mixer, input: :b))
+  expect Schedule.of(patch).delayed == [cord(mixer, tone, input: :wobble)]
+}
+
 test "a module that feeds itself is a loop" {
   var patch = Patch()
   tone = add(edit patch, :oscillator)
