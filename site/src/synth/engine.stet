@@ -5,7 +5,7 @@ import ../patch/schedule { Schedule }
 import ./notes { Playing }
 import ./panel { Wire, slot_count, slot_of }
 import ./speaker { limited }
-import ./unit { Unit, samples_per_second }
+import ./unit { Unit, is_within_headroom, samples_per_second }
 import ./probe { Probe }
 import ./report { Report, speaker_outlet }
 
@@ -22,6 +22,9 @@ pub type Engine {
   unsettled_for: Int = settling_time,
   pub playing: Playing = Playing {},
 }
+  claim @signals.size == slot_count
+  // No signal ever goes past four times full size, or stops being a number.
+  claim is_within_headroom(@signals)
 
 pub fn Engine.new() -> Engine { Engine { signals: List.filled(slot_count, 0.0) } }
 

@@ -5,7 +5,7 @@ import ../patch/patch { Module, ModuleId, Outlet }
 import ./effects { Echo, Filter, fold, without_dust }
 import ./envelope { Contour, Envelope }
 import ./notes { Keys, Playing, Sequencer, semitones_per_unit }
-import ./panel { Panel, slot_of }
+import ./panel { Panel, slot_count, slot_of }
 import ./speaker { Speaker }
 import ./wave { Noise, Wave }
 
@@ -16,6 +16,11 @@ const middle_c = 261.6256
 
 // As in a real rack, no signal can rise above the power supply, so a runaway loop levels off.
 pub const headroom = 4.0
+
+// This is false of a signal that isn't a number.
+pub spec fn is_within_headroom(signals: [F64]) -> Bool {
+  every signal in signals { -4.0 <= signal <= 4.0 }
+}
 
 type Circuit =
   | oscillator(Wave)
@@ -59,6 +64,9 @@ pub fn Unit.new(id: ModuleId, module: Module, playing: Playing) -> Unit {
 
 // Makes one sample: reads the inputs from `signals`, and then writes the outputs there.
 pub fn Unit.run(edit self, edit signals: [F64], playing: Playing) {
+  proved require signals.size == slot_count
+  claim if is_within_headroom(old signals) { is_within_headroom(signals) }
+
   @panel.receive(signals)
   panel = @panel
   signal = match edit @circuit {
