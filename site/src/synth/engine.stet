@@ -1,13 +1,15 @@
 // Runs a patch, sample by sample.
-import ../patch/kinds { Kind, outputs_of }
-import ../patch/patch { Cord, ModuleId, Outlet, Patch }
-import ../patch/schedule { Schedule }
+import ../patch/kinds { Input, Kind, outputs_of }
+import ../patch/patch { Cord, Inlet, ModuleId, Outlet, Patch }
+import ../patch/schedule { Schedule, is_timed_as_marked }
 import ./notes { Playing }
-import ./panel { Wire, slot_count, slot_of }
+import ./panel { Panel, Wire, has_one_to_an_input, slot_count, slot_of }
 import ./speaker { limited }
 import ./unit { Unit, is_within_headroom, samples_per_second }
 import ./probe { Probe }
 import ./report { Report, speaker_outlet }
+
+part proofs/engine
 
 const settling_time = samples_per_second * 4 / 10
 
@@ -28,14 +30,41 @@ pub type Engine {
 
 pub fn Engine.new() -> Engine { Engine { signals: List.filled(slot_count, 0.0) } }
 
+// It has the patch's modules in the schedule's order, and each is wired as the patch is.
+pub spec fn Engine.is_running(self, patch: Patch) -> Bool {
+  @units.map(unit => unit.id) == Schedule.of(patch).order
+    and every unit in @units { is_made_from(unit, patch) }
+}
+
+spec fn is_made_from(unit: Unit, patch: Patch) -> Bool {
+  patch.modules.get(unit.id)?.kind == unit.kind and are_wires_into(unit.panel.wires, patch, unit.id)
+}
+
+// There's a wire for each cord into the module, from that cord's own output, and there's no other.
+spec fn are_wires_into(wires: [Wire], patch: Patch, id: ModuleId) -> Bool {
+  (every cord in patch.cords {
+    if cord.to.module == id {
+      wires.has(Wire { input: cord.to.input, slot: slot_of(cord.from) })
+    }
+  })
+    and every wire in wires {
+      any cord in patch.cords {
+        cord.to == Inlet { module: id, input: wire.input } and slot_of(cord.from) == wire.slot
+      }
+    }
+}
+
 // Modules that were already running carry on from where they were, so a patch can be changed in the
 // middle of a note.
 pub fn Engine.load(edit self, patch: Patch) {
-  claim @units.map(unit => unit.id) == Schedule.of(patch).order
+  claim @is_running(patch)
 
   order = Schedule.of(patch).order
   var units = List<Unit>()
-  for id in order {
+  for done, id in order {
+    invariant units.map(unit => unit.id) == order[..done]
+    invariant every unit in units { is_made_from(unit, patch) }
+
     module = patch.modules.get(id) else panic("a schedule has only its patch's modules")
     var unit = match @units.find_where(it => it.id == id and it.kind == module.kind) {
       some(at) => @units.remove(at)
@@ -73,6 +102,9 @@ fn Engine.measure_afresh(edit self, cords: [Cord]) {
 }
 
 fn wires_into(patch: Patch, id: ModuleId) -> List<Wire> {
+  claim are_wires_into(result, patch, id)
+  claim has_one_to_an_input(result)
+
   patch.cords
     .filter(cord => cord.to.module == id)
     .map(cord => Wire { input: cord.to.input, slot: slot_of(cord.from) })
@@ -81,15 +113,89 @@ fn wires_into(patch: Patch, id: ModuleId) -> List<Wire> {
 // A delayed cord needs no special handling. Its source runs after its target, so the target finds
 // the previous sample still in the slot.
 fn Engine.tick(edit self) {
-  for edit unit in @units { unit.run(edit @signals, @playing) }
+  claim @is_wired_as(old self)
+
+  // Each module runs once, in its turn.
+  claim Unit.run.calls.size == @units.size
+  claim before Unit.run(unit, _, _) { (old @units).get(Unit.run.calls.size)?.id == unit.id }
+
+  // Each input gets the signal from its own cord's output, which is the sample before if the cord
+  // is marked, and this one if it isn't.
+  claim every patch: Patch {
+    if (old self).is_running(patch) { @has_carried(patch, old @signals) }
+  }
+
+  spec units = @units
+  spec signals = @signals
+  for turn, edit unit in @units {
+    invariant Unit.run.calls.size == turn
+    invariant @signals.size == slot_count and is_within_headroom(@signals)
+    invariant are_wired_alike(@units, units)
+    invariant every outlet: Outlet {
+      if is_absent(outlet.module, units, 0, turn) {
+        identical(@signals[slot_of(outlet)], signals[slot_of(outlet)])
+      }
+    }
+
+    invariant every at in 0..turn {
+      has_read(@units[at].panel, at, turn, units, signals, @signals)
+    }
+
+    unit.run(edit @signals, @playing)
+  }
+
+  prove every patch: Patch {
+    if (old self).is_running(patch) { @has_carried(patch, signals) }
+  } by {
+    reads_follow_marks(old self, self, patch)
+  }
+
   for edit tap in @taps { tap.probe.record(@signals[slot_of(tap.outlet)]) }
   if @unsettled_for > 0 { @unsettled_for -= 1 }
+}
+
+spec fn Engine.is_wired_as(self, other: Engine) -> Bool { are_wired_alike(@units, other.units) }
+
+spec fn are_wired_alike(units: [Unit], others: [Unit]) -> Bool {
+  units.size == others.size and every at, unit in units {
+    unit.id == others[at].id
+      and unit.kind == others[at].kind
+      and unit.panel.wires == others[at].panel.wires
+  }
+}
+
+spec fn Engine.has_carried(self, patch: Patch, earlier: [F64]) -> Bool {
+  earlier.size == slot_count and every unit in @units {
+    (every cord in patch.cords {
+      if cord.to.module == unit.id {
+        identical(
+          unit.panel.input(cord.to.input),
+          if Schedule.of(patch).delayed.has(cord) {
+            earlier[slot_of(cord.from)]
+          } else {
+            @signals[slot_of(cord.from)]
+          },
+        )
+      }
+    })
+      and every input: Input {
+        unit.panel.input(input) == 0.0
+          or any cord in patch.cords { cord.to == Inlet { module: unit.id, input } }
+      }
+  }
 }
 
 // The browser plays this block just as it's left here.
 pub fn Engine.fill(edit self, edit block: [F32]) {
   // No patch can exceed the volume limit, or send the browser something that isn't a number.
   claim every sample in block { -0.5 <= sample <= 0.5 }
+
+  // There's one tick to a sample, and the sample is what the speaker made in it.
+  claim Engine.tick.calls.size == block.size
+  claim if block.last() is some(last) { last == limited(@signals[slot_of(speaker_outlet)]) }
+  claim every patch: Patch {
+    if (old self).is_running(patch) { @is_running(patch) }
+  }
 
   for edit sample in block {
     @tick()

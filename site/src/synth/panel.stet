@@ -8,6 +8,11 @@ pub const slot_count = most_modules * Output.all.size
 
 pub fn slot_of(outlet: Outlet) -> Int { outlet.module * Output.all.size + Int(outlet.output) }
 
+pub proof fn each_output_has_its_own_slot(a: Outlet, b: Outlet) {
+  claim 0 <= slot_of(a) < slot_count
+  claim (slot_of(a) == slot_of(b)) == (a == b)
+}
+
 pub data Wire { input: Input, slot: Int }
 
 data Turning { knob: Knob, target: F64 }
@@ -17,8 +22,20 @@ pub type Panel {
   pub readonly band: Band,
   values: List<F64>,
   turning: List<Turning> = [],
-  wires: List<Wire> = [],
+  pub readonly wires: List<Wire> = [],
   inputs: List<F64>,
+}
+  claim @inputs.size == Input.all.size
+  claim has_one_to_an_input(@wires)
+  // An empty jack gets nothing, not even what was last in it.
+  claim every input: Input {
+    @inputs[Int(input)] == 0.0 or any wire in @wires { wire.input == input }
+  }
+
+pub spec fn has_one_to_an_input(wires: [Wire]) -> Bool {
+  every a in wires {
+    every b in wires { a.input != b.input or a.slot == b.slot }
+  }
 }
 
 pub fn Panel.new(module: Module) -> Panel {
@@ -31,6 +48,9 @@ pub fn Panel.new(module: Module) -> Panel {
 }
 
 pub fn Panel.follow(edit self, module: Module, take wires: List<Wire>) {
+  proved require has_one_to_an_input(wires)
+  claim @wires == old wires
+
   @shape = module.shape
   @band = module.band
   @turning = knobs_of(module.kind).map(knob => Turning { knob, target: module.value(knob) })
@@ -40,6 +60,11 @@ pub fn Panel.follow(edit self, module: Module, take wires: List<Wire>) {
 
 // Takes this sample's inputs.
 pub fn Panel.receive(edit self, signals: [F64]) {
+  claim @wires == old @wires
+  claim every wire in @wires {
+    0 <= wire.slot < signals.size and identical(@input(wire.input), signals[wire.slot])
+  }
+
   for wire in @wires { @inputs[Int(wire.input)] = signals[wire.slot] }
   if not @turning.is_empty() { @ease_knobs() }
 }

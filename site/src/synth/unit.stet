@@ -44,6 +44,8 @@ pub type Unit {
 }
 
 pub fn Unit.new(id: ModuleId, module: Module, playing: Playing) -> Unit {
+  claim result.id == id and result.kind == module.kind
+
   circuit: Circuit = match module.kind {
     :oscillator => :oscillator(Wave(id))
     :noise => :noise(Noise(id))
@@ -66,6 +68,16 @@ pub fn Unit.new(id: ModuleId, module: Module, playing: Playing) -> Unit {
 pub fn Unit.run(edit self, edit signals: [F64], playing: Playing) {
   proved require signals.size == slot_count
   claim if is_within_headroom(old signals) { is_within_headroom(signals) }
+  claim @id == old @id and @kind == old @kind and @panel.wires == old @panel.wires
+
+  // Each input gets what was in its wire's slot, and no other module's output is touched.
+  claim every wire in @panel.wires {
+    0 <= wire.slot < slot_count and identical(@panel.input(wire.input), (old signals)[wire.slot])
+  }
+
+  claim every outlet: Outlet {
+    outlet.module == @id or identical(signals[slot_of(outlet)], (old signals)[slot_of(outlet)])
+  }
 
   @panel.receive(signals)
   panel = @panel
