@@ -1,6 +1,6 @@
 // Runs a patch, sample by sample.
 import ../patch/kinds { Input, Kind, outputs_of }
-import ../patch/patch { Cord, Inlet, ModuleId, Outlet, Patch }
+import ../patch/patch { Cord, Inlet, Module, ModuleId, Outlet, Patch }
 import ../patch/schedule { Schedule, is_timed_as_marked }
 import ./notes { Playing }
 import ./panel { Panel, Wire, has_one_to_an_input, slot_count, slot_of }
@@ -58,22 +58,32 @@ spec fn are_wires_into(wires: [Wire], patch: Patch, id: ModuleId) -> Bool {
 // middle of a note.
 pub fn Engine.load(edit self, patch: Patch) {
   claim @is_running(patch)
+  claim @playing == old @playing
+
+  // A module that stays keeps its last sample, for a marked cord to read. A new one starts at zero.
+  claim every outlet: Outlet { starts_right(outlet, patch, old self, @signal_at(outlet)) }
 
   order = Schedule.of(patch).order
   var units = List<Unit>()
   for done, id in order {
     invariant units.map(unit => unit.id) == order[..done]
     invariant every unit in units { is_made_from(unit, patch) }
+    invariant @playing == old @playing
+    invariant every later in order[done..] {
+      every kind: Kind { @has_unit(later, kind) == (old self).has_unit(later, kind) }
+    }
 
-    module = patch.modules.get(id) else panic("a schedule has only its patch's modules")
-    var unit = match @units.find_where(it => it.id == id and it.kind == module.kind) {
-      some(at) => @units.remove(at)
-      none => {
-        @start_outputs(id, module.kind)
-        Unit(id, module, @playing)
+    invariant every outlet: Outlet {
+      if order[..done].has(outlet.module) {
+        starts_right(outlet, patch, old self, @signal_at(outlet))
+      } else {
+        identical(@signal_at(outlet), (old self).signal_at(outlet))
       }
     }
 
+    prove not order[..done].has(id) and not order[done + 1..].has(id)
+    module = patch.modules.get(id) else panic("a schedule has only its patch's modules")
+    var unit = @take_unit(id, module)
     unit.panel.follow(module, wires_into(patch, id))
     units.push(unit)
   }
@@ -83,12 +93,69 @@ pub fn Engine.load(edit self, patch: Patch) {
   if patch.cords != @cords { @measure_afresh(patch.cords) }
 }
 
+// Gives up the unit that was running this module, or else starts one.
+fn Engine.take_unit(edit self, id: ModuleId, module: Module) -> Unit {
+  proved require module.kind != :speaker or id == speaker_outlet.module
+  claim result.id == id and result.kind == module.kind and @playing == old @playing
+  claim every other: ModuleId {
+    every kind: Kind {
+      other == id or @has_unit(other, kind) == (old self).has_unit(other, kind)
+    }
+  }
+
+  claim every outlet: Outlet {
+    if outlet.module != id or (old self).has_unit(id, module.kind) {
+      identical(@signal_at(outlet), (old self).signal_at(outlet))
+    } else if outputs_of(module.kind).has(outlet.output) {
+      identical(@signal_at(outlet), 0.0)
+    }
+  }
+
+  if @units.find_where(it => it.id == id and it.kind == module.kind) is some(at) {
+    return @units.remove(at)
+  }
+
+  @start_outputs(id, module.kind)
+  Unit(id, module, @playing)
+}
+
+spec fn Engine.signal_at(self, outlet: Outlet) -> F64 { @signals[slot_of(outlet)] }
+
+spec fn Engine.has_unit(self, id: ModuleId, kind: Kind) -> Bool {
+  any unit in @units { unit.id == id and unit.kind == kind }
+}
+
+spec fn starts_right(outlet: Outlet, patch: Patch, before: Engine, signal: F64) -> Bool {
+  kind = patch.modules.get(outlet.module)?.kind else return true
+  if not outputs_of(kind).has(outlet.output) { return true }
+  identical(
+    signal,
+    if before.has_unit(outlet.module, kind) { before.signal_at(outlet) } else { 0.0 },
+  )
+}
+
 // A new module may have the id of one that was removed, and mustn't inherit its signals.
 fn Engine.start_outputs(edit self, module: ModuleId, kind: Kind) {
+  proved require kind != :speaker or module == speaker_outlet.module
+  claim identical(@units, old @units) and @playing == old @playing
+  claim every output in outputs_of(kind) {
+    identical(@signals[slot_of(Outlet { module, output })], 0.0)
+  }
+
+  claim every outlet: Outlet {
+    outlet.module == module or identical(@signals[slot_of(outlet)], (old @signals)[slot_of(outlet)])
+  }
+
   @taps.retain(tap => tap.outlet.module != module)
   var outlets = outputs_of(kind).map(output => Outlet { module, output })
   if kind == :speaker { outlets.push(speaker_outlet) }
-  for outlet in outlets {
+  prove every outlet in outlets { outlet.module == module }
+  for done, outlet in outlets {
+    invariant every it in outlets[..done] { identical(@signals[slot_of(it)], 0.0) }
+    invariant every it: Outlet {
+      it.module == module or identical(@signals[slot_of(it)], (old @signals)[slot_of(it)])
+    }
+
     @signals[slot_of(outlet)] = 0.0
     @taps.push(Tap { outlet, probe: Probe() })
   }

@@ -1,7 +1,7 @@
 import random
-import ../patch/patch { speaker_id }
+import ../patch/patch { Place, speaker_id }
 import ../patch/helpers { add, cord, tangle, turn }
-import ../patch/kinds { Input }
+import ../patch/kinds { inputs_of }
 
 fn running(patch: Patch) -> Engine {
   var engine = Engine()
@@ -145,4 +145,132 @@ test "each output has its own reading, and a new module doesn't inherit an old o
   expect add(edit patch, :mixer) == hiss
   engine.load(patch)
   expect engine.report().levels(Outlet { module: hiss, output: :out }).loudness == 0.0
+}
+
+test "a held note goes on while its gate is moved to another envelope and back" {
+  var patch = Patch()
+  (first, second, keys) =
+    (add(edit patch, :envelope), add(edit patch, :envelope), add(edit patch, :keyboard))
+  turn(edit patch, first, :decay, 0.01)
+  patch.plug(cord(keys, first, input: :gate, output: :gate))
+  var engine = running(patch)
+  engine.playing = Playing { note: -6, is_down: true, strikes: 1 }
+  _ = play(edit engine, 4800)
+
+  // The pitch is below zero, so it opens nothing. The first envelope mustn't start again.
+  patch.plug(cord(keys, second, input: :gate, output: :pitch))
+  engine.load(patch)
+  engine.tick()
+  expect (output_of(engine, first), output_of(engine, second)) == (0.6, 0.0)
+  patch.plug(cord(keys, second, input: :gate, output: :gate))
+  patch.unplug(Inlet { module: first, input: :gate })
+  engine.load(patch)
+  engine.tick()
+  expect 0.599 < output_of(engine, first) < 0.6 and output_of(engine, second) == 1.0 / 480.0
+}
+
+// A slow, plain engine, with no schedule and no shared slots. A module runs when its signal is
+// first asked for. It has the real circuits, which unit.tests covers.
+type Model {
+  patch: Patch,
+  units: Map<ModuleId, Unit> = Map(),
+  marked: List<Cord> = [],
+  signals: Map<Outlet, F64> = Map(),
+  have_run: Set<ModuleId> = Set(),
+}
+
+fn can_walk(cords: [Cord], start: ModuleId, end: ModuleId) -> Bool {
+  start == end or cords.any(it => it.from.module == start and can_walk(cords, it.to.module, end))
+}
+
+fn Model.load(edit self, patch: Patch, playing: Playing) {
+  @patch = patch
+  @units.retain((id, unit) => patch.modules.get(id)?.kind == unit.kind)
+  @signals.retain((outlet, _) => @units.has(outlet.module))
+  for id, module in patch.modules {
+    wires = inputs_of(module.kind).map(input => Wire { input, slot: Int(input) })
+    @units.get_or_insert(id, Unit(id, module, playing)).panel.follow(module, wires)
+  }
+
+  var prompt = List<Cord>()
+  for it in patch.cords {
+    if not can_walk(prompt, it.to.module, it.from.module) { prompt.push(it) }
+  }
+
+  @marked = patch.cords.filter(it => not prompt.has(it))
+}
+
+fn Model.tick(edit self, playing: Playing) {
+  earlier = copy @signals
+  @have_run = Set()
+  for id in @patch.modules.keys() { @run(id, earlier, playing) }
+}
+
+fn Model.run(edit self, id: ModuleId, earlier: Map<Outlet, F64>, playing: Playing) {
+  if @have_run.has(id) { return }
+  @have_run.add(id)
+  var own = List.filled(slot_count, 0.0)
+  for it in @patch.cords.filter(it => it.to.module == id) {
+    if not @marked.has(it) { @run(it.from.module, earlier, playing) }
+    own[Int(it.to.input)] = if @marked.has(it) {
+      earlier.get(it.from) else 0.0
+    } else {
+      @signals[it.from]
+    }
+  }
+
+  @units[id].run(edit own, playing)
+  for outlet in outlets_of(id, @units[id].kind) { @signals[outlet] = own[slot_of(outlet)] }
+}
+
+fn outlets_of(module: ModuleId, kind: Kind) -> List<Outlet> {
+  if kind == :speaker { return [speaker_outlet] }
+  outputs_of(kind).map(output => Outlet { module, output })
+}
+
+fn change_at_random(edit patch: Patch, edit dice: random.Rng) {
+  ids = patch.modules.keys()
+  (from, to) = (ids[dice.below(ids.size)], ids[dice.below(ids.size)])
+  (outputs, inputs) = (outputs_of(patch.modules[from].kind), inputs_of(patch.modules[to].kind))
+  match dice.below(8) {
+    0 => patch.remove(to)
+    1 => {
+      // The new module may take the old one's id before the engine hears of either change.
+      patch.remove(to)
+      _ = patch.add(Kind.all[dice.below(Kind.all.size)], Place { x: 0, y: 0 })
+    }
+    2 => _ = patch.add([Kind.keyboard, Kind.sequencer][dice.below(2)], Place { x: 0, y: 0 })
+    3 if not inputs.is_empty() => patch.unplug(Inlet { module: to, input: inputs[0] })
+    else => if not outputs.is_empty() and not inputs.is_empty() {
+      patch.plug(cord(from, to, inputs[dice.below(inputs.size)], outputs[dice.below(outputs.size)]))
+    }
+  }
+}
+
+test "any patch that's rewired while a note is held plays just as the plain engine does" (
+  seed: u32,
+) {
+  set_time_limit(120s)
+  var dice = random.new(seed), patch = tangle(seed), engine = Engine()
+  var model = Model { patch }
+  for change in 0..16 {
+    playing = Playing { note: 7 - change / 4 * 5, is_down: true, strikes: change / 4 }
+    engine.playing = playing
+    engine.load(patch)
+    model.load(patch, playing)
+    for _ in 0..5 {
+      heard = play(edit engine, 1)
+      model.tick(playing)
+      expect heard[0] == F32(model.signals[speaker_outlet])
+      for outlet, signal in model.signals { expect engine.signals[slot_of(outlet)] == signal }
+    }
+
+    // These are what the cords are drawn from.
+    expect engine.taps.size == model.signals.size
+    for tap in engine.taps {
+      expect tap.probe.reading().levels.latest == model.signals[tap.outlet]
+    }
+
+    change_at_random(edit patch, edit dice)
+  }
 }
