@@ -26,6 +26,7 @@ pub type Cause =
   | spent
   | stays_low
   | empty_loop
+  | stalled(Input)
   | jammed
   | still_coming
   | lost
@@ -38,92 +39,120 @@ pub type Verdict = sounding | listening | silent(Finding)
 pub fn diagnose(patch: Patch, report: Report) -> Verdict {
   if report.levels(speaker_outlet).loudness >= least_heard { return :sounding }
   if report.settled_wiring != patch.cords { return :listening }
-  var search = Search { patch, report }
-  :silent(search.examine(speaker_outlet, :sound))
+  :silent(Search { patch, report }.trace_back())
 }
 
 // What's missing from a dead cord: something to hear, or a level that would open or start
 // something.
 type Need = sound | lift
 
-type Search { patch: read Patch, report: read Report, seen: Set<(Outlet, Need)> = Set() }
+type Search { patch: read Patch, report: read Report }
 
-// A module whose output lacks what's needed of it.
-data Suspect { outlet: Outlet, module: Module, need: Need }
+// An output that lacks what's needed of it, and the dead cords that lead back to it.
+data Suspect { outlet: Outlet, need: Need, trail: List<Cord> }
 
-fn Suspect.blamed(self, cause: Cause) -> Finding { Finding { module: @outlet.module, cause } }
+// A module is either at fault, or has dead cords to blame. The likeliest of those comes first.
+type Answer = fault(Cause) | dead(List<Cord>)
 
-fn Search.examine(edit self, outlet: Outlet, need: Need) -> Finding {
-  module = @patch.modules.get(outlet.module) else panic("no cord dangles")
-  suspect = Suspect { outlet, module, need }
-  if @seen.has((outlet, need)) { return suspect.blamed(:empty_loop) }
-  @seen.add((outlet, need))
-  match suspect.module.kind {
+// Feedback is blamed only if every way back ends in a loop.
+fn Search.trace_back(self) -> Finding {
+  var waiting: List<Suspect> = [Suspect { outlet: speaker_outlet, need: :sound, trail: [] }]
+  var seen = Set<(Outlet, Need)>(), feedback: Finding? = none
+  while waiting.pop() is some(suspect) {
+    if seen.has((suspect.outlet, suspect.need)) {
+      // A loop that holds back a live signal matters more than one that has none.
+      is_better =
+        feedback is none or (feedback?.cause == some(:empty_loop) and suspect.need == :lift)
+      if is_better and suspect.has_come_round() { feedback = suspect.blame_loop() }
+      continue
+    }
+
+    seen.add((suspect.outlet, suspect.need))
+    match @examine(suspect) {
+      :fault(cause) => return suspect.blamed(cause)
+      :dead(cords) => for _, cord in reverse cords { waiting.push(suspect.behind(cord)) }
+    }
+  }
+
+  feedback else panic("the first way back ends in a fault or a loop")
+}
+
+fn Suspect.blamed(self, cause: Cause) -> Finding {
+  Finding { module: @outlet.module, cause, trail: @trail }
+}
+
+fn Suspect.behind(self, cord: Cord) -> Suspect {
+  need: Need = if is_opener(cord) { :lift } else { @need }
+  Suspect { outlet: cord.from, need, trail: @trail + [cord] }
+}
+
+fn is_opener(cord: Cord) -> Bool { cord.to.input is :level | :gate }
+
+fn Suspect.has_come_round(self) -> Bool { @trail.any(cord => cord.to.module == @outlet.module) }
+
+// If the loop should be opening something, feeding it a sound isn't the cure. So the blame goes to
+// the module that's waiting on it.
+fn Suspect.blame_loop(self) -> Finding {
+  opener = @trail.last_where(cord => is_opener(cord)) else return @blamed(:empty_loop)
+  at = @trail.find(opener) else panic("it was found there")
+  Finding { module: opener.to.module, cause: :stalled(opener.to.input), trail: @trail[..at] }
+}
+
+fn Search.examine(self, suspect: Suspect) -> Answer {
+  module = @module_of(suspect)
+  match module.kind {
     :speaker => @examine_channels(suspect, [(:sound, :volume)])
     :mixer => @examine_channels(suspect, [(:a, :level_a), (:b, :level_b), (:c, :level_c)])
-    :amplifier => @dead_input(suspect, :sound, need) else @examine_opening(suspect)
-    :filter => @dead_input(suspect, :sound, need) else @jammed_or(suspect, :filtered_out)
-    :echo => @dead_input(suspect, :sound, need) else @jammed_or(suspect, echo_cause(suspect.module))
-    :folder => @dead_input(suspect, :sound, need) else suspect.blamed(:lost)
-    :envelope if need == :lift =>
-      @dead_input(suspect, :gate, :lift) else suspect.blamed(source_cause(suspect))
-    else => suspect.blamed(source_cause(suspect))
+    :amplifier => @dead_input(suspect, :sound) else @examine_opening(suspect)
+    :filter => @dead_input(suspect, :sound) else @jammed_or(suspect, :filtered_out)
+    :echo => @dead_input(suspect, :sound) else @jammed_or(suspect, echo_cause(module))
+    :folder => @dead_input(suspect, :sound) else :fault(:lost)
+    :envelope if suspect.need == :lift =>
+      @dead_input(suspect, :gate) else :fault(@source_cause(suspect))
+    else => :fault(@source_cause(suspect))
   }
 }
 
 // Gives none if a live signal is going into this input.
-fn Search.dead_input(edit self, suspect: Suspect, input: Input, need: Need) -> Finding? {
-  cord = @cord_into(suspect, input) else return suspect.blamed(:unplugged(input))
-  if @is_alive(cord, need) { none } else { @follow(cord, need) }
-}
-
-fn Search.follow(edit self, cord: Cord, need: Need) -> Finding {
-  var finding = @examine(cord.from, need)
-  finding.trail.insert(0, cord)
-  finding
+fn Search.dead_input(self, suspect: Suspect, input: Input) -> Answer? {
+  cord = @cord_into(suspect, input) else return :fault(:unplugged(input))
+  if @is_alive(cord, suspect.need) { none } else { :dead([cord]) }
 }
 
 // This is for a module each of whose inputs has a knob for its level.
-fn Search.examine_channels(edit self, suspect: Suspect, channels: [(Input, Knob)]) -> Finding {
+fn Search.examine_channels(self, suspect: Suspect, channels: [(Input, Knob)]) -> Answer {
   var dead = List<(Cord, F64)>()
   for (input, knob) in channels {
     cord = @cord_into(suspect, input) else continue
-    level = suspect.module.value(knob)
+    level = @module_of(suspect).value(knob)
     is_alive = @is_alive(cord, suspect.need)
     is_cut_off = level == 0.0 and @report.levels(cord.from).loudness > 0.0
-    if is_cut_off or (is_alive and level <= nearly_off) {
-      return suspect.blamed(:turned_down(knob))
-    }
-
+    if is_cut_off or (is_alive and level <= nearly_off) { return :fault(:turned_down(knob)) }
     if is_alive { return @jammed_or(suspect, :lost) }
     dead.push((cord, level))
   }
 
-  // The channel that's turned up most is the one that's meant to be heard, unless it's feedback.
-  var findings = List<Finding>()
-  for (cord, _) in dead.sorted_by(((_, level)) => -level.to_int_clamped(0, 100)) {
-    findings.push(@follow(cord, suspect.need))
-  }
+  if dead.is_empty() { return :fault(:unplugged(channels[0].0)) }
 
-  findings.min_by(finding => finding.cause == :empty_loop)
-    else suspect.blamed(:unplugged(channels[0].0))
+  // The channel that's turned up most is the one that's meant to be heard.
+  :dead(dead.sorted_by(((_, level)) => -level.to_int_clamped(0, 100)).map(((cord, _)) => cord))
 }
 
 // This is for an amplifier that has a live signal going in.
-fn Search.examine_opening(edit self, suspect: Suspect) -> Finding {
-  depth = suspect.module.value(:depth)
-  if @is_jammed(suspect) { return suspect.blamed(:jammed) }
-  cord = @cord_into(suspect, :level) else return suspect.blamed(
-    if suspect.module.value(:open) <= nearly_off { :unplugged(:level) } else { :lost }
-  )
+fn Search.examine_opening(self, suspect: Suspect) -> Answer {
+  module = @module_of(suspect)
+  depth = module.value(:depth)
+  if @is_jammed(suspect) { return :fault(:jammed) }
+  cord = @cord_into(suspect, :level)
+    else return :fault(if module.value(:open) <= nearly_off { :unplugged(:level) } else { :lost })
 
-  if depth > 0.0 and not @is_alive(cord, :lift) { return @follow(cord, :lift) }
-  suspect.blamed(if depth <= nearly_off { :turned_down(:depth) } else { :lost })
+  if depth > 0.0 and not @is_alive(cord, :lift) { return :dead([cord]) }
+  :fault(if depth <= nearly_off { :turned_down(:depth) } else { :lost })
 }
 
 // Why a module that makes its own signal isn't making what's needed.
-fn source_cause(suspect: Suspect) -> Cause {
-  module = suspect.module
+fn Search.source_cause(self, suspect: Suspect) -> Cause {
+  module = @module_of(suspect)
   match (module.kind, suspect.need) {
     (:noise, _) => :turned_down(:size)
     (:oscillator, :sound) => :too_deep
@@ -139,12 +168,16 @@ fn echo_cause(echo: Module) -> Cause {
   if echo.value(:blend) >= 100.0 - nearly_off { :still_coming } else { :lost }
 }
 
-fn Search.jammed_or(self, suspect: Suspect, cause: Cause) -> Finding {
-  suspect.blamed(if @is_jammed(suspect) { :jammed } else { cause })
+fn Search.jammed_or(self, suspect: Suspect, cause: Cause) -> Answer {
+  :fault(if @is_jammed(suspect) { :jammed } else { cause })
 }
 
 fn Search.is_jammed(self, suspect: Suspect) -> Bool {
   @report.levels(suspect.outlet).latest.abs() >= headroom - least_alive
+}
+
+fn Search.module_of(self, suspect: Suspect) -> read Module {
+  @patch.modules.get(suspect.outlet.module) else panic("no cord dangles")
 }
 
 fn Search.cord_into(self, suspect: Suspect, input: Input) -> Cord? {

@@ -105,6 +105,31 @@ test "feedback is blamed only if nothing else feeds the loop" {
   expect blame(patch) == (filter, :unplugged(:sound))
 }
 
+test "an amplifier that waits on its own output is blamed, and not an empty loop" {
+  var patch = chain([:oscillator, :amplifier])
+  patch.plug(cord(2, 2, input: :level))
+  expect blame(patch) == (2, :stalled(:level))
+  envelope = add(edit patch, :envelope)
+  patch.plug(cord(2, envelope, input: :gate))
+  patch.plug(cord(envelope, 2, input: :level))
+  expect blame(patch) == (2, :stalled(:level))
+  patch.plug(cord(envelope, envelope, input: :gate))
+  expect blame(patch) == (envelope, :stalled(:gate))
+}
+
+test "a loop isn't called empty if it's fed through an amplifier that waits on it" {
+  var patch = chain([:oscillator, :amplifier, :mixer])
+  patch.plug(cord(3, 3, input: :a))
+  patch.plug(cord(3, 2, input: :level))
+  expect blame(patch) == (2, :stalled(:level))
+}
+
+test "two cords from one dead module aren't taken for a loop" {
+  var patch = chain([:filter, :mixer])
+  patch.plug(cord(1, 2, input: :a))
+  expect blame(patch) == (1, :unplugged(:sound))
+}
+
 test "too much feedback jams a mixer" {
   var patch = chain([:oscillator, :mixer, :filter])
   patch.plug(cord(2, 2, input: :a))

@@ -35,6 +35,14 @@ pub fn explain(module: Module, cause: Cause) -> Explanation {
       "{name} is in a loop with no sound going round it.",
       "Feed the loop from an Oscillator, through a Mixer.",
     )
+    :stalled(:gate) => say(
+      "{name} never starts, since its “gate” comes from a loop that nothing sets going.",
+      "Plug in the “gate” of a Keyboard or a Sequencer instead.",
+    )
+    :stalled(_) => say(
+      "A signal reaches {name}, but nothing opens it. Its “level” comes from a loop that nothing sets going.",
+      "Turn up Open, or take its “level” from outside the loop.",
+    )
     :jammed => say(
       "{name} is overloaded, and stuck at the end of its range.",
       "Turn down what goes into it, starting with any feedback.",

@@ -1,6 +1,6 @@
 // What the page makes of the signals that it has measured.
 import ../explain/silence { Cause, Finding, diagnose }
-import ../patch/patch { ModuleId }
+import ../patch/patch { Inlet, ModuleId }
 import ../synth/report { speaker_outlet }
 import ../synth/speaker { knee, volume_limit }
 import ./player
@@ -22,4 +22,8 @@ pub live fault: Finding? = if @verdict is :silent(finding) and finding.cause != 
 
 pub fn blames(module: ModuleId, cause: Cause) -> Bool {
   @fault is some(fault) and fault.module == module and fault.cause == cause
+}
+
+pub fn blames_input(inlet: Inlet) -> Bool {
+  blames(inlet.module, :unplugged(inlet.input)) or blames(inlet.module, :stalled(inlet.input))
 }

@@ -19,7 +19,7 @@ pub view JackButton(jack: Jack, x: F64, y: F64) {
     class="plain jack"
     class.outlet={jack is :outlet(_)}
     class.inviting={plugging.anchor is some(anchor) and cord_between(anchor, jack) is not none}
-    class.blamed={jack is :inlet(inlet) and diagnosis.blames(inlet.module, :unplugged(inlet.input))}
+    class.blamed={jack is :inlet(inlet) and diagnosis.blames_input(inlet)}
     class.suggested={coach.asked_for is some(step) and step.points_to(editor.current, jack)}
     style.left="{x}px"
     style.top="{y}px"

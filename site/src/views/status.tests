@@ -36,6 +36,23 @@ test "a newcomer who follows each explanation gets her sound back" {
   expect verdict(tab) == ["This browser can't play the sound, but the cords still show it."]
 }
 
+test "an amplifier that's wired to open itself is explained, and the remedy works" {
+  set_time_limit(120s)
+  tab = open_tab("/")
+  tab.click("Add Amplifier")
+  connect(tab, "Oscillator out", "Amplifier in")
+  connect(tab, "Amplifier out", "Amplifier level in")
+  connect(tab, "Amplifier out", "Speaker in")
+  expect verdict(tab) == [
+    "Speaker ← Amplifier",
+    "A signal reaches Amplifier, but nothing opens it. Its “level” comes from a loop that nothing sets going.",
+    "Turn up Open, or take its “level” from outside the loop.",
+  ]
+  expect tab.attribute(css(".jack.blamed"), "aria-label") == "Amplifier level in"
+  tab.type("Amplifier Open", "30")
+  expect verdict(tab)[0] == "Turn the sound on, or play a key, to hear it."
+}
+
 test "a fading note blames nothing on its way to silence" {
   set_time_limit(120s)
   tab = open_tab("/")
