@@ -4,6 +4,7 @@ import ../patch/kinds { Input }
 import ../patch/knobs { Knob }
 import ../patch/patch { Cord, Inlet, Module, ModuleId, Outlet, Patch }
 import ../synth/envelope { gate_threshold }
+import ../synth/meter { Levels }
 import ../synth/report { Report, speaker_outlet }
 import ../synth/unit { headroom }
 
@@ -24,6 +25,7 @@ pub type Cause =
   | not_a_sound
   | no_key
   | spent
+  | slow_to_rise
   | stays_low
   | empty_loop
   | stalled(Input)
@@ -121,17 +123,22 @@ fn Search.dead_input(self, suspect: Suspect, input: Input) -> Answer? {
 
 // This is for a module each of whose inputs has a knob for its level.
 fn Search.examine_channels(self, suspect: Suspect, channels: [(Input, Knob)]) -> Answer {
-  var dead = List<(Cord, F64)>()
+  var dead = List<(Cord, F64)>(), is_fed = false, turned_down: Knob? = none
   for (input, knob) in channels {
     cord = @cord_into(suspect, input) else continue
     level = @module_of(suspect).value(knob)
     is_alive = @is_alive(cord, suspect.need)
     is_cut_off = level == 0.0 and @report.levels(cord.from).loudness > 0.0
-    if is_cut_off or (is_alive and level <= nearly_off) { return :fault(:turned_down(knob)) }
-    if is_alive { return @jammed_or(suspect, :lost) }
-    dead.push((cord, level))
+    if turned_down is none and (is_cut_off or (is_alive and level <= nearly_off)) {
+      turned_down = knob
+    }
+
+    if is_alive { is_fed = true } else { dead.push((cord, level)) }
   }
 
+  if is_fed and @is_jammed(suspect) { return :fault(:jammed) }
+  if turned_down is some(knob) { return :fault(:turned_down(knob)) }
+  if is_fed { return :fault(:lost) }
   if dead.is_empty() { return :fault(:unplugged(channels[0].0)) }
 
   // The channel that's turned up most is the one that's meant to be heard.
@@ -156,12 +163,20 @@ fn Search.source_cause(self, suspect: Suspect) -> Cause {
   match (module.kind, suspect.need) {
     (:noise, _) => :turned_down(:size)
     (:oscillator, :sound) => :too_deep
+    (:slow_wave, :sound) if is_too_small(module, @report.levels(suspect.outlet)) =>
+      :turned_down(:size)
     (_, :sound) => :not_a_sound
     (:slow_wave, _) if module.value(:size) <= nearly_off => :turned_down(:size)
+    (:envelope, _) if not @report.peaked.has(suspect.outlet.module) => :slow_to_rise
     (:envelope, _) if module.value(:sustain) <= nearly_off => :spent
     (:keyboard, _) if suspect.outlet.output == :gate => :no_key
     else => :stays_low
   }
+}
+
+// A slow wave can be hurried into a tone, and then it's only silent for want of size.
+fn is_too_small(wave: Module, levels: Levels) -> Bool {
+  wave.value(:size) == 0.0 or (wave.value(:size) <= nearly_off and levels.loudness > 0.0)
 }
 
 fn echo_cause(echo: Module) -> Cause {

@@ -130,6 +130,46 @@ test "two cords from one dead module aren't taken for a loop" {
   expect blame(patch) == (1, :unplugged(:sound))
 }
 
+test "a live input that's turned down is blamed before one that only gets faint" {
+  var patch = chain([:oscillator, :mixer])
+  hiss = add(edit patch, :noise)
+  patch.plug(cord(hiss, 2, input: :a))
+  for (id, knob, value) in [(hiss, Knob.size, 3.0), (2, :level_a, 16.0), (2, :level_b, 0.0)] {
+    turn(edit patch, id, knob, value)
+  }
+
+  expect blame(patch) == (2, :turned_down(:level_b))
+}
+
+test "a jam is blamed before a knob that's turned down" {
+  var patch = chain([:oscillator, :mixer])
+  for input in [Input.a, Input.c] { patch.plug(cord(2, 2, input: input)) }
+  turn(edit patch, 2, :level_b, 10.0)
+  expect blame(patch) == (2, :jammed)
+}
+
+test "an envelope that never gets to rise hasn't finished a note" {
+  var patch = chain([:oscillator, :amplifier])
+  (envelope, notes) = (add(edit patch, :envelope), add(edit patch, :sequencer))
+  patch.plug(cord(envelope, 2, input: :level))
+  patch.plug(cord(notes, envelope, input: :gate, output: :gate))
+  for knob in [Knob.sustain, Knob.release] { turn(edit patch, envelope, knob, knob.low) }
+  turn(edit patch, envelope, :attack, 3.0)
+  turn(edit patch, notes, :length, 5.0)
+  turn(edit patch, speaker_id, :volume, 20.0)
+  expect blame(patch) == (envelope, :slow_to_rise)
+}
+
+test "a slow wave that's hurried into a tone isn't called too slow" {
+  var patch = chain([:slow_wave])
+  keys = add(edit patch, :keyboard)
+  patch.plug(cord(keys, 1, input: :speed, output: :gate))
+  turn(edit patch, 1, :speed, 16.0)
+  expect blame(patch, is_down: true) is none
+  turn(edit patch, 1, :size, 0.0)
+  expect blame(patch, is_down: true) == (1, :turned_down(:size))
+}
+
 test "too much feedback jams a mixer" {
   var patch = chain([:oscillator, :mixer, :filter])
   patch.plug(cord(2, 2, input: :a))

@@ -27,6 +27,8 @@ pub fn explain(module: Module, cause: Cause) -> Explanation {
       "{name} has finished its note, and its Sustain is too low to keep it going.",
       "Start a new note, or turn up Sustain.",
     )
+    :slow_to_rise =>
+      say("{name} has had too little time to rise.", "Give it longer notes, or turn down Attack.")
     :stays_low => say(
       "{name} is sending too low a signal to open anything just now.",
       "Wait for it to rise, or use a gate in its place.",

@@ -119,8 +119,6 @@ fn Engine.take_unit(edit self, id: ModuleId, module: Module) -> Unit {
   Unit(id, module, @playing)
 }
 
-spec fn Engine.signal_at(self, outlet: Outlet) -> F64 { @signals[slot_of(outlet)] }
-
 spec fn Engine.has_unit(self, id: ModuleId, kind: Kind) -> Bool {
   any unit in @units { unit.id == id and unit.kind == kind }
 }
@@ -259,23 +257,32 @@ pub fn Engine.fill(edit self, edit block: [F32]) {
 
   // There's one tick to a sample, and the sample is what the speaker made in it.
   claim Engine.tick.calls.size == block.size
-  claim if block.last() is some(last) { last == limited(@signals[slot_of(speaker_outlet)]) }
+  claim if block.last() is some(last) { last == limited(@signal_at(speaker_outlet)) }
   claim every patch: Patch {
     if (old self).is_running(patch) { @is_running(patch) }
   }
 
   for edit sample in block {
     @tick()
-    sample = limited(@signals[slot_of(speaker_outlet)])
+    sample = limited(@signal_at(speaker_outlet))
   }
 }
 
+// The latest sample from this output.
+pub fn Engine.signal_at(self, outlet: Outlet) -> F64 { @signals[slot_of(outlet)] }
+
 pub fn Engine.report(self) -> Report {
-  var steps = Map<ModuleId, Int>()
+  var steps = Map<ModuleId, Int>(), peaked = List<ModuleId>()
   for unit in @units {
     if unit.step() is some(step) { steps[unit.id] = step }
+    if unit.has_peaked() { peaked.push(unit.id) }
   }
 
   readings = Map.of(@taps, tap => (tap.outlet, tap.probe.reading()))
-  Report { readings, steps, settled_wiring: if @unsettled_for == 0 { @cords } else { none } }
+  Report {
+    readings,
+    steps,
+    peaked,
+    settled_wiring: if @unsettled_for == 0 { @cords } else { none },
+  }
 }

@@ -8,7 +8,12 @@ pub data Contour { attack: F64, decay: F64, sustain: F64, release: F64 }
 
 type Stage = rising | held | released
 
-pub type Envelope { stage: Stage = :released, level: F64 = 0.0 }
+// `has_peaked` says whether the latest note got to the top of its rise.
+pub type Envelope {
+  stage: Stage = :released,
+  level: F64 = 0.0,
+  pub readonly has_peaked: Bool = false,
+}
 
 pub fn Envelope.new() -> Envelope { Envelope {} }
 
@@ -17,7 +22,8 @@ pub fn Envelope.next(edit self, gate: F64, contour: Contour) -> F64 {
   match @stage {
     :rising => {
       @level = min(1.0, @level + 1.0 / contour.attack)
-      if @level == 1.0 { @stage = :held }
+      @has_peaked = @level == 1.0
+      if @has_peaked { @stage = :held }
     }
     :held => @fall_toward(contour.sustain, contour.decay)
     :released => @fall_toward(0.0, contour.release)

@@ -9,6 +9,7 @@ pub const speaker_outlet = Outlet { module: speaker_id, output: :out }
 pub data Report {
   readings: Map<Outlet, Reading> = Map(),
   steps: Map<ModuleId, Int> = Map(),   // The step that each sequencer is playing.
+  peaked: List<ModuleId> = [],         // The envelopes whose latest note got to the top.
   settled_wiring: List<Cord>? = none,  // The cords, once they've run for long enough to be judged.
 }
 

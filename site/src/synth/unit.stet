@@ -112,6 +112,8 @@ pub fn Unit.step(self) -> Int? {
   if @circuit is :sequencer(sequencer) { sequencer.step } else { none }
 }
 
+pub fn Unit.has_peaked(self) -> Bool { @circuit is :envelope(envelope) and envelope.has_peaked }
+
 fn send(edit signals: [F64], outlet: Outlet, signal: F64) {
   signals[slot_of(outlet)] = without_dust(signal).clamp(-headroom, headroom)
 }
