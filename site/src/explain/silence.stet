@@ -2,11 +2,14 @@
 // it comes to a module that has no dead cord to blame. It goes by what was measured in each cord.
 import ../patch/kinds { Input }
 import ../patch/knobs { Knob }
-import ../patch/patch { Cord, Inlet, Module, ModuleId, Outlet, Patch }
+import ../patch/patch { Cord, Inlet, Module, ModuleId, Outlet, Patch, most_modules }
 import ../synth/envelope { gate_threshold }
 import ../synth/meter { Levels }
 import ../synth/report { Report, speaker_outlet }
 import ../synth/unit { headroom }
+import ./truth
+
+part proofs/silence
 
 // The speaker counts as silent below this swing, which is 50 decibels under the volume limit.
 const least_heard = 0.003
@@ -39,6 +42,15 @@ pub data Finding { module: ModuleId, cause: Cause, trail: List<Cord> = [] }
 pub type Verdict = sounding | listening | silent(Finding)
 
 pub fn diagnose(patch: Patch, report: Report) -> Verdict {
+  spec is_heard = report.levels(speaker_outlet).loudness >= 0.003
+  claim (result == :sounding) == is_heard
+
+  // Every silence is explained, once the wiring has been listened to, and the explanation is true.
+  claim (result is :silent(_)) == (not is_heard and report.settled_wiring == patch.cords)
+  claim if result is :silent(finding) { truth.is_true(patch, report, finding) }
+  claim never panics
+  claim terminates
+
   if report.levels(speaker_outlet).loudness >= least_heard { return :sounding }
   if report.settled_wiring != patch.cords { return :listening }
   :silent(Search { patch, report }.trace_back())
@@ -58,21 +70,37 @@ type Answer = fault(Cause) | dead(List<Cord>)
 
 // Feedback is blamed only if every way back ends in a loop.
 fn Search.trace_back(self) -> Finding {
+  claim truth.is_true(@patch, @report, result)
+  claim never panics
+  claim terminates
+
   var waiting: List<Suspect> = [Suspect { outlet: speaker_outlet, need: :sound, trail: [] }]
   var seen = Set<(Outlet, Need)>(), feedback: Finding? = none
   while waiting.pop() is some(suspect) {
+    invariant every it in waiting { @has_traced(it) }
+    invariant if feedback is some(finding) { truth.is_true(@patch, @report, finding) }
+    invariant feedback is not none or is_on_first_way(waiting, seen)
+    invariant seen.size <= most_suspects
+    decreases (most_suspects - seen.size, waiting.size)
+
     if seen.has((suspect.outlet, suspect.need)) {
       // A loop that holds back a live signal matters more than one that has none.
       is_better =
         feedback is none or (feedback?.cause == some(:empty_loop) and suspect.need == :lift)
-      if is_better and suspect.has_come_round() { feedback = suspect.blame_loop() }
+      if is_better and suspect.has_come_round() { feedback = @blame_loop(suspect) }
       continue
     }
 
     seen.add((suspect.outlet, suspect.need))
+    proof suspects_are_few(seen)
     match @examine(suspect) {
       :fault(cause) => return suspect.blamed(cause)
-      :dead(cords) => for _, cord in reverse cords { waiting.push(suspect.behind(cord)) }
+      :dead(cords) => for at, cord in reverse cords {
+        invariant every it in waiting { @has_traced(it) }
+        invariant at == cords.size or feedback is not none or is_on_first_way(waiting, seen)
+
+        waiting.push(@behind(suspect, cord))
+      }
     }
   }
 
@@ -83,9 +111,14 @@ fn Suspect.blamed(self, cause: Cause) -> Finding {
   Finding { module: @outlet.module, cause, trail: @trail }
 }
 
-fn Suspect.behind(self, cord: Cord) -> Suspect {
-  need: Need = if is_opener(cord) { :lift } else { @need }
-  Suspect { outlet: cord.from, need, trail: @trail + [cord] }
+fn Search.behind(self, suspect: Suspect, cord: Cord) -> Suspect {
+  proved require @has_traced(suspect), @may_follow(suspect, cord)
+  claim @has_traced(result)
+  claim result.trail == suspect.trail + [cord]
+
+  proof trail_grows(@patch, @report, suspect.trail, cord)
+  need: Need = if is_opener(cord) { :lift } else { suspect.need }
+  Suspect { outlet: cord.from, need, trail: suspect.trail + [cord] }
 }
 
 fn is_opener(cord: Cord) -> Bool { cord.to.input is :level | :gate }
@@ -94,13 +127,21 @@ fn Suspect.has_come_round(self) -> Bool { @trail.any(cord => cord.to.module == @
 
 // If the loop should be opening something, feeding it a sound isn't the cure. So the blame goes to
 // the module that's waiting on it.
-fn Suspect.blame_loop(self) -> Finding {
-  opener = @trail.last_where(cord => is_opener(cord)) else return @blamed(:empty_loop)
-  at = @trail.find(opener) else panic("it was found there")
-  Finding { module: opener.to.module, cause: :stalled(opener.to.input), trail: @trail[..at] }
+fn Search.blame_loop(self, suspect: Suspect) -> Finding {
+  proved require @has_traced(suspect), suspect.has_come_round()
+  claim truth.is_true(@patch, @report, result)
+
+  trail = suspect.trail
+  opener = trail.last_where(cord => is_opener(cord)) else return suspect.blamed(:empty_loop)
+  at = trail.find(opener) else panic("it was found there")
+  proof trail_is_cut(@patch, @report, trail, at)
+  prove truth.goes_on_to_loop(@patch, @report, trail[..at], opener.to.input, trail)
+  Finding { module: opener.to.module, cause: :stalled(opener.to.input), trail: trail[..at] }
 }
 
 fn Search.examine(self, suspect: Suspect) -> Answer {
+  claim @is_right(suspect, result)
+
   module = @module_of(suspect)
   match module.kind {
     :speaker => @examine_channels(suspect, [(:sound, :volume)])
@@ -123,8 +164,30 @@ fn Search.dead_input(self, suspect: Suspect, input: Input) -> Answer? {
 
 // This is for a module each of whose inputs has a knob for its level.
 fn Search.examine_channels(self, suspect: Suspect, channels: [(Input, Knob)]) -> Answer {
+  proved require @has_channels(suspect, channels)
+  claim @is_right(suspect, result)
+
   var dead = List<(Cord, F64)>(), is_fed = false, turned_down: Knob? = none
-  for (input, knob) in channels {
+  for done, (input, knob) in channels {
+    invariant is_fed == any channel in channels[..done] {
+      truth.has_live_cord(@patch, @report, suspect.outlet.module, channel.0, suspect.need == :lift)
+    }
+
+    invariant match turned_down {
+      some(low) => any channel in channels { channel.1 == low and @holds_down(suspect, channel) }
+      none => every channel in channels[..done] { not @holds_down(suspect, channel) }
+    }
+
+    invariant every it in dead {
+      @patch.cords.has(it.0)
+        and it.0.to.module == suspect.outlet.module
+        and it.0.to.input is :sound | :a | :b | :c
+    }
+
+    invariant if dead.is_empty() and not is_fed {
+      every channel in channels[..done] { truth.is_empty(@patch, suspect.outlet.module, channel.0) }
+    }
+
     cord = @cord_into(suspect, input) else continue
     level = @module_of(suspect).value(knob)
     is_alive = @is_alive(cord, suspect.need)
@@ -147,6 +210,10 @@ fn Search.examine_channels(self, suspect: Suspect, channels: [(Input, Knob)]) ->
 
 // This is for an amplifier that has a live signal going in.
 fn Search.examine_opening(self, suspect: Suspect) -> Answer {
+  proved require @patch.modules.get(suspect.outlet.module)?.kind == some(:amplifier)
+  proved require truth.is_fed(@patch, @report, suspect.outlet.module, suspect.need == :lift)
+  claim @is_right(suspect, result)
+
   module = @module_of(suspect)
   depth = module.value(:depth)
   if @is_jammed(suspect) { return :fault(:jammed) }

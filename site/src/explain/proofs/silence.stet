@@ -1,0 +1,82 @@
+// How the search's own values relate to truth.stet, and the lemmas about trails. None of this runs.
+part of silence
+
+spec fn Search.has_traced(self, suspect: Suspect) -> Bool {
+  truth.is_dead_trail(@patch, @report, suspect.trail)
+    and suspect.outlet == truth.end_of(suspect.trail)
+    and (suspect.need == :lift) == truth.is_control(suspect.trail)
+    and @patch.modules.has(suspect.outlet.module)
+}
+
+spec fn Search.may_follow(self, suspect: Suspect, cord: Cord) -> Bool {
+  truth.is_step_back(@patch, @report, suspect.outlet.module, suspect.need == :lift, cord)
+}
+
+spec fn Search.is_right(self, suspect: Suspect, answer: Answer) -> Bool {
+  match answer {
+    :fault(cause) =>
+      truth.is_at_fault(@patch, @report, suspect.outlet, suspect.need == :lift, cause)
+    :dead(cords) => cords.size > 0 and every cord in cords { @may_follow(suspect, cord) }
+  }
+}
+
+spec fn Search.has_channels(self, suspect: Suspect, channels: [(Input, Knob)]) -> Bool {
+  module = @patch.modules.get(suspect.outlet.module) else return false
+  match module.kind {
+    :speaker => channels == [(:sound, :volume)]
+    :mixer => channels == [(:a, :level_a), (:b, :level_b), (:c, :level_c)]
+    else => false
+  }
+}
+
+spec fn Search.holds_down(self, suspect: Suspect, channel: (Input, Knob)) -> Bool {
+  module = @patch.modules.get(suspect.outlet.module) else return false
+  any cord in @patch.cords {
+    cord.to == Inlet { module: suspect.outlet.module, input: channel.0 }
+      and truth.is_held_down(@report, cord, module.value(channel.1), suspect.need == :lift)
+  }
+}
+
+proof fn trail_grows(patch: Patch, report: Report, trail: [Cord], cord: Cord) {
+  require truth.is_dead_trail(patch, report, trail)
+  require truth.is_step_back(
+    patch,
+    report,
+    truth.end_of(trail).module,
+    truth.is_control(trail),
+    cord,
+  )
+  claim truth.is_dead_trail(patch, report, trail + [cord])
+
+  prove every at in 0..=trail.size { (trail + [cord])[..at] == trail[..at] }
+}
+
+proof fn trail_is_cut(patch: Patch, report: Report, trail: [Cord], size: Int) {
+  require truth.is_dead_trail(patch, report, trail), 0 <= size < trail.size
+  claim truth.is_dead_trail(patch, report, trail[..size])
+  claim trail[size].to.module == truth.end_of(trail[..size]).module
+
+  prove every at in 0..size { trail[..size][..at] == trail[..at] }
+}
+
+// Until the search first turns back, the next suspect's trail has passed all that it has seen.
+spec fn is_on_first_way(waiting: [Suspect], seen: Set<(Outlet, Need)>) -> Bool {
+  next = waiting.last() else return false
+  every it in seen {
+    any cord in next.trail { cord.to.module == it.0.module }
+  }
+}
+
+// Each of a module's three possible outputs may be examined for each of the two needs.
+const most_suspects = most_modules * 6
+
+proof fn suspects_are_few(seen: Set<(Outlet, Need)>) {
+  claim seen.size <= most_suspects
+
+  pigeonhole_in_range(
+    seen.items(),
+    it => it.key.0.module * 6 + Int(it.key.0.output) * 2 + Int(it.key.1),
+    0,
+    most_suspects,
+  )
+}
