@@ -1,8 +1,11 @@
+import random
+import ../patch/examples { Example }
 import ../patch/helpers { add, cord, tangle, turn }
-import ../patch/kinds { Kind }
+import ../patch/kinds { Kind, knobs_of }
 import ../patch/patch { speaker_id }
 import ../synth/engine { Engine }
 import ../synth/notes { Playing }
+import ./helpers as samples { checked_finding }
 
 fn report_after(patch: Patch, samples: Size, is_down: Bool) -> Report {
   var engine = Engine(), block = List.filled(samples, F32(0.0))
@@ -12,13 +15,9 @@ fn report_after(patch: Patch, samples: Size, is_down: Bool) -> Report {
   engine.report()
 }
 
-// Plays the patch for a little over a second. It gives none if that's still sounding.
 fn blame(patch: Patch, is_down: Bool = false) -> (ModuleId, Cause)? {
-  match diagnose(patch, report_after(patch, 61_000, is_down)) {
-    :silent(finding) => (finding.module, finding.cause)
-    :sounding => none
-    :listening => panic("a second is long enough to judge")
-  }
+  finding = try checked_finding(patch, is_down)
+  (finding.module, finding.cause)
 }
 
 // The modules get the ids 1, 2 and so on. Each feeds the next, and the last feeds the speaker.
@@ -183,6 +182,33 @@ test "a long echo with none of the direct sound is still on its way" {
   turn(edit patch, 2, :time, 1.0)
   expect diagnose(patch, report_after(patch, 24_000, false))
     is :silent(Finding { cause: :still_coming, .. })
+
+  // A second one makes the wait outlast a whole run.
+  var longer = chain([:oscillator, :echo, :echo])
+  for id in [2, 3] {
+    for knob in [Knob.blend, Knob.time] { turn(edit longer, id, knob, knob.high) }
+  }
+
+  expect blame(longer) == (3, :still_coming)
+}
+
+test "a sound that's lost where no knob is nearly off is only said to be lost" {
+  var patch = chain([:noise, :mixer])
+  for (id, knob, value) in [(1, Knob.size, 3.0), (2, :level_b, 16.0)] {
+    turn(edit patch, id, knob, value)
+  }
+
+  expect blame(patch) == (2, :lost)
+}
+
+test "of two dead inputs, the one that's turned up more is followed" {
+  var patch = chain([:filter, :mixer])
+  folder = add(edit patch, :folder)
+  patch.plug(cord(folder, 2, input: :c))
+  turn(edit patch, 2, :level_c, 59.0)
+  expect blame(patch) == (1, :unplugged(:sound))
+  turn(edit patch, 2, :level_c, 61.0)
+  expect blame(patch) == (folder, :unplugged(:sound))
 }
 
 test "in any patch, the trail runs unbroken from the speaker to a fault that's really there" (
@@ -204,4 +230,33 @@ test "in any patch, the trail runs unbroken from the speaker to a fault that's r
     :empty_loop => expect finding.trail.any(link => link.to.module == reached)
     else => {}
   }
+}
+
+// Random wiring seldom builds a whole voice, so this starts from one that works, and makes
+// mistakes.
+fn spoiled(seed: u32) -> Patch {
+  var dice = random.new(seed), patch = Example.all[dice.below(Example.all.size)].patch()
+  (ids, cords) = (patch.modules.keys(), copy patch.cords)
+  for _ in 0..12 {
+    id = ids[dice.below(ids.size)]
+    knobs = knobs_of(patch.modules[id].kind)
+    knob = knobs[dice.below(knobs.size)]
+    turn(edit patch, id, knob, knob.value_at([0.0, 0.02, 0.1, 1.0][dice.below(4)]))
+  }
+
+  for _ in 0..dice.below(3) {
+    patch.plug(Cord {
+      from: cords[dice.below(cords.size)].from,
+      to: cords[dice.below(cords.size)].to,
+    })
+  }
+
+  patch
+}
+
+test "in a drawn patch, the cords on the trail are dead, and the cause is really there" (
+  seed: u32,
+) {
+  set_time_limit(120s)
+  _ = checked_finding(if seed % 4 < 2 { spoiled(seed) } else { tangle(seed) }, seed % 2 == 0)
 }
