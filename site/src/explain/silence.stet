@@ -4,18 +4,12 @@ import ../patch/kinds { Input }
 import ../patch/knobs { Knob }
 import ../patch/patch { Cord, Inlet, Module, ModuleId, Outlet, Patch, most_modules }
 import ../synth/envelope { gate_threshold }
-import ../synth/meter { Levels }
+import ../synth/meter { Levels, least_alive, least_heard }
 import ../synth/report { Report, speaker_outlet }
 import ../synth/unit { headroom }
 import ./truth
 
 part proofs/silence
-
-// The speaker counts as silent below this swing, which is 50 decibels under the volume limit.
-const least_heard = 0.003
-
-// A cord counts as dead below this swing, so that the blame goes where a sound became faint.
-const least_alive = 0.05
 
 // A knob can be blamed for silencing a live signal if it's at this percentage or less.
 const nearly_off = 15.0

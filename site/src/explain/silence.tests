@@ -260,3 +260,14 @@ test "in a drawn patch, the cords on the trail are dead, and the cause is really
   set_time_limit(120s)
   _ = checked_finding(if seed % 4 < 2 { spoiled(seed) } else { tangle(seed) }, seed % 2 == 0)
 }
+
+test "a low tone is heard, though a faint whistle rides on it" {
+  var patch = chain([:oscillator, :mixer])
+  whistle = add(edit patch, :oscillator)
+  patch.plug(cord(whistle, 2, input: :a))
+  turn(edit patch, 1, :tune, -30.0)
+  turn(edit patch, whistle, :tune, 36.0)
+  turn(edit patch, 2, :level_a, 3.0)
+  turn(edit patch, speaker_id, :volume, 5.0)
+  expect blame(patch) is none
+}

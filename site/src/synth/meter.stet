@@ -7,6 +7,12 @@ import ./unit { samples_per_second }
 // A swing smaller than this can't be heard.
 pub const faintest = 0.0005
 
+// The speaker counts as silent below this swing, which is 50 decibels under the volume limit.
+pub const least_heard = 0.003
+
+// A cord counts as dead below this swing, so that the blame goes where a sound became faint.
+pub const least_alive = 0.05
+
 // The ear hears nothing slower than about 20 cycles a second.
 pub const longest_cycle = samples_per_second / 20
 
@@ -29,10 +35,22 @@ pub type Meter {
   span: Levels = Levels {},
   span_age: Int = 0,
   earlier: List<Levels> = [],
+  age: Int = 0,
+
+  // A ripple breaks a large swing into small ones. So at each size that matters, there's a follower
+  // that ignores anything smaller.
+  fine: Follower = Follower { least: faintest },
+  medium: Follower = Follower { least: least_heard },
+  coarse: Follower = Follower { least: least_alive },
+}
+
+// Goes from peak to trough of a signal, and takes no retreat of `least` or less for a turn.
+type Follower {
+  least: F64,
   is_rising: Bool = true,
   extreme: F64 = 0.0,  // The farthest that the signal has gone since it last turned.
   trough: F64 = 0.0,
-  since_peak: Int = longest_cycle,
+  peaked_at: Int = -longest_cycle,
   was_quick: Bool = false,
 }
 
@@ -61,20 +79,35 @@ pub fn Meter.measure(edit self, sample: F64) -> Bool {
   swing > 0.0
 }
 
-// This is zero except just after a peak. One quick cycle may be a click, so it takes two in a row.
+// This is zero except just after a turn. The other followers need only see the turning points.
 fn Meter.audible_swing(edit self, sample: F64) -> F64 {
-  if @since_peak <= longest_cycle { @since_peak += 1 }
+  @age += 1
+  point = @fine.turning_point(sample) else return 0.0
+  max(@fine.swing_to(point, @age), max(@medium.follow(point, @age), @coarse.follow(point, @age)))
+}
+
+fn Follower.follow(edit self, sample: F64, now: Int) -> F64 {
+  point = @turning_point(sample) else return 0.0
+  @swing_to(point, now)
+}
+
+// Gives the peak or trough that this sample has left behind, if there's one.
+fn Follower.turning_point(edit self, sample: F64) -> F64? {
   retreat = if @is_rising { @extreme - sample } else { sample - @extreme }
   if retreat < 0.0 { @extreme = sample }
-  if retreat <= faintest { return 0.0 }
-  turning_point = replace(edit @extreme, sample)
+  if retreat <= @least { return none }
   @is_rising = not @is_rising
+  replace(edit @extreme, sample)
+}
+
+// Only a peak ends a swing. One quick cycle may be a click, so it takes two in a row.
+fn Follower.swing_to(edit self, point: F64, now: Int) -> F64 {
   if @is_rising {
-    @trough = turning_point
+    @trough = point
     return 0.0
   }
 
-  is_quick = replace(edit @since_peak, 0) <= longest_cycle
+  is_quick = now - replace(edit @peaked_at, now) <= longest_cycle
   was_quick = replace(edit @was_quick, is_quick)
-  if is_quick and was_quick { turning_point - @trough } else { 0.0 }
+  if is_quick and was_quick { point - @trough } else { 0.0 }
 }

@@ -47,6 +47,14 @@ test "a low tone is heard, and so is a quiet one on top of a steady level" {
     .is_near(0.02, 0.001)
 }
 
+test "a ripple doesn't hide the tone that it rides on, or make a slow wave a sound" {
+  (size, ripple) = each((0.02, 0.001), (0.5, 0.02))
+  tone = reading_of(1.0, time => size * sine(30.0, time) + ripple * sine(4000.0, time))
+  expect tone.levels.loudness.is_near(2.0 * (size + ripple), ripple / 10.0)
+  slow = reading_of(1.0, time => size * sine(4.0, time) + ripple * sine(4000.0, time))
+  expect 2.0 * ripple <= slow.levels.loudness < 2.2 * ripple
+}
+
 test "a sound is remembered for about a second" {
   var probe = Probe()
   _ = feed(edit probe, 0.4, time => sine(200.0, time))
