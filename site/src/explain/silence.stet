@@ -110,7 +110,6 @@ fn Search.behind(self, suspect: Suspect, cord: Cord) -> Suspect {
   claim @has_traced(result)
   claim result.trail == suspect.trail + [cord]
 
-  proof trail_grows(@patch, @report, suspect.trail, cord)
   need: Need = if is_opener(cord) { :lift } else { suspect.need }
   Suspect { outlet: cord.from, need, trail: suspect.trail + [cord] }
 }
@@ -129,6 +128,8 @@ fn Search.blame_loop(self, suspect: Suspect) -> Finding {
   opener = trail.last_where(cord => is_opener(cord)) else return suspect.blamed(:empty_loop)
   at = trail.find(opener) else panic("it was found there")
   proof trail_is_cut(@patch, @report, trail, at)
+
+  // The part that's cut off is the loop that the module waits on.
   prove truth.goes_on_to_loop(@patch, @report, trail[..at], opener.to.input, trail)
   Finding { module: opener.to.module, cause: :stalled(opener.to.input), trail: trail[..at] }
 }

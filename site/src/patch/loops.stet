@@ -13,6 +13,12 @@ pub proof fn every_loop_has_a_marked_cord(patch: Patch, ring: [Cord]) {
   claim any cord in ring { Schedule.of(patch).delayed.has(cord) }
 
   planned = Schedule.of(patch)
+
+  // No cord dangles, so each one's source has a turn.
+  prove every cord in patch.cords { planned.order.has(cord.from.module) } by {
+    prove patch.modules.keys().has(cord.from.module)
+  }
+
   if every cord in ring { not planned.delayed.has(cord) } {
     unmarked_cords_lead_onward(planned, ring)
   }
@@ -53,8 +59,6 @@ proof fn marks_agree(fewer: [Cord], more: [Cord], earlier: [Cord], later: [Cord]
 
   if count > 0 {
     marks_agree(fewer, more, earlier, later, count - 1)
-    prove fewer[..count - 1] == more[..count - 1]
     same_unmarked(fewer[..count - 1], earlier, later)
-    prove earlier.has(fewer[count - 1]) == later.has(more[count - 1])
   }
 }

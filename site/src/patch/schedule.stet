@@ -28,14 +28,14 @@ pub fn Schedule.of(patch: Patch) -> Schedule {
 
     invariant every late in delayed { feeding.feeds(late.to.module, late.from.module) }
     invariant every late in delayed { patch.cords[..at].has(late) }
-    invariant feeding.follows(patch.cords)
     invariant feeding.follows(unmarked(patch.cords[..at], delayed))
+
+    // Each cord's mark is settled in its turn, by the cords before it alone.
     invariant are_marked_as_closing(patch.cords[..at], delayed)
 
     spec older = patch.cords[..at]
     spec marked = delayed
     spec before = feeding
-    prove not older.has(cord)
     prove patch.cords[..at + 1] == older + [cord]
     proof feeds_all_it_leads_to(feeding, unmarked(older, delayed), cord.to.module, cord.from.module)
     prove closes_loop(cord, older, delayed) == feeding.feeds(cord.to.module, cord.from.module)

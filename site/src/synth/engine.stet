@@ -66,9 +66,9 @@ pub fn Engine.load(edit self, patch: Patch) {
   order = Schedule.of(patch).order
   var units = List<Unit>()
   for done, id in order {
+    // The units are rebuilt in the schedule's order, out of those that were running.
     invariant units.map(unit => unit.id) == order[..done]
     invariant every unit in units { is_made_from(unit, patch) }
-    invariant @playing == old @playing
     invariant every later in order[done..] {
       every kind: Kind { @has_unit(later, kind) == (old self).has_unit(later, kind) }
     }
@@ -147,13 +147,7 @@ fn Engine.start_outputs(edit self, module: ModuleId, kind: Kind) {
   @taps.retain(tap => tap.outlet.module != module)
   var outlets = outputs_of(kind).map(output => Outlet { module, output })
   if kind == :speaker { outlets.push(speaker_outlet) }
-  prove every outlet in outlets { outlet.module == module }
-  for done, outlet in outlets {
-    invariant every it in outlets[..done] { identical(@signals[slot_of(it)], 0.0) }
-    invariant every it: Outlet {
-      it.module == module or identical(@signals[slot_of(it)], (old @signals)[slot_of(it)])
-    }
-
+  for outlet in outlets {
     @signals[slot_of(outlet)] = 0.0
     @taps.push(Tap { outlet, probe: Probe() })
   }
@@ -229,6 +223,7 @@ spec fn are_wired_alike(units: [Unit], others: [Unit]) -> Bool {
   }
 }
 
+// Each input has what its cord's mark promises, and an input with no cord has nothing.
 spec fn Engine.has_carried(self, patch: Patch, earlier: [F64]) -> Bool {
   earlier.size == slot_count and every unit in @units {
     (every cord in patch.cords {

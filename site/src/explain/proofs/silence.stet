@@ -37,26 +37,10 @@ spec fn Search.holds_down(self, suspect: Suspect, channel: (Input, Knob)) -> Boo
   }
 }
 
-proof fn trail_grows(patch: Patch, report: Report, trail: [Cord], cord: Cord) {
-  require truth.is_dead_trail(patch, report, trail)
-  require truth.is_step_back(
-    patch,
-    report,
-    truth.end_of(trail).module,
-    truth.is_control(trail),
-    cord,
-  )
-  claim truth.is_dead_trail(patch, report, trail + [cord])
-
-  prove every at in 0..=trail.size { (trail + [cord])[..at] == trail[..at] }
-}
-
 proof fn trail_is_cut(patch: Patch, report: Report, trail: [Cord], size: Int) {
   require truth.is_dead_trail(patch, report, trail), 0 <= size < trail.size
   claim truth.is_dead_trail(patch, report, trail[..size])
   claim trail[size].to.module == truth.end_of(trail[..size]).module
-
-  prove every at in 0..size { trail[..size][..at] == trail[..at] }
 }
 
 // Until the search first turns back, the next suspect's trail has passed all that it has seen.

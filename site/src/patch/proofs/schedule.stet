@@ -35,7 +35,6 @@ fn fed_by(feeding: Feeding, start: ModuleId) -> List<ModuleId> {
   var fed = List<ModuleId>()
   for id in 0..most_modules {
     invariant fed.size <= id
-    invariant every it: ModuleId { fed.has(it) == (it < id and feeding.feeds(start, it)) }
 
     if feeding.feeds(start, id) { fed.push(id) }
   }
@@ -74,9 +73,6 @@ proof fn older_marks_stay(older: [Cord], cord: Cord, before: [Cord], after: [Cor
 
   prove every at in 0..=older.size {
     unmarked((older + [cord])[..at], after) == unmarked(older[..at], before)
-  } by {
-    prove (older + [cord])[..at] == older[..at]
-    same_unmarked(older[..at], before, after)
   }
 
   same_unmarked(older, before, after)

@@ -87,11 +87,10 @@ proof fn read_follows_mark(
     if planned.delayed.has(cord) { earlier[slot_of(cord.from)] } else { now[slot_of(cord.from)] },
   )
 
-  prove every turn, unit in units { planned.order[turn] == unit.id }
-
-  if planned.delayed.has(cord) {
-    prove is_absent(cord.from.module, units, 0, at)
+  // A marked cord's source hadn't run yet, and an unmarked cord's hasn't run since.
+  prove if planned.delayed.has(cord) {
+    is_absent(cord.from.module, units, 0, at)
   } else {
-    prove is_absent(cord.from.module, units, at, units.size)
+    is_absent(cord.from.module, units, at, units.size)
   }
 }
