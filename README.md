@@ -23,24 +23,34 @@ You start with one tone wired to a speaker. The bar above the rack leads from th
 
 | Rule | Proved | Only tested |
 |-|-|-|
-| An input holds at most one cord. | No patch has two cords in an input, or a cord to a jack that isn't there. Plugging in replaces only that input's cord. A saved or linked patch is checked as it's read. | That each gesture plugs in the cord that was meant. |
+| An input holds at most one cord. | No patch has two cords in an input, or a cord to a jack that isn't there. Plugging in replaces only that input's cord. | That each gesture plugs in the cord that was meant. |
 | Removing a module removes exactly its own cords. | The module and its cords go, and every other module and cord is unchanged. The one speaker can't be removed. | That a module's button removes that module. |
-| Each module runs once per sample, after whatever feeds it. | The schedule has each module once, with the source of every unmarked cord before its target. Loading a patch puts the engine's modules in that order. | That the engine runs that list once a sample, and that each input reads the right output. |
-| A marked one-sample delay breaks every loop. | Every loop has a marked cord, and only cords in loops are marked. A cord is marked exactly when its source doesn't run before its target. | That a marked cord carries the previous sample, and that its mark is drawn. |
-| No patch can exceed the volume limit. | Every sample in a block that the engine has filled is a number from -0.5 to 0.5, where the browser allows 1. | That nothing after the engine makes it louder. |
+| Adding or adjusting a module changes nothing else. | Adding is refused only for a second speaker or a full rack. An adjustment changes one setting of one module. Neither touches a cord or another module. | That each control makes the change that was meant. |
+| A name means one module. | No two modules in a patch have the same name, and their numbers run from 1 to 24. | That an old save whose names clash is renumbered. |
+| Each module runs once per sample, after whatever feeds it. | Once a patch is loaded, the engine runs each of its modules once a sample, with the source of every unmarked cord before its target. Each input gets its own cord's output, or zero if it's empty. No module writes to another's outputs. | That the page loads the patch that it shows. What a module makes of its inputs, and which of its own outputs gets what. That it carries on undisturbed through a rewiring, though its last sample is proved to be kept. |
+| A marked one-sample delay breaks every loop. | Every loop has a marked cord. A marked cord brings the previous sample, and any other brings this one. | That the mark is drawn. |
+| The marked cord is the one that closed its loop. | A cord is marked exactly when it makes a loop with older cords that aren't marked. A new cord counts as the newest, and the rest keep their order. Plugging into an empty input never moves another cord's mark. | That a plug that's lifted and put back keeps its age. |
+| No patch can exceed the volume limit. | Every sample in a block that the engine has filled is a number from -0.5 to 0.5, where the browser allows 1. | That the block is the speaker's sound, which is proved only of its last sample. That nothing after the engine makes it louder. |
+| No signal goes past four times full size. | Every output is always a number from -4 to 4. What a module keeps inside it, such as an Echo's tape, isn't covered. | |
+| A silence is traced back to where the signal dies. | Going by the meters, every silence gets an explanation once its wiring has settled. The trail runs unbroken from the speaker, along dead cords only. The cause fits the module at its end: the jack is empty, the knob is low, the loop exists, and so on. A loop is called empty only if no live sound goes into a module on its trail. | That the meters and the settling time are right. Which of several true causes comes first. The words, the remedy and the highlights. The causes that are inferred from a dead output: that Noise is turned down, a wave is too slow, a filter removed the sound, or an Echo's repeat is still to come. |
 
-The claims are in `patch/patch.stet`, `patch/schedule.stet`, `patch/loops.stet` and `synth/engine.stet`, under site/src.
+A saved or linked patch is checked at run time, as it's read, against the rules for cords, names and the speaker. A link that breaks one is refused.
 
-How the modules sound, the drawn waveforms, the explanations of silence, the tour, saving and the gestures are only tested. Page tests have no audio thread, so test/sound.mjs plays the built page in Chromium, and measures what reaches its output. The sound has been measured, but nobody has yet listened to it.
+The claims are under site/src, in `patch/patch.stet`, `schedule.stet` and `loops.stet`, in `synth/engine.stet`, `unit.stet` and `panel.stet`, and in `explain/silence.stet`. `explain/truth.stet` says just what's proved of each cause of silence. The tracing is also proved to end and never to panic. The claims about the patch and the engine say nothing of a call that panics.
+
+Two tests go on where the proofs stop. One rewires drawn patches while a note is held, and compares every output with a slow, plain engine. The other holds each explanation up against the samples that were really in the cords.
+
+How the modules sound, the drawn waveforms, the tour, saving and the gestures are only tested. Page tests have no audio thread, so test/sound.mjs plays the built page in Chromium, and measures what reaches its output. The sound has been measured, but nobody has yet listened to it.
 
 ## Choices where the brief is silent
 
 - It plays one note at a time, which is the newest key that's held.
 - The rack holds 24 modules, so that the sound can keep up.
-- The marked cord is the one that closed its loop. A loop through an Echo is marked too.
-- No signal goes past four times full size. Too much feedback can jam a loop there, which the page explains.
+- A cord that closes a loop needs no mark if that loop has one already. A loop through an Echo is marked too.
+- Too much feedback can jam a loop at four times full size, which the page explains.
 - A patch is silent once the speaker has had nothing audible for about a second, or for 0.4 seconds after its cords change. Steady levels and waves under 20 Hz don't count as sound.
-- With several faults, the page follows dead cords as far back as they go. It explains the place where a live signal stops, or where none starts. At a mixer, a live input that's turned down comes first, and then the dead input that's turned up most.
+- With several faults, the page follows dead cords as far back as they go. It explains the place where a live signal stops, or where none starts. At a mixer with a live input, a jam comes first, and then an input that's turned down. Otherwise it follows the dead input that's turned up most.
+- A dead loop is blamed only if every way back ends in one. If an Amplifier or an Envelope is waiting for a loop to open it, that module is blamed instead.
 - The first note turns the sound on, unless it has been muted. The cords are live either way.
 - Opening a link doesn't replace the saved patch until the linked one is changed. Each tab has its own patch, and the one that was changed last is saved.
 
@@ -51,6 +61,7 @@ How the modules sound, the drawn waveforms, the explanations of silence, the tou
 | patch/ | Modules, cords, their rules and their schedule |
 | synth/ | The engine, its circuits, and the probes that record each output |
 | explain/ | Tracing a silence, and the tour |
+| */proofs/ | Lemmas, which never run |
 | board/ | The geometry of the rack, the cords and the piano |
 | state/, views/ | The page's vars and views. The folders above have neither |
 

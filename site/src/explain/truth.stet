@@ -1,7 +1,6 @@
 // What has to be so for a finding to be true of a patch and its measurements. None of this runs.
 //
-// It shares no threshold or helper with the search in silence.stet, so that one slip can't change
-// both.
+// It has its own thresholds, and calls nothing in silence.stet, so that one slip can't change both.
 import ../patch/kinds { Input, Kind, inputs_of, knobs_of }
 import ../patch/knobs { Knob }
 import ../patch/patch { Cord, Inlet, Module, ModuleId, Outlet, Patch, speaker_id }

@@ -250,7 +250,7 @@ pub fn Engine.fill(edit self, edit block: [F32]) {
   // No patch can exceed the volume limit, or send the browser something that isn't a number.
   claim every sample in block { -0.5 <= sample <= 0.5 }
 
-  // There's one tick to a sample, and the sample is what the speaker made in it.
+  // There's one tick to a sample, and the block ends with what the speaker last made.
   claim Engine.tick.calls.size == block.size
   claim if block.last() is some(last) { last == limited(@signal_at(speaker_outlet)) }
   claim every patch: Patch {
