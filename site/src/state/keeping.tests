@@ -15,6 +15,13 @@ test "a patch is as it was left after a reload" {
   expect knob_values(tab, "Speaker") == ["25%"]
 }
 
+test "a knob that was turned just before a reload stays turned" {
+  tab = open_tab("/")
+  tab.type("Speaker Volume", "25")
+  tab.reload()
+  expect knob_values(tab, "Speaker") == ["25%"]
+}
+
 test "a friend's link replaces the saved patch only once it's changed" {
   set_time_limit(120s)
   friend = open_tab("/", browser: "friend")
