@@ -1,5 +1,5 @@
 import json
-import test_tabs { open_tab, wait }
+import test_tabs { BrowserTab, open_tab, wait }
 import ../patch/examples
 import ../views/helpers { connect, has_cord, knob_values, module_names, open_example }
 
@@ -20,6 +20,43 @@ test "a knob that was turned just before a reload stays turned" {
   tab.type("Speaker Volume", "25")
   tab.reload()
   expect knob_values(tab, "Speaker") == ["25%"]
+}
+
+// The patch that the page shows, by way of its link.
+fn shown_patch(tab: BrowserTab) -> Patch? {
+  tab.click("Copy a link to this patch")
+  link.from_fragment(try (try tab.copied()).cut('#').1)
+}
+
+fn saved_patch(tab: BrowserTab) -> Patch? {
+  json.try_decode<Patch>(try tab.stored(:local, "patch"))
+}
+
+type Gesture = add | remove | plug | unplug | choose | turn | nudge | tidy | undo
+
+test "every kind of change is saved as soon as it's made" {
+  set_time_limit(120s)
+  tab = open_tab("/")
+  var unsaved = List<Gesture>()
+  for gesture in Gesture.all {
+    before = saved_patch(tab)
+    match gesture {
+      :add => tab.click("Add Noise")
+      :remove => tab.click("Remove Keyboard")
+      :plug => connect(tab, "Noise out", "Oscillator wobble in")
+      :unplug => tab.press_in("Speaker in", "delete")
+      :choose => tab.click("Oscillator saw")
+      :turn => tab.press_in("Noise Size", "left")
+      :nudge => tab.press_in("Move Noise", "down")
+      :tidy => tab.click("Tidy")
+      :undo => tab.click("Undo")
+    }
+
+    after = saved_patch(tab)
+    if after == before or after != shown_patch(tab) { unsaved.push(gesture) }
+  }
+
+  expect unsaved == []
 }
 
 test "a friend's link replaces the saved patch only once it's changed" {
