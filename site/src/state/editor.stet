@@ -11,7 +11,6 @@ var history = History<Patch>.new()
 // The knob that's being turned, or with no knob the module that's being moved.
 var sliding: (ModuleId, Knob?)? = none
 
-pub live is_sliding = @sliding is not none
 pub live can_undo = @history.can_undo()
 pub live can_redo = @history.can_redo()
 

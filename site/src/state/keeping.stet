@@ -21,10 +21,9 @@ pub fn last_saved() -> Patch { @saved.found else first_patch() }
 pub fn first_patch() -> Patch { examples.one_tone(is_narrow: Window.size().0 < 600) }
 
 task save {
-  restart on editor.current, editor.is_sliding
+  restart on editor.current
 
   if editor.current == @unchanged { return }
-  if editor.is_sliding { await sleep(250ms) }
   @unchanged = editor.current
   @saved.set(editor.current)
   if not router.fragment().is_empty() { router.replace("/") }

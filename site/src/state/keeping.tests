@@ -1,5 +1,5 @@
 import json
-import test_tabs { BrowserTab, open_tab, wait }
+import test_tabs { BrowserTab, open_tab }
 import ../patch/examples
 import ../views/helpers { connect, has_cord, knob_values, module_names, open_example }
 
@@ -9,7 +9,6 @@ test "a patch is as it was left after a reload" {
   tab = open_tab("/")
   connect(tab, "Oscillator out", "Oscillator wobble in")
   tab.type("Speaker Volume", "25")
-  wait(300ms)
   tab.reload()
   expect has_cord(tab, "Oscillator out to Oscillator wobble in, one sample late")
   expect knob_values(tab, "Speaker") == ["25%"]
