@@ -76,6 +76,28 @@ test "a friend's link replaces the saved patch only once it's changed" {
   expect module_names(visit)[3..] == ["Echo", "Mixer"] and visit.address() == "/"
 }
 
+test "her patch is still there after she has only listened to an example" {
+  tab = open_tab("/")
+  tab.click("Add Noise")
+  open_example(tab, "Acid line")
+  tab.reload()
+  expect module_names(tab) == ["Speaker", "Keyboard", "Oscillator", "Noise"]
+}
+
+fn link_to(example: examples.Example) -> Text { "/#{link.to_fragment(example.patch())}" }
+
+test "going back and forth between her patch and a friend's saves neither" {
+  set_time_limit(120s)
+  own = open_tab("/")
+  visit = open_tab(link_to(:acid))
+  own.click("Add Noise")
+  for button in ["Undo", "Redo"] {
+    visit.click(button)
+    own.reload()
+    expect module_names(own) == ["Speaker", "Keyboard", "Oscillator", "Noise"]
+  }
+}
+
 test "a broken link or a damaged save leaves a patch that works" {
   tab = open_tab("/#eyJtb2R1")
   expect tab.is_visible("That link doesn't hold a patch. It may have been cut short.")
