@@ -1,6 +1,8 @@
 import json
+import random
 import test_tabs { BrowserTab, open_tab }
 import ../patch/examples
+import ../patch/patch { speaker_id }
 import ../views/helpers { connect, has_cord, knob_values, module_names, open_example }
 
 with test_tabs
@@ -95,6 +97,56 @@ test "going back and forth between her patch and a friend's saves neither" {
     visit.click(button)
     own.reload()
     expect module_names(own) == ["Speaker", "Keyboard", "Oscillator", "Noise"]
+  }
+}
+
+type Visit = edit_here | edit_elsewhere | example | undo | redo
+
+// Each edit sets the volume to a number of its own, which tells whose work has been saved.
+test "what's saved changes only when an edit is made, undone or redone" {
+  set_time_limit(180s)
+  tab = open_tab(link_to(:wind))
+  tab.set_frame_rate(2)
+  var dice = random.new(each(1, 2, 3))
+
+  // For each step of the history, the last edit that led to it, and the example if that's
+  // untouched.
+  var history: List<(Int, examples.Example?)> = [(40, none), (40, some(:wind))]
+  var at = 1, expected = 40
+  for volume in 1..30 {
+    (before, showing) = history[at]
+    match Visit.all[dice.below(Visit.all.size)] {
+      :edit_here => {
+        tab.type("Speaker Volume", "{volume}")
+        tab.press("tab")
+        history = history[..=at] + [(volume, none)]
+        at += 1
+      }
+      :edit_elsewhere => {
+        var other = examples.one_tone()
+        other.adjust(speaker_id, :turn(:volume, F64(volume)))
+        tab.store(:local, "patch", json.encode(other))
+        expected = volume
+      }
+      :example => {
+        next: examples.Example = if showing == some(:wind) { :computer } else { :wind }
+        open_example(tab, next.title)
+        history = history[..=at] + [(before, some(next))]
+        at += 1
+      }
+      :undo => if at > 0 {
+        tab.click("Undo")
+        at -= 1
+      }
+      :redo => if at + 1 < history.size {
+        tab.click("Redo")
+        at += 1
+      }
+    }
+
+    if history[at].0 != before { expected = history[at].0 }
+    kept = saved_patch(tab) else examples.one_tone()
+    expect kept.modules[speaker_id].value(:volume) == F64(expected)
   }
 }
 
