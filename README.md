@@ -52,7 +52,7 @@ How the modules sound, the drawn waveforms, the tour, saving and the gestures ar
 - With several faults, the page follows dead cords as far back as they go. It explains the place where a live signal stops, or where none starts. At a mixer with a live input, a jam comes first, and then an input that's turned down. Otherwise it follows the dead input that's turned up most.
 - A dead loop is blamed only if every way back ends in one. If an Amplifier or an Envelope is waiting for a loop to open it, that module is blamed instead.
 - The first note turns the sound on, unless it has been muted. The cords are live either way.
-- Opening a link doesn't replace the saved patch until the linked one is changed. Each tab has its own patch, and the one that was changed last is saved.
+- Opening a link or an example, or starting over, doesn't replace the saved patch until the new one is changed. Undoing that change saves the old one again. Each tab has its own patch, and the one that was changed last is saved.
 
 ## The code
 

@@ -33,7 +33,7 @@ pub fn remove(id: ModuleId) { editor.change((edit it) => it.remove(id)) }
 
 // Undo brings back the patch that this replaces.
 pub fn open(patch: Patch) {
-  editor.change((edit it) => it = patch)
+  editor.open(patch)
   camera.show_all()
 }
 

@@ -4,30 +4,44 @@ import ../patch/knobs { Knob }
 import ../patch/patch { Adjustment, ModuleId, Patch }
 import ./keeping
 
-pub var current = keeping.last_saved()
+// A patch that has been opened is shown in front of her own, and replaces it only once it's
+// changed.
+data Version { own: Patch, opened: Patch? = none }
 
-var history = History<Patch>.new()
+var version = Version { own: keeping.last_saved() }
+var history = History<Version>.new()
 
 // The knob that's being turned, or with no knob the module that's being moved.
 var sliding: (ModuleId, Knob?)? = none
 
+pub live current = @version.opened else @version.own
+pub live own = @version.own
 pub live can_undo = @history.can_undo()
 pub live can_redo = @history.can_redo()
+
+pub fn open(patch: Patch) {
+  if patch != @current { step_to(Version { own: @own, opened: patch }) }
+}
 
 pub fn change(make_change: fn(edit Patch)) {
   var changed = copy @current
   make_change(edit changed)
-  if changed == @current { return }
-  @history.record(replace(edit @current, changed))
+  if changed != @current { step_to(Version { own: changed }) }
+}
+
+fn step_to(next: Version) {
+  @history.record(replace(edit @version, next))
   end_slide()
 }
 
 // Makes one of the many small changes of a drag, which are all undone together.
 pub fn slide(id: ModuleId, adjustment: Adjustment) {
   control = (id, if adjustment is :turn(knob, _) { some(knob) } else { none })
-  before = copy @current
-  @current.adjust(id, adjustment)
-  if @sliding == control or @current == before { return }
+  var changed = copy @current
+  changed.adjust(id, adjustment)
+  if changed == @current { return }
+  before = replace(edit @version, Version { own: changed })
+  if @sliding == control { return }
   @history.record(before)
   @sliding = control
 }
@@ -35,11 +49,11 @@ pub fn slide(id: ModuleId, adjustment: Adjustment) {
 pub fn end_slide() { @sliding = none }
 
 pub fn step_back() {
-  @history.undo(edit @current)
+  @history.undo(edit @version)
   end_slide()
 }
 
 pub fn step_forward() {
-  @history.redo(edit @current)
+  @history.redo(edit @version)
   end_slide()
 }

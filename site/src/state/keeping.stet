@@ -12,21 +12,28 @@ import ./editor
 
 live saved = storage.slot("patch", examples.one_tone(), from_text: read_saved)
 
-// The patch as it was last saved or opened. Only a change to it is saved, so that merely following
-// someone's link doesn't replace a person's own work.
+// A tab saves only when its own work has changed, since another may have saved something newer.
 var unchanged: Patch = last_saved()
+
+// The patch that a link in the address bar stands for.
+var linked: Patch = last_saved()
 
 pub fn last_saved() -> Patch { @saved.found else first_patch() }
 
 pub fn first_patch() -> Patch { examples.one_tone(is_narrow: Window.size().0 < 600) }
 
 task save {
+  restart on editor.own
+
+  if editor.own == @unchanged { return }
+  @unchanged = editor.own
+  @saved.set(editor.own)
+}
+
+task leave_link {
   restart on editor.current
 
-  if editor.current == @unchanged { return }
-  @unchanged = editor.current
-  @saved.set(editor.current)
-  if not router.fragment().is_empty() { router.replace("/") }
+  if editor.current != @linked and not router.fragment().is_empty() { router.replace("/") }
 }
 
 task open_link {
@@ -38,7 +45,7 @@ task open_link {
     kind: :error,
   )
 
-  @unchanged = patch
+  @linked = patch
   arranging.open(patch)
 }
 
