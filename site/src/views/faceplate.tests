@@ -1,4 +1,4 @@
-import test_tabs { css, open_tab }
+import test_tabs { css, open_blank_tab, open_tab }
 import ./helpers { knob_values, module_names }
 
 with test_tabs
@@ -40,6 +40,26 @@ test "dragging a knob is one step to undo, and a double click resets it" {
   tab.click("Undo")
   tab.click("Undo")
   expect knob_values(tab, "Speaker") == ["40%"] and tab.is_disabled("Undo")
+}
+
+test "turning two knobs at once takes no more than two steps to undo" {
+  tab = open_blank_tab()
+  tab.add_touch_screen()
+  tab.visit("/")
+  (volume, glide) = (css(".kind-speaker .dial"), css(".kind-keyboard .dial"))
+  tab.finger_down(volume, 20, 60)
+  tab.finger_down(glide, 20, 60, finger: 2)
+  for y in [42.0, 24.0, 6.0] {
+    tab.finger_move(volume, 20, y)
+    tab.finger_move(glide, 20, y, finger: 2)
+  }
+
+  tab.finger_up(finger: 2)
+  tab.finger_up()
+  expect knob_values(tab, "Speaker") == ["70%"] and knob_values(tab, "Keyboard") == ["8 ms"]
+  tab.click("Undo")
+  tab.click("Undo")
+  expect knob_values(tab, "Speaker") == ["40%"] and knob_values(tab, "Keyboard") == ["1 ms"]
 }
 
 test "a filter's band is chosen" {

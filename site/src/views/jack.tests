@@ -111,3 +111,15 @@ test "a plug that's picked up by a click is dropped by a click on the background
   tab.pointer_up()
   expect cord_count(tab) == 1 and tab.count(css(".loose")) == 0
 }
+
+test "a cord that's being dragged goes in, though another finger brushes a jack" {
+  tab = open_blank_tab()
+  tab.add_touch_screen()
+  tab.visit("/")
+  tab.finger_down("Keyboard gate out", 15, 15)
+  tab.finger_move("Oscillator wobble in", 15, 15)
+  tab.finger_down("Speaker in", 15, 15, finger: 2)
+  tab.finger_up()
+  tab.finger_up(finger: 2)
+  expect has_cord(tab, "Keyboard gate out to Oscillator wobble in") and has_cord(tab, tone_cord)
+}
