@@ -41,6 +41,71 @@ test "Tidy puts a new module between the two that it joins" {
   expect shows_every_module(tab)
 }
 
+table Drag | start: Str                         | end: Str {
+  cord     | `[aria-label="Keyboard gate out"]` | `[aria-label="Oscillator wobble in"]`
+  knob     | ".kind-speaker .dial"              | ".kind-speaker .screen"
+  title    | `[aria-label="Move Keyboard"]`     | `[aria-label="Move Oscillator"]`
+}
+
+fn touch_screen() -> BrowserTab {
+  tab = open_blank_tab()
+  tab.add_touch_screen()
+  tab.visit("/")
+  tab.set_frame_rate(2)
+  tab
+}
+
+// Gives the patch that the drag makes, and then undoes it. `other` is touched halfway through.
+fn dragged(tab: BrowserTab, drag: Drag, other: Str?) -> Text? {
+  tab.finger_down(css(drag.start), 15, 15)
+  tab.finger_move(css(drag.start), 15, 5)
+  if other is some(selector) {
+    tab.finger_down(css(selector), 20, 20, finger: 2)
+    tab.finger_up(finger: 2)
+  }
+
+  tab.finger_move(css(drag.end), 15, 15)
+  tab.finger_up()
+  made = tab.stored(:local, "patch")
+  while tab.is_enabled("Undo") { tab.click("Undo") }
+  tab.press("escape")
+  made
+}
+
+test "a drag ends the same, whatever another finger touches meanwhile" {
+  set_time_limit(180s)
+  tab = touch_screen()
+  var spoiled = List<(Drag, Text)>()
+  for drag in Drag.all {
+    undisturbed = dragged(tab, drag, none)
+    expect undisturbed != tab.stored(:local, "patch")
+    for other in Drag.all.map(it => "{it.start}") + [".bench", ".keys", ".kind-speaker .jack"] {
+      if dragged(tab, drag, other) != undisturbed { spoiled.push((drag, other)) }
+    }
+  }
+
+  expect spoiled == []
+}
+
+test "any two drags at once take no more than two steps to undo" {
+  set_time_limit(180s)
+  tab = touch_screen()
+  (first, second) = each((Drag.cord, Drag.knob), (Drag.cord, Drag.title), (Drag.knob, Drag.title))
+  for finger, drag in [first, second] {
+    tab.finger_down(css(drag.start), 15, 15, finger: finger + 1)
+  }
+
+  for y in [5.0, 25.0, 5.0] {
+    for finger, drag in [first, second] {
+      tab.finger_move(css(drag.end), 15, y, finger: finger + 1)
+    }
+  }
+
+  for finger in [2, 1] { tab.finger_up(finger: finger) }
+  for _ in 0..2 { tab.click("Undo") }
+  expect tab.is_disabled("Undo")
+}
+
 test "on a phone, the first patch is large enough to touch" {
   tab = open_blank_tab()
   tab.resize(390, 800)
