@@ -11,8 +11,8 @@ data Version { own: Patch, opened: Patch? = none }
 var version = Version { own: keeping.last_saved() }
 var history = History<Version>.new()
 
-// The knob that's being turned, or with no knob the module that's being moved.
-var sliding: (ModuleId, Knob?)? = none
+// For each finger, the knob that it's turning, or with no knob the module that it's moving.
+var sliding: List<(ModuleId, Knob?)> = []
 
 pub live current = @version.opened else @version.own
 pub live own = @version.own
@@ -41,12 +41,12 @@ pub fn slide(id: ModuleId, adjustment: Adjustment) {
   changed.adjust(id, adjustment)
   if changed == @current { return }
   before = replace(edit @version, Version { own: changed })
-  if @sliding == control { return }
+  if @sliding.has(control) { return }
   @history.record(before)
-  @sliding = control
+  @sliding.push(control)
 }
 
-pub fn end_slide() { @sliding = none }
+pub fn end_slide() { @sliding.clear() }
 
 pub fn step_back() {
   @history.undo(edit @version)

@@ -51,8 +51,9 @@ pub fn cancel() {
   @press = none
 }
 
+// A drag belongs to the pointer that began it, until that one is lifted.
 pub fn pointer_down(jack: Jack, event: PointerEvent) {
-  if event.button != 0 { return }
+  if event.button != 0 or (@press is not none and @has_dragged) { return }
   @press = Press { jack, pointer: event.id, start: Point { x: event.client_x, y: event.client_y } }
   @has_dragged = false
 }
@@ -76,6 +77,10 @@ pub fn pointer_up(event: PointerEvent) {
   if @press?.pointer != event.id { return }
   @press = none
   if @has_dragged { put_down(@target?.jack) }
+}
+
+pub fn pointer_cancel(event: PointerEvent) {
+  if @press?.pointer == event.id { cancel() }
 }
 
 pub fn click(jack: Jack, event: PointerEvent) {

@@ -17,7 +17,7 @@ pub view Dial(id: ModuleId, module_name: Str, knob: Knob, setting: F64) {
   fn turn_to(turn: F64) { editor.slide(id, :turn(knob, knob.value_at(turn))) }
 
   fn grab(event: PointerEvent) {
-    if event.button != 0 { return }
+    if event.button != 0 or @grip is not none { return }
     @grip = Grip {
       pointer: event.id,
       turn: knob.turn_of(setting),
@@ -32,7 +32,8 @@ pub view Dial(id: ModuleId, module_name: Str, knob: Knob, setting: F64) {
     if event.id == start.pointer { turn_to(start.turn + pixels / pixels_per_full_turn) }
   }
 
-  fn let_go() {
+  fn let_go(event: PointerEvent) {
+    if @grip?.pointer != event.id { return }
     @grip = none
     editor.end_slide()
   }
@@ -43,8 +44,8 @@ pub view Dial(id: ModuleId, module_name: Str, knob: Knob, setting: F64) {
     class.blamed={diagnosis.blames(id, :turned_down(knob))}
     on.pointerdown={grab(event)}
     on.pointermove={follow(event)}
-    on.pointerup={let_go()}
-    on.pointercancel={let_go()}
+    on.pointerup={let_go(event)}
+    on.pointercancel={let_go(event)}
     on.dblclick={editor.change((edit it) => it.adjust(id, :turn(knob, knob.usual)))}
   >
     <input

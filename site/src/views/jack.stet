@@ -28,7 +28,7 @@ pub view JackButton(jack: Jack, x: F64, y: F64) {
     on.pointerdown={plugging.pointer_down(jack, event)}
     on.pointermove={plugging.pointer_move(event)}
     on.pointerup={plugging.pointer_up(event)}
-    on.pointercancel={plugging.cancel()}
+    on.pointercancel={plugging.pointer_cancel(event)}
     on.click={plugging.click(jack, event)}
     on.keydown={if event.key is "Delete" | "Backspace" { unplug() }}
   >

@@ -16,7 +16,7 @@ pub view Title(id: ModuleId, module: Module) {
   var grip: Grip? = none
 
   fn grab(event: PointerEvent) {
-    if event.button != 0 { return }
+    if event.button != 0 or @grip is not none { return }
     point = camera.point_under(event.client_x, event.client_y)
     offset = Point { x: point.x - F64(module.place.x), y: point.y - F64(module.place.y) }
     @grip = Grip { pointer: event.id, offset }
@@ -29,7 +29,8 @@ pub view Title(id: ModuleId, module: Module) {
     editor.slide(id, :move(Place.nearest(point.x - held.offset.x, point.y - held.offset.y)))
   }
 
-  fn let_go() {
+  fn let_go(event: PointerEvent) {
+    if @grip?.pointer != event.id { return }
     @grip = none
     editor.end_slide()
   }
@@ -48,8 +49,8 @@ pub view Title(id: ModuleId, module: Module) {
         aria-label="Move {module.name()}"
         on.pointerdown={grab(event)}
         on.pointermove={follow(event)}
-        on.pointerup={let_go()}
-        on.pointercancel={let_go()}
+        on.pointerup={let_go(event)}
+        on.pointercancel={let_go(event)}
         on.blur={editor.end_slide()}
         on.keydown.left={move_by(-nudge, 0.0)}
         on.keydown.right={move_by(nudge, 0.0)}
