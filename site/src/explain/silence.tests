@@ -271,3 +271,20 @@ test "a low tone is heard, though a faint whistle rides on it" {
   turn(edit patch, speaker_id, :volume, 5.0)
   expect blame(patch) is none
 }
+
+test "a voice whose filter opens with each note is only waiting for one" {
+  var patch = Example.brass.patch()
+  (keys, filter) = (1, 5)
+  turn(edit patch, filter, :cutoff, 20.0)
+  turn(edit patch, filter, :sweep, 100.0)
+  expect blame(patch, is_down: true) is none
+  expect blame(patch) == (keys, :no_key)
+}
+
+test "a quiet tone that was heard dies at the shut amplifier that's put in its way" {
+  var direct = chain([:oscillator, :filter]), shut = chain([:oscillator, :filter, :amplifier])
+  turn(edit direct, 2, :cutoff, 30.0)
+  turn(edit shut, 2, :cutoff, 30.0)
+  expect blame(direct) is none
+  expect blame(shut) == (3, :unplugged(:level))
+}
