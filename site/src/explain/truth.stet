@@ -27,7 +27,8 @@ pub spec fn is_dead_trail(patch: Patch, report: Report, trail: [Cord]) -> Bool {
   }
 }
 
-// A trail never passes a module where a live signal stops, except to find what should open it.
+// A trail never passes a module where a live signal stops, or where a faint sound is cut off,
+// except to find what should open it.
 pub spec fn is_step_back(
   patch: Patch,
   report: Report,
@@ -36,8 +37,8 @@ pub spec fn is_step_back(
   cord: Cord,
 ) -> Bool {
   patch.cords.has(cord) and cord.to.module == id and match cord.to.input {
-    :sound | :a | :b | :c => not is_fed(patch, report, id, is_for_control)
-    :level => is_fed(patch, report, id, is_for_control) and not is_live(report, cord.from, true)
+    :sound | :a | :b | :c => not is_reached(patch, report, id, is_for_control)
+    :level => is_reached(patch, report, id, is_for_control) and not is_live(report, cord.from, true)
     :gate => is_for_control and not is_live(report, cord.from, true)
     else => false
   }
@@ -67,6 +68,29 @@ pub spec fn is_fed(patch: Patch, report: Report, id: ModuleId, is_for_control: B
     cord.to.module == id
       and cord.to.input is :sound | :a | :b | :c
       and is_live(report, cord.from, is_for_control)
+  }
+}
+
+pub spec fn is_reached(patch: Patch, report: Report, id: ModuleId, is_for_control: Bool) -> Bool {
+  is_fed(patch, report, id, is_for_control)
+    or (not is_for_control and cuts_off_a_sound(patch, report, id))
+}
+
+// A sound, however faint, goes into an input that's quite shut.
+pub spec fn cuts_off_a_sound(patch: Patch, report: Report, id: ModuleId) -> Bool {
+  module = patch.modules.get(id) else return false
+  any cord in patch.cords {
+    cord.to.module == id
+      and report.levels(cord.from).loudness > 0.0
+      and match (module.kind, cord.to.input) {
+        (:speaker, :sound) => module.value(:volume) == 0.0
+        (:mixer, :a) => module.value(:level_a) == 0.0
+        (:mixer, :b) => module.value(:level_b) == 0.0
+        (:mixer, :c) => module.value(:level_c) == 0.0
+        (:amplifier, :sound) => module.value(:open) == 0.0
+          and (module.value(:depth) == 0.0 or not has_live_cord(patch, report, id, :level, true))
+        else => false
+      }
   }
 }
 
@@ -112,13 +136,13 @@ pub spec fn is_at_fault(
     :unplugged(input) => inputs_of(kind).has(input) and is_empty(patch, id, input) and match input {
       :sound => true
       :a => is_empty(patch, id, :b) and is_empty(patch, id, :c)
-      :level => has_signal and module.value(:open) <= 15.0
+      :level => is_reached(patch, report, id, is_for_control) and module.value(:open) <= 15.0
       :gate => is_for_control
       else => false
     }
     :turned_down(:size) => kind == :noise or (kind == :slow_wave and module.value(:size) <= 15.0)
     :turned_down(:depth) => kind == :amplifier
-      and has_signal
+      and is_reached(patch, report, id, is_for_control)
       and not is_empty(patch, id, :level)
       and module.value(:depth) <= 15.0
     :turned_down(knob) => any cord in patch.cords {
