@@ -49,7 +49,7 @@ How the modules sound, the drawn waveforms, the tour, saving and the gestures ar
 - A cord that closes a loop needs no mark if that loop has one already. A loop through an Echo is marked too.
 - Too much feedback can jam a loop at four times full size, which the page explains.
 - A patch is silent once the speaker has had nothing audible for about a second, or for 0.4 seconds after its cords change. Steady levels and waves under 20 Hz don't count as sound.
-- With several faults, the page follows dead cords as far back as they go. It explains the place where a live signal stops, or where none starts. At a mixer with a live input, a jam comes first, and then an input that's turned down. Otherwise it follows the dead input that's turned up most.
+- With several faults, the page follows dead cords as far back as they go. It explains the place where a live signal stops, or where none starts. A cord is live if it swings by a fortieth of a full-size wave, but a fainter sound is enough to blame a knob at zero or a shut Amplifier that it runs into. At a mixer with a live input, a jam comes first, and then an input that's turned down. Otherwise it follows the dead input that's turned up most.
 - A dead loop is blamed only if every way back ends in one. If an Amplifier or an Envelope is waiting for a loop to open it, that module is blamed instead.
 - The first note turns the sound on, unless it has been muted. The cords are live either way.
 - Opening a link or an example, or starting over, doesn't replace the saved patch until the new one is changed. Undoing that change saves the old one again. Each tab has its own patch, and the one that was changed last is saved.

@@ -141,7 +141,9 @@ fn Search.examine(self, suspect: Suspect) -> Answer {
   match module.kind {
     :speaker => @examine_channels(suspect, [(:sound, :volume)])
     :mixer => @examine_channels(suspect, [(:a, :level_a), (:b, :level_b), (:c, :level_c)])
-    :amplifier => @dead_input(suspect, :sound) else @examine_opening(suspect)
+    :amplifier if @is_shut_on_a_sound(suspect) => @examine_opening(suspect)
+    :amplifier => @dead_input(suspect, :sound)
+      else if @is_jammed(suspect) { :fault(:jammed) } else { @examine_opening(suspect) }
     :filter => @dead_input(suspect, :sound) else @jammed_or(suspect, :filtered_out)
     :echo => @dead_input(suspect, :sound) else @jammed_or(suspect, echo_cause(module))
     :folder => @dead_input(suspect, :sound) else :fault(:lost)
@@ -203,15 +205,24 @@ fn Search.examine_channels(self, suspect: Suspect, channels: [(Input, Knob)]) ->
   :dead(dead.sorted_by(((_, level)) => -level.to_int_clamped(0, 100)).map(((cord, _)) => cord))
 }
 
-// This is for an amplifier that has a live signal going in.
+// A faint sound might well be heard, if the amplifier let any of it through.
+fn Search.is_shut_on_a_sound(self, suspect: Suspect) -> Bool {
+  module = @module_of(suspect)
+  sound = @cord_into(suspect, :sound) else return false
+  is_lifted = @cord_into(suspect, :level) is some(cord) and @is_alive(cord, :lift)
+  is_shut = module.value(:open) == 0.0 and (module.value(:depth) == 0.0 or not is_lifted)
+  is_shut and suspect.need == :sound and @report.levels(sound.from).loudness > 0.0
+}
+
+// This is for an amplifier that a signal reaches, and that isn't jammed.
 fn Search.examine_opening(self, suspect: Suspect) -> Answer {
   proved require @patch.modules.get(suspect.outlet.module)?.kind == some(:amplifier)
-  proved require truth.is_fed(@patch, @report, suspect.outlet.module, suspect.need == :lift)
+  proved require truth.is_reached(@patch, @report, suspect.outlet.module, suspect.need == :lift)
+  proved require @is_shut_on_a_sound(suspect) or not @is_jammed(suspect)
   claim @is_right(suspect, result)
 
   module = @module_of(suspect)
   depth = module.value(:depth)
-  if @is_jammed(suspect) { return :fault(:jammed) }
   cord = @cord_into(suspect, :level)
     else return :fault(if module.value(:open) <= nearly_off { :unplugged(:level) } else { :lost })
 
