@@ -288,3 +288,17 @@ test "a quiet tone that was heard dies at the shut amplifier that's put in its w
   expect blame(direct) is none
   expect blame(shut) == (3, :unplugged(:level))
 }
+
+test "an echo whose repeats cancel the sound isn't said to be holding it back" {
+  var patch = chain([:oscillator, :mixer, :echo])
+  turn(edit patch, 2, :level_b, 3.0)
+  turn(edit patch, speaker_id, :volume, 25.0)
+
+  // The time is one and a half cycles of middle C.
+  for (knob, value) in [(Knob.time, 0.00575), (:repeats, 90.0), (:blend, 85.0)] {
+    turn(edit patch, 3, knob, value)
+  }
+
+  expect diagnose(patch, report_after(patch, 96_000, false))
+    is :silent(Finding { module: 3, cause: :lost, .. })
+}
