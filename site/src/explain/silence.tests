@@ -1,7 +1,7 @@
 import random
 import ../patch/examples { Example }
 import ../patch/helpers { add, cord, tangle, turn }
-import ../patch/kinds { Kind, knobs_of }
+import ../patch/kinds { Kind, Shape, knobs_of }
 import ../patch/patch { speaker_id }
 import ../synth/engine { Engine }
 import ../synth/notes { Playing }
@@ -301,4 +301,19 @@ test "an echo whose repeats cancel the sound isn't said to be holding it back" {
 
   expect diagnose(patch, report_after(patch, 96_000, false))
     is :silent(Finding { module: 3, cause: :lost, .. })
+}
+
+test "once an echo has had time to repeat, she's never told to wait for it" {
+  set_time_limit(120s)
+  var patch = chain([:oscillator, :mixer, :echo])
+  turn(edit patch, 2, :level_b, 3.0)
+  turn(edit patch, speaker_id, :volume, 2.0)
+  patch.adjust(1, :shape(each(Shape.sine, Shape.square)))
+  turn(edit patch, 3, :blend, each(85.0, 100.0))
+  turn(edit patch, 3, :repeats, each(0.0, 95.0))
+  for notch in 0..12 {
+    turn(edit patch, 3, :time, Knob.time.value_at(F64(notch) / 100.0))
+    expect diagnose(patch, report_after(patch, 61_000, false))
+      is not :silent(Finding { cause: :still_coming, .. })
+  }
 }

@@ -160,7 +160,11 @@ pub spec fn is_at_fault(
     :stays_low =>
       is_for_control and (is_gated or kind is :oscillator | :slow_wave | :sequencer | :keyboard)
     :jammed => has_signal and is_stuck
-    :still_coming => kind == :echo and has_signal and not is_stuck and module.value(:blend) >= 85.0
+    :still_coming => kind == :echo
+      and has_signal
+      and not is_stuck
+      and module.value(:blend) >= 85.0
+      and passes_next_to_nothing(patch, report, outlet, is_for_control)
     :lost => has_signal and (kind == :folder or not is_stuck) and every cord in patch.cords {
       every knob in knobs_of(kind) {
         if cord.to.module == id and is_knob_for(knob, cord.to.input) {
@@ -169,6 +173,24 @@ pub spec fn is_at_fault(
       }
     }
     :empty_loop | :stalled(_) => false
+  }
+}
+
+// At most a fifth of what goes in comes out. The repeats, once they've come, would make it more.
+spec fn passes_next_to_nothing(
+  patch: Patch,
+  report: Report,
+  outlet: Outlet,
+  is_for_control: Bool,
+) -> Bool {
+  any cord in patch.cords {
+    (going_in, coming_out) = (report.levels(cord.from), report.levels(outlet))
+    cord.to == Inlet { module: outlet.module, input: :sound }
+      and if is_for_control {
+        coming_out.high <= going_in.high / 5.0
+      } else {
+        coming_out.loudness <= going_in.loudness / 5.0
+      }
   }
 }
 
