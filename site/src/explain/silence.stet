@@ -145,7 +145,7 @@ fn Search.examine(self, suspect: Suspect) -> Answer {
     :amplifier => @dead_input(suspect, :sound)
       else if @is_jammed(suspect) { :fault(:jammed) } else { @examine_opening(suspect) }
     :filter => @dead_input(suspect, :sound) else @jammed_or(suspect, :filtered_out)
-    :echo => @dead_input(suspect, :sound) else @jammed_or(suspect, echo_cause(module))
+    :echo => @dead_input(suspect, :sound) else @jammed_or(suspect, @echo_cause(suspect))
     :folder => @dead_input(suspect, :sound) else :fault(:lost)
     :envelope if suspect.need == :lift =>
       @dead_input(suspect, :gate) else :fault(@source_cause(suspect))
@@ -252,8 +252,17 @@ fn is_too_small(wave: Module, levels: Levels) -> Bool {
   wave.value(:size) == 0.0 or (wave.value(:size) <= nearly_off and levels.loudness > 0.0)
 }
 
-fn echo_cause(echo: Module) -> Cause {
-  if echo.value(:blend) >= 100.0 - nearly_off { :still_coming } else { :lost }
+// Until the first repeat, only the direct part of the signal gets through. Repeats that cancel that
+// still leave over a fifth.
+fn Search.echo_cause(self, suspect: Suspect) -> Cause {
+  cord = @cord_into(suspect, :sound) else panic("a live signal goes into it")
+  is_held_back = @strength(suspect.outlet, suspect.need) <= @strength(cord.from, suspect.need) / 5.0
+  is_all_repeats = @module_of(suspect).value(:blend) >= 100.0 - nearly_off
+  if is_all_repeats and is_held_back { :still_coming } else { :lost }
+}
+
+fn Search.strength(self, outlet: Outlet, need: Need) -> F64 {
+  if need == :sound { @report.levels(outlet).loudness } else { @report.levels(outlet).high }
 }
 
 fn Search.jammed_or(self, suspect: Suspect, cause: Cause) -> Answer {

@@ -183,6 +183,14 @@ test "a long echo with none of the direct sound is still on its way" {
   expect diagnose(patch, report_after(patch, 24_000, false))
     is :silent(Finding { cause: :still_coming, .. })
 
+  // A little of a quiet tone gets through at once, and that's no repeat.
+  var quiet = chain([:oscillator, :mixer, :echo])
+  turn(edit quiet, 2, :level_b, 3.0)
+  turn(edit quiet, 3, :blend, 85.0)
+  turn(edit quiet, 3, :time, 1.0)
+  expect diagnose(quiet, report_after(quiet, 24_000, false))
+    is :silent(Finding { cause: :still_coming, .. })
+
   // A second one makes the wait outlast a whole run.
   var longer = chain([:oscillator, :echo, :echo])
   for id in [2, 3] {
