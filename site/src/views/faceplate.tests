@@ -42,6 +42,15 @@ test "dragging a knob is one step to undo, and a double click resets it" {
   expect knob_values(tab, "Speaker") == ["40%"] and tab.is_disabled("Undo")
 }
 
+test "without a pointer, a knob is reset to a value that's between two notches" {
+  tab = open_tab("/")
+  tab.click("Add Filter")
+  tab.press_in("Filter Cutoff", "right")
+  expect knob_values(tab, "Filter")[0] == "845 Hz"
+  tab.press("delete")
+  expect knob_values(tab, "Filter")[0] == "800 Hz"
+}
+
 test "turning two knobs at once takes no more than two steps to undo" {
   tab = open_blank_tab()
   tab.add_touch_screen()

@@ -86,3 +86,10 @@ test "the octave buttons move the piano, as far as its top" {
   tab.click("Octave down")
   expect tab.texts(css(".octave span")) == ["C4"]
 }
+
+test "without a pointer, she can play the notes above the last letter" {
+  tab = open_tab("/")
+  tab.press_in("Octave up", "tab")
+  tab.press("enter")
+  expect lit_key(tab) == "E5"
+}

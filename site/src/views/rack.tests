@@ -28,6 +28,20 @@ test "the rack is panned and zoomed, and Show all brings it back" {
   expect tab.bounding_box(speaker) == before
 }
 
+fn is_in_view(tab: BrowserTab, target: Str) -> Bool {
+  (box, rack) = (tab.bounding_box(target), tab.bounding_box(css("#rack")))
+  rack.x <= box.x <= rack.x + rack.width - box.width
+    and rack.y <= box.y <= rack.y + rack.height - box.height
+}
+
+test "without a pointer, she can zoom in on a module that isn't in the middle" {
+  tab = open_tab("/")
+  for _ in 0..3 { tab.press_in("Zoom in", "enter") }
+  expect not is_in_view(tab, "Speaker in")
+  tab.press_in("Speaker Volume", "tab")
+  expect tab.is_focused("Speaker in") and is_in_view(tab, "Speaker in")
+}
+
 test "Tidy puts a new module between the two that it joins" {
   tab = open_tab("/")
   tab.click("Add Echo")
