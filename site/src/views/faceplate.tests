@@ -1,4 +1,5 @@
 import test_tabs { css, open_blank_tab, open_tab }
+import ../patch/kinds { Kind, knobs_of }
 import ./helpers { knob_values, module_names }
 
 with test_tabs
@@ -49,6 +50,25 @@ test "without a pointer, a knob is reset to a value that's between two notches" 
   expect knob_values(tab, "Filter")[0] == "845 Hz"
   tab.press("delete")
   expect knob_values(tab, "Filter")[0] == "800 Hz"
+}
+
+test "every knob can be put back to its usual value without a pointer" {
+  set_time_limit(120s)
+  tab = open_tab("/")
+  tab.set_frame_rate(2)
+  for kind in Kind.all {
+    if not module_names(tab).has(kind.label) { tab.click("Add {kind.label}") }
+    usual = knob_values(tab, kind.label)
+    for knob in knobs_of(kind) {
+      tab.press_in(
+        "{kind.label} {knob.label}",
+        if knob.usual == knob.high { "home" } else { "end" },
+      )
+      tab.press("delete")
+    }
+
+    expect knob_values(tab, kind.label) == usual
+  }
 }
 
 test "turning two knobs at once takes no more than two steps to undo" {

@@ -1,4 +1,5 @@
 import test_tabs { BrowserTab, css, open_blank_tab, open_tab, wait }
+import ../board/piano { note_name, piano_keys }
 import ../state/player { Audio }
 import ./helpers { NoAudio, connect, drawn_wave, has_cord, wavelength }
 
@@ -92,4 +93,26 @@ test "without a pointer, she can play the notes above the last letter" {
   tab.press_in("Octave up", "tab")
   tab.press("enter")
   expect lit_key(tab) == "E5"
+}
+
+test "every key of the piano is played by its letter, or else by Tab and Enter" {
+  set_time_limit(120s)
+  tab = open_tab("/")
+  tab.set_frame_rate(2)
+  tab.click("Hold")
+  tab.focus("Octave up")
+  var unplayed = List<Text>()
+  for shape in piano_keys {
+    if shape.letter.is_empty() {
+      tab.press("tab")
+      tab.press("enter")
+    } else {
+      tab.press(shape.letter.lower_ascii())
+    }
+
+    if lit_key(tab) != note_name(shape.number) { unplayed.push(note_name(shape.number)) }
+    wait(400ms)
+  }
+
+  expect unplayed == []
 }

@@ -42,6 +42,24 @@ test "without a pointer, she can zoom in on a module that isn't in the middle" {
   expect tab.is_focused("Speaker in") and is_in_view(tab, "Speaker in")
 }
 
+test "each control that the keyboard reaches or moves is in view" {
+  set_time_limit(120s)
+  tab = open_tab("/")
+  tab.set_frame_rate(2)
+  for _ in 0..3 { tab.click("Zoom in") }
+  focused = css(".module button:focus, .dial:focus-within")
+  controls = tab.count(css(".module button, .dial"))
+  var unseen = 0
+  tab.focus("Tidy")
+  keys = List.filled(controls, "shift+tab") + List.filled(12, "right") + List.filled(12, "down")
+  for name in keys + List.filled(controls - 1, "tab") {
+    tab.press(name)
+    if not is_in_view(tab, focused) { unseen += 1 }
+  }
+
+  expect unseen == 0
+}
+
 test "Tidy puts a new module between the two that it joins" {
   tab = open_tab("/")
   tab.click("Add Echo")
