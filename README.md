@@ -14,9 +14,9 @@ It's written in Stet, whose web pages are experimental, and it has only been tri
 You start with one tone wired to a speaker. The bar above the rack leads from there to a whole synthesizer, and **Examples** has six finished patches.
 
 - **Play** the piano, or the letters from A to L. **Hold** keeps a note down while you patch.
-- **Add a module** by clicking it in the drawer, or dragging it out. Drag its knobs to turn them.
+- **Add a module** by clicking it in the drawer, or dragging it out. Drag its knobs to turn them. A double click or Delete resets one.
 - **Plug in a cord** by dragging between two jacks, or clicking each. To remove one, pull it from its input and drop it. Enter and Delete do the same without a pointer.
-- **Drag the background** to pan, and pinch to zoom. **Tidy** lines the modules up.
+- **Drag the background** to pan, and pinch to zoom. Without a pointer, the view follows Tab. **Tidy** lines the modules up.
 - Every change to the patch can be undone. It's saved in the browser, and the link button copies it for a friend.
 
 ## The rules

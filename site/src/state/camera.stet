@@ -6,6 +6,8 @@ import ../board/layout { Area, Point }
 import ../board/room { occupied }
 import ./editor
 
+const pan_margin = 30.0
+
 pub var placement = Placement {}
 
 // Where the rack is in the window.
@@ -44,6 +46,18 @@ pub fn keep_all_in_view() {
 pub fn follow(motion: Motion) {
   @placement.follow(motion, min_scale: least_scale, max_scale: most_scale)
   @is_chosen = true
+}
+
+// Pans just far enough to show this part of the window, with some room around it.
+pub fn pan_to(rect: Rect) {
+  dx = shift_into(rect.x - @frame.x, rect.width, @frame.width)
+  dy = shift_into(rect.y - @frame.y, rect.height, @frame.height)
+  if dx != 0.0 or dy != 0.0 { follow(Motion { x: 0.0, y: 0.0, dx, dy }) }
+}
+
+fn shift_into(start: F64, length: F64, room: F64) -> F64 {
+  if start < 0.0 { return pan_margin - start }
+  if start + length > room { room - pan_margin - start - length } else { 0.0 }
 }
 
 pub fn zoom(scale: F64) {

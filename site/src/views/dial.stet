@@ -16,6 +16,10 @@ pub view Dial(id: ModuleId, module_name: Str, knob: Knob, setting: F64) {
 
   fn turn_to(turn: F64) { editor.slide(id, :turn(knob, knob.value_at(turn))) }
 
+  fn reset() {
+    editor.change((edit it) => it.adjust(id, :turn(knob, knob.usual)))
+  }
+
   fn grab(event: PointerEvent) {
     if event.button != 0 or @grip is not none { return }
     @grip = Grip {
@@ -46,7 +50,7 @@ pub view Dial(id: ModuleId, module_name: Str, knob: Knob, setting: F64) {
     on.pointermove={follow(event)}
     on.pointerup={let_go(event)}
     on.pointercancel={let_go(event)}
-    on.dblclick={editor.change((edit it) => it.adjust(id, :turn(knob, knob.usual)))}
+    on.dblclick={reset()}
   >
     <input
       class="sr-only"
@@ -57,6 +61,7 @@ pub view Dial(id: ModuleId, module_name: Str, knob: Knob, setting: F64) {
       aria-valuetext={knob.describe(setting)}
       value={knob.notch_of(setting)}
       on.input={turn_to(F64(value) / F64(knob.last_notch()))}
+      on.keydown={if event.key is "Delete" | "Backspace" { reset() }}
       on.blur={editor.end_slide()}
     />
     <Face turn={knob.turn_of(setting)} rest={if knob.low < 0.0 { 0.5 } else { 0.0 }}/>

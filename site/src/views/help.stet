@@ -35,7 +35,7 @@ view Topics() {
         "An input holds one cord, and an output feeds any number. "
         "To remove a cord, pull it from its input and drop it."
       </p>
-      <p>"Drag a knob up or down to turn it. A double click resets it."</p>
+      <p>"Drag a knob up or down to turn it. A double click or Delete resets it."</p>
       <h3>"Reading a cord"</h3>
       <p>
         "A slow signal travels along its cord. "
@@ -50,6 +50,7 @@ view Topics() {
       <h3>"Keys"</h3>
       <p>
         "The row from A to L plays the white notes, and the row above it plays the black ones. "
+        "Tab and Enter reach the notes beyond those. "
         "On a jack, Enter picks up a cord or plugs it in, and Delete empties an input."
       </p>
       <shortcuts.Sheet commands={commands.all}/>

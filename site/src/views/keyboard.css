@@ -22,6 +22,7 @@
   transition: none;
 }
 
+.key:focus-visible { box-shadow: inset 0 0 0 3px var(--amber); }
 .key.black { z-index: 1; background: #0b0d13; color: #aab; }
 .key[aria-pressed="true"] { background: #86bdff; color: var(--ink); }
 

@@ -66,7 +66,8 @@ view Keys() {
 }
 
 view KeyButton(shape: PianoKey) {
-  // A screen reader's click comes with no pointer, so it plays a short note by itself.
+  // A click from Enter or a screen reader comes with no pointer, so it plays a short note by
+  // itself.
   action tap() {
     restart if running
 
@@ -81,7 +82,7 @@ view KeyButton(shape: PianoKey) {
   <button
     class="plain key"
     class.black={shape.is_black}
-    tabindex="-1"
+    tabindex={if shape.letter.is_empty() { 0 } else { -1 }}
     aria-label={note_name(note)}
     aria-pressed={keys.playing.is_down and keys.playing.note == note}
     style.left="{100.0 * shape.left / F64(white_key_count)}%"

@@ -14,6 +14,12 @@ pub view Rack() {
     await page.watch_rect("#rack", found => if found is some(rect) { camera.resize(rect) })
   }
 
+  // The rack doesn't scroll, so the browser can't do this. A pointer's focus mustn't move the view.
+  fn follow_focus(event: KeyEvent) {
+    if event.key != "Tab" and not event.key.starts_with("Arrow") { return }
+    if page.rect(".module button:focus, .dial:focus-within") is some(rect) { camera.pan_to(rect) }
+  }
+
   place = camera.placement
 
   <main
@@ -21,6 +27,7 @@ pub view Rack() {
     aria-label="Rack"
     tabindex="-1"
     on.pointermove={plugging.pointer_move(event)}
+    on.keyup={follow_focus(event)}
     on.wheel.prevent={camera.follow(gestures.wheel(event))}
   >
     <Bench/>
