@@ -63,3 +63,10 @@ test "a full rack says so, until there's room again" {
   tab.click("Remove Noise 7")
   expect tab.is_enabled("Add Echo")
 }
+
+test "on a phone that's held sideways, the drawer is still there" {
+  tab = open_tab("/")
+  tab.resize(800, 380)
+  expect tab.bounding_box(css("aside")).height >= tab.bounding_box("Add Oscillator").height
+  expect tab.bounding_box("Add Oscillator").height >= 32.0
+}
