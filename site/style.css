@@ -52,7 +52,7 @@
   .desk { grid-template-columns: minmax(0, 1fr); padding: 8px; }
 
   .playground {
-    grid-template: "toolbar" auto "drawer" auto "guide" auto "rack" minmax(220px, 1fr) "desk" auto / minmax(0, 1fr);
+    grid-template: "toolbar" auto "drawer" max-content "guide" auto "rack" minmax(220px, 1fr) "desk" auto / minmax(0, 1fr);
   }
 }
 
