@@ -1,6 +1,6 @@
 // Short ways for tests to build a patch.
 import random
-import ./kinds { Input, Kind, Output, inputs_of, knobs_of, outputs_of }
+import ./kinds { Band, Input, Kind, Output, Shape, inputs_of, knobs_of, outputs_of }
 import ./knobs { Knob }
 import ./patch { Cord, Inlet, ModuleId, Outlet, Patch, Place }
 
@@ -33,6 +33,8 @@ pub fn tangle(seed: u32, most: Int = 9) -> Patch {
       turn(edit patch, id, knob, knob.value_at(dice.float() * 1.4 - 0.2))
     }
 
+    patch.adjust(id, :shape(Shape.all[dice.below(Shape.all.size)]))
+    patch.adjust(id, :band(Band.all[dice.below(Band.all.size)]))
     for input in inputs_of(module.kind) {
       if outlets.is_empty() or dice.below(5) == 0 { continue }
       patch.plug(Cord { from: outlets[dice.below(outlets.size)], to: Inlet { module: id, input } })
