@@ -36,7 +36,7 @@ You start with one tone wired to a speaker. The bar above the rack leads from th
 
 A saved or linked patch is checked at run time, as it's read, against the rules for cords, names and the speaker. A link that breaks one is refused.
 
-The claims are under site/src, in `patch/patch.stet`, `schedule.stet` and `loops.stet`, in `synth/engine.stet`, `unit.stet` and `panel.stet`, and in `explain/silence.stet`. `explain/truth.stet` says just what's proved of each cause of silence. The tracing is also proved to end and never to panic. The claims about the patch and the engine say nothing of a call that panics.
+The claims are under site/src, in `patch/patch.stet`, `schedule.stet` and `loops.stet`, in `synth/engine.stet`, `unit.stet` and `panel.stet`, and in `explain/silence.stet`. `explain/truth.stet` says just what's proved of each cause of silence. The tracing is also proved to end and never to panic. Nor can making the sound panic, unless a meter's count of samples overflows. The claims about changing a patch and loading it into the engine say nothing of a call that panics.
 
 Two tests go on where the proofs stop. One rewires drawn patches while a note is held, and compares every output with a slow, plain engine. The other holds each explanation up against the samples that were really in the cords.
 

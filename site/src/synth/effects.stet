@@ -26,6 +26,7 @@ pub fn Filter.next(edit self, input: F64, band: Band, cutoff: F64, resonance: F6
 
 // A loop of tape, which is written at `head` and read some way behind it.
 pub type Echo { tape: List<F64>, head: Int = 0 }
+  claim @tape.size >= 3 and 0 <= @head < @tape.size
 
 pub fn Echo.new(longest_delay: F64) -> Echo {
   Echo { tape: List.filled(longest_delay.to_int_clamped(1, 1_000_000) + 2, 0.0) }

@@ -2,6 +2,7 @@
 import ../patch/kinds { Input, Kind, outputs_of }
 import ../patch/patch { Cord, Inlet, Module, ModuleId, Outlet, Patch }
 import ../patch/schedule { Schedule, is_timed_as_marked }
+import ./meter
 import ./notes { Playing }
 import ./panel { Panel, Wire, has_one_to_an_input, slot_count, slot_of }
 import ./speaker { limited }
@@ -256,6 +257,10 @@ pub fn Engine.fill(edit self, edit block: [F32]) {
   claim every patch: Patch {
     if (old self).is_running(patch) { @is_running(patch) }
   }
+
+  // A panic here would end the sound for good. The exceptions work with a count of samples, which
+  // would take thousands of years to overflow.
+  claim never panics except [meter.Meter.audible_swing, meter.Follower.swing_to]
 
   for edit sample in block {
     @tick()

@@ -43,6 +43,7 @@ pub type Meter {
   medium: Follower = Follower { least: least_heard },
   coarse: Follower = Follower { least: least_alive },
 }
+  claim 0 <= @span_age <= span_length
 
 // Goes from peak to trough of a signal, and takes no retreat of `least` or less for a turn.
 type Follower {

@@ -34,6 +34,7 @@ pub fn Keys.next(edit self, playing: Playing, glide: F64, rate: F64) -> F64 {
 
 // `phase` is how much of the current step has passed.
 pub type Sequencer { pub readonly step: Int = 0, phase: F64 = 0.0 }
+  claim 0 <= @step < 8
 
 pub fn Sequencer.new() -> Sequencer { Sequencer {} }
 

@@ -25,7 +25,8 @@ pub type Panel {
   pub readonly wires: List<Wire> = [],
   inputs: List<F64>,
 }
-  claim @inputs.size == Input.all.size
+  claim @inputs.size == Input.all.size and @values.size == Knob.all.size
+  claim every wire in @wires { 0 <= wire.slot < slot_count }
   claim has_one_to_an_input(@wires)
   // An empty jack gets nothing, not even what was last in it.
   claim every input: Input {
@@ -49,6 +50,7 @@ pub fn Panel.new(module: Module) -> Panel {
 
 pub fn Panel.follow(edit self, module: Module, take wires: List<Wire>) {
   proved require has_one_to_an_input(wires)
+  proved require every wire in wires { 0 <= wire.slot < slot_count }
   claim @wires == old wires
 
   @shape = module.shape

@@ -16,8 +16,13 @@ const slow_trace_samples = trace_length * slow_stride
 
 // The latest values of a signal. Older ones are written over.
 type Ring { values: List<F64>, newest: Int = 0 }
+  claim 0 <= @newest < @values.size
 
-fn Ring.new(size: Size) -> Ring { Ring { values: List.filled(size, 0.0) } }
+fn Ring.new(size: Size) -> Ring {
+  proved require size > 0
+
+  Ring { values: List.filled(size, 0.0) }
+}
 
 fn Ring.push(edit self, value: F64) {
   @newest = if @newest == 0 { @values.size - 1 } else { @newest - 1 }
@@ -27,6 +32,7 @@ fn Ring.push(edit self, value: F64) {
 fn Ring.ago(self, age: Int) -> F64 { @values[(@newest + age) % @values.size] }
 
 pub type Probe { meter: Meter, fast: Ring, slow: Ring, slow_due: Int = 0, shows_sound_for: Int = 0 }
+  claim @slow_due >= 0
 
 pub fn Probe.new() -> Probe {
   Probe {

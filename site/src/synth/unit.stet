@@ -67,6 +67,7 @@ pub fn Unit.new(id: ModuleId, module: Module, playing: Playing) -> Unit {
 // Makes one sample: reads the inputs from `signals`, and then writes the outputs there.
 pub fn Unit.run(edit self, edit signals: [F64], playing: Playing) {
   proved require signals.size == slot_count
+  claim never panics
   claim if is_within_headroom(old signals) { is_within_headroom(signals) }
   claim @id == old @id and @kind == old @kind and @panel.wires == old @panel.wires
 
