@@ -9,13 +9,19 @@ It's written in Stet, whose web pages are experimental, and it has only been tri
     stet test --thorough --scripts   # needs Node 22.15 or later, and Chromium
     stet release                     # writes site/dist, which needs https to make sound
 
+## Questions for the owner
+
+1. **Should there be more than one saved patch?** There's one. If she changes an example or a friend's link, even by one knob, it replaces her own, and so does a change in another tab. Undo brings hers back only until the tab is closed. The alternatives are a list of saved patches, or asking before one is replaced.
+2. **Do clicks count as sound?** The page goes by the time between a wave's peaks. So it says "Silent" of a square or saw Slow wave in the speaker, which sends it clicks at nearly 80% of the limit, and now and then of a random Oscillator at its lowest Tune. It can also miss a quiet, low tone on a steep slow wave, such as 65 Hz at 10% on a full-size 16 Hz triangle. The alternative is to measure all that's above 20 Hz, and then a Slow wave in the speaker would often get no explanation.
+3. **What should a drag from a full input to an output do?** It pulls the plug out and drops it, so the input ends up empty. The alternative is to plug in a cord from that output.
+
 ## Using it
 
 You start with one tone wired to a speaker. The bar above the rack leads from there to a whole synthesizer, and **Examples** has six finished patches.
 
 - **Play** the piano, or the letters from A to L. **Hold** keeps a note down while you patch.
 - **Add a module** by clicking it in the drawer, or dragging it out. Drag its knobs to turn them. A double click or Delete resets one.
-- **Plug in a cord** by dragging between two jacks, or clicking each. To remove one, pull it from its input and drop it. Enter and Delete do the same without a pointer.
+- **Plug in a cord** by dragging between two jacks, or clicking each. An input that has a cord gives you its plug, so to replace a cord, start at the new output. To remove one, pull it from its input and drop it. Enter and Delete do the same without a pointer.
 - **Drag the background** to pan, and pinch to zoom. Without a pointer, the view follows Tab. **Tidy** lines the modules up.
 - Every change to the patch can be undone. It's saved in the browser, and the link button copies it for a friend.
 
@@ -32,7 +38,7 @@ You start with one tone wired to a speaker. The bar above the rack leads from th
 | The marked cord is the one that closed its loop. | A cord is marked exactly when it makes a loop with older cords that aren't marked. A new cord counts as the newest, and the rest keep their order. Plugging into an empty input never moves another cord's mark. | That a plug that's lifted and put back keeps its age. |
 | No patch can exceed the volume limit. | Every sample in a block that the engine has filled is a number from -0.5 to 0.5, where the browser allows 1. | That the block is the speaker's sound, which is proved only of its last sample. That nothing after the engine makes it louder. |
 | No signal goes past four times full size. | Every output is always a number from -4 to 4. What a module keeps inside it, such as an Echo's tape, isn't covered. | |
-| A silence is traced back to where the signal dies. | Going by the meters, every silence gets an explanation once its wiring has settled. The trail runs unbroken from the speaker, along dead cords only. The cause fits the module at its end: the jack is empty, the knob is low, the loop exists, and so on. A loop is called empty only if no live sound goes into a module on its trail. | That the meters and the settling time are right. Which of several true causes comes first. The words, the remedy and the highlights. The causes that are inferred from a dead output: that Noise is turned down, a wave is too slow, a filter removed the sound, or an Echo's repeat is still to come. |
+| A silence is traced back to where the signal dies. | Going by the meters, every silence gets an explanation once its wiring has settled. The trail runs unbroken from the speaker, along dead cords only, though a dead cord may still have a faint sound in it. It never follows such a sound back past a Volume or Level knob at zero, or a shut Amplifier. The cause fits the module at its end: the jack is empty, the knob is low, the loop exists, and so on. A loop is called empty only if no live sound goes into a module on its trail. | That the meters and the settling time are right, which question 2 qualifies. Which of several true causes comes first. The words, the remedy and the highlights. The causes that are inferred from a dead output: that Noise is turned down, a wave is too slow, a filter removed the sound, or an Echo's repeat is still to come. |
 
 A saved or linked patch is checked at run time, as it's read, against the rules for cords, names and the speaker. A link that breaks one is refused.
 
@@ -45,6 +51,7 @@ How the modules sound, the drawn waveforms, the tour, saving and the gestures ar
 ## Choices where the brief is silent
 
 - It plays one note at a time, which is the newest key that's held.
+- The page scrolls if the window is too short for it.
 - The rack holds 24 modules, so that the sound can keep up.
 - A cord that closes a loop needs no mark if that loop has one already. A loop through an Echo is marked too.
 - Too much feedback can jam a loop at four times full size, which the page explains.
