@@ -80,3 +80,18 @@ test "the page says so when the keys can't affect the sound" {
   tab.press_in("Oscillator pitch in", "delete")
   expect verdict(tab)[1] == "No Keyboard is plugged in, so the keys won't change it."
 }
+
+test "a square slow wave in the speaker is no tone, and she's told of its clicks" {
+  tab = open_tab("/")
+  tab.click("Add Slow wave")
+  tab.click("Slow wave square")
+  connect(tab, "Slow wave out", "Speaker in")
+  said = verdict(tab)
+  expect tab.texts(css(".verdict h2")) == ["No tone"]
+  expect said == [
+    "Speaker ← Slow wave",
+    "Slow wave moves too slowly to be heard as a tone.",
+    "Use it to control another module, and take the sound from an Oscillator.",
+    "You may hear clicks.",
+  ]
+}
