@@ -1,4 +1,9 @@
 import test_tabs { BrowserTab, css, open_tab, wait }
+import ../patch/helpers as patches
+import ../patch/kinds { Kind, outputs_of }
+import ../patch/knobs { steps }
+import ../patch/link
+import ../patch/patch { Patch }
 import ../state/player { Audio }
 import ./helpers { NoAudio, connect }
 
@@ -94,4 +99,48 @@ test "a square slow wave in the speaker is no tone, and she's told of its clicks
     "Use it to control another module, and take the sound from an Oscillator.",
     "You may hear clicks.",
   ]
+}
+
+// Each kind of output, alone in the speaker. The Oscillator is tuned too low to hear, and the Noise
+// meets a Volume of zero.
+fn lone_sources() -> List<Patch> {
+  var all = List<Patch>()
+  for kind in Kind.all {
+    for output in outputs_of(kind) {
+      var patch = Patch()
+      id = patches.add(edit patch, kind)
+      patch.plug(patches.cord(id, speaker_id, output: output))
+      if kind == :oscillator {
+        keys = patches.add(edit patch, :sequencer)
+        patch.plug(patches.cord(keys, id, input: :pitch, output: :pitch))
+        patches.turn(edit patch, id, :tune, -36.0)
+        for step in steps { patches.turn(edit patch, keys, step, -12.0) }
+      }
+
+      if kind == :noise { patches.turn(edit patch, speaker_id, :volume, 0.0) }
+      all.push(patch)
+    }
+  }
+
+  all
+}
+
+test "whatever is too slow or too low to hear is no tone and may click, and all else is silent" {
+  set_time_limit(180s)
+  tab = open_tab("/")
+  var wrong = List<Text>(), said = ""
+  for patch in lone_sources() {
+    tab.visit("/#{link.to_fragment(patch)}")
+    words = verdict(tab).join(" ")
+    may_click = words.contains("moves too slowly") or words.contains("too low to hear")
+    heading = if may_click { "No tone" } else { "Silent" }
+    if tab.texts(css(".verdict h2")) != [heading] or words.contains("clicks") != may_click {
+      wrong.push(tab.texts(css(".problem")).join(""))
+    }
+
+    said += words
+  }
+
+  expect wrong == []
+  expect ["too slowly", "too low to hear", "at 0%", "nothing in"].all(it => said.contains(it))
 }
