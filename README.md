@@ -12,8 +12,7 @@ It's written in Stet, whose web pages are experimental, and it has only been tri
 ## Questions for the owner
 
 1. **Should there be more than one saved patch?** There's one. If she changes an example or a friend's link, even by one knob, it replaces her own, and so does a change in another tab. Undo brings hers back only until the tab is closed. The alternatives are a list of saved patches, or asking before one is replaced.
-2. **Do clicks count as sound?** The page goes by the time between a wave's peaks. So it says "Silent" of a square or saw Slow wave in the speaker, which sends it clicks at nearly 80% of the limit, and now and then of a random Oscillator at its lowest Tune. It can also miss a quiet, low tone on a steep slow wave, such as 65 Hz at 10% on a full-size 16 Hz triangle. The alternative is to measure all that's above 20 Hz, and then a Slow wave in the speaker would often get no explanation.
-3. **What should a drag from a full input to an output do?** It pulls the plug out and drops it, so the input ends up empty. The alternative is to plug in a cord from that output.
+2. **What should a drag from a full input to an output do?** It pulls the plug out and drops it, so the input ends up empty. The alternative is to plug in a cord from that output.
 
 ## Using it
 
@@ -38,7 +37,7 @@ You start with one tone wired to a speaker. The bar above the rack leads from th
 | The marked cord is the one that closed its loop. | A cord is marked exactly when it makes a loop with older cords that aren't marked. A new cord counts as the newest, and the rest keep their order. Plugging into an empty input never moves another cord's mark. | That a plug that's lifted and put back keeps its age. |
 | No patch can exceed the volume limit. | Every sample in a block that the engine has filled is a number from -0.5 to 0.5, where the browser allows 1. | That the block is the speaker's sound, which is proved only of its last sample. That nothing after the engine makes it louder. |
 | No signal goes past four times full size. | Every output is always a number from -4 to 4. What a module keeps inside it, such as an Echo's tape, isn't covered. | |
-| A silence is traced back to where the signal dies. | Going by the meters, every silence gets an explanation once its wiring has settled. The trail runs unbroken from the speaker, along dead cords only, though a dead cord may still have a faint sound in it. It never follows such a sound back past a Volume or Level knob at zero, or a shut Amplifier. The cause fits the module at its end: the jack is empty, the knob is low, the loop exists, and so on. A loop is called empty only if no live sound goes into a module on its trail. | That the meters and the settling time are right, which question 2 qualifies. Which of several true causes comes first. The words, the remedy and the highlights. The causes that are inferred from a dead output: that Noise is turned down, a wave is too slow, a filter removed the sound, or an Echo's repeat is still to come. |
+| A silence is traced back to where the signal dies. | Going by the meters, every silence gets an explanation once its wiring has settled. The trail runs unbroken from the speaker, along dead cords only, though a dead cord may still have a faint sound in it. It never follows such a sound back past a Volume or Level knob at zero, or a shut Amplifier. The cause fits the module at its end: the jack is empty, the knob is low, the loop exists, and so on. A loop is called empty only if no live sound goes into a module on its trail. | That the meters and the settling time are right, within the limit on clicks that's given below. Which of several true causes comes first. The words, the remedy and the highlights. The causes that are inferred from a dead output: that Noise is turned down, a wave is too slow, a filter removed the sound, or an Echo's repeat is still to come. |
 
 A saved or linked patch is checked at run time, as it's read, against the rules for cords, names and the speaker. A link that breaks one is refused.
 
@@ -56,6 +55,7 @@ How the modules sound, the drawn waveforms, the tour, saving and the gestures ar
 - A cord that closes a loop needs no mark if that loop has one already. A loop through an Echo is marked too.
 - Too much feedback can jam a loop at four times full size, which the page explains.
 - A patch is silent once the speaker has had nothing audible for about a second, or for 0.4 seconds after its cords change. Steady levels and waves under 20 Hz don't count as sound.
+- Clicks don't count as a tone, since the page goes by the time between a wave's peaks. When the explanation is that something moves too slowly or is too low to hear, the heading is "No tone", and the page adds that she may hear clicks. A square or saw Slow wave's are nearly 80% of the limit. Every other explanation is headed "Silent". The limit of this measure is that it can miss a quiet, low tone on a steep slow wave, such as 65 Hz at 10% on a full-size 16 Hz triangle, and now and then a random Oscillator at its lowest Tune.
 - With several faults, the page follows dead cords as far back as they go. It explains the place where a live signal stops, or where none starts. A cord is live if it swings by a fortieth of a full-size wave, but a fainter sound is enough to blame a knob at zero or a shut Amplifier that it runs into. At a mixer with a live input, a jam comes first, and then an input that's turned down. Otherwise it follows the dead input that's turned up most.
 - A dead loop is blamed only if every way back ends in one. If an Amplifier or an Envelope is waiting for a loop to open it, that module is blamed instead.
 - The first note turns the sound on, unless it has been muted. The cords are live either way.

@@ -60,6 +60,9 @@ pub fn explain(module: Module, cause: Cause) -> Explanation {
   }
 }
 
+// A wave that's too slow to be a tone still clicks at each of its jumps.
+pub fn may_click(cause: Cause) -> Bool { cause is :not_a_sound | :too_deep }
+
 fn explain_unplugged(module: Module, input: Input) -> Explanation {
   name = module.name()
   match input {

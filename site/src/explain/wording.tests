@@ -39,3 +39,8 @@ test "a filter's remedy goes by its band" {
   expect words(:filter, :filtered_out, band: :high).ends_with("Turn down Cutoff.")
   expect words(:filter, :filtered_out, band: :middle).ends_with("toward the pitch of the sound.")
 }
+
+test "only what's said to be too slow or too low to hear may click" (cause: Cause) {
+  said = words(:oscillator, cause)
+  expect may_click(cause) == (said.contains("moves too slowly") or said.contains("too low to hear"))
+}

@@ -23,8 +23,11 @@ p { margin: 0; line-height: 1.3; }
 .problem { width: 100%; font-size: 16px; font-weight: 600; }
 .remedy { width: 100%; color: var(--muted-foreground); font-size: 14px; }
 
-@media (width < 900px) {
-  .verdict { height: 92px; padding: 2px 10px; }
+@media (width < 1100px) {
   .problem { font-size: 13px; }
   .remedy { font-size: 12px; }
+}
+
+@media (width < 900px) {
+  .verdict { height: 92px; padding: 2px 10px; }
 }

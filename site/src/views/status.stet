@@ -1,6 +1,6 @@
 // Says whether the patch is sounding, and if it isn't, why.
 import ../explain/silence { Finding }
-import ../explain/wording { explain }
+import ../explain/wording { explain, may_click }
 import ../patch/patch { speaker_id }
 import ../state/diagnosis
 import ../state/player
@@ -45,8 +45,13 @@ view Silent(finding: Finding) {
   words = explain(module, finding.cause)
   passed = [speaker_id] + finding.trail.map(cord => cord.from.module)
 
-  <h2>"Silent"</h2>
+  <h2>
+    if may_click(finding.cause) { "No tone" } else { "Silent" }
+  </h2>
   <p class="trail">{passed.map(id => patch.name_of(id)).join(" ← ")}</p>
   <p class="problem">{words.problem}</p>
-  <p class="remedy">{words.remedy}</p>
+  <p class="remedy">
+    {words.remedy}
+    if may_click(finding.cause) { " You may hear clicks." }
+  </p>
 }

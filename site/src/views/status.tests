@@ -75,6 +75,7 @@ test "the volume is blamed at zero, and said to be limited at full" {
   tab = open_tab("/")
   tab.type("Speaker Volume", "0")
   expect verdict(tab) == ["Speaker", "Speaker has its Volume knob at 0%.", "Turn it up."]
+  expect tab.texts(css(".verdict h2")) == ["Silent"]
   expect tab.texts(css(".dial.blamed .name")) == ["Volume"]
   tab.type("Speaker Volume", "100")
   expect verdict(tab)[1] == "Its peaks are being held under the volume limit."
@@ -96,9 +97,14 @@ test "a square slow wave in the speaker is no tone, and she's told of its clicks
   expect said == [
     "Speaker ← Slow wave",
     "Slow wave moves too slowly to be heard as a tone.",
-    "Use it to control another module, and take the sound from an Oscillator.",
-    "You may hear clicks.",
+    "Use it to control another module, and take the sound from an Oscillator. You may hear clicks.",
   ]
+
+  for width in [390, 900, 1100, 1280] {
+    tab.resize(width, 800)
+    (box, words) = (tab.bounding_box(css(".verdict")), tab.bounding_box(css(".remedy")))
+    expect words.y + words.height <= box.y + box.height
+  }
 }
 
 // Each kind of output, alone in the speaker. The Oscillator is tuned too low to hear, and the Noise
