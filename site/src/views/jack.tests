@@ -123,3 +123,15 @@ test "a cord that's being dragged goes in, though another finger brushes a jack"
   tab.finger_up(finger: 2)
   expect has_cord(tab, "Keyboard gate out to Oscillator wobble in") and has_cord(tab, tone_cord)
 }
+
+test "a drag from a full input to an output plugs that in, as one step" {
+  tab = open_tab("/")
+  tab.click("Add Noise")
+  tab.drag("Speaker in", "Noise out")
+  expect has_cord(tab, "Noise out to Speaker in") and cord_count(tab) == 2
+  expect has_cord(tab, "Keyboard pitch out to Oscillator pitch in")
+  tab.click("Undo")
+  expect has_cord(tab, tone_cord) and cord_count(tab) == 2
+  tab.drag("Speaker in", "Oscillator out")
+  expect has_cord(tab, tone_cord) and cord_count(tab) == 2 and tab.is_enabled("Redo")
+}
