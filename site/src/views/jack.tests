@@ -135,3 +135,62 @@ test "a drag from a full input to an output plugs that in, as one step" {
   tab.drag("Speaker in", "Oscillator out")
   expect has_cord(tab, tone_cord) and cord_count(tab) == 2 and tab.is_enabled("Redo")
 }
+
+type Gesture = drag | click | enter
+
+const inputs: List<Text> = ["Oscillator pitch in", "Oscillator wobble in", "Speaker in"]
+const outputs: List<Text> = ["Keyboard pitch out", "Keyboard gate out", "Oscillator out"]
+
+// For each input, the outputs that have a cord to it.
+fn sources(tab: BrowserTab) -> List<List<Text>> {
+  inputs.map(to => outputs.filter(from => tab.count(css("[aria-label^='{from} to {to}']")) > 0))
+}
+
+// Gives whether the second jack showed as a target on the way.
+fn join(tab: BrowserTab, gesture: Gesture, start: Str, end: Str) -> Bool {
+  match gesture {
+    :drag => {
+      tab.point_at(start, 15, 15)
+      tab.pointer_down()
+      tab.point_at(end, 15, 15)
+    }
+    :click => tab.click(start)
+    :enter => tab.press_in(start, "enter")
+  }
+
+  is_target = tab.count(css(".inviting[aria-label='{end}']")) == 1
+  match gesture {
+    :drag => tab.pointer_up()
+    :click => tab.click(end)
+    :enter => tab.press_in(end, "enter")
+  }
+
+  is_target
+}
+
+test "any input and output are joined in one step, from either end and by any gesture" {
+  set_time_limit(180s)
+  tab = open_tab("/")
+  tab.set_frame_rate(2)
+  gesture = each(Gesture.drag, Gesture.click, Gesture.enter)
+  before = sources(tab)
+  var wrong = List<(Text, Text)>()
+  for at, input in inputs {
+    for output in outputs {
+      var expected = copy before
+      expected[at] = [output]
+      for (start, end) in [(input, output), (output, input)] {
+        is_joined = join(tab, gesture, start, end)
+          and sources(tab) == expected
+          and tab.count(css(".loose")) == 0
+          and tab.is_enabled("Undo") == (expected != before)
+
+        tab.press("escape")
+        tab.press("ctrl+z")
+        if not is_joined or sources(tab) != before { wrong.push((start, end)) }
+      }
+    }
+  }
+
+  expect wrong == []
+}
