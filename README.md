@@ -12,7 +12,6 @@ It's written in Stet, whose web pages are experimental, and it has only been tri
 ## Questions for the owner
 
 1. **Should there be more than one saved patch?** There's one. If she changes an example or a friend's link, even by one knob, it replaces her own, and so does a change in another tab. Undo brings hers back only until the tab is closed. The alternatives are a list of saved patches, or asking before one is replaced.
-2. **What should a drag from a full input to an output do?** It pulls the plug out and drops it, so the input ends up empty. The alternative is to plug in a cord from that output.
 
 ## Using it
 
@@ -20,7 +19,7 @@ You start with one tone wired to a speaker. The bar above the rack leads from th
 
 - **Play** the piano, or the letters from A to L. **Hold** keeps a note down while you patch.
 - **Add a module** by clicking it in the drawer, or dragging it out. Drag its knobs to turn them. A double click or Delete resets one.
-- **Plug in a cord** by dragging between two jacks, or clicking each. An input that has a cord gives you its plug, so to replace a cord, start at the new output. To remove one, pull it from its input and drop it. Enter and Delete do the same without a pointer.
+- **Plug in a cord** by dragging between two jacks, or clicking each. An input that has a cord gives you its plug. Put that on another input to move the cord there, or on an output to plug that output in instead. To remove a cord, drop its plug on the background, away from any jack. Enter and Delete do the same without a pointer.
 - **Drag the background** to pan, and pinch to zoom. Without a pointer, the view follows Tab. **Tidy** lines the modules up.
 - Every change to the patch can be undone. It's saved in the browser, and the link button copies it for a friend.
 

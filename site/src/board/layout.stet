@@ -112,13 +112,11 @@ pub fn cord_between(one: Jack, other: Jack) -> Cord? {
   }
 }
 
-// The nearest jack within `reach` that could take the other end of a cord from `anchor`.
-pub fn socket_near(patch: Patch, anchor: Jack, point: Point, reach: F64) -> Socket? {
+// The nearest jack within `reach` that fits.
+pub fn socket_near(patch: Patch, point: Point, reach: F64, fits: fn(Jack) -> Bool) -> Socket? {
   var sockets = List<Socket>()
   for id, module in patch.modules { sockets.append(sockets_of(id, module)) }
   sockets
-    .filter(
-      it => cord_between(anchor, it.jack) is not none and it.center.distance_to(point) <= reach
-    )
+    .filter(it => fits(it.jack) and it.center.distance_to(point) <= reach)
     .min_by(it => it.center.distance_to(point))
 }

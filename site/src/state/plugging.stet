@@ -1,7 +1,7 @@
 // The cord that's in someone's hand. It's either dragged, or picked up at one jack and put down at
 // another. The patch isn't changed until it's put down, so an interrupted gesture loses nothing.
 import ../board/layout { Jack, Point, center_of, cord_between, socket_near }
-import ../patch/patch { Inlet, Patch }
+import ../patch/patch { Cord, Inlet, Patch }
 import ../patch/schedule { Schedule }
 import ./camera
 import ./editor
@@ -13,6 +13,16 @@ const snap_distance = 36.0
 // One end is in `anchor`, and the other is loose at `tip`.
 pub data Held { anchor: Jack, tip: Point, pulled_from: Inlet? = none }
 
+// Where the other end is, with the loose one in `jack`. A plug that's taken from an input to an
+// output joins those two.
+pub fn Held.other_end(self, jack: Jack?) -> Jack {
+  if jack is some(:outlet(_)) and @pulled_from is some(inlet) { :inlet(inlet) } else { @anchor }
+}
+
+fn Held.cord_to(self, jack: Jack) -> Cord? { cord_between(@other_end(jack), jack) }
+
+pub fn Held.fits(self, jack: Jack) -> Bool { @cord_to(jack) is not none }
+
 data Press { jack: Jack, pointer: Int, start: Point }
 
 pub var held: Held? = none
@@ -23,13 +33,12 @@ var has_dragged = false
 // The patch as it's seen and heard, which leaves out a cord that has been pulled from its input.
 pub live patch = without(editor.current, @pulled_from)
 pub live timing = Schedule.of(@patch)
-pub live anchor = @held?.anchor
 
 live pulled_from = if @held is some(held) { held.pulled_from } else { none }
 
 // The jack that the loose end would go into if it were let go.
 pub live target = if @held is some(held) {
-  socket_near(@patch, held.anchor, held.tip, snap_distance / camera.placement.scale)
+  socket_near(@patch, held.tip, snap_distance / camera.placement.scale, jack => held.fits(jack))
 } else {
   none
 }
@@ -86,9 +95,9 @@ pub fn pointer_cancel(event: PointerEvent) {
 pub fn click(jack: Jack, event: PointerEvent) {
   // The browser ends a drag with a click on the jack where it began.
   if @has_dragged and event.click_count > 0 { return }
-  match @anchor {
-    some(anchor) if anchor == jack => cancel()
-    some(anchor) if cord_between(anchor, jack) is not none => put_down(jack)
+  match @held {
+    some(held) if held.anchor == jack => cancel()
+    some(held) if held.fits(jack) => put_down(jack)
     else => pick_up(jack)
   }
 }
@@ -108,9 +117,10 @@ fn pick_up(jack: Jack) {
 // Puts the loose end into a jack, or with none throws the cord away.
 pub fn put_down(jack: Jack?) {
   cord = @held.take() else return
+  joined = if jack is some(end) { cord.cord_to(end) } else { none }
   editor.change((edit it) => {
-    if cord.pulled_from is some(inlet) and jack != Jack.inlet(inlet) { it.unplug(inlet) }
-    if jack is some(end) and cord_between(cord.anchor, end) is some(joined) { it.plug(joined) }
+    if cord.pulled_from is some(inlet) and joined?.to != inlet { it.unplug(inlet) }
+    if joined is some(added) { it.plug(added) }
   })
 
   camera.keep_all_in_view()

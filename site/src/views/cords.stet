@@ -15,12 +15,13 @@ pub view Cords() {
 }
 
 view LooseCord(held: plugging.Held) {
-  module = plugging.patch.modules.get(held.anchor.module()) else return
-  anchor = center_of(plugging.patch, held.anchor) else return
+  fixed = held.other_end(plugging.target?.jack)
+  module = plugging.patch.modules.get(fixed.module()) else return
+  anchor = center_of(plugging.patch, fixed) else return
   tip = plugging.target?.center else held.tip
 
   <g class="loose kind-{module.kind.name}">
-    match held.anchor {
+    match fixed {
       :outlet(outlet) => <Cable start={anchor} end={tip} source={outlet}/>
       :inlet(_) => <Cable start={tip} end={anchor} source={none}/>
     }

@@ -33,7 +33,8 @@ view Topics() {
       </p>
       <p>
         "An input holds one cord, and an output feeds any number. "
-        "To remove a cord, pull it from its input and drop it."
+        "To replace a cord, drag from its input to another output. "
+        "To remove one, pull it from its input and drop it."
       </p>
       <p>"Drag a knob up or down to turn it. A double click or Delete resets it."</p>
       <h3>"Reading a cord"</h3>

@@ -1,5 +1,5 @@
 // A jack on the edge of a module.
-import ../board/layout { Jack, cord_between }
+import ../board/layout { Jack }
 import ../state/coach
 import ../state/diagnosis
 import ../state/editor
@@ -18,7 +18,7 @@ pub view JackButton(jack: Jack, x: F64, y: F64) {
   <button
     class="plain jack"
     class.outlet={jack is :outlet(_)}
-    class.inviting={plugging.anchor is some(anchor) and cord_between(anchor, jack) is not none}
+    class.inviting={plugging.held is some(held) and held.fits(jack)}
     class.blamed={jack is :inlet(inlet) and diagnosis.blames_input(inlet)}
     class.suggested={coach.asked_for is some(step) and step.points_to(editor.current, jack)}
     style.left="{x}px"

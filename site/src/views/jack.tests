@@ -194,3 +194,12 @@ test "any input and output are joined in one step, from either end and by any ge
 
   expect wrong == []
 }
+
+test "a plug that's put on the output that it came from doesn't take the loop's mark" {
+  tab = open_tab("/")
+  tab.click("Add Filter")
+  connect(tab, "Oscillator out", "Filter in")
+  connect(tab, "Filter out", "Oscillator wobble in")
+  tab.drag("Filter in", "Oscillator out")
+  expect has_cord(tab, "Oscillator out to Filter in")
+}
