@@ -144,3 +144,16 @@ test "on a phone, the first patch is large enough to touch" {
   tab.visit("/")
   expect shows_every_module(tab) and tab.bounding_box("Speaker in").width > 18.0
 }
+
+fn open_at(width: Int, height: Int) -> BrowserTab {
+  tab = open_blank_tab()
+  tab.resize(width, height)
+  tab.visit("/")
+  tab.set_frame_rate(2)
+  tab
+}
+
+test "on a phone held sideways, the zoom buttons don't hide the Speaker's jack" {
+  tab = open_at(844, 390)
+  expect not tab.bounding_box("Speaker in").overlaps(tab.bounding_box(css(".zoom")))
+}
