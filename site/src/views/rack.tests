@@ -1,5 +1,6 @@
 import test_tabs { BrowserTab, css, open_blank_tab, open_tab, wait }
-import ./helpers { connect, shows_every_module }
+import ../patch/examples { Example }
+import ./helpers { connect, open_example, shows_every_module }
 
 with test_tabs
 
@@ -156,4 +157,27 @@ fn open_at(width: Int, height: Int) -> BrowserTab {
 test "on a phone held sideways, the zoom buttons don't hide the Speaker's jack" {
   tab = open_at(844, 390)
   expect not tab.bounding_box("Speaker in").overlaps(tab.bounding_box(css(".zoom")))
+}
+
+fn shows_every_control(tab: BrowserTab) -> Bool {
+  buttons = tab.bounding_box(css(".zoom"))
+  controls = tab.bounding_boxes(css(".module button, .dial"))
+  shows_every_module(tab) and not controls.any(box => box.overlaps(buttons))
+}
+
+test "the zoom buttons cover no control of a patch that's opened, tidied or shown whole" {
+  set_time_limit(180s)
+  (width, height) = each((844, 390), (800, 380), (390, 844), (320, 560), (1000, 500))
+  tab = open_at(width, height)
+  var covered = List<Text>()
+  for title in ["Start over with one tone"] + Example.all.map(it => "{it.title}") {
+    open_example(tab, title)
+    if not shows_every_control(tab) { covered.push(title) }
+    for buttons in [["Tidy"], ["Zoom in", "Show all"]] {
+      for button in buttons { tab.click(button) }
+      if not shows_every_control(tab) { covered.push("{title}, {buttons.join(", ")}") }
+    }
+  }
+
+  expect covered == []
 }
