@@ -50,6 +50,7 @@ How the modules sound, the drawn waveforms, the tour, saving and the gestures ar
 
 - It plays one note at a time, which is the newest key that's held.
 - The page scrolls if the window is too short for it.
+- When a patch is opened, and after Show all or Tidy, the zoom buttons cover no jack or control. If they would, the patch is fitted above or beside them, whichever leaves it larger. Until she pans or zooms, that's also done after Undo, Redo or plugging in a cord.
 - The rack holds 24 modules, so that the sound can keep up.
 - A cord that closes a loop needs no mark if that loop has one already. A loop through an Echo is marked too.
 - Too much feedback can jam a loop at four times full size, which the page explains.

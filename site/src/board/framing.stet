@@ -10,8 +10,26 @@ pub const most_scale = 2.0
 const side_margin = 56.0
 const top_margin = 36.0
 
-// The view that has the whole patch in the middle of a frame of this size.
-pub fn showing_all(patch: Patch, width: F64, height: F64) -> Placement {
+// A jack sticks out of its module's side by this much.
+const jack_radius = 15.0
+
+// The view that has the whole patch in a frame of this size, clear of the buttons in its bottom
+// right corner.
+pub fn showing_all(patch: Patch, width: F64, height: F64, buttons: Area) -> Placement {
+  middle = centered(patch, width, height)
+  if not is_under(buttons, patch, middle) { return middle }
+  (above, beside) = (centered(patch, width, buttons.y), centered(patch, buttons.x, height))
+  if beside.scale > above.scale { beside } else { above }
+}
+
+// Whether any of the patch is under this part of the frame.
+pub fn is_under(cover: Area, patch: Patch, place: Placement) -> Bool {
+  (x, y) = place.point_under(cover.x, cover.y)
+  hidden = Area { x, y, width: cover.width / place.scale, height: cover.height / place.scale }
+  occupied(patch).any(area => area.grown(jack_radius, 0.0).overlaps(hidden))
+}
+
+fn centered(patch: Patch, width: F64, height: F64) -> Placement {
   whole = bounds(occupied(patch)).grown(side_margin, top_margin)
   scale = min(width / whole.width, height / whole.height).clamp(least_scale, 1.1)
   Placement {

@@ -1,7 +1,7 @@
 // Which part of the rack is in view.
 import page { Rect }
 import extra/gestures { Motion, Placement }
-import ../board/framing { least_scale, most_scale, showing_all }
+import ../board/framing { is_under, least_scale, most_scale, showing_all }
 import ../board/layout { Area, Point }
 import ../board/room { occupied }
 import ./editor
@@ -13,6 +13,9 @@ pub var placement = Placement {}
 // Where the rack is in the window.
 pub var frame = Rect { x: 0.0, y: 0.0, width: 1000.0, height: 500.0 }
 
+// Where the zoom buttons are in the frame.
+var buttons = Area { x: 1000.0, y: 500.0, width: 0.0, height: 0.0 }
+
 // Once someone has chosen a view, a change in the window's size doesn't take it from them.
 var is_chosen = false
 
@@ -23,13 +26,15 @@ pub live visible = Area {
   height: @frame.height / @placement.scale,
 }
 
-pub fn resize(rect: Rect) {
+pub fn resize(rect: Rect, zoom_buttons: Rect) {
+  Rect { x, y, width, height } = zoom_buttons
   @frame = rect
+  @buttons = Area { x: x - rect.x, y: y - rect.y, width, height }
   if not @is_chosen { show_all() }
 }
 
 pub fn show_all() {
-  @placement = showing_all(editor.current, @frame.width, @frame.height)
+  @placement = showing_all(editor.current, @frame.width, @frame.height, @buttons)
   @is_chosen = false
 }
 
@@ -41,6 +46,7 @@ pub fn bring_into_view(area: Area) {
 pub fn keep_all_in_view() {
   if @is_chosen { return }
   for area in occupied(editor.current) { bring_into_view(area.grown(0.0, 14.0)) }
+  if is_under(@buttons, editor.current, @placement) { show_all() }
 }
 
 pub fn follow(motion: Motion) {

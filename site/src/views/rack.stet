@@ -11,7 +11,9 @@ import ./faceplate { Faceplate }
 
 pub view Rack() {
   task measure {
-    await page.watch_rect("#rack", found => if found is some(rect) { camera.resize(rect) })
+    await page.watch_rect("#rack", found => {
+      if (found, page.rect(".zoom")) is (some(rack), some(buttons)) { camera.resize(rack, buttons) }
+    })
   }
 
   // The rack doesn't scroll, so the browser can't do this. A pointer's focus mustn't move the view.

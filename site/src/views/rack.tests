@@ -181,3 +181,13 @@ test "the zoom buttons cover no control of a patch that's opened, tidied or show
 
   expect covered == []
 }
+
+test "nor do they cover a patch that Undo brings back" {
+  set_time_limit(120s)
+  tab = open_at(844, 390)
+  for example in Example.all {
+    open_example(tab, example.title)
+    tab.click("Undo")
+    expect shows_every_control(tab)
+  }
+}
