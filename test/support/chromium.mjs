@@ -1,7 +1,8 @@
 // Serves the built site on the loopback address, and opens it in a real Chromium.
 import { spawn, spawnSync } from "node:child_process"
 import { once } from "node:events"
-import { mkdtempSync, readFileSync, rmSync } from "node:fs"
+import { mkdtempSync, readFileSync } from "node:fs"
+import { rm } from "node:fs/promises"
 import { createServer } from "node:http"
 import { tmpdir } from "node:os"
 import { extname, join } from "node:path"
@@ -73,6 +74,8 @@ export async function withPage(chromium, site, prepare, steps) {
     browser.kill()
     await exited
     server.close()
-    rmSync(profile, { recursive: true, force: true, maxRetries: 10 })
+
+    // Its helpers may still be writing, and unlike rmSync, this looks for new files at each try.
+    await rm(profile, { recursive: true, force: true, maxRetries: 10 })
   }
 }
