@@ -44,7 +44,7 @@ The claims are under site/src, in `patch/patch.stet`, `schedule.stet` and `loops
 
 Two tests go on where the proofs stop. One rewires drawn patches while a note is held, and compares every output with a slow, plain engine. The other holds each explanation up against the samples that were really in the cords.
 
-How the modules sound, the drawn waveforms, the tour, saving and the gestures are only tested. Page tests have no audio thread, so test/sound.mjs plays the built page in Chromium, and measures what reaches its output. The sound has been measured, but nobody has yet listened to it.
+How the modules sound, the drawn waveforms, the tour, saving and the gestures are only tested. Page tests have no audio thread, so test/sound.mjs plays the built page in Chromium, and measures what reaches its output. test/pause.mjs suspends the audio there, and reads what the page says. The sound has been measured, but nobody has yet listened to it.
 
 ## Choices where the brief is silent
 
@@ -59,6 +59,7 @@ How the modules sound, the drawn waveforms, the tour, saving and the gestures ar
 - With several faults, the page follows dead cords as far back as they go. It explains the place where a live signal stops, or where none starts. A cord is live if it swings by a fortieth of a full-size wave, but a fainter sound is enough to blame a knob at zero or a shut Amplifier that it runs into. At a mixer with a live input, a jam comes first, and then an input that's turned down. Otherwise it follows the dead input that's turned up most.
 - A dead loop is blamed only if every way back ends in one. If an Amplifier or an Envelope is waiting for a loop to open it, that module is blamed instead.
 - The first note turns the sound on, unless it has been muted. The cords are live either way.
+- If the browser pauses the sound, as for a phone call, or won't start it, the page says so within a second, in place of any other status, and the cords stand still. "Turn sound on" or a note brings it back. If she had muted it, it stays muted through a note or the browser's own resuming, until she presses "Turn sound on".
 - Opening a link or an example, or starting over, doesn't replace the saved patch until the new one is changed. Undoing that change saves the old one again. Each tab has its own patch, and the one that was changed last is saved.
 
 ## The code

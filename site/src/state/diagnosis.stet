@@ -1,12 +1,18 @@
 // What the page makes of the signals that it has measured.
-import ../explain/silence { Cause, Finding, diagnose }
+import ../explain/silence { Cause, Finding, Verdict, diagnose }
 import ../patch/patch { Inlet, ModuleId }
 import ../synth/report { speaker_outlet }
 import ../synth/speaker { knee, volume_limit }
 import ./player
 import ./plugging
 
-pub live verdict = diagnose(plugging.patch, player.signals)
+// There's none while the browser has paused the sound, since nothing is being measured.
+pub live verdict: Verdict? = if player.is_paused {
+  none
+} else {
+  diagnose(plugging.patch, player.signals)
+}
+
 pub live is_at_limit = player.signals.levels(speaker_outlet).high > knee * volume_limit
 
 pub live has_keyboard = plugging.patch.cords.any(cord => {
@@ -14,7 +20,7 @@ pub live has_keyboard = plugging.patch.cords.any(cord => {
 })
 
 // A keyboard that's waiting to be played is explained too, but there's nothing wrong to point at.
-pub live fault: Finding? = if @verdict is :silent(finding) and finding.cause != :no_key {
+pub live fault: Finding? = if @verdict is some(:silent(finding)) and finding.cause != :no_key {
   finding
 } else {
   none

@@ -23,22 +23,31 @@ pub BrowserAudio is Audio {
   fn is_supported(self) -> Bool { window.supports("AudioWorkletNode") }
 }
 
+// A new context isn't running yet, so it's given this long before it counts as paused.
+const time_to_start = 500ms
+
 pub type Switch = untouched | on | muted | unavailable
 
 pub var switch = Switch.untouched
 pub var signals = Report {}
+
+// The browser is holding the sound back, as for a phone call, whatever the switch says. The engine
+// stands still meanwhile, so the signals are out of date.
+pub var is_paused = false
+
+pub live is_on = @switch == :on and not @is_paused
 
 var context: AudioContext? = none
 var fader: GainNode? = none  // This is there once the audio thread has taken over.
 var is_frame_due = false
 
 pub fn toggle() {
-  if @switch == :on { @switch = :muted } else { turn_on() }
+  if @is_on { @switch = :muted } else { turn_on() }
 }
 
 // Playing a note turns the sound on, unless it was muted on purpose.
 pub fn wake() {
-  if @switch is :untouched | :on { turn_on() }
+  if @switch is :untouched | :on { turn_on() } else if @is_paused { resume() }
 }
 
 fn turn_on() {
@@ -50,18 +59,32 @@ fn turn_on() {
   resume()
 }
 
-// A browser may refuse the first try, or suspend the sound later, as for a phone call.
+// A browser may refuse for as long as a phone call lasts, and then the sound just stays paused.
 action resume() {
   restart if running
 
   audio = @context else return
-  await audio.resume() catch _ { give_up() }
+  await audio.resume() catch _ {
+    if audio.state == :closed { give_up() }
+  }
+}
+
+task watch_for_pauses {
+  run while @context is not none
+
+  audio = @context else return
+  await sleep(time_to_start)
+  loop {
+    @is_paused = audio.state != :running
+    _ = await audio.next_statechange()
+  }
 }
 
 fn give_up() {
   @switch = :unavailable
   @context = none
   @fader = none
+  @is_paused = false
 }
 
 task run_silently {

@@ -9,16 +9,29 @@ import ../state/plugging
 pub view Status() {
   <section
     class="verdict"
-    class.sounding={diagnosis.verdict == :sounding}
+    class.sounding={diagnosis.verdict == some(:sounding)}
     class.faulty={diagnosis.fault is not none}
     role="status"
   >
     match diagnosis.verdict {
-      :sounding => <Sounding/>
-      :listening => <h2>"Listening…"</h2>
-      :silent(finding) => <Silent finding={finding}/>
+      none => <Paused/>
+      some(:sounding) => <Sounding/>
+      some(:listening) => <h2>"Listening…"</h2>
+      some(:silent(finding)) => <Silent finding={finding}/>
     }
   </section>
+}
+
+view Paused() {
+  <h2>"Paused"</h2>
+  <p class="problem">"The browser has paused the sound."</p>
+  <p class="remedy">
+    if player.switch == :muted {
+      "It's muted too. Press “Turn sound on” to hear it."
+    } else {
+      "Press “Turn sound on”, or play a key."
+    }
+  </p>
 }
 
 view Sounding() {

@@ -64,7 +64,7 @@ view ExampleMenu() {
 }
 
 view SoundButton() {
-  is_on = player.switch == :on
+  is_on = player.is_on
 
   <button class="sound" class.primary={not is_on} on.click={player.toggle()}>
     <Icon name={if is_on { icons.volume_x } else { icons.volume_2 }}/>
