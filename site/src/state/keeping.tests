@@ -167,3 +167,17 @@ test "a saved patch whose names clash is kept, under names that don't" {
   expect module_names(tab)[..4] == ["Speaker", "Keyboard", "Oscillator 2", "Oscillator 3"]
   expect has_cord(tab, "Oscillator 3 out to Mixer 4 B in")
 }
+
+// All that the browser holds, under whatever keys.
+fn all_stored(tab: BrowserTab) -> Text {
+  tab.stored_keys(:local).filter_map(name => tab.stored(:local, name)).join("\n")
+}
+
+test "turning a knob in an example doesn't destroy her patch" {
+  tab = open_tab("/")
+  tab.click("Add Echo")
+  open_example(tab, "Brass lead")
+  tab.press_in("Filter Cutoff", "right")
+  tab.reload()
+  expect all_stored(tab).contains(`"kind":"echo"`)
+}
