@@ -181,3 +181,33 @@ test "turning a knob in an example doesn't destroy her patch" {
   tab.reload()
   expect all_stored(tab).contains(`"kind":"echo"`)
 }
+
+type Move = turn | example | link | start_over | reload
+
+// Each turn sets the volume to a number of its own. A tab's last turn in each patch that it has had
+// on the rack is her work, and has to be kept, unless a reload has let her carry on with it.
+test "no work is lost, whatever is opened or changed afterward, in either of two tabs" {
+  set_time_limit(180s)
+  tabs = [open_tab("/"), open_tab("/")]
+  for tab in tabs { tab.set_frame_rate(2) }
+  var dice = random.new(each(1, 2, 3))
+  var work = List<Text>(), showing: List<Text> = ["40%", "40%"]
+  for volume in 1..25 {
+    at = dice.below(2)
+    tab = tabs[at]
+    match [Move.turn, Move.all[dice.below(Move.all.size)]][dice.below(2)] {
+      :turn => {
+        tab.type("Speaker Volume", "{volume}")
+        work = work.filter(it => it != showing[at]) + ["{volume}%"]
+      }
+      :example => open_example(tab, "North wind")
+      :link => tab.visit(link_to(:computer))
+      :start_over => open_example(tab, "Start over with one tone")
+      :reload => tab.reload()
+    }
+
+    showing[at] = knob_values(tab, "Speaker")[0]
+    stored = all_stored(tab).replace(".0]", "]")
+    expect work.filter(it => not stored.contains(`["volume",` + it.replace("%", "]"))) == []
+  }
+}
