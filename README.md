@@ -9,10 +9,6 @@ It's written in Stet, whose web pages are experimental, and it has only been tri
     stet test --thorough --scripts   # needs Node 22.15 or later, and Chromium
     stet release                     # writes site/dist, which needs https to make sound
 
-## Questions for the owner
-
-1. **Should there be more than one saved patch?** There's one. If she changes an example or a friend's link, even by one knob, it replaces her own, and so does a change in another tab. Undo brings hers back only until the tab is closed. The alternatives are a list of saved patches, or asking before one is replaced.
-
 ## Using it
 
 You start with one tone wired to a speaker. The bar above the rack leads from there to a whole synthesizer, and **Examples** has six finished patches.
@@ -21,7 +17,7 @@ You start with one tone wired to a speaker. The bar above the rack leads from th
 - **Add a module** by clicking it in the drawer, or dragging it out. Drag its knobs to turn them. A double click or Delete resets one.
 - **Plug in a cord** by dragging between two jacks, or clicking each. An input that has a cord gives you its plug. Put that on another input to move the cord there, or on an output to plug that output in instead. To remove a cord, drop its plug on the background, away from any jack. Enter and Delete do the same without a pointer.
 - **Drag the background** to pan, and pinch to zoom. Without a pointer, the view follows Tab. **Tidy** lines the modules up.
-- Every change to the patch can be undone. It's saved in the browser, and the link button copies it for a friend.
+- Every change to the patch can be undone. It's saved at once in **My patches**, and the link button copies it for a friend.
 
 ## The rules
 
@@ -46,6 +42,18 @@ Two tests go on where the proofs stop. One rewires drawn patches while a note is
 
 How the modules sound, the drawn waveforms, the tour, saving and the gestures are only tested. Page tests have no audio thread, so test/sound.mjs plays the built page in Chromium, and measures what reaches its output. test/pause.mjs suspends the audio there, and reads what the page says. The sound has been measured, but nobody has yet listened to it.
 
+## My patches
+
+A saved patch changes only when she edits that very patch, and goes only when she deletes it, however many tabs are open.
+
+- The list has the last changed first. A reload without a link opens that one, or the starting tone if there's none. The one patch that earlier versions saved becomes "My patch".
+- Her first change to an example, a link or the starting tone makes a new entry, and later changes go to it. Just looking makes none.
+- It's named after the example, or "From a link" or "One tone", with the lowest free number from 2 if that's taken. Names that differ only in case count as the same.
+- Choosing an entry opens it, as a step of Undo. Undoing or redoing an edit is saved in that patch's entry, and undoing or redoing an opening saves nothing. An entry stays even if all its edits are undone.
+- If her entry has been deleted, or changed by another tab, her next change makes a new one, and Undo and Redo count as changes. The new entry takes over her earlier edits, so undoing those alters it. It's named after the old one's whole name, so a copy of "Take 5" is "Take 5 2".
+- Nothing is dropped to make room. If the browser can't save, the page says so and offers a link, and each later change tries again. An unreadable entry isn't listed, and is left in the browser as it is.
+- A browser has no lock on its storage, so if two tabs wrote one entry within a few milliseconds, the later would win. One that's killed may lose its last minute of saves.
+
 ## Choices where the brief is silent
 
 - It plays one note at a time, which is the newest key that's held.
@@ -60,7 +68,6 @@ How the modules sound, the drawn waveforms, the tour, saving and the gestures ar
 - A dead loop is blamed only if every way back ends in one. If an Amplifier or an Envelope is waiting for a loop to open it, that module is blamed instead.
 - The first note turns the sound on, unless it has been muted. The cords are live either way.
 - If the browser pauses the sound, as for a phone call, or won't start it, the page says so within a second, in place of any other status, and the cords stand still. "Turn sound on" or a note brings it back. If she had muted it, it stays muted through a note or the browser's own resuming, until she presses "Turn sound on".
-- Opening a link or an example, or starting over, doesn't replace the saved patch until the new one is changed. Undoing that change saves the old one again. Each tab has its own patch, and the one that was changed last is saved.
 
 ## The code
 

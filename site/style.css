@@ -56,6 +56,11 @@
   }
 }
 
+/* On the narrowest phones, the toolbar's icons give way so that it stays one row. */
+@media (width < 440px) {
+  .playground > header > .icon { flex: 0 1 auto; min-width: 28px; }
+}
+
 /* Notices stay clear of the piano. */
 .toasts { --toasts-inset: 60px 12px auto auto; }
 

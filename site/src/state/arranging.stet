@@ -4,6 +4,7 @@ import ../board/room { centered_on, free_place }
 import ../board/tidy { line_up }
 import ../patch/kinds { Kind }
 import ../patch/patch { ModuleId, Patch, Place, most_modules }
+import ../patch/shelf { Origin }
 import ./camera
 import ./editor
 
@@ -32,8 +33,8 @@ fn put(kind: Kind, place: Place) {
 pub fn remove(id: ModuleId) { editor.change((edit it) => it.remove(id)) }
 
 // Undo brings back the patch that this replaces.
-pub fn open(patch: Patch) {
-  editor.open(patch)
+pub fn open(origin: Origin, patch: Patch) {
+  editor.open(origin, patch)
   camera.show_all()
 }
 

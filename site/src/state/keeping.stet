@@ -1,33 +1,45 @@
-// Keeps the patch between visits, and passes it to others in a link.
+// Opens the patches that she comes back to, and passes one to others in a link.
 import browser
 import router
-import storage
 import widgets/toasts
 import ../patch/examples
 import ../patch/link
 import ../patch/patch { Patch }
-import ../patch/saved { read_saved }
+import ../patch/shelf { Origin }
 import ./arranging
 import ./editor
-
-live saved = storage.slot("patch", examples.one_tone(), from_text: read_saved)
-
-// A tab saves only when its own work has changed, since another may have saved something newer.
-var unchanged: Patch = last_saved()
+import ./library
 
 // The patch that a link in the address bar stands for.
-var linked: Patch = last_saved()
+var linked: Patch = last_saved().1
 
-pub fn last_saved() -> Patch { @saved.found else first_patch() }
+// The link in the address bar is one that this tab has just made, so there's nothing to open.
+var is_own_link = false
 
-pub fn first_patch() -> Patch { examples.one_tone(is_narrow: Window.size().0 < 600) }
+pub fn last_saved() -> (Origin, Patch) { library.last_changed() else first_patch() }
 
-task save {
-  restart on editor.own
+fn first_patch() -> (Origin, Patch) {
+  (Origin.unsaved("One tone"), examples.one_tone(is_narrow: Window.size().0 < 600))
+}
 
-  if editor.own == @unchanged { return }
-  @unchanged = editor.own
-  @saved.set(editor.own)
+pub fn start_over() {
+  (origin, patch) = first_patch()
+  arranging.open(origin, patch)
+}
+
+// Gives false if another tab has deleted it.
+pub fn open_entry(id: Str) -> Bool {
+  library.read_again()
+  (origin, patch) = library.find(id) else return false
+  arranging.open(origin, patch)
+  true
+}
+
+task warn_of_failure {
+  run while editor.has_failed_to_save
+
+  warning = "The browser can't save this patch. It may be full, or set to keep nothing."
+  if await toasts.show_with_button(warning, "Copy a link", kind: :error, duration: 0s) { share() }
 }
 
 task leave_link {
@@ -39,14 +51,14 @@ task leave_link {
 task open_link {
   restart on router.fragment()
 
-  if router.fragment().is_empty() { return }
+  if replace(edit @is_own_link, false) or router.fragment().is_empty() { return }
   patch = link.from_fragment(router.fragment()) else return toasts.show(
     "That link doesn't hold a patch. It may have been cut short.",
     kind: :error,
   )
 
   @linked = patch
-  arranging.open(patch)
+  arranging.open(:unsaved("From a link"), patch)
 }
 
 pub action share() {
@@ -55,7 +67,10 @@ pub action share() {
   if await Clipboard.write("{window.location.origin}/#{link.to_fragment(editor.current)}") {
     toasts.show("A link to this patch has been copied.", kind: :success)
   } else {
-    router.replace("/#{link.to_fragment(editor.current)}")
+    fragment = link.to_fragment(editor.current)
+    @is_own_link = fragment != router.fragment()
+    @linked = editor.current
+    router.replace("/#{fragment}")
     toasts.show("The link couldn't be copied, so it's in the address bar.")
   }
 }

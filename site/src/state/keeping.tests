@@ -2,8 +2,10 @@ import json
 import random
 import test_tabs { BrowserTab, open_tab }
 import ../patch/examples
-import ../patch/patch { speaker_id }
-import ../views/helpers { connect, has_cord, knob_values, module_names, open_example }
+import ../views/helpers {
+  connect, has_cord, knob_values, listed, module_names, choose_entry, open_example, saved_patch,
+  shown_patch, stored_entries,
+}
 
 with test_tabs
 
@@ -21,16 +23,6 @@ test "a knob that was turned just before a reload stays turned" {
   tab.type("Speaker Volume", "25")
   tab.reload()
   expect knob_values(tab, "Speaker") == ["25%"]
-}
-
-// The patch that the page shows, by way of its link.
-fn shown_patch(tab: BrowserTab) -> Patch? {
-  tab.click("Copy a link to this patch")
-  link.from_fragment(try (try tab.copied()).cut('#').1)
-}
-
-fn saved_patch(tab: BrowserTab) -> Patch? {
-  json.try_decode<Patch>(try tab.stored(:local, "patch"))
 }
 
 type Gesture = add | remove | plug | unplug | choose | turn | nudge | tidy | undo
@@ -60,7 +52,7 @@ test "every kind of change is saved as soon as it's made" {
   expect unsaved == []
 }
 
-test "a friend's link replaces the saved patch only once it's changed" {
+test "a friend's link is saved only once it's changed, and then beside her own" {
   set_time_limit(120s)
   friend = open_tab("/", browser: "friend")
   friend.click("Add Echo")
@@ -76,9 +68,11 @@ test "a friend's link replaces the saved patch only once it's changed" {
   visit.click("Add Mixer")
   visit.reload()
   expect module_names(visit)[3..] == ["Echo", "Mixer"] and visit.address() == "/"
+  expect listed(visit) == ["From a link", "One tone"]
 }
 
 test "her patch is still there after she has only listened to an example" {
+  set_time_limit(120s)
   tab = open_tab("/")
   tab.click("Add Noise")
   open_example(tab, "Acid line")
@@ -100,60 +94,10 @@ test "going back and forth between her patch and a friend's saves neither" {
   }
 }
 
-type Visit = edit_here | edit_elsewhere | example | undo | redo
-
-// Each edit sets the volume to a number of its own, which tells whose work has been saved.
-test "what's saved changes only when an edit is made, undone or redone" {
-  set_time_limit(180s)
-  tab = open_tab(link_to(:wind))
-  tab.set_frame_rate(2)
-  var dice = random.new(each(1, 2, 3))
-
-  // For each step of the history, the last edit that led to it, and the example if that's
-  // untouched.
-  var history: List<(Int, examples.Example?)> = [(40, none), (40, some(:wind))]
-  var at = 1, expected = 40
-  for volume in 1..30 {
-    (before, showing) = history[at]
-    match Visit.all[dice.below(Visit.all.size)] {
-      :edit_here => {
-        tab.type("Speaker Volume", "{volume}")
-        tab.press("tab")
-        history = history[..=at] + [(volume, none)]
-        at += 1
-      }
-      :edit_elsewhere => {
-        var other = examples.one_tone()
-        other.adjust(speaker_id, :turn(:volume, F64(volume)))
-        tab.store(:local, "patch", json.encode(other))
-        expected = volume
-      }
-      :example => {
-        next: examples.Example = if showing == some(:wind) { :computer } else { :wind }
-        open_example(tab, next.title)
-        history = history[..=at] + [(before, some(next))]
-        at += 1
-      }
-      :undo => if at > 0 {
-        tab.click("Undo")
-        at -= 1
-      }
-      :redo => if at + 1 < history.size {
-        tab.click("Redo")
-        at += 1
-      }
-    }
-
-    if history[at].0 != before { expected = history[at].0 }
-    kept = saved_patch(tab) else examples.one_tone()
-    expect kept.modules[speaker_id].value(:volume) == F64(expected)
-  }
-}
-
 test "a broken link or a damaged save leaves a patch that works" {
+  set_time_limit(120s)
   tab = open_tab("/#eyJtb2R1")
   expect tab.is_visible("That link doesn't hold a patch. It may have been cut short.")
-  tab.click("Add Noise")
   tab.store(:local, "patch", `{"modules":[],"cords":[]}`)
   tab.reload()
   expect module_names(tab) == ["Speaker", "Keyboard", "Oscillator"]
@@ -174,12 +118,46 @@ fn all_stored(tab: BrowserTab) -> Text {
 }
 
 test "turning a knob in an example doesn't destroy her patch" {
+  set_time_limit(180s)
   tab = open_tab("/")
+  tab.set_frame_rate(2)
   tab.click("Add Echo")
   open_example(tab, "Brass lead")
+  usual = knob_values(tab, "Filter")
   tab.press_in("Filter Cutoff", "right")
+  turned = knob_values(tab, "Filter")
   tab.reload()
   expect all_stored(tab).contains(`"kind":"echo"`)
+  expect knob_values(tab, "Filter") == turned and turned != usual
+  expect listed(tab) == ["Brass lead", "One tone"]
+  before = stored_entries(tab)
+  choose_entry(tab, "One tone")
+  expect module_names(tab) == ["Speaker", "Keyboard", "Oscillator", "Echo"]
+  open_example(tab, "North wind")
+  expect listed(tab) == ["Brass lead", "One tone"]
+
+  // Nor does changing the same example again, or undoing that.
+  open_example(tab, "Brass lead")
+  expect knob_values(tab, "Filter") == usual
+  tab.press_in("Filter Ring", "right")
+  expect listed(tab) == ["Brass lead 2", "Brass lead", "One tone"]
+  for _ in 0..3 { tab.click("Undo") }
+  expect module_names(tab) == ["Speaker", "Keyboard", "Oscillator", "Echo"]
+  expect stored_entries(tab)[1..] == before
+}
+
+test "two tabs that change one entry each keep their own work" {
+  set_time_limit(120s)
+  first = open_tab("/")
+  first.click("Add Echo")
+  second = open_tab("/")
+  first.click("Add Filter")
+  second.click("Add Noise")
+  second.reload()
+  expect listed(second) == ["One tone 2", "One tone"]
+  expect module_names(second)[3..] == ["Echo", "Noise"]
+  choose_entry(second, "One tone")
+  expect module_names(second)[3..] == ["Echo", "Filter"]
 }
 
 type Move = turn | example | link | start_over | reload

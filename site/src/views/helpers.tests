@@ -1,5 +1,9 @@
 // Steps and questions that the page's tests share.
+import json
 import test_tabs { BrowserTab, css }
+import ../patch/link
+import ../patch/patch { Patch }
+import ../patch/shelf { Entry }
 import ../state/player { Audio }
 
 // With no audio, the engine stays on the page's thread, where it follows a test's clock.
@@ -60,4 +64,31 @@ pub fn shows_every_module(tab: BrowserTab) -> Bool {
 pub fn open_example(tab: BrowserTab, title: Str) {
   tab.click("Examples")
   tab.click(title)
+}
+
+// The patch that the page shows, by way of its link.
+pub fn shown_patch(tab: BrowserTab) -> Patch? {
+  tab.click("Copy a link to this patch")
+  link.from_fragment(try (try tab.copied()).cut('#').1)
+}
+
+// What the browser holds, with the last changed first.
+pub fn stored_entries(tab: BrowserTab) -> List<Entry> {
+  entries =
+    tab.stored_keys(:local).filter_map(id => json.try_decode<Entry>(try tab.stored(:local, id)))
+  entries.sorted_by(entry => -entry.changed)
+}
+
+pub fn saved_patch(tab: BrowserTab) -> Patch? { stored_entries(tab).first()?.patch }
+
+pub fn listed(tab: BrowserTab) -> List<Text> {
+  tab.click("My patches")
+  names = tab.texts(css("dialog li .title"))
+  tab.click("Close")
+  names
+}
+
+pub fn choose_entry(tab: BrowserTab, name: Str) {
+  tab.click("My patches")
+  tab.click(css("dialog li .title", text: name))
 }

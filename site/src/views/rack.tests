@@ -1,6 +1,7 @@
 import test_tabs { BrowserTab, css, open_blank_tab, open_tab, wait }
 import ../patch/examples { Example }
-import ./helpers { connect, open_example, shows_every_module }
+import ../patch/patch { Patch }
+import ./helpers { connect, open_example, saved_patch, shows_every_module }
 
 with test_tabs
 
@@ -89,7 +90,7 @@ fn touch_screen() -> BrowserTab {
 }
 
 // Gives the patch that the drag makes, and then undoes it. `other` is touched halfway through.
-fn dragged(tab: BrowserTab, drag: Drag, other: Str?) -> Text? {
+fn dragged(tab: BrowserTab, drag: Drag, other: Str?) -> Patch? {
   tab.finger_down(css(drag.start), 15, 15)
   tab.finger_move(css(drag.start), 15, 5)
   if other is some(selector) {
@@ -99,7 +100,7 @@ fn dragged(tab: BrowserTab, drag: Drag, other: Str?) -> Text? {
 
   tab.finger_move(css(drag.end), 15, 15)
   tab.finger_up()
-  made = tab.stored(:local, "patch")
+  made = saved_patch(tab)
   while tab.is_enabled("Undo") { tab.click("Undo") }
   tab.press("escape")
   made
@@ -111,7 +112,7 @@ test "a drag ends the same, whatever another finger touches meanwhile" {
   var spoiled = List<(Drag, Text)>()
   for drag in Drag.all {
     undisturbed = dragged(tab, drag, none)
-    expect undisturbed != tab.stored(:local, "patch")
+    expect undisturbed != saved_patch(tab)
     for other in Drag.all.map(it => "{it.start}") + [".bench", ".keys", ".kind-speaker .jack"] {
       if dragged(tab, drag, other) != undisturbed { spoiled.push((drag, other)) }
     }

@@ -9,11 +9,13 @@ import ../state/keeping
 import ../state/player
 import ./glyphs { Glyph, shape_outline }
 import ./help { HelpButton }
+import ./my_patches { MyPatchesButton }
 
 pub view Toolbar() {
   <header>
     <h1><Glyph outline={shape_outline(:sine)}/><span>"Patch Cord Playground"</span></h1>
     <ExampleMenu/>
+    <MyPatchesButton/>
     <button
       class="ghost icon"
       aria-label="Undo"
@@ -47,18 +49,20 @@ pub view Toolbar() {
 
 view ExampleMenu() {
   fn start_over() {
-    arranging.open(keeping.first_patch())
+    keeping.start_over()
     coach.show_tour(true)
   }
 
-  <menus.Menu class="ghost">
+  <menus.Menu class="ghost examples">
     view label() {
       "Examples"
       <Icon name={icons.chevron_down}/>
     }
     <menus.MenuItem on.click={start_over()}>"Start over with one tone"</menus.MenuItem>
     for example in Example.all {
-      <menus.MenuItem on.click={arranging.open(example.patch())}>{example.title}</menus.MenuItem>
+      <menus.MenuItem on.click={arranging.open(:unsaved(example.title), example.patch())}>
+        {example.title}
+      </menus.MenuItem>
     }
   </menus.Menu>
 }

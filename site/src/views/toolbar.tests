@@ -1,4 +1,4 @@
-import test_tabs { css, open_tab, wait }
+import test_tabs { css, open_blank_tab, open_tab, wait }
 import ./helpers { cord_count, module_names, open_example, shows_every_module }
 
 with test_tabs
@@ -29,4 +29,16 @@ test "the help lists the shortcuts, and they work once it's closed" {
   tab.press("escape")
   tab.press("ctrl+z")
   expect module_names(tab).size == 3
+}
+
+test "the whole bar fits the window, even with the larger buttons of a touch screen" {
+  set_time_limit(120s)
+  tab = open_blank_tab()
+  tab.add_touch_screen()
+  tab.visit("/")
+  tab.set_frame_rate(2)
+  for width in [320, 390, 440, 760, 844, 900] {
+    tab.resize(width, 700)
+    expect tab.is_visible("My patches") and not tab.overflows_horizontally(css("html"))
+  }
 }
