@@ -49,6 +49,7 @@ A saved patch changes only when she edits that very patch, and goes only when sh
 - The list has the last changed first. A reload without a link opens that one, or the starting tone if there's none. The one patch that earlier versions saved becomes "My patch".
 - Her first change to an example, a link or the starting tone makes a new entry, and later changes go to it. Just looking makes none.
 - It's named after the example, or "From a link" or "One tone", with the lowest free number from 2 if that's taken. Names that differ only in case count as the same.
+- She can rename an entry, though not to a blank or a taken name, and delete one after confirming. Neither is a step of Undo. Renaming isn't a change to the patch, so the entry keeps its place, and other tabs go on saving to it.
 - Choosing an entry opens it, as a step of Undo. Undoing or redoing an edit is saved in that patch's entry, and undoing or redoing an opening saves nothing. An entry stays even if all its edits are undone.
 - If her entry has been deleted, or changed by another tab, her next change makes a new one, and Undo and Redo count as changes. The new entry takes over her earlier edits, so undoing those alters it. It's named after the old one's whole name, so a copy of "Take 5" is "Take 5 2".
 - Nothing is dropped to make room. If the browser can't save, the page says so and offers a link, and each later change tries again. An unreadable entry isn't listed, and is left in the browser as it is.

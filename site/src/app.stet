@@ -1,7 +1,10 @@
+import widgets/dialog
 import widgets/toasts
 import widgets/tooltips
+import ./state/coach
 import ./state/commands
 import ./state/keys
+import ./state/library
 import ./state/player { Audio, BrowserAudio }
 import ./views/guide { Guide }
 import ./views/keyboard { Keyboard }
@@ -11,6 +14,17 @@ import ./views/status { Status }
 import ./views/toolbar { Toolbar }
 
 with Audio = BrowserAudio {}
+
+// A saved patch goes only once she has agreed to that, and no other code writes to the browser.
+claim before library.delete(_) { dialog.confirm returned true }
+
+claim never uses Storage.set except [
+  library.save,
+  library.rename,
+  library.delete,
+  library.first_shelf,
+  coach.show_tour,
+]
 
 view Page() {
   <div
@@ -26,6 +40,7 @@ view Page() {
       <Status/>
       <Keyboard/>
     </footer>
+    <dialog.ConfirmDialog/>
     <toasts.ToastList/>
     <tooltips.Tooltips delay={600ms}/>
   </div>

@@ -77,6 +77,35 @@ fn free_name(entries: Entries, name: Str) -> Text {
   "{name} {number}"
 }
 
+pub table Refusal | message: Str {
+  blank           | "Give it a name."
+  taken           | "Another patch has that name."
+  gone            | "It has been deleted in another tab."
+  not_saved       | "The browser can't save the new name."
+}
+
+// The entry under a new name, with the same patch and the same place in the list.
+pub fn renamed(entries: Entries, id: Str, typed: Str) -> Entry {
+  spec is_free = every at, other in entries {
+    at == id or unicode.name_key(other.name) != unicode.name_key(unicode.trim(typed))
+  }
+
+  claim succeeds == (entries.has(id) and not unicode.trim(typed).is_empty() and is_free)
+  claim if succeeds and entries.get(id) is some(before) {
+    result.name == unicode.trim(typed) and identical(result, Entry { ..before, name: result.name })
+  }
+
+  entry = entries.get(id) else fail Refusal.gone
+  name = unicode.trim(typed)
+  if name.is_empty() { fail Refusal.blank }
+  wanted = unicode.name_key(name)
+  if entries.any((at, other) => at != id and unicode.name_key(other.name) == wanted) {
+    fail Refusal.taken
+  }
+
+  Entry { ..entry, name }
+}
+
 pub data Row { key id: Text, name: Text, changed: Int }
 
 pub fn last_changed_first(entries: Entries) -> List<Row> {

@@ -37,3 +37,12 @@ test "the list has the last changed first, and a count at its limit doesn't stop
   expect last_changed_first(entries).map(row => row.name) == ["Drum", "Flute", "Bells"]
   expect plan_save(entries, :unsaved("Horn"), Patch(), "Horn", "new").1.name == "Horn"
 }
+
+test "a new name is trimmed, and can't be blank or another entry's" {
+  entries = named(["Bells", "Drum"])
+  expect renamed(entries, "1", " Big drum ").name == "Big drum"
+  expect renamed(entries, "1", "DRUM").name == "DRUM"
+  expect renamed(entries, "1", each("", "   ", "\u{a0}\u{3000}")) fails Refusal.blank
+  expect renamed(entries, "1", " bells") fails Refusal.taken
+  expect renamed(entries, "7", "Horn") fails Refusal.gone
+}

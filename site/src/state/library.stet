@@ -5,9 +5,9 @@ import page
 import storage
 import ../patch/patch { Patch }
 import ../patch/saved { read_saved }
-import ../patch/shelf { Entries, Entry, Origin, last_changed_first, plan_save }
+import ../patch/shelf { Entries, Entry, Origin, Refusal, last_changed_first, plan_save, renamed }
 
-pub const prefix = "patches/"
+const prefix = "patches/"
 
 // There was once room for just one patch, which was kept here.
 const old_key = "patch"
@@ -25,19 +25,19 @@ live old_save = storage.slot(old_key, Patch(), from_text: read_saved)
 
 var shelf = first_shelf()
 
+live other_tabs = storage.watch(prefix, on.outside_change: read_again())
+
 pub live rows = last_changed_first(@shelf.entries)
 
 fn first_shelf() -> Shelf {
   var found = Shelf {}
   found.read()
   if @old_save.found is some(patch) and found.save(:unsaved(old_name), patch) is not none {
-    forget_old_save()
+    _ = Storage.set(:local, old_key, none)
   }
 
   found
 }
-
-fn forget_old_save() { _ = Storage.set(:local, old_key, none) }
 
 fn Shelf.read(edit self) {
   var texts = Map<Text, Text>()
@@ -82,6 +82,17 @@ fn Shelf.save(edit self, origin: Origin, patch: Patch) -> Origin? {
 
 // Gives where the patch now is, or none if the browser couldn't keep it.
 pub fn save(origin: Origin, patch: Patch) -> Origin? { @shelf.save(origin, patch) }
+
+pub fn rename(id: Str, typed: Str) {
+  @shelf.read()
+  entry = renamed(@shelf.entries, id, typed)
+  if not @shelf.write(id, entry) { fail Refusal.not_saved }
+}
+
+pub fn delete(id: Str) {
+  _ = Storage.set(:local, id, none)
+  @shelf.read()
+}
 
 pub fn read_again() { @shelf.read() }
 

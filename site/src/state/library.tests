@@ -4,8 +4,8 @@ import ../patch/examples { Example }
 import ../patch/link
 import ../patch/patch { speaker_id }
 import ../views/helpers {
-  choose_entry, knob_values, listed, module_names, open_example, saved_patch, shown_patch,
-  stored_entries,
+  choose_entry, delete_entry, rename_entry, knob_values, listed, module_names, open_example,
+  saved_patch, shown_patch, stored_entries,
 }
 
 with test_tabs
@@ -134,9 +134,9 @@ fn ModelTab.arrive(edit self, edit list: List<Kept>, from: (Int, F64), new_id: I
 
 fn range_of(low: Int, high: Int) -> List<Int> { List.filled_by(high - low, at => low + at) }
 
-type Deed = turn | example | choose | undo | redo | reload
+type Deed = turn | example | choose | undo | redo | reload | rename | delete
 
-const deeds: List<Deed> = Deed.all + [:turn, :turn, :undo, :undo]
+const deeds: List<Deed> = Deed.all + [:turn, :turn, :turn, :undo, :undo]
 
 test "the list and both tabs follow a plain model, whatever she does in either" {
   set_time_limit(240s)
@@ -179,11 +179,28 @@ test "the list and both tabs follow a plain model, whatever she does in either" 
         tab.reload()
         model = loaded(list)
       }
+      :rename => if picked is some(kept) {
+        rename_entry(tab, kept.name, "Take {count}")
+        list =
+          list.map(it => if it.id == kept.id { Kept { ..it, name: "Take {count}" } } else { it })
+      }
+      :delete => if picked is some(kept) {
+        delete_entry(tab, kept.name)
+        list.retain(it => it.id != kept.id)
+      }
+    }
+
+    // Both tabs know each entry by the last name that it had.
+    for edit each_tab in models {
+      for edit opened in each_tab.opened {
+        if list.first_where(it => it.id == opened.id) is some(kept) { opened.name = kept.name }
+      }
     }
 
     stored = stored_entries(tab).map(it => (it.name, volume_of(it.patch)))
     expect stored == list.map(it => (it.name, it.volume))
-    expect knob_values(tab, "Speaker") == ["{model.steps[model.at].1.to_fixed(0)}%"]
+    (_, showing) = models[which].steps[models[which].at]
+    expect knob_values(tab, "Speaker") == ["{showing.to_fixed(0)}%"]
   }
 
   expect listed(tabs[0]) == list.map(it => it.name)

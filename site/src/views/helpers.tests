@@ -92,3 +92,14 @@ pub fn choose_entry(tab: BrowserTab, name: Str) {
   tab.click("My patches")
   tab.click(css("dialog li .title", text: name))
 }
+
+pub fn rename_entry(tab: BrowserTab, name: Str, new_name: Str) {
+  tab.click("My patches")
+  tab.click("Rename {name}")
+  tab.type("Name", new_name)
+  for button in ["Rename", "Close"] { tab.click(button) }
+}
+
+pub fn delete_entry(tab: BrowserTab, name: Str) {
+  for button in ["My patches", "Delete {name}", "Delete", "Close"] { tab.click(button) }
+}

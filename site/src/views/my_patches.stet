@@ -1,8 +1,7 @@
 // The button that opens the list of her saved patches.
 import icons { Icon }
-import storage
 import widgets/dialog
-import ../patch/shelf { Row }
+import ../patch/shelf { Refusal, Row }
 import ../state/editor
 import ../state/keeping
 import ../state/library
@@ -23,8 +22,6 @@ pub view MyPatchesButton() {
 }
 
 view MyPatches(on.close) {
-  live other_tabs = storage.watch(library.prefix, on.outside_change: library.read_again())
-
   <dialog.Dialog class="my-patches" aria-label="My patches" on.close={on.close()}>
     <div class="heading">
       <h2>"My patches"</h2>
@@ -42,13 +39,55 @@ view MyPatches(on.close) {
 }
 
 view PatchRow(row: Row, on.open) {
+  var is_renaming = false
+
+  action ask_to_delete() {
+    skip if running
+
+    question = "Delete “{row.name}”?"
+    if await dialog.confirm(question, accept: "Delete", is_destructive: true) {
+      library.delete(row.id)
+    }
+  }
+
   <li>
-    <button
-      class="ghost title"
-      aria-current={editor.origin is :saved(id, _) and id == row.id}
-      on.click={if keeping.open_entry(row.id) { on.open() }}
-    >
-      {row.name}
-    </button>
+    if @is_renaming {
+      <NameForm row={row} on.done={@is_renaming = false}/>
+    } else {
+      <button
+        class="ghost title"
+        aria-current={editor.origin is :saved(id, _) and id == row.id}
+        on.click={if keeping.open_entry(row.id) { on.open() }}
+      >
+        {row.name}
+      </button>
+      <button class="ghost icon" aria-label="Rename {row.name}" on.click={@is_renaming = true}>
+        <Icon name={icons.pencil}/>
+      </button>
+      <button class="ghost icon" aria-label="Delete {row.name}" on.click={ask_to_delete()}>
+        <Icon name={icons.trash_2}/>
+      </button>
+    }
   </li>
+}
+
+view NameForm(row: Row, on.done) {
+  var typed = row.name
+  var refusal: Refusal? = none
+
+  fn submit() {
+    library.rename(row.id, @typed) catch reason {
+      @refusal = reason
+      return
+    }
+
+    on.done()
+  }
+
+  <form on.submit={submit()} on.keydown.escape.prevent={on.done()}>
+    <input aria-label="Name" aria-invalid={@refusal is not none} autofocus value={edit @typed}/>
+    <button class="primary">"Rename"</button>
+    <button type="button" class="ghost" on.click={on.done()}>"Cancel"</button>
+    if @refusal is some(reason) { <p class="danger" role="alert">{reason.message}</p> }
+  </form>
 }
