@@ -33,14 +33,17 @@ You start with one tone wired to a speaker. The bar above the rack leads from th
 | No patch can exceed the volume limit. | Every sample in a block that the engine has filled is a number from -0.5 to 0.5, where the browser allows 1. | That the block is the speaker's sound, which is proved only of its last sample. That nothing after the engine makes it louder. |
 | No signal goes past four times full size. | Every output is always a number from -4 to 4. What a module keeps inside it, such as an Echo's tape, isn't covered. | |
 | A silence is traced back to where the signal dies. | Going by the meters, every silence gets an explanation once its wiring has settled. The trail runs unbroken from the speaker, along dead cords only, though a dead cord may still have a faint sound in it. It never follows such a sound back past a Volume or Level knob at zero, or a shut Amplifier. The cause fits the module at its end: the jack is empty, the knob is low, the loop exists, and so on. A loop is called empty only if no live sound goes into a module on its trail. | That the meters and the settling time are right, within the limit on clicks that's given below. Which of several true causes comes first. The words, the remedy and the highlights. The causes that are inferred from a dead output: that Noise is turned down, a wave is too slow, a filter removed the sound, or an Echo's repeat is still to come. |
+| A saved patch changes only when she edits it. | Given the entries as they were just read, a save writes over nothing but the entry that the patch came from, and only if that still holds what this tab last saw. In that case it makes no second entry. It holds her patch exactly and counts as the last changed, unless the count of saves is at its limit, and the list is sorted by that count. A new entry's name isn't taken. Renaming is refused only for a blank or taken name or a missing entry, and changes only the name. | Reading and writing the browser's storage, and the notice when that fails. Which entry a patch came from, through opening, Undo and Redo. That a name's number is the lowest free one. |
+| A saved patch goes only when she deletes it. | The page calls its one function for deleting only after she has confirmed. The only other code that writes to the browser is that for saving, renaming, moving the old save and hiding the tour. | That it deletes the entry that she was asked about, and that the other code deletes no entry. |
+| The page never goes on saying that a patch is playing while the browser has paused it. | | All of it. |
 
 A saved or linked patch is checked at run time, as it's read, against the rules for cords, names and the speaker. A link that breaks one is refused.
 
-The claims are under site/src, in `patch/patch.stet`, `schedule.stet` and `loops.stet`, in `synth/engine.stet`, `unit.stet` and `panel.stet`, and in `explain/silence.stet`. `explain/truth.stet` says just what's proved of each cause of silence. The tracing is also proved to end and never to panic. Nor can making the sound panic, unless a meter's count of samples overflows. The claims about changing a patch and loading it into the engine say nothing of a call that panics.
+The claims are under site/src, in `patch/patch.stet`, `schedule.stet`, `loops.stet` and `shelf.stet`, in `app.stet`, in `synth/engine.stet`, `unit.stet` and `panel.stet`, and in `explain/silence.stet`. `explain/truth.stet` says just what's proved of each cause of silence. The tracing is also proved to end and never to panic. Nor can making the sound panic, unless a meter's count of samples overflows. The claims about changing a patch and loading it into the engine say nothing of a call that panics.
 
-Two tests go on where the proofs stop. One rewires drawn patches while a note is held, and compares every output with a slow, plain engine. The other holds each explanation up against the samples that were really in the cords.
+Three tests go on where the proofs stop. One rewires drawn patches while a note is held, and compares every output with a slow, plain engine. Another holds each explanation up against the samples that were really in the cords. The third edits, opens, undoes, renames and deletes in two tabs, and compares what's saved with a plain list.
 
-How the modules sound, the drawn waveforms, the tour, saving and the gestures are only tested. Page tests have no audio thread, so test/sound.mjs plays the built page in Chromium, and measures what reaches its output. test/pause.mjs suspends the audio there, and reads what the page says. The sound has been measured, but nobody has yet listened to it.
+How the modules sound, the drawn waveforms, the tour, the view's framing and the gestures are only tested. Page tests have no audio thread, so test/sound.mjs plays the built page in Chromium, and measures what reaches its output. test/pause.mjs suspends the audio there, and reads what the page says. The sound has been measured, but nobody has yet listened to it.
 
 ## My patches
 
@@ -53,6 +56,7 @@ A saved patch changes only when she edits that very patch, and goes only when sh
 - Choosing an entry opens it, as a step of Undo. Undoing or redoing an edit is saved in that patch's entry, and undoing or redoing an opening saves nothing. An entry stays even if all its edits are undone.
 - If her entry has been deleted, or changed by another tab, her next change makes a new one, and Undo and Redo count as changes. The new entry takes over her earlier edits, so undoing those alters it. It's named after the old one's whole name, so a copy of "Take 5" is "Take 5 2".
 - Nothing is dropped to make room. If the browser can't save, the page says so and offers a link, and each later change tries again. An unreadable entry isn't listed, and is left in the browser as it is.
+- Each save looks at every entry. With 500 that adds about 4 ms to a knob's step. The browser is full at about 8,000 small ones, where a step takes a tenth of a second and the list takes five seconds to open.
 - A browser has no lock on its storage, so if two tabs wrote one entry within a few milliseconds, the later would win. One that's killed may lose its last minute of saves.
 
 ## Choices where the brief is silent
@@ -74,11 +78,11 @@ A saved patch changes only when she edits that very patch, and goes only when sh
 
 | In site/src | |
 |-|-|
-| patch/ | Modules, cords, their rules and their schedule |
+| patch/ | Modules, cords, their rules and their schedule, and the rules for saved patches |
 | synth/ | The engine, its circuits, and the probes that record each output |
 | explain/ | Tracing a silence, and the tour |
 | */proofs/ | Lemmas, which never run |
 | board/ | The geometry of the rack, the cords and the piano |
 | state/, views/ | The page's vars and views. The folders above have neither |
 
-Of Stet's own parts, it uses the look, icons, dialog, menus, shortcuts, toasts, tooltips, extra/undo, extra/gestures, and the dragging helper of extra/sortable. It leaves out extra/zoomable, which is for a picture with fixed edges, and sortable lists, since modules go anywhere and have no order to arrange. It leaves out panes and tabs, since the drawer is one short list of a fixed width.
+Of Stet's own parts, it uses the look, icons, dialog, menus, shortcuts, toasts, tooltips, extra/undo, extra/gestures, and the dragging helper of extra/sortable. It leaves out extra/zoomable, which is for a picture with fixed edges, and sortable lists, since modules go anywhere and have no order to arrange. It leaves out panes and tabs, since the drawer is one short list of a fixed width, and extra/data_table, since My patches is a list of names in one fixed order.
