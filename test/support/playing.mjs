@@ -16,6 +16,9 @@ function tapTheOutput() {
     if (target instanceof AudioDestinationNode) {
       window.ear ??= new AnalyserNode(this.context, { fftSize: 16384 })
       connect.call(this, window.ear)
+      this.context.addEventListener("statechange", () => {
+        if (this.context.state !== "running") window.pausedAt = this.context.currentTime
+      })
     }
     return connect.call(this, target)
   }
@@ -23,6 +26,9 @@ function tapTheOutput() {
 
 function listen() {
   const samples = new Float32Array(16384)
+
+  // The ear keeps what it heard before a pause, until new samples have pushed that out.
+  if (window.ear?.context.currentTime < window.pausedAt + samples.length / 48000) return { isStale: true }
   window.ear?.getFloatTimeDomainData(samples)
   const cycles = samples.filter((sample, at) => samples[at - 1] < 0 && sample >= 0).length
   return { peak: Math.max(...samples.map(Math.abs)), frequency: cycles * 48000 / samples.length }
