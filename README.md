@@ -16,7 +16,8 @@ You start with one tone wired to a speaker. The bar above the rack leads from th
 - **Play** the piano, or the letters from A to L. **Hold** keeps a note down while you patch.
 - **Add a module** by clicking it in the drawer, or dragging it out. Drag its knobs to turn them. A double click or Delete resets one.
 - **Plug in a cord** by dragging between two jacks, or clicking each. An input that has a cord gives you its plug. Put that on another input to move the cord there, or on an output to plug that output in instead. To remove a cord, drop its plug on the background, away from any jack. Enter and Delete do the same without a pointer.
-- **Drag the background** to pan, and pinch to zoom. Without a pointer, the view follows Tab. **Tidy** lines the modules up.
+- **Click a cord**, or use Tab and Enter, for a **Close look** at its signal. There you can **Freeze** it, or **Listen here**.
+- **Drag the background** or a cord to pan, and pinch to zoom. Without a pointer, the view follows Tab. **Tidy** lines the modules up.
 - Every change to the patch can be undone. It's saved at once in **My patches**, and the link button copies it for a friend.
 
 ## The rules
@@ -45,6 +46,19 @@ Three tests go on where the proofs stop. One rewires drawn patches while a note 
 
 How the modules sound, the drawn waveforms, the tour, the view's framing and the gestures are only tested. Page tests have no audio thread, so test/sound.mjs plays the built page in Chromium, and measures what reaches its output. test/pause.mjs suspends the audio there, and reads what the page says. The sound has been measured, but nobody has yet listened to it.
 
+## The close look
+
+Looking and listening change nothing: not the patch, its marks or run order, any cord's signal, Undo, My patches or a link. What's shown and heard comes from the samples that are really in the cord, and no cord can be heard above the volume limit.
+
+- A click or a tap opens the nearest cord, unless it lands on a jack, a knob or a button, or she has a plug in her hand. The panel closes by its button or Escape, when its cord is gone, or when another patch opens, even by Undo or Redo. While its own plug is in her hand it stays, and goes on with the signal in the loose cord.
+- A tone is drawn as three cycles that stand still, or two under 24 Hz. A sound with no steady pitch is drawn as its last 40 ms, and anything slower as its last three seconds, or as much of them as the cord has been plugged in. The scale is 1, 1.5, 2, 3 or 4, whichever holds those three seconds.
+- The lowest and highest values are those of the cord's own line. It's "Steady" once it has moved by no more than 0.0005 for half a second, and into a "pitch" input it adds the semitones. Otherwise it's "Moving slowly" under 20 Hz, or has a pitch, or has "No steady pitch".
+- **The pitch of a mixture is that of its lowest tone, provided that the wave repeats at that rate.**
+- With a pitch, eight bars give the size of the wave at 1 to 8 times that pitch, where a full-size sine is 1.00. One at 24,000 Hz or more is zero.
+- A cord from a Filter, Amplifier, Folder or Echo also shows what's going into that module's "in", over the same instants, on the same scale and at the same pitch.
+- Freeze holds all of that until it's pressed again, or another cord is chosen.
+- Listen here plays the cord through the Speaker's Volume, and on its screen, in place of the patch. It moves with the panel and ends with it, and turns the sound on unless she has muted it. The status names the cord's output, marks no trail, and adds if the cord has no tone, the Volume is at zero or the sound is muted. Noise counts as something to hear. "Paused" comes first. The patch goes on being measured unheard, so it's never judged by what she was listening to.
+
 ## My patches
 
 A saved patch changes only when she edits that very patch, and goes only when she deletes it, however many tabs are open.
@@ -52,6 +66,7 @@ A saved patch changes only when she edits that very patch, and goes only when sh
 - The list has the last changed first. A reload without a link opens that one, or the starting tone if there's none. The one patch that earlier versions saved becomes "My patch".
 - Her first change to an example, a link or the starting tone makes a new entry, and later changes go to it. Just looking makes none.
 - It's named after the example, or "From a link" or "One tone", with the lowest free number from 2 if that's taken. Names that differ only in case count as the same.
+- While an entry has an example's wiring it keeps that caption, under her own name for it and the label "Your patch".
 - She can rename an entry, though not to a blank or a taken name, and delete one after confirming. Neither is a step of Undo. Renaming isn't a change to the patch, so the entry keeps its place, and other tabs go on saving to it.
 - Choosing an entry opens it, as a step of Undo. Undoing or redoing an edit is saved in that patch's entry, and undoing or redoing an opening saves nothing. An entry stays even if all its edits are undone.
 - If her entry has been deleted, or changed by another tab, her next change makes a new one, and Undo and Redo count as changes. The new entry takes over her earlier edits, so undoing those alters it. It's named after the old one's whole name, so a copy of "Take 5" is "Take 5 2".
@@ -62,6 +77,7 @@ A saved patch changes only when she edits that very patch, and goes only when sh
 ## Choices where the brief is silent
 
 - It plays one note at a time, which is the newest key that's held.
+- A module's turn in the run order is at its foot, as in "runs 3rd".
 - The page scrolls if the window is too short for it.
 - When a patch is opened, and after Show all or Tidy, the zoom buttons cover no jack or control. If they would, the patch is fitted above or beside them, whichever leaves it larger. Until she pans or zooms, that's also done after Undo, Redo or plugging in a cord.
 - The rack holds 24 modules, so that the sound can keep up.
