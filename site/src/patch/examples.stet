@@ -38,9 +38,10 @@ pub fn Example.wired_as(cords: [Cord]) -> Example? {
   Example.all.first_where(example => wirings[Int(example)] == cords)
 }
 
-// Where a newcomer starts. For a narrow screen, it's folded into two rows.
+// Where a newcomer starts. For a narrow screen, it's folded into two rows, far enough apart for
+// the pitch cord to pass above the Oscillator's name.
 pub fn one_tone(is_narrow: Bool = false) -> Patch {
-  (speaker_x, tone_x, tone_y) = if is_narrow { (320.0, 20.0, 230.0) } else { (840.0, 360.0, 0.0) }
+  (speaker_x, tone_x, tone_y) = if is_narrow { (320.0, 50.0, 310.0) } else { (840.0, 360.0, 0.0) }
   var sketch = Sketch(speaker_x, 0)
   keys = sketch.add(:keyboard, 0, 0)
   tone = sketch.add(:oscillator, tone_x, tone_y, shape: :triangle)

@@ -1,5 +1,5 @@
-import test_tabs { css, open_tab, wait }
-import ./helpers { drawn_wave, points_of, wavelength }
+import test_tabs { BoundingBox, css, open_blank_tab, open_tab, wait }
+import ./helpers { drawn_wave, points_of, wave_in_window, wavelength }
 
 with test_tabs
 
@@ -31,6 +31,24 @@ test "at 40% volume, the speaker's screen shows the tone 40% of the way to the l
   wait(300ms)
   peak = points_of(tab, ".screen polyline").map(point => point.1).max() else 0.0
   expect peak.is_near(0.4 * 24.0, 0.3)
+}
+
+test "no cord of the first patch crosses a module's name, on a phone or a desk" {
+  set_time_limit(120s)
+  tab = open_blank_tab()
+  (width, height) = each((390, 844), (1400, 900))
+  tab.resize(width, height)
+  tab.visit("/")
+  tab.set_frame_rate(10)
+  tab.press(each("a", "p"))
+  wait(300ms)
+  names = tab.bounding_boxes(css(".module h2"))
+  for cord in ["Keyboard pitch out to Oscillator pitch in", tone_cord] {
+    for (x, y) in wave_in_window(tab, cord) {
+      sleeve = BoundingBox { x: x - 4.0, y: y - 4.0, width: 8.0, height: 8.0 }
+      expect not names.any(name => name.overlaps(sleeve))
+    }
+  }
 }
 
 test "the modules are numbered in the order that they run" {

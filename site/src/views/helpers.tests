@@ -35,6 +35,13 @@ pub fn drawn_wave(tab: BrowserTab, cord: Str) -> List<(F64, F64)> {
   points_of(tab, ".cord[aria-label='{cord}'] .waveform")
 }
 
+// Where a cord's wave is drawn, in pixels from the window's corner.
+pub fn wave_in_window(tab: BrowserTab, cord: Str) -> List<(F64, F64)> {
+  origin = tab.bounding_box(css(".cords"))
+  scale = tab.bounding_box(css(".module.kind-speaker")).width / 172.0 / 10.0
+  drawn_wave(tab, cord).map(((x, y)) => (origin.x + x * scale, origin.y + y * scale))
+}
+
 // The usual number of points from one crest of a drawn wave to the next. A sound is drawn with
 // 6,000 points to the second.
 pub fn wavelength(points: [(F64, F64)]) -> F64 {
