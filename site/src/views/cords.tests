@@ -51,6 +51,8 @@ test "no cord of the first patch crosses a module's name, on a phone or a desk" 
   }
 }
 
-test "the modules are numbered in the order that they run" {
-  expect open_tab("/").texts(css(".module .turn")) == ["3", "1", "2"]
+test "the modules are numbered in the order that they run, away from their names" {
+  tab = open_tab("/")
+  expect tab.texts(css(".module .turn")) == ["runs 3rd", "runs 1st", "runs 2nd"]
+  expect tab.texts(css(".module header")) == ["Speaker", "Keyboard", "Oscillator"]
 }

@@ -36,8 +36,25 @@ pub view Faceplate(id: ModuleId, module: Module) {
     for socket in sockets_of(id, module) {
       <JackButton jack={socket.jack} x={socket.center.x - area.x} y={socket.center.y - area.y}/>
     }
+    if plugging.timing.order.find(id) is some(turn) {
+      <span class="turn" data-tip="This module's turn within each sample">
+        "runs {ordinal(turn + 1)}"
+      </span>
+    }
   </section>
 }
+
+fn ordinal(number: Int) -> Text {
+  match number % 20 {
+    1 => "{number}st"
+    2 => "{number}nd"
+    3 => "{number}rd"
+    else => "{number}th"
+  }
+}
+
+expect [1, 2, 3, 4, 11, 12, 13, 20, 21, 22, 23, 24].map(ordinal).join(" ")
+  == "1st 2nd 3rd 4th 11th 12th 13th 20th 21st 22nd 23rd 24th"
 
 view Choices(id: ModuleId, module: Module) {
   fn choose(adjustment: Adjustment) { editor.change((edit it) => it.adjust(id, adjustment)) }

@@ -43,7 +43,7 @@ view Topics() {
         "A sound is too quick for that, so you see a still picture of it. Taller is louder."
       </p>
       <p>
-        "The modules run 48,000 times a second, in the order of the numbers in their corners. "
+        "The modules run 48,000 times a second, in the order that's printed at their feet. "
         "In a loop something has to go first, so one cord is marked “1 sample late”."
       </p>
     </div>

@@ -10,7 +10,6 @@ header {
 
 h2 { flex: 1; margin: 0; }
 .grip { display: block; width: 100%; height: 31px; padding-left: 6px; color: var(--ink); font-size: 14px; font-weight: 700; text-align: left; white-space: nowrap; cursor: move; }
-.turn { width: 18px; border-radius: 50%; background: #0002; font-size: 11px; font-weight: 700; line-height: 18px; text-align: center; }
 .remove { display: grid; place-items: center; width: 24px; height: 24px; border-radius: 6px; }
 .remove:hover { background: #0002; }
 button:focus-visible { outline: 2px solid var(--ink); outline-offset: -3px; }

@@ -5,7 +5,6 @@ import ../patch/patch { Module, ModuleId, Place, speaker_id }
 import ../state/arranging
 import ../state/camera
 import ../state/editor
-import ../state/plugging
 
 const nudge = 20.0
 
@@ -40,9 +39,6 @@ pub view Title(id: ModuleId, module: Module) {
   }
 
   <header>
-    if plugging.timing.order.find(id) is some(turn) {
-      <span class="turn" data-tip="This module's turn within each sample">{turn + 1}</span>
-    }
     <h2>
       <button
         class="plain grip"
