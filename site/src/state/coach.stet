@@ -3,8 +3,12 @@ import storage
 import ../explain/tour { Step, next_step }
 import ../patch/examples { Example }
 import ./editor
+import ./library
 
-pub type Advice = caption(title: Text, words: Text) | lesson(index: Int, step: Step) | finished
+pub type Advice =
+  | caption(tag: Text, title: Text, words: Text)
+  | lesson(index: Int, step: Step)
+  | finished
 
 live shows_tour = storage.slot("shows_tour", true)
 
@@ -12,7 +16,10 @@ live shows_tour = storage.slot("shows_tour", true)
 live example = Example.wired_as(editor.current.cords)
 
 pub live advice: Advice? = if @example is some(example) {
-  Advice.caption(example.title, examples.caption_of(example))
+  match editor.origin {
+    :saved(id, _) => Advice.caption("Your patch", library.name_of(id), examples.caption_of(example))
+    :unsaved(_) => Advice.caption("Example", example.title, examples.caption_of(example))
+  }
 } else if not @shows_tour.value {
   none
 } else if next_step(editor.current) is some((index, step)) {

@@ -96,6 +96,9 @@ pub fn delete(id: Str) {
 
 pub fn read_again() { @shelf.read() }
 
+// An entry that has been deleted still has its last name.
+pub fn name_of(id: Str) -> Text { @shelf.names.get(id) else panic("its entry has been read") }
+
 pub fn find(id: Str) -> (Origin, Patch)? {
   entry = try @shelf.entries.get(id)
   (Origin.saved(id, entry.patch), entry.patch)

@@ -1,6 +1,6 @@
 import test_tabs { BrowserTab, css, open_tab, wait }
 import ../state/player { Audio }
-import ./helpers { NoAudio, open_example }
+import ./helpers { NoAudio, delete_entry, open_example, rename_entry }
 
 with test_tabs, Audio = NoAudio {}
 
@@ -51,4 +51,26 @@ test "a hidden tour stays hidden until she starts over, but examples keep their 
   expect tab.texts(css(".guide h2")) == ["North wind"]
   open_example(tab, "Start over with one tone")
   expect tab.is_visible("1 of 4")
+}
+
+fn label(tab: BrowserTab) -> List<Text> { tab.texts(css(".guide .tag, .guide h2")) }
+
+test "an example that she has changed goes by her entry's name, and isn't called an example" {
+  set_time_limit(120s)
+  tab = open_tab("/")
+  tab.resize(1400, 900)
+  tab.set_frame_rate(2)
+  for name in ["Brass lead", "Brass lead 2"] {
+    open_example(tab, "Brass lead")
+    expect label(tab) == ["Example", "Brass lead"]
+    tab.type("Filter Cutoff", "60")
+    expect label(tab) == ["Your patch", name]
+  }
+
+  rename_entry(tab, "Brass lead 2", "Horns")
+  expect label(tab) == ["Your patch", "Horns"]
+  tab.reload()
+  expect label(tab) == ["Your patch", "Horns"]
+  delete_entry(tab, "Horns")
+  expect label(tab) == ["Your patch", "Horns"]
 }
