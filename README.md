@@ -51,7 +51,7 @@ How the modules sound, the drawn waveforms, the tour, the view's framing and the
 Looking and listening change nothing: not the patch, its marks or run order, any cord's signal, Undo, My patches or a link. What's shown and heard comes from the samples that are really in the cord, and no cord can be heard above the volume limit.
 
 - A click or a tap opens the nearest cord, unless it lands on a jack, a knob or a button, or she has a plug in her hand. The panel closes by its button or Escape, when its cord is gone, or when another patch opens, even by Undo or Redo. While its own plug is in her hand it stays, and goes on with the signal in the loose cord.
-- A tone is drawn as three cycles that stand still, or two under 24 Hz. A sound with no steady pitch is drawn as its last 40 ms, and anything slower as its last three seconds, or as much of them as the cord has been plugged in. The scale is 1, 1.5, 2, 3 or 4, whichever holds those three seconds.
+- A tone is drawn as three cycles that stand still, or two under 24 Hz. A sound with no steady pitch is drawn as its last 40 ms, and anything slower as its last three seconds, or what there is since the cord was plugged in or its mark changed. The scale is 1, 1.5, 2, 3 or 4, whichever holds those three seconds.
 - The lowest and highest values are those of the cord's own line. It's "Steady" once it has moved by no more than 0.0005 for half a second, and into a "pitch" input it adds the semitones. Otherwise it's "Moving slowly" under 20 Hz, or has a pitch, or has "No steady pitch".
 - **The pitch of a mixture is that of its lowest tone, provided that the wave repeats at that rate.**
 - With a pitch, eight bars give the size of the wave at 1 to 8 times that pitch, where a full-size sine is 1.00. One at 24,000 Hz or more is zero.

@@ -9,19 +9,23 @@ import ./speaker { limited }
 import ./unit { Unit, is_within_headroom, samples_per_second }
 import ./probe { Probe }
 import ./report { Report, speaker_outlet }
+import ./track { Capture, Recording, Track, extent_length }
 
 part proofs/engine
 
 const settling_time = samples_per_second * 4 / 10
 
-// A probe, and the output that it's clipped to.
-data Tap { outlet: Outlet, probe: Probe }
+// A probe and a track, and the output that they're clipped to.
+data Tap { outlet: Outlet, probe: Probe, track: Track }
 
 pub type Engine {
   units: List<Unit> = [],  // These are in the order in which they run.
   signals: List<F64>,
   taps: List<Tap> = [],
   cords: List<Cord> = [],
+  delayed: List<Cord> = [],
+  now: Int = 0,  // This counts the samples.
+  plugged_at: Map<Cord, Int> = Map(),
   unsettled_for: Int = settling_time,
   pub playing: Playing = Playing {},
 }
@@ -64,7 +68,7 @@ pub fn Engine.load(edit self, patch: Patch) {
   // A module that stays keeps its last sample, for a marked cord to read. A new one starts at zero.
   claim every outlet: Outlet { starts_right(outlet, patch, old self, @signal_at(outlet)) }
 
-  order = Schedule.of(patch).order
+  Schedule { order, delayed } = Schedule.of(patch)
   var units = List<Unit>()
   for done, id in order {
     // The units are rebuilt in the schedule's order, out of those that were running.
@@ -92,6 +96,7 @@ pub fn Engine.load(edit self, patch: Patch) {
   @units = units
   @taps.retain(tap => patch.modules.has(tap.outlet.module))
   if patch.cords != @cords { @measure_afresh(patch.cords) }
+  @time_cords(delayed)
 }
 
 // Gives up the unit that was running this module, or else starts one.
@@ -150,7 +155,7 @@ fn Engine.start_outputs(edit self, module: ModuleId, kind: Kind) {
   if kind == :speaker { outlets.push(speaker_outlet) }
   for outlet in outlets {
     @signals[slot_of(outlet)] = 0.0
-    @taps.push(Tap { outlet, probe: Probe() })
+    @taps.push(Tap { outlet, probe: Probe(), track: Track() })
   }
 }
 
@@ -159,6 +164,13 @@ fn Engine.measure_afresh(edit self, cords: [Cord]) {
   @cords = cords
   @unsettled_for = settling_time
   for edit tap in @taps { tap.probe.forget_levels() }
+}
+
+// A cord that gains or loses its mark slips by a sample, so its recording starts again.
+fn Engine.time_cords(edit self, delayed: [Cord]) {
+  @plugged_at.retain((cord, _) => delayed.has(cord) == @delayed.has(cord))
+  @plugged_at = Map.of(@cords, cord => (cord, @plugged_at.get(cord) else @now))
+  @delayed = delayed
 }
 
 fn wires_into(patch: Patch, id: ModuleId) -> List<Wire> {
@@ -210,7 +222,14 @@ fn Engine.tick(edit self) {
     reads_follow_marks(old self, self, patch)
   }
 
-  for edit tap in @taps { tap.probe.record(@signals[slot_of(tap.outlet)]) }
+  starts_extent = @now % extent_length == 0
+  for edit tap in @taps {
+    sample = @signals[slot_of(tap.outlet)]
+    tap.probe.record(sample)
+    tap.track.record(sample, starts_extent)
+  }
+
+  @now.increment_capped()
   if @unsettled_for > 0 { @unsettled_for -= 1 }
 }
 
@@ -285,4 +304,18 @@ pub fn Engine.report(self) -> Report {
     peaked,
     settled_wiring: if @unsettled_for == 0 { @cords } else { none },
   }
+}
+
+// Gives none if the cord's source isn't running. Only a Filter, an Amplifier, a Folder or an Echo
+// has both an "in" and an output.
+pub fn Engine.capture(self, cord: Cord) -> Capture? {
+  feeding = @cords.first_where(it => it.to == Inlet { module: cord.from.module, input: :sound })
+  before = if feeding is some(it) { @recording_of(it) } else { none }
+  Capture { cord, signal: try @recording_of(cord), before }
+}
+
+// A cord whose plug is in her hand isn't among the engine's, but still has its output's signal.
+fn Engine.recording_of(self, cord: Cord) -> Recording? {
+  tap = try @taps.first_where(it => it.outlet == cord.from)
+  tap.track.recording(@plugged_at.get(cord) else 0, @now, @delayed.has(cord))
 }

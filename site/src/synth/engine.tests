@@ -2,6 +2,7 @@ import random
 import ../patch/patch { Place, speaker_id }
 import ../patch/helpers { add, cord, tangle, turn }
 import ../patch/kinds { inputs_of }
+import ./track { Extent, window }
 
 fn running(patch: Patch) -> Engine {
   var engine = Engine()
@@ -273,4 +274,70 @@ test "any patch that's rewired while a note is held plays just as the plain engi
 
     change_at_random(edit patch, edit dice)
   }
+}
+
+// The sample that the cord brought to its input at the last tick.
+fn delivered_by(engine: Engine, it: Cord) -> F64 {
+  unit = engine.units.first_where(unit => unit.id == it.to.module) else panic("no cord dangles")
+  unit.panel.input(it.to.input)
+}
+
+test "a capture has just the samples that its cord delivered, however the patch is rewired" (
+  seed: u32,
+) {
+  set_time_limit(120s)
+  var dice = random.new(seed), patch = tangle(seed), engine = Engine()
+  var delivered = Map<Cord, List<F64>>(), marked = List<Cord>()
+  engine.playing = Playing { note: 7, is_down: true, strikes: 1 }
+  for _ in 0..4 {
+    engine.load(patch)
+
+    // A recording starts again when its cord's mark changes.
+    were_marked = replace(edit marked, Schedule.of(patch).delayed)
+    delivered.retain((it, _) => marked.has(it) == were_marked.has(it))
+    delivered = Map.of(patch.cords, it => (it, delivered.get(it) else []))
+    for _ in 0..dice.below(40) {
+      engine.tick()
+      for it, edit samples in delivered { samples.push(delivered_by(engine, it)) }
+    }
+
+    for it, samples in delivered {
+      capture = engine.capture(it) else panic("it's plugged in")
+      expect capture.signal.samples == List.filled(window - samples.size, 0.0) + samples
+      shapes = patch.modules[it.from.module].kind is :filter | :amplifier | :folder | :echo
+      inlet = Inlet { module: it.from.module, input: :sound }
+      if shapes and patch.source_of(inlet) is some(from) {
+        expect capture.before == engine.capture(Cord { from, to: inlet })?.signal
+      } else {
+        expect capture.before is none
+      }
+    }
+
+    change_at_random(edit patch, edit dice)
+  }
+}
+
+test "a cord's history has the extent of each hundredth of a second, for three seconds at most" {
+  var patch = Patch()
+  wave = add(edit patch, :slow_wave)
+  var engine = running(patch), delivered = List<F64>()
+  _ = play(edit engine, 1000)
+  heard = cord(wave, speaker_id)
+  patch.plug(heard)
+  engine.load(patch)
+
+  // The first whole extent starts at sample 1,440.
+  _ = play(edit engine, 440)
+  expect engine.capture(heard)?.signal.history.size == 0
+  for _ in 0..each(9000, 150_000) {
+    engine.tick()
+    delivered.push(delivered_by(engine, heard))
+  }
+
+  extents =
+    delivered.chunks(480).map(it => { Extent { low: it.min() else 0.0, high: it.max() else 0.0 } })
+
+  recording = engine.capture(heard)?.signal else panic("it's plugged in")
+  expect recording.history == extents[max(0, extents.size - 300)..]
+  expect recording.samples == delivered[delivered.size - window..]
 }

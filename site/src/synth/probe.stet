@@ -1,5 +1,6 @@
 // Records one output, so that its cords can be drawn as the signal that's in them.
 import ./meter { Levels, Meter, longest_cycle }
+import ./ring { Ring }
 
 pub const trace_length = 400
 
@@ -13,23 +14,6 @@ const slow_stride = 300
 const widest_sound_stride = 8
 
 const slow_trace_samples = trace_length * slow_stride
-
-// The latest values of a signal. Older ones are written over.
-type Ring { values: List<F64>, newest: Int = 0 }
-  claim 0 <= @newest < @values.size
-
-fn Ring.new(size: Size) -> Ring {
-  proved require size > 0
-
-  Ring { values: List.filled(size, 0.0) }
-}
-
-fn Ring.push(edit self, value: F64) {
-  @newest = if @newest == 0 { @values.size - 1 } else { @newest - 1 }
-  @values[@newest] = value
-}
-
-fn Ring.ago(self, age: Int) -> F64 { @values[(@newest + age) % @values.size] }
 
 pub type Probe { meter: Meter, fast: Ring, slow: Ring, slow_due: Int = 0, shows_sound_for: Int = 0 }
   claim @slow_due >= 0
