@@ -14,10 +14,14 @@ const compared = 3600
 // A ringing filter can make one overtone nearly this many times louder than the next.
 const most_ringing = 60.0
 
-pub fn pitch_of(samples: [F64]) -> F64? {
-  hertz = try lowest_tone(partials_of(samples).filter(it => it.hertz >= lowest_pitch))
-  if repeats(samples, F64(samples_per_second) / hertz) { hertz } else { none }
+// Two tones that are slightly out of tune cancel each other's lowest partial at every beat. The
+// pitch that they had a moment `earlier` sees them through that.
+pub fn pitch_of(samples: [F64], earlier: F64? = none) -> F64? {
+  lowest = lowest_tone(partials_of(samples).filter(it => it.hertz >= lowest_pitch))
+  [lowest, earlier].filter_map(it => it).first_where(hertz => repeats(samples, period_of(hertz)))
 }
+
+pub fn period_of(hertz: F64) -> F64 { F64(samples_per_second) / hertz }
 
 // A filter can leave a tone far fainter than one of its overtones, so the loudest partial won't do.
 // Nor will the very lowest, since a high triangle comes with faint stray tones below it.

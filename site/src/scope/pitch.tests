@@ -103,4 +103,9 @@ test "a mixture has the pitch of its lowest tone, if it repeats at that rate" {
   }
 }
 
+test "an earlier pitch is given up for a new one, or once the wave stops repeating" {
+  expect pitch_of(tone(:saw, 440.0), earlier: 220.0)?.round() == some(440.0)
+  expect pitch_of(mixed(tone(:saw, 261.6), tone(:saw, 329.6)), earlier: 261.6) is none
+}
+
 expect pitch_of(List.filled(window, 0.0)) is none

@@ -2,6 +2,7 @@
 import math { pi, tau }
 import ../synth/track { window }
 import ../synth/unit { samples_per_second }
+import ./turning { Turning }
 
 // `size` is only for comparing one partial with another.
 pub data Partial { hertz: F64, size: F64 }
@@ -48,21 +49,19 @@ fn powers_of(samples: [F64]) -> List<F64> {
   for at, sample in samples { real[Int(u32(at).reverse_bits() >> (32 - window_bits))] = sample }
   for level in 0..window_bits {
     half = 1 << level
-    (step_cosine, step_sine) = ((pi / F64(half)).cos(), (pi / F64(half)).sin())
-    for start in 0..window by 2 * half {
-      var cosine = 1.0, sine = 0.0
-      for low in start..start + half {
+    var turning = Turning(pi / F64(half))
+    for offset in 0..half {
+      for low in offset..window by 2 * half {
         high = low + half
-        x = real[high] * cosine - imaginary[high] * sine
-        y = real[high] * sine + imaginary[high] * cosine
+        x = real[high] * turning.cosine - imaginary[high] * turning.sine
+        y = real[high] * turning.sine + imaginary[high] * turning.cosine
         real[high] = real[low] - x
         imaginary[high] = imaginary[low] - y
         real[low] += x
         imaginary[low] += y
-        turned = cosine * step_cosine - sine * step_sine
-        sine = cosine * step_sine + sine * step_cosine
-        cosine = turned
       }
+
+      turning.step()
     }
   }
 

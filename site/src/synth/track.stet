@@ -12,6 +12,16 @@ pub const most_extents = 300
 
 pub data Extent { low: F64, high: F64 }
 
+pub fn Extent.of(samples: [F64]) -> Extent {
+  Extent { low: samples.min() else 0.0, high: samples.max() else 0.0 }
+}
+
+pub fn Extent.around(extents: [Extent]) -> Extent {
+  Extent.of(extents.map(it => it.low) + extents.map(it => it.high))
+}
+
+pub fn Extent.swing(self) -> F64 { @high - @low }
+
 // What has been in a cord, with the oldest first. There's always a whole window of samples, which
 // are zero from before it was plugged in. The history goes back only as far as that.
 pub data Recording { samples: List<F64>, history: List<Extent> }

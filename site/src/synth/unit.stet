@@ -12,7 +12,7 @@ import ./wave { Noise, Wave }
 pub const samples_per_second = 48_000
 
 const rate = F64(samples_per_second)
-const middle_c = 261.6256
+pub const middle_c = 261.6256
 
 // As in a real rack, no signal can rise above the power supply, so a runaway loop levels off.
 pub const headroom = 4.0
