@@ -33,6 +33,7 @@
     "toolbar toolbar" auto
     "drawer guide" auto
     "drawer rack" minmax(220px, 1fr)
+    "drawer look" auto
     "drawer desk" auto / auto minmax(0, 1fr);
   height: 100dvh;
   background: var(--bench);
@@ -52,7 +53,7 @@
   .desk { grid-template-columns: minmax(0, 1fr); padding: 8px; }
 
   .playground {
-    grid-template: "toolbar" auto "drawer" max-content "guide" auto "rack" minmax(220px, 1fr) "desk" auto / minmax(0, 1fr);
+    grid-template: "toolbar" auto "drawer" max-content "guide" auto "rack" minmax(220px, 1fr) "look" auto "desk" auto / minmax(0, 1fr);
   }
 }
 

@@ -6,6 +6,7 @@ import ./state/commands
 import ./state/keys
 import ./state/library
 import ./state/player { Audio, BrowserAudio }
+import ./views/close_look { CloseLook }
 import ./views/guide { Guide }
 import ./views/keyboard { Keyboard }
 import ./views/drawer { Drawer }
@@ -36,6 +37,7 @@ view Page() {
     <Drawer/>
     <Guide/>
     <Rack/>
+    <CloseLook/>
     <footer class="desk">
       <Status/>
       <Keyboard/>

@@ -1,5 +1,5 @@
 // The shape of a hanging cord, and of the waveform that's drawn along it.
-import ../patch/patch { Patch }
+import ../patch/patch { Cord, Patch }
 import ./layout { Point, center_of }
 
 // A cubic Bézier curve, which leaves an output to the right and enters an input from the left.
@@ -23,12 +23,31 @@ pub fn Curve.hanging(start: Point, end: Point) -> Curve {
 
 fn blend(from: F64, to: F64, amount: F64) -> F64 { from + (to - from) * amount }
 
-pub fn curves_of(patch: Patch) -> List<Curve> {
-  patch.cords.filter_map(cord => {
-    some(
-      Curve.hanging(try center_of(patch, :outlet(cord.from)), try center_of(patch, :inlet(cord.to)))
-    )
-  })
+pub fn curves_of(patch: Patch) -> List<Curve> { patch.cords.filter_map(cord => curve_of(patch, cord)) }
+
+fn curve_of(patch: Patch, cord: Cord) -> Curve? {
+  Curve.hanging(try center_of(patch, :outlet(cord.from)), try center_of(patch, :inlet(cord.to)))
+}
+
+// The nearest cord that passes within `reach`.
+pub fn cord_near(patch: Patch, point: Point, reach: F64) -> Cord? {
+  gaps = patch.cords.filter_map(cord => some((cord, (try curve_of(patch, cord)).distance_to(point))))
+  (cord, gap) = try gaps.min_by(it => it.1)
+  if gap <= reach { cord } else { none }
+}
+
+fn Curve.distance_to(self, point: Point) -> F64 {
+  var least = F64.infinity(), from = copy @start
+  for at in 1..=pieces {
+    to = @at(F64(at) / F64(pieces))
+    (dx, dy) = (to.x - from.x, to.y - from.y)
+    along = ((point.x - from.x) * dx + (point.y - from.y) * dy) / max(dx * dx + dy * dy, 1e-9)
+    part = along.clamp(0.0, 1.0)
+    least = min(least, point.distance_to(Point { x: from.x + dx * part, y: from.y + dy * part }))
+    from = to
+  }
+
+  least
 }
 
 pub fn Curve.at(self, t: F64) -> Point {

@@ -79,6 +79,10 @@ pub fn Jack.name(self, patch: Patch) -> Text {
   }
 }
 
+pub fn name_of_cord(patch: Patch, cord: Cord) -> Text {
+  "{Jack.outlet(cord.from).name(patch)} to {Jack.inlet(cord.to).name(patch)}"
+}
+
 pub data Socket { key jack: Jack, center: Point }
 
 // Inputs run down a module's left edge, and outputs down its right.

@@ -2,6 +2,7 @@
 import widgets/shortcuts { Command, Listener }
 import ./arranging
 import ./keys
+import ./looking
 import ./player
 import ./plugging
 
@@ -12,7 +13,7 @@ pub const all: List<Command<Deed>> = [
   Command { id: :octave_up, label: "Play an octave higher", keys: "x" },
   Command { id: :hold, label: "Hold the last note", keys: "c" },
   Command { id: :mute, label: "Turn the sound on or off", keys: "m" },
-  Command { id: :let_go, label: "Put back the cord in your hand", keys: "escape" },
+  Command { id: :let_go, label: "Put back the cord in your hand, or end a close look", keys: "escape" },
   Command { id: :undo, label: "Undo", keys: "mod+z" },
   Command { id: :redo, label: "Redo", keys: "mod+shift+z" },
 ]
@@ -33,7 +34,10 @@ fn run(deed: Deed) {
     :octave_up => keys.shift_octave(1)
     :hold => keys.toggle_hold()
     :mute => player.toggle()
-    :let_go => plugging.cancel()
+    :let_go => {
+      if plugging.held is none { looking.close() }
+      plugging.cancel()
+    }
     :undo => arranging.undo()
     :redo => arranging.redo()
   }

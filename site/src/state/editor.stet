@@ -23,6 +23,7 @@ var history = History<Version>.new()
 var sliding: List<(ModuleId, Knob?)> = []
 
 pub live current = @version.patch
+pub live opening = @version.opening
 pub live origin = @openings[@version.opening].origin
 pub live has_failed_to_save = @openings[@version.opening].has_failed_to_save
 pub live can_undo = @history.can_undo()

@@ -7,3 +7,10 @@ path, polyline { fill: none; stroke: var(--tint); stroke-linejoin: round; }
 .delay rect { fill: var(--bench); stroke: var(--tint); stroke-width: 1.5; }
 .delay text { fill: var(--plate); font-size: 12px; font-weight: 600; text-anchor: middle; }
 .dead .core { stroke: var(--alarm); stroke-dasharray: 3 9; stroke-opacity: 1; stroke-width: 9; }
+
+/* The cord that's in the close look glows, and so does one that Tab has reached. */
+.cord { outline: none; }
+.halo { display: none; stroke-linecap: round; stroke-opacity: 0.35; stroke-width: 38; }
+.chosen .halo, .cord:focus-visible .halo { display: inline; }
+.cord:focus-visible .halo { stroke: white; }
+.chosen .plug, .chosen .waveform { stroke: white; }

@@ -1,8 +1,9 @@
 // The cords, each drawn as the signal that's running through it.
 import ../board/curve { Curve, Rib, waveform }
-import ../board/layout { Jack, Point, center_of }
+import ../board/layout { Jack, Point, center_of, name_of_cord }
 import ../patch/patch { Cord, Outlet }
 import ../state/diagnosis
+import ../state/looking
 import ../state/plugging
 import ../state/player
 import ../synth/probe { trace_length }
@@ -40,8 +41,14 @@ view PluggedCord(cord: Cord) {
   <g
     class="cord kind-{source.kind.name}"
     class.dead={diagnosis.fault is some(fault) and fault.trail.has(cord)}
-    role="img"
-    aria-label="{from.name(patch)} to {to.name(patch)}{lateness}"
+    class.chosen={looking.cord == cord}
+    role="button"
+    tabindex="0"
+    aria-label="{name_of_cord(patch, cord)}{lateness}"
+    aria-expanded={looking.cord == cord}
+    on.click={looking.choose(cord)}
+    on.keydown.enter={looking.choose(cord)}
+    on.keydown.space.prevent={looking.choose(cord)}
   >
     <Cable start={start} end={end} source={cord.from}/>
     if is_delayed { <DelayTag at={Curve.hanging(start, end).at(0.5)}/> }
@@ -52,6 +59,7 @@ view Cable(start: Point, end: Point, source: Outlet?) {
   live curve = Curve.hanging(start, end)
   live ribs = @curve.ribs(trace_length)
 
+  <path class="halo" d={@curve.path()}/>
   <path class="sleeve" d={@curve.path()}/>
   <path class="core" d={@curve.path()}/>
   <Waveform ribs={@ribs} source={source}/>

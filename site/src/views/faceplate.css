@@ -9,7 +9,7 @@
 
 .face { border-radius: 10px 10px 0 0; background: var(--plate); }
 .dials { display: flex; flex-wrap: wrap; justify-content: center; }
-.choices { display: flex; gap: 2px; height: 32px; padding: 0 8px 7px; }
+.choices { position: relative; display: flex; gap: 2px; height: 32px; padding: 0 8px 7px; }
 .choices button { display: grid; flex: 1; place-items: center; border-radius: 6px; color: var(--faint-ink); }
 .choices button:hover { background: #0001; }
 .choices button[aria-pressed="true"] { background: var(--ink); color: var(--tint); }

@@ -7,6 +7,7 @@ import ../state/editor
 import ../state/plugging
 import ./dial { Dial }
 import ./glyphs { Glyph, band_outline, shape_outline }
+import ./ground { Ground }
 import ./title { Title }
 import ./screen { Screen }
 import ./jack { JackButton }
@@ -23,6 +24,7 @@ pub view Faceplate(id: ModuleId, module: Module) {
     style.width="{area.width}px"
     style.height="{area.height}px"
   >
+    <Ground is_bench={false}/>
     <div class="face">
       <Title id={id} module={module}/>
       <Choices id={id} module={module}/>
@@ -39,6 +41,7 @@ pub view Faceplate(id: ModuleId, module: Module) {
     if plugging.timing.order.find(id) is some(turn) {
       <span class="turn" data-tip="This module's turn within each sample">
         "runs {ordinal(turn + 1)}"
+        <Ground is_bench={false}/>
       </span>
     }
   </section>

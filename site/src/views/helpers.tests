@@ -42,6 +42,26 @@ pub fn wave_in_window(tab: BrowserTab, cord: Str) -> List<(F64, F64)> {
   drawn_wave(tab, cord).map(((x, y)) => (origin.x + x * scale, origin.y + y * scale))
 }
 
+// Moves the mouse to a point of the window.
+pub fn point_in_window(tab: BrowserTab, point: (F64, F64)) {
+  rack = tab.bounding_box(css("#rack"))
+  tab.point_at(css("#rack"), point.0 - rack.x, point.1 - rack.y)
+}
+
+pub fn middle_of(tab: BrowserTab, cord: Str) -> (F64, F64) {
+  points = wave_in_window(tab, cord)
+  points[points.size / 2]
+}
+
+pub fn click_at(tab: BrowserTab, point: (F64, F64)) {
+  point_in_window(tab, point)
+  tab.pointer_down()
+  tab.pointer_up()
+}
+
+// The title of the close look, if it's open.
+pub fn looked_at(tab: BrowserTab) -> Text? { tab.texts(css(".close-look h2")).first() }
+
 // The usual number of points from one crest of a drawn wave to the next. A sound is drawn with
 // 6,000 points to the second.
 pub fn wavelength(points: [(F64, F64)]) -> F64 {

@@ -1,6 +1,7 @@
 main { position: relative; grid-area: rack; overflow: clip; outline: none; touch-action: none; user-select: none; }
 .surface { position: absolute; top: 0; left: 0; transform-origin: 0 0; }
-.bench { position: absolute; inset: 0; background-image: radial-gradient(circle, #ffffff1a 1px, #0000 1.6px); cursor: grab; }
+.bench { background-image: radial-gradient(circle, #ffffff1a 1px, #0000 1.6px); }
+.bench:not(.over-cord) { cursor: grab; }
 
 .zoom {
   position: absolute;

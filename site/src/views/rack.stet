@@ -8,6 +8,7 @@ import ../state/editor
 import ../state/plugging
 import ./cords { Cords }
 import ./faceplate { Faceplate }
+import ./ground { Ground }
 
 pub view Rack() {
   task measure {
@@ -19,7 +20,8 @@ pub view Rack() {
   // The rack doesn't scroll, so the browser can't do this. A pointer's focus mustn't move the view.
   fn follow_focus(event: KeyEvent) {
     if event.key != "Tab" and not event.key.starts_with("Arrow") { return }
-    if page.rect(".module button:focus, .dial:focus-within") is some(rect) { camera.pan_to(rect) }
+    focused = ".module button:focus, .dial:focus-within, .cord:focus .plug"
+    if page.rect(focused) is some(rect) { camera.pan_to(rect) }
   }
 
   place = camera.placement
@@ -45,20 +47,15 @@ pub view Rack() {
 
 // The background, which is dragged or pinched to move the view.
 view Bench() {
-  var pointers = gestures.Pointers.new()
-
   place = camera.placement
   spacing = max(28.0 * place.scale, 12.0)
 
-  <div
+  <Ground
+    is_bench={true}
     class="bench"
     style.background-position="{place.x}px {place.y}px"
     style.background-size="{spacing}px {spacing}px"
-    on.pointerdown={if event.button != 2 { @pointers.press(event) }}
-    on.pointermove={if @pointers.move(event) is some(motion) { camera.follow(motion) }}
-    on.pointerup={if @pointers.lift(event) { plugging.click_bench(event) }}
-    on.pointercancel={@pointers.cancel(event)}
-  ></div>
+  />
 }
 
 view ViewButtons() {

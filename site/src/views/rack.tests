@@ -49,8 +49,8 @@ test "each control that the keyboard reaches or moves is in view" {
   tab = open_tab("/")
   tab.set_frame_rate(2)
   for _ in 0..3 { tab.click("Zoom in") }
-  focused = css(".module button:focus, .dial:focus-within")
-  controls = tab.count(css(".module button, .dial"))
+  focused = css(".module button:focus, .dial:focus-within, .cord:focus .plug:nth-of-type(1)")
+  controls = tab.count(css(".module button, .dial, .cord"))
   var unseen = 0
   tab.focus("Tidy")
   keys = List.filled(controls, "shift+tab") + List.filled(12, "right") + List.filled(12, "down")

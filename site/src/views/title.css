@@ -1,4 +1,5 @@
 header {
+  position: relative;
   display: flex;
   align-items: center;
   height: 31px;

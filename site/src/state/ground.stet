@@ -1,0 +1,48 @@
+// Presses that land on no control. They pan and zoom the view, drop a plug, or choose a cord.
+//
+// Cords take no presses of their own, so that whatever is under one still does.
+import extra/gestures
+import ../board/curve { cord_near }
+import ../patch/patch { Cord }
+import ./camera
+import ./looking
+import ./plugging
+
+// A cord is as wide as its wave, and when zoomed out it's still this easy to hit on the screen.
+const wave_reach = 20.0
+const least_reach = 14.0
+
+var pointers = gestures.Pointers.new()
+var has_chosen = false
+
+pub fn cord_under(event: PointerEvent) -> Cord? {
+  if plugging.held is not none { return none }
+  reach = max(wave_reach, least_reach / camera.placement.scale)
+  cord_near(plugging.patch, camera.point_under(event.client_x, event.client_y), reach)
+}
+
+// A press may be on a module, which moves with the view, so it's measured from the rack's corner.
+fn in_frame(event: PointerEvent) -> PointerEvent {
+  PointerEvent { ..event, x: event.client_x - camera.frame.x, y: event.client_y - camera.frame.y }
+}
+
+pub fn press(event: PointerEvent) {
+  if event.button != 2 { @pointers.press(in_frame(event)) }
+}
+
+pub fn move(event: PointerEvent) {
+  if @pointers.move(in_frame(event)) is some(motion) { camera.follow(motion) }
+}
+
+pub fn lift(event: PointerEvent) {
+  @has_chosen = false
+  if not @pointers.lift(in_frame(event)) { return }
+  cord = cord_under(event) else return plugging.click_bench(event)
+  looking.choose(cord)
+  @has_chosen = true
+}
+
+pub fn cancel(event: PointerEvent) { @pointers.cancel(in_frame(event)) }
+
+// A tap is followed by a click on whatever is then under the finger, and the panel has moved that.
+pub live swallows_click = @has_chosen

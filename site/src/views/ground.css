@@ -1,0 +1,2 @@
+div { position: absolute; inset: 0; }
+div.over-cord { cursor: pointer; }
