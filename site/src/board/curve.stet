@@ -23,7 +23,9 @@ pub fn Curve.hanging(start: Point, end: Point) -> Curve {
 
 fn blend(from: F64, to: F64, amount: F64) -> F64 { from + (to - from) * amount }
 
-pub fn curves_of(patch: Patch) -> List<Curve> { patch.cords.filter_map(cord => curve_of(patch, cord)) }
+pub fn curves_of(patch: Patch) -> List<Curve> {
+  patch.cords.filter_map(cord => curve_of(patch, cord))
+}
 
 fn curve_of(patch: Patch, cord: Cord) -> Curve? {
   Curve.hanging(try center_of(patch, :outlet(cord.from)), try center_of(patch, :inlet(cord.to)))
@@ -31,7 +33,8 @@ fn curve_of(patch: Patch, cord: Cord) -> Curve? {
 
 // The nearest cord that passes within `reach`.
 pub fn cord_near(patch: Patch, point: Point, reach: F64) -> Cord? {
-  gaps = patch.cords.filter_map(cord => some((cord, (try curve_of(patch, cord)).distance_to(point))))
+  gaps =
+    patch.cords.filter_map(cord => some((cord, (try curve_of(patch, cord)).distance_to(point))))
   (cord, gap) = try gaps.min_by(it => it.1)
   if gap <= reach { cord } else { none }
 }

@@ -27,5 +27,8 @@ pub fn overtone(samples: [F64], period: F64, times: Int) -> Overtone {
     up += weight * (later - earlier) * turning.sine
   }
 
-  Overtone { size: 4.0 * across.hypot(up) / length, crest: middle + up.atan2(across) / tau * own_period }
+  Overtone {
+    size: 4.0 * across.hypot(up) / length,
+    crest: middle + up.atan2(across) / tau * own_period,
+  }
 }

@@ -46,7 +46,10 @@ fn tapered(samples: [F64]) -> List<F64> {
 // The power at each whole number of cycles to the window, by the fast Fourier transform.
 fn powers_of(samples: [F64]) -> List<F64> {
   var real = List.filled(window, 0.0), imaginary = List.filled(window, 0.0)
-  for at, sample in samples { real[Int(u32(at).reverse_bits() >> (32 - window_bits))] = sample }
+  for at, sample in samples {
+    real[Int(u32(at).reverse_bits() >> (32 - window_bits))] = sample
+  }
+
   for level in 0..window_bits {
     half = 1 << level
     var turning = Turning(pi / F64(half))

@@ -7,7 +7,9 @@ pub type Turning {
   step_sine: F64,
 }
 
-pub fn Turning.new(step: F64) -> Turning { Turning { step_cosine: step.cos(), step_sine: step.sin() } }
+pub fn Turning.new(step: F64) -> Turning {
+  Turning { step_cosine: step.cos(), step_sine: step.sin() }
+}
 
 pub fn Turning.step(edit self) {
   cosine = @cosine * @step_cosine - @sine * @step_sine

@@ -13,7 +13,11 @@ pub const all: List<Command<Deed>> = [
   Command { id: :octave_up, label: "Play an octave higher", keys: "x" },
   Command { id: :hold, label: "Hold the last note", keys: "c" },
   Command { id: :mute, label: "Turn the sound on or off", keys: "m" },
-  Command { id: :let_go, label: "Put back the cord in your hand, or end a close look", keys: "escape" },
+  Command {
+    id: :let_go,
+    label: "Put back the cord in your hand, or end a close look",
+    keys: "escape",
+  },
   Command { id: :undo, label: "Undo", keys: "mod+z" },
   Command { id: :redo, label: "Redo", keys: "mod+shift+z" },
 ]

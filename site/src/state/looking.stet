@@ -1,5 +1,7 @@
 // The cord that she's looking at closely. Nothing here changes the patch.
 import ../patch/patch { Cord }
+import ../scope/sight { Sight }
+import ../synth/track { Capture }
 import ./editor
 import ./plugging
 
@@ -8,15 +10,33 @@ data Look { cord: Cord, opening: Int }
 
 var look: Look? = none
 
+// There's none until the engine has answered, which takes a frame.
+pub var sight: Sight? = none
+pub var is_frozen = false
+
 // A cord isn't gone while its plug is in her hand, since she may put it back.
 live is_current =
   @look is some(look) and look.opening == editor.opening and editor.current.cords.has(look.cord)
 
 pub live cord: Cord? = if @is_current { @look?.cord } else { none }
 
+// The cord whose samples are wanted from the engine.
+pub live watched: Cord? = if @is_frozen and @sight is not none { none } else { @cord }
+
 pub fn choose(chosen: Cord) {
   if plugging.held is not none or @cord == chosen { return }
   @look = Look { cord: chosen, opening: editor.opening }
+  @sight = none
+  @is_frozen = false
+}
+
+pub fn toggle_freeze() { @is_frozen = not @is_frozen }
+
+// A capture may arrive after she has frozen the picture, or moved on to another cord.
+pub fn see(found: Capture?) {
+  if found is some(capture) and @watched == capture.cord {
+    @sight = Sight.of(capture, earlier: @sight?.motion)
+  }
 }
 
 pub fn close() { @look = none }

@@ -2,10 +2,13 @@
 //
 // A browser allows no sound until it's asked for. So the engine first runs on the page's own
 // thread, just to bring the cords to life, and then another takes over on the audio thread.
+import ../patch/patch { Cord }
 import ../synth/engine { Engine }
 import ../synth/report { Report }
+import ../synth/track { Capture }
 import ../synth/unit { samples_per_second }
 import ./keys
+import ./looking
 import ./plugging
 
 import browser
@@ -100,8 +103,23 @@ task run_silently {
     engine.playing = keys.playing
     engine.load(plugging.patch)
     engine.fill(edit unheard)
-    @signals = engine.report()
+    take_in(news_of(engine, looking.watched))
   }
+}
+
+// What the page asks of the engine at each frame.
+data News { report: Report, capture: Capture? }
+
+fn news_of(engine: Engine, watched: Cord?) -> News {
+  News {
+    report: engine.report(),
+    capture: if watched is some(cord) { engine.capture(cord) } else { none },
+  }
+}
+
+fn take_in(take news: News) {
+  looking.see(news.capture)
+  @signals = news.report
 }
 
 task run_aloud {
@@ -131,7 +149,8 @@ fn keep_in_step(edit engine: worker.Kept<Engine>) {
     loop {
       await until @is_frame_due or plugging.patch != patch or keys.playing != playing
       if replace(edit @is_frame_due, false) {
-        @signals = await engine.run((edit it) => it.report())
+        watched = looking.watched
+        take_in(await engine.run((edit it) => news_of(it, watched)))
       }
 
       if plugging.patch != patch or keys.playing != playing { break }

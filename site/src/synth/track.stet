@@ -65,5 +65,9 @@ pub fn Track.recording(self, plugged_at: Int, now: Int, is_late: Bool) -> Record
 }
 
 fn Track.extent_ago(self, age: Int) -> Extent {
-  if age == 0 { @newest } else { Extent { low: @lows.ago(age - 1), high: @highs.ago(age - 1) } }
+  if age == 0 {
+    @newest
+  } else {
+    Extent { low: @lows.ago(age - 1), high: @highs.ago(age - 1) }
+  }
 }

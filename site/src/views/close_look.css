@@ -1,4 +1,30 @@
-.close-look { grid-area: look; padding: 8px 12px; border-top: 2px solid var(--tint); background: var(--case); }
-header { display: flex; align-items: start; justify-content: space-between; }
+/* Its height is fixed, so that the rack doesn't move when the signal changes. */
+.close-look {
+  --before: #7d869c;
+  display: grid;
+  grid-area: look;
+  grid-template:
+    "title picture bars close" auto
+    "numbers picture bars ." minmax(0, 1fr)
+    "legend picture bars ." auto
+    "buttons picture bars ." auto / minmax(190px, 2fr) minmax(0, 5fr) minmax(190px, 3fr) auto;
+  gap: 4px 12px;
+  height: 210px;
+  padding: 10px 4px 8px 12px;
+  border-top: 2px solid var(--tint);
+  background: var(--case);
+}
+
+header { grid-area: title; }
 small { display: block; color: var(--muted-foreground); font-size: 11px; letter-spacing: 0.08em; line-height: 14px; text-transform: uppercase; }
 h2 { margin: 0; color: var(--tint); font-size: 15px; line-height: 1.2; }
+p { margin: 0; font-size: 14px; font-variant-numeric: tabular-nums; line-height: 1.3; }
+strong { font-size: 18px; }
+.numbers { grid-area: numbers; align-self: center; }
+.range { color: var(--muted-foreground); }
+.legend { display: flex; grid-area: legend; gap: 10px; color: var(--muted-foreground); font-size: 12px; white-space: nowrap; }
+.legend span::before { content: ""; display: inline-block; width: 12px; height: 3px; margin-right: 4px; background: var(--before); vertical-align: middle; }
+.legend .signal::before { background: var(--tint); }
+.buttons { display: flex; grid-area: buttons; gap: 6px; }
+.buttons [aria-pressed="true"] { border-color: var(--amber); background: var(--amber); color: var(--ink); }
+.close { grid-area: close; margin: -6px 0 0 -8px; }

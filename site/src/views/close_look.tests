@@ -1,0 +1,133 @@
+import test_tabs { BrowserTab, css, open_tab, wait }
+import ../state/player { Audio }
+import ./helpers { NoAudio, click_at, connect, has_cord, looked_at, middle_of, points_of }
+
+with test_tabs, Audio = NoAudio {}
+
+const tone_cord = "Oscillator out to Speaker in"
+const filter_cord = "Filter out to Speaker in"
+
+fn start() -> BrowserTab {
+  tab = open_tab("/")
+  tab.set_frame_rate(10)
+  tab
+}
+
+fn look_at(tab: BrowserTab, cord: Str) {
+  tab.press_in(cord, "enter")
+  wait(400ms)
+}
+
+fn motion(tab: BrowserTab) -> Text { tab.texts(css(".close-look .motion")).join("") }
+
+fn bars(tab: BrowserTab, line: Str) -> Text { tab.texts(css(".bars span.{line}")).join(" ") }
+
+// The values that a line is drawn at, going by the top of the labelled scale.
+fn drawn(tab: BrowserTab, line: Str) -> List<F64> {
+  top = tab.texts(css(".levels span"))[0].to_float() else panic("not a number")
+  points_of(tab, ".picture .{line}").map(point => -point.1 / 920.0 * top)
+}
+
+// Both the numbers and the picture reach this far each way.
+fn reaches(tab: BrowserTab, peak: F64) -> Bool {
+  words = tab.texts(css(".close-look .range"))[0].replace(",", "").words().list()
+  values = drawn(tab, "signal")
+  [words[1].to_float(), values.min()].all(it => it is some(low) and low.is_near(-peak, 0.025))
+    and [words[3].to_float(), values.max()].all(
+      it => it is some(high) and high.is_near(peak, 0.025)
+    )
+}
+
+test "the first patch's cords show an A's triangle, and the Keyboard's steady level" {
+  set_time_limit(120s)
+  tab = start()
+  tab.key_down("h")
+  wait(200ms)
+  click_at(tab, middle_of(tab, tone_cord))
+  wait(300ms)
+  expect looked_at(tab) == tone_cord and motion(tab) == "440 Hz, A4, 0 cents" and reaches(tab, 1.0)
+  expect bars(tab, "signal") == "0.81 0.00 0.09 0.00 0.03 0.00 0.02 0.00"
+  expect tab.texts(css(".bars b")).join("") == "12345678" and tab.count(css(".before")) == 0
+  expect tab.texts(css(".picture span")) == ["Size", "1", "0", "-1", "0", "Time →", "6.8 ms"]
+  tab.type("Oscillator Fine", "70")
+  wait(400ms)
+  expect motion(tab) == "445 Hz, A4, +20 cents"
+  tab.key_down("k")
+  look_at(tab, "Keyboard pitch out to Oscillator pitch in")
+  wait(300ms)
+  expect motion(tab) == "Steady at 0.50, +12 semitones" and bars(tab, "signal") == ""
+
+  // The A came before the C, so it's on the left.
+  levels = drawn(tab, "signal")
+  expect levels[levels.size - 80].is_near(0.375, 0.01) and levels.last() == 0.5
+}
+
+fn filtered_square() -> BrowserTab {
+  tab = start()
+  for button in ["Oscillator square", "Add Filter"] { tab.click(button) }
+  connect(tab, "Oscillator out", "Filter in")
+  connect(tab, "Filter out", "Speaker in")
+  tab.key_down("h")
+  look_at(tab, filter_cord)
+  tab
+}
+
+test "a Filter's cord is drawn whole, with what goes into the Filter behind it" {
+  set_time_limit(120s)
+  tab = filtered_square()
+  expect motion(tab) == "440 Hz, A4, 0 cents" and reaches(tab, 1.32)
+  expect tab.texts(css(".levels span")) == ["1.5", "1", "0", "-1", "-1.5"]
+  expect bars(tab, "signal") == "1.43 0.00 0.18 0.00 0.04 0.00 0.01 0.00"
+  expect bars(tab, "before") == "1.27 0.00 0.42 0.00 0.25 0.00 0.18 0.00"
+  expect (drawn(tab, "before").max() else 0.0).is_near(1.0, 0.01)
+  expect tab.texts(css(".legend span")) == ["Before Filter", "After"]
+  heights = tab.bounding_boxes(css(".bars li:nth-child(1) .well div")).map(box => box.height)
+  expect (heights[1] / heights[0]).is_near(1.43 / 1.27, 0.02)
+  tab.press_in("Filter in", "delete")
+  wait(200ms)
+  expect looked_at(tab) == filter_cord and tab.count(css(".before")) == 0
+}
+
+fn shown(tab: BrowserTab) -> (List<Text>, List<F64>, List<F64>) {
+  (tab.texts(css(".close-look")), drawn(tab, "signal"), drawn(tab, "before"))
+}
+
+test "Freeze holds all that's shown while the sound goes on, until it's let go" {
+  set_time_limit(120s)
+  tab = filtered_square()
+  tab.click("Freeze")
+  (frozen, heard) = (shown(tab), points_of(tab, ".screen polyline"))
+  tab.key_down("k")
+  wait(400ms)
+  expect shown(tab) == frozen and motion(tab) == "440 Hz, A4, 0 cents"
+  expect points_of(tab, ".screen polyline") != heard
+  tab.click("Freeze")
+  wait(200ms)
+  expect motion(tab) == "523 Hz, C5, 0 cents"
+  tab.click("Freeze")
+  tab.key_down("a")
+  look_at(tab, "Oscillator out to Filter in")
+  expect motion(tab) == "262 Hz, C4, 0 cents" and tab.attribute("Freeze", "aria-pressed") == "false"
+  look_at(tab, filter_cord)
+  tab.click("Remove Filter")
+  expect looked_at(tab) is none
+  tab.click("Undo")
+  expect has_cord(tab, filter_cord) and looked_at(tab) is none
+}
+
+test "noise has no steady pitch, and a slow wave scrolls to the left" {
+  set_time_limit(120s)
+  tab = start()
+  for name in ["Noise", "Slow wave"] { tab.click("Add {name}") }
+  connect(tab, "Noise out", "Speaker in")
+  look_at(tab, "Noise out to Speaker in")
+  expect motion(tab) == "No steady pitch" and bars(tab, "signal") == ""
+  connect(tab, "Slow wave out", "Speaker in")
+  look_at(tab, "Slow wave out to Speaker in")
+  expect motion(tab) == "Moving slowly" and reaches(tab, 1.0) and bars(tab, "signal") == ""
+  expect tab.texts(css(".times span")) == ["3 s ago", "Time →", "now"]
+  earlier = points_of(tab, ".picture .signal")
+  wait(300ms)
+  later = points_of(tab, ".picture .signal")
+  expect (earlier[10].0 - later[10].0).is_near(1000.0, 40.0) and earlier[10].1 == later[10].1
+}
