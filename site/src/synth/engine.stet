@@ -35,9 +35,10 @@ pub type Engine {
 
 pub fn Engine.new() -> Engine { Engine { signals: List.filled(slot_count, 0.0) } }
 
-// It has the patch's modules in the schedule's order, and each is wired as the patch is.
+// It has the schedule's order and marks, and each module is wired as the patch is.
 pub spec fn Engine.is_running(self, patch: Patch) -> Bool {
   @units.map(unit => unit.id) == Schedule.of(patch).order
+    and @delayed == Schedule.of(patch).delayed
     and every unit in @units { is_made_from(unit, patch) }
 }
 
@@ -285,6 +286,39 @@ pub fn Engine.fill(edit self, edit block: [F32]) {
     @tick()
     sample = limited(@signal_at(speaker_outlet))
   }
+}
+
+// The engine as it will be after this many samples.
+pub spec fn Engine.after(self, samples: Int) -> Engine {
+  if samples <= 0 { self } else { @after(samples - 1).ticked() }
+}
+
+// This is only for claims, which can't call `tick` themselves.
+fn Engine.ticked(self) -> Engine {
+  var later = self
+  later.tick()
+  later
+}
+
+// Makes one sample, and gives what this cord carried in it.
+pub fn Engine.tick_through(edit self, cord: Cord) -> F64 {
+  // That's the very sample that the cord's input got.
+  claim every patch: Patch {
+    if (old self).is_running(patch) and patch.cords.has(cord) {
+      every unit in @units {
+        if unit.id == cord.to.module { identical(result, unit.panel.input(cord.to.input)) }
+      }
+    }
+  }
+
+  earlier = @signal_at(cord.from)
+  @tick()
+  if @delayed.has(cord) { earlier } else { @signal_at(cord.from) }
+}
+
+// Where the Speaker's Volume is just now, from 0 to 1. Before a patch is loaded there's no Speaker.
+pub fn Engine.volume(self) -> F64 {
+  @units.last_where(unit => unit.kind == :speaker)?.panel.fraction(:volume) else 0.0
 }
 
 // The latest sample from this output.
