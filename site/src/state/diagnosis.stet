@@ -1,13 +1,16 @@
 // What the page makes of the signals that it has measured.
 import ../explain/silence { Cause, Finding, Verdict, diagnose }
-import ../patch/patch { Inlet, ModuleId }
+import ../patch/patch { Cord, Inlet, ModuleId }
+import ../synth/meter { least_heard }
 import ../synth/report { speaker_outlet }
 import ../synth/speaker { knee, volume_limit }
+import ./looking
 import ./player
 import ./plugging
 
-// There's none while the browser has paused the sound, since nothing is being measured.
-pub live verdict: Verdict? = if player.is_paused {
+// There's none while the browser has paused the sound, since nothing is being measured, or while
+// she's listening to one cord. The patch's own speaker never gets what she hears then.
+pub live verdict: Verdict? = if player.is_paused or looking.heard is not none {
   none
 } else {
   diagnose(plugging.patch, player.signals)
@@ -24,6 +27,12 @@ pub live fault: Finding? = if @verdict is some(:silent(finding)) and finding.cau
   finding
 } else {
   none
+}
+
+// A rewiring clears the meters, and they need a moment to find a tone again.
+pub fn has_no_tone(cord: Cord) -> Bool {
+  player.signals.settled_wiring == plugging.patch.cords
+    and player.signals.levels(cord.from).loudness < least_heard
 }
 
 pub fn blames(module: ModuleId, cause: Cause) -> Bool {

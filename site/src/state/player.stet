@@ -2,8 +2,10 @@
 //
 // A browser allows no sound until it's asked for. So the engine first runs on the page's own
 // thread, just to bring the cords to life, and then another takes over on the audio thread.
-import ../patch/patch { Cord }
-import ../synth/engine { Engine }
+import ../patch/patch { Cord, Patch }
+import ../synth/monitor { Monitor }
+import ../synth/notes { Playing }
+import ../synth/probe { Reading }
 import ../synth/report { Report }
 import ../synth/track { Capture }
 import ../synth/unit { samples_per_second }
@@ -33,6 +35,9 @@ pub type Switch = untouched | on | muted | unavailable
 
 pub var switch = Switch.untouched
 pub var signals = Report {}
+
+// What the speaker is playing while she listens to one cord.
+pub var overheard: Reading? = none
 
 // The browser is holding the sound back, as for a phone call, whatever the switch says. The engine
 // stands still meanwhile, so the signals are out of date.
@@ -93,32 +98,41 @@ fn give_up() {
 task run_silently {
   run while @fader is none
 
-  var engine = Engine(), last_frame = await Window.next_frame()
+  var monitor = Monitor(), last_frame = await Window.next_frame()
   loop {
     now = await Window.next_frame()
 
     // A hidden tab gets no frames, and there's no need to catch up afterward.
     seconds = min(now - replace(edit last_frame, now), 100.0) / 1000.0
     var unheard = List.filled((seconds * F64(samples_per_second)).to_int_clamped(low: 0), F32(0.0))
-    engine.playing = keys.playing
-    engine.load(plugging.patch)
-    engine.fill(edit unheard)
-    take_in(news_of(engine, looking.watched))
+    obey(edit monitor, @orders)
+    monitor.fill(edit unheard)
+    take_in(news_of(monitor, looking.watched))
   }
 }
 
-// What the page asks of the engine at each frame.
-data News { report: Report, capture: Capture? }
+// What the page tells the engine whenever it changes.
+data Orders { patch: Patch, playing: Playing, heard: Cord? }
 
-fn news_of(engine: Engine, watched: Cord?) -> News {
-  News {
-    report: engine.report(),
-    capture: if watched is some(cord) { engine.capture(cord) } else { none },
-  }
+live orders = Orders { patch: plugging.patch, playing: keys.playing, heard: looking.heard }
+
+fn obey(edit monitor: Monitor, given: Orders) {
+  monitor.engine.playing = given.playing
+  monitor.engine.load(given.patch)
+  monitor.listen_to(given.heard)
+}
+
+// What the page asks of the engine at each frame.
+data News { report: Report, overheard: Reading?, capture: Capture? }
+
+fn news_of(monitor: Monitor, watched: Cord?) -> News {
+  capture = if watched is some(cord) { monitor.engine.capture(cord) } else { none }
+  News { report: monitor.engine.report(), overheard: monitor.overheard(), capture }
 }
 
 fn take_in(take news: News) {
   looking.see(news.capture)
+  @overheard = news.overheard
   @signals = news.report
 }
 
@@ -126,7 +140,7 @@ task run_aloud {
   run while @context is not none
 
   audio = @context else return
-  var (node, engine) = await sound.keep(audio, () => Engine(), Engine.fill) else return give_up()
+  var (node, monitor) = await sound.keep(audio, () => Monitor(), Monitor.fill) else return give_up()
   await audio.resume() catch _ { return give_up() }
 
   // The fader only ever turns the sound down, so the volume limit holds after it too.
@@ -134,26 +148,22 @@ task run_aloud {
   node.connect(gain)
   gain.connect(audio.destination)
   @fader = gain
-  await keep_in_step(edit engine)
+  await keep_in_step(edit monitor)
 }
 
 // Notes and changes are sent at once, and the signals are fetched once a frame.
-fn keep_in_step(edit engine: worker.Kept<Engine>) {
+fn keep_in_step(edit monitor: worker.Kept<Monitor>) {
   loop {
-    (patch, playing) = (plugging.patch, keys.playing)
-    await engine.run((edit it) => {
-      it.load(patch)
-      it.playing = playing
-    })
-
+    sent = @orders
+    await monitor.run((edit it) => obey(edit it, sent))
     loop {
-      await until @is_frame_due or plugging.patch != patch or keys.playing != playing
+      await until @is_frame_due or @orders != sent
       if replace(edit @is_frame_due, false) {
         watched = looking.watched
-        take_in(await engine.run((edit it) => news_of(it, watched)))
+        take_in(await monitor.run((edit it) => news_of(it, watched)))
       }
 
-      if plugging.patch != patch or keys.playing != playing { break }
+      if @orders != sent { break }
     }
   }
 }

@@ -22,6 +22,9 @@ pub view CloseLook() {
     <Signal input={cord.to.input} source={source.name()}/>
     <div class="buttons">
       <button aria-pressed={looking.is_frozen} on.click={looking.toggle_freeze()}>"Freeze"</button>
+      <button aria-pressed={looking.is_listening} on.click={looking.toggle_listening()}>
+        "Listen here"
+      </button>
     </div>
     <button class="ghost icon close" aria-label="Close this look" on.click={looking.close()}>
       <Icon name={icons.x}/>

@@ -15,7 +15,9 @@ pub view Screen() {
   >
     <path d="M0 {-limit_height}H{width}M0 {limit_height}H{width}"/>
     <text x={width - 4} y="-14">"limit"</text>
-    if player.signals.readings.get(speaker_outlet) is some(reading) {
+    if player.overheard is some(reading) {
+      <polyline points={plot(reading.trace)}/>
+    } else if player.signals.readings.get(speaker_outlet) is some(reading) {
       <polyline points={plot(reading.trace)}/>
     }
   </svg>

@@ -15,6 +15,7 @@
 }
 
 .sounding { --lamp: #8fe388; }
+.one-cord { --lamp: var(--amber); }
 .faulty { --lamp: var(--alarm); }
 h2 { margin: 0; color: var(--lamp); font-size: 12px; letter-spacing: 0.08em; text-transform: uppercase; }
 h2::before { content: ""; display: inline-block; width: 8px; height: 8px; margin-right: 8px; border-radius: 50%; background: var(--lamp); box-shadow: 0 0 8px var(--lamp); }

@@ -1,19 +1,23 @@
 // Says whether the patch is sounding, and if it isn't, why.
+import ../board/layout { Jack }
 import ../explain/silence { Finding }
 import ../explain/wording { explain, may_click }
-import ../patch/patch { speaker_id }
+import ../patch/patch { Cord, speaker_id }
 import ../state/diagnosis
+import ../state/looking
 import ../state/player
 import ../state/plugging
 
 pub view Status() {
   <section
     class="verdict"
-    class.sounding={diagnosis.verdict == some(:sounding)}
+    class.sounding={diagnosis.verdict is some(:sounding)}
     class.faulty={diagnosis.fault is not none}
+    class.one-cord={looking.heard is not none and not player.is_paused}
     role="status"
   >
     match diagnosis.verdict {
+      none if looking.heard is some(cord) and not player.is_paused => <OneCord cord={cord}/>
       none => <Paused/>
       some(:sounding) => <Sounding/>
       some(:listening) => <h2>"Listening…"</h2>
@@ -31,6 +35,19 @@ view Paused() {
     } else {
       "Press “Turn sound on”, or play a key."
     }
+  </p>
+}
+
+view OneCord(cord: Cord) {
+  patch = plugging.patch
+
+  <h2>"One cord"</h2>
+  <p class="problem">"Listening to {Jack.outlet(cord.from).name(patch)}, not the whole patch"</p>
+  <p class="remedy">
+    if diagnosis.has_no_tone(cord) { "This cord has no tone. " }
+    if patch.modules.get(speaker_id)?.value(:volume) == some(0.0) { "The Volume is at zero. " }
+    if player.switch == :muted { "The sound is muted." }
+    if player.switch == :unavailable { "This browser can't play the sound." }
   </p>
 }
 

@@ -19,6 +19,7 @@ test "a newcomer who follows each explanation gets her sound back" {
   set_time_limit(120s)
   tab = open_tab("/")
   expect verdict(tab) == ["Turn the sound on, or play a key, to hear it."]
+  expect tab.count(css(".verdict.sounding")) == 1
   tab.click("Add Amplifier")
   connect(tab, "Amplifier out", "Speaker in")
   expect verdict(tab)[..2] == ["Speaker ← Amplifier", "Amplifier has nothing in its “in”."]
