@@ -28,11 +28,12 @@
 .kind-speaker { --tint: #d3d8e4; }
 
 .playground {
+  --least-rack: 220px;
   display: grid;
   grid-template:
     "toolbar toolbar" auto
     "drawer guide" auto
-    "drawer rack" minmax(220px, 1fr)
+    "drawer rack" minmax(var(--least-rack), 1fr)
     "drawer look" auto
     "drawer desk" auto / auto minmax(0, 1fr);
   height: 100dvh;
@@ -53,8 +54,19 @@
   .desk { grid-template-columns: minmax(0, 1fr); padding: 8px; }
 
   .playground {
-    grid-template: "toolbar" auto "drawer" max-content "guide" auto "rack" minmax(220px, 1fr) "look" auto "desk" auto / minmax(0, 1fr);
+    grid-template: "toolbar" auto "drawer" max-content "guide" auto "rack" minmax(var(--least-rack), 1fr) "look" auto "desk" auto / minmax(0, 1fr);
   }
+}
+
+/* Where room is short, the guide and some of the rack make way for a close look. */
+@media (width < 600px) or (height < 700px) {
+  .playground:has(.close-look) { --least-rack: 140px; }
+  .playground:has(.close-look) .guide { display: none; }
+}
+
+/* On a phone held sideways, the status goes beside the piano, so that the panel fits above them. */
+@media (width >= 600px) and (height < 500px) {
+  .playground:has(.close-look) .desk { grid-template-columns: minmax(0, 2fr) minmax(0, 3fr); }
 }
 
 /* On the narrowest phones, the toolbar's icons give way so that it stays one row. */

@@ -38,7 +38,7 @@ view Page() {
     <Guide/>
     <Rack/>
     <CloseLook/>
-    <footer class="desk">
+    <footer id="desk" class="desk">
       <Status/>
       <Keyboard/>
     </footer>

@@ -28,3 +28,31 @@ strong { font-size: 18px; }
 .buttons { display: flex; grid-area: buttons; gap: 6px; }
 .buttons [aria-pressed="true"] { border-color: var(--amber); background: var(--amber); color: var(--ink); }
 .close { grid-area: close; margin: -6px 0 0 -8px; }
+
+@media (width < 600px) {
+  .close-look {
+    grid-template:
+      "title title close" auto
+      "numbers buttons buttons" minmax(38px, auto)
+      "picture picture picture" minmax(0, 1fr)
+      "bars bars bars" 76px / minmax(0, 1fr) auto auto;
+    gap: 3px 4px;
+    height: 268px;
+    padding: 3px 8px 2px;
+  }
+
+  header { min-height: 31px; }
+  h2 { font-size: 14px; }
+  p { font-size: 12px; }
+  strong { font-size: 14px; }
+  .legend { z-index: 1; grid-area: bars; place-self: start end; padding: 2px 70px 0 0; font-size: 11px; line-height: 13px; }
+  .buttons { align-items: center; gap: 4px; }
+  .buttons button { min-height: 36px; padding: 0 8px; font-size: 14px; }
+  .close { min-height: 32px; height: 32px; margin: 0 -6px 0 0; }
+}
+
+@media (width >= 600px) and (height < 500px) {
+  .close-look { height: 170px; padding-block: 4px; }
+  h2, strong { font-size: 14px; }
+  p { font-size: 12px; }
+}

@@ -11,6 +11,14 @@ import ./bars { Bars }
 import ./picture { Picture }
 
 pub view CloseLook() {
+  // In a window that's too short for the whole page, the panel and the piano are shown together.
+  task scroll_to_piano {
+    run while looking.cord is not none
+
+    await next_draw()
+    Window.scroll_into_view("desk")
+  }
+
   cord = looking.cord else return
   source = editor.current.modules.get(cord.from.module) else return
 
@@ -21,15 +29,37 @@ pub view CloseLook() {
     </header>
     <Signal input={cord.to.input} source={source.name()}/>
     <div class="buttons">
-      <button aria-pressed={looking.is_frozen} on.click={looking.toggle_freeze()}>"Freeze"</button>
-      <button aria-pressed={looking.is_listening} on.click={looking.toggle_listening()}>
-        "Listen here"
-      </button>
+      <Toggle label="Freeze" is_on={looking.is_frozen} on.press={looking.toggle_freeze()}/>
+      <Toggle
+        label="Listen here"
+        is_on={looking.is_listening}
+        on.press={looking.toggle_listening()}
+      />
     </div>
     <button class="ghost icon close" aria-label="Close this look" on.click={looking.close()}>
       <Icon name={icons.x}/>
     </button>
   </section>
+}
+
+// A browser makes no click of a tap while another finger is on the piano.
+view Toggle(label: Str, is_on: Bool, on.press) {
+  var was_touched = false
+
+  fn lift(event: PointerEvent) {
+    @was_touched = event.touch
+    if event.touch and 0.0 <= event.x <= event.width and 0.0 <= event.y <= event.height {
+      on.press()
+    }
+  }
+
+  <button
+    aria-pressed={is_on}
+    on.pointerup={lift(event)}
+    on.click={if event.click_count == 0 or not @was_touched { on.press() }}
+  >
+    {label}
+  </button>
 }
 
 // This is the part that's drawn again at every frame.

@@ -1,6 +1,8 @@
-import test_tabs { BrowserTab, css, open_tab, wait }
+import test_tabs { BrowserTab, css, open_blank_tab, open_tab, wait }
 import ../state/player { Audio }
-import ./helpers { NoAudio, click_at, connect, has_cord, looked_at, middle_of, points_of }
+import ./helpers {
+  NoAudio, click_at, connect, has_cord, looked_at, middle_of, open_example, points_of,
+}
 
 with test_tabs, Audio = NoAudio {}
 
@@ -130,4 +132,84 @@ test "noise has no steady pitch, and a slow wave scrolls to the left" {
   wait(300ms)
   later = points_of(tab, ".picture .signal")
   expect (earlier[10].0 - later[10].0).is_near(1000.0, 40.0) and earlier[10].1 == later[10].1
+}
+
+fn phone(width: Int, height: Int) -> BrowserTab {
+  tab = open_blank_tab()
+  tab.add_touch_screen()
+  tab.resize(width, height)
+  tab.visit("/")
+  tab.set_frame_rate(10)
+  wait(300ms)
+  tab
+}
+
+fn tap_cord(tab: BrowserTab, cord: Str, finger: Int = 1) {
+  ((x, y), rack) = (middle_of(tab, cord), tab.bounding_box(css("#rack")))
+  tab.finger_down(css("#rack"), x - rack.x, y - rack.y, finger: finger)
+  tab.finger_up(finger: finger)
+  wait(300ms)
+}
+
+fn is_in_window(tab: BrowserTab, target: Str, width: Int, height: Int) -> Bool {
+  box = tab.bounding_box(target)
+  0.0 <= box.x <= F64(width) - box.width and 0.0 <= box.y <= F64(height) - box.height + 0.5
+}
+
+test "on a phone, a tap on a cord and then on a key shows its pitch, with no scrolling" {
+  set_time_limit(120s)
+  tab = phone(390, 844)
+  tap_cord(tab, tone_cord)
+  for (note, words) in [("A4", "440 Hz, A4, 0 cents"), ("C5", "523 Hz, C5, 0 cents")] {
+    tab.tap(note)
+    wait(300ms)
+    expect motion(tab) == words
+  }
+
+  for part in [
+    css(".playground > header"),
+    css(".picture"),
+    css(".motion"),
+    "Listen here",
+    css(".keys"),
+  ] {
+    expect is_in_window(tab, part, 390, 844)
+  }
+
+  expect tab.is_disabled("Undo") and tab.count(css(".close-look [aria-pressed='true']")) == 0
+  tab.tap("Listen here")
+  expect tab.attribute("Listen here", "aria-pressed") == "true"
+}
+
+test "while one finger holds a key, another can choose a cord and freeze it" {
+  set_time_limit(120s)
+  tab = phone(390, 844)
+  tab.finger_down("A4", 10, 80)
+  tap_cord(tab, tone_cord, finger: 2)
+  tab.finger_down("Freeze", 10, 10, finger: 2)
+  tab.finger_up(finger: 2)
+  tab.finger_up()
+  tab.tap("C5")
+  wait(300ms)
+  expect motion(tab) == "440 Hz, A4, 0 cents"
+}
+
+test "the whole panel and the piano are in view together, at any size of window" {
+  set_time_limit(180s)
+  (width, height) = each((320, 560), (390, 664), (667, 375), (844, 390), (900, 700))
+  tab = phone(width, height)
+  open_example(tab, "Brass lead")
+  tab.key_down("h")
+  look_at(tab, "Filter out to Amplifier in")
+  parts = ["header", ".numbers", ".buttons", ".picture", ".bars", ".close"].map(
+    it => css(".close-look {it}")
+  )
+  for part in parts + [css(".keys"), css(".legend")] {
+    expect is_in_window(tab, part, width, height)
+  }
+
+  boxes = parts.map(part => tab.bounding_box(part))
+  expect boxes.all(box => boxes.count(other => other.overlaps(box)) == 1)
+  expect tab.bounding_box(css(".picture svg")).height > 80.0
+  expect not tab.overflows_horizontally(css("html"))
 }

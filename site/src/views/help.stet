@@ -48,6 +48,17 @@ view Topics() {
       </p>
     </div>
     <div>
+      <h3>"A close look"</h3>
+      <p>
+        "Click a cord, or reach it with Tab and press Enter, to see its signal drawn straight. "
+        "Full size is 1. The bars are a tone's overtones, at 1 to 8 times its pitch. "
+        "After a Filter, Amplifier, Folder or Echo, the dim line is what went in."
+      </p>
+      <p>
+        "Freeze holds the picture while the sound goes on. "
+        "Listen here plays that cord in place of the whole patch, and moves to each cord that you choose. "
+        "Neither changes your patch."
+      </p>
       <h3>"Keys"</h3>
       <p>
         "The row from A to L plays the white notes, and the row above it plays the black ones. "
