@@ -53,5 +53,5 @@ export const play = steps => withPage(chromium, process.env.SITE, tapTheOutput, 
   }
 
   await eventually("the page", () => document.querySelectorAll(".module").length, count => count === 3)
-  await steps({ run, eventually, hear, key, click })
+  await steps({ run, send, eventually, hear, key, click })
 })
