@@ -61,6 +61,18 @@ pub fn pan_to(rect: Rect) {
   if dx != 0.0 or dy != 0.0 { follow(Motion { x: 0.0, y: 0.0, dx, dy }) }
 }
 
+// In a view of her own choosing, the close look may open right over its cord.
+pub fn lift_into_view(rect: Rect) {
+  if @is_chosen and rect.y > @frame.y + @frame.height - pan_margin {
+    pan_to(Rect {
+      x: @frame.x,
+      y: rect.y,
+      width: 0.0,
+      height: min(rect.height, @frame.height / 2.0),
+    })
+  }
+}
+
 fn shift_into(start: F64, length: F64, room: F64) -> F64 {
   if start < 0.0 { return pan_margin - start }
   if start + length > room { room - pan_margin - start - length } else { 0.0 }

@@ -2,6 +2,7 @@ import test_tabs { BrowserTab, css, open_blank_tab, open_tab, wait }
 import ../state/player { Audio }
 import ./helpers {
   NoAudio, click_at, connect, has_cord, looked_at, middle_of, open_example, points_of,
+  wave_in_window,
 }
 
 with test_tabs, Audio = NoAudio {}
@@ -212,4 +213,31 @@ test "the whole panel and the piano are in view together, at any size of window"
   expect boxes.all(box => boxes.count(other => other.overlaps(box)) == 1)
   expect tab.bounding_box(css(".picture svg")).height > 80.0
   expect not tab.overflows_horizontally(css("html"))
+}
+
+test "a tap opens a cord that the panel will cover, presses nothing in it, and leaves it in view" {
+  set_time_limit(120s)
+  tab = phone(390, 844)
+  tap_cord(tab, tone_cord)
+  button = tab.bounding_box("Freeze")
+  tab.tap("Close this look")
+  wait(300ms)
+
+  // She pans until the top of the cord is where Freeze will be.
+  cord = tab.bounding_box(css(".cord[aria-label='{tone_cord}']"))
+  (x, y) =
+    wave_in_window(tab, tone_cord).first_where(it => it.1 < cord.y + 45.0) else panic("no cord")
+  (to_x, to_y) = (button.x + 30.0, button.y + 20.0)
+  tab.finger_down(css("#rack"), 300, 250)
+  for part in [0.5, 1.0] {
+    tab.finger_move(css("#rack"), 300.0 + part * (to_x - x), 250.0 + part * (to_y - y))
+  }
+
+  tab.finger_up()
+  rack = tab.bounding_box(css("#rack"))
+  tab.finger_down(css("#rack"), to_x - rack.x, to_y - rack.y)
+  tab.finger_up()
+  wait(300ms)
+  expect looked_at(tab) == tone_cord and tab.attribute("Freeze", "aria-pressed") == "false"
+  expect tab.bounding_box(css("#rack")).overlaps(tab.bounding_box("Speaker in"))
 }

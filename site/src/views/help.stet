@@ -46,8 +46,6 @@ view Topics() {
         "The modules run 48,000 times a second, in the order that's printed at their feet. "
         "In a loop something has to go first, so one cord is marked “1 sample late”."
       </p>
-    </div>
-    <div>
       <h3>"A close look"</h3>
       <p>
         "Click a cord, or reach it with Tab and press Enter, to see its signal drawn straight. "
@@ -59,6 +57,8 @@ view Topics() {
         "Listen here plays that cord in place of the whole patch, and moves to each cord that you choose. "
         "Neither changes your patch."
       </p>
+    </div>
+    <div>
       <h3>"Keys"</h3>
       <p>
         "The row from A to L plays the white notes, and the row above it plays the black ones. "

@@ -13,7 +13,10 @@ import ./ground { Ground }
 pub view Rack() {
   task measure {
     await page.watch_rect("#rack", found => {
-      if (found, page.rect(".zoom")) is (some(rack), some(buttons)) { camera.resize(rack, buttons) }
+      (some(rack), some(buttons)) = (found, page.rect(".zoom")) else return
+      has_shrunk = rack.height < camera.frame.height
+      camera.resize(rack, buttons)
+      if has_shrunk and page.rect(".cord.chosen") is some(cord) { camera.lift_into_view(cord) }
     })
   }
 
