@@ -31,7 +31,9 @@ You start with one tone wired to a speaker. The bar above the rack leads from th
 | Each module runs once per sample, after whatever feeds it. | Once a patch is loaded, the engine runs each of its modules once a sample, with the source of every unmarked cord before its target. Each input gets its own cord's output, or zero if it's empty. No module writes to another's outputs. | That the page loads the patch that it shows. What a module makes of its inputs, and which of its own outputs gets what. That it carries on undisturbed through a rewiring, though its last sample is proved to be kept. |
 | A marked one-sample delay breaks every loop. | Every loop has a marked cord. A marked cord brings the previous sample, and any other brings this one. | That the mark is drawn. |
 | The marked cord is the one that closed its loop. | A cord is marked exactly when it makes a loop with older cords that aren't marked. A new cord counts as the newest, and the rest keep their order. Plugging into an empty input never moves another cord's mark. | That a plug that's lifted and put back keeps its age. |
-| No patch can exceed the volume limit. | Every sample in a block that the engine has filled is a number from -0.5 to 0.5, where the browser allows 1. | That the block is the speaker's sound, which is proved only of its last sample. That nothing after the engine makes it louder. |
+| No patch can exceed the volume limit. | Every sample in a block that's handed to the browser is a number from -0.5 to 0.5, where it allows 1. That holds for any cord that she listens to, too. | That the block is the speaker's sound, which is proved only of its last sample. That nothing after the engine makes it louder. |
+| Looking and listening change nothing. | After every block of sound, the engine's signals, meters, order and marks are just what they'd be if she weren't listening to a cord. Looking can only read the engine. | That the patch, Undo, My patches and links are left alone, and that the status goes back to the patch. |
+| What's shown and heard comes from the samples really in the cord. | The sample that's taken for listening is the very one that the cord's input got, whether or not it's marked. The picture's scale holds both its lines, to within 0.005, or else is the 4 that no signal passes. | That the sample is then played through the Volume. The recording that the picture is made from, the pitch, the numbers, the bars and the drawing. |
 | No signal goes past four times full size. | Every output is always a number from -4 to 4. What a module keeps inside it, such as an Echo's tape, isn't covered. | |
 | A silence is traced back to where the signal dies. | Going by the meters, every silence gets an explanation once its wiring has settled. The trail runs unbroken from the speaker, along dead cords only, though a dead cord may still have a faint sound in it. It never follows such a sound back past a Volume or Level knob at zero, or a shut Amplifier. The cause fits the module at its end: the jack is empty, the knob is low, the loop exists, and so on. A loop is called empty only if no live sound goes into a module on its trail. | That the meters and the settling time are right, within the limit on clicks that's given below. Which of several true causes comes first. The words, the remedy and the highlights. The causes that are inferred from a dead output: that Noise is turned down, a wave is too slow, a filter removed the sound, or an Echo's repeat is still to come. |
 | A saved patch changes only when she edits it. | Given the entries as they were just read, a save writes over nothing but the entry that the patch came from, and only if that still holds what this tab last saw. In that case it makes no second entry. It holds her patch exactly and counts as the last changed, unless the count of saves is at its limit, and the list is sorted by that count. A new entry's name isn't taken. Renaming is refused only for a blank or taken name or a missing entry, and changes only the name. | Reading and writing the browser's storage, and the notice when that fails. Which entry a patch came from, through opening, Undo and Redo. That a name's number is the lowest free one. |
@@ -40,11 +42,11 @@ You start with one tone wired to a speaker. The bar above the rack leads from th
 
 A saved or linked patch is checked at run time, as it's read, against the rules for cords, names and the speaker. A link that breaks one is refused.
 
-The claims are under site/src, in `patch/patch.stet`, `schedule.stet`, `loops.stet` and `shelf.stet`, in `app.stet`, in `synth/engine.stet`, `unit.stet` and `panel.stet`, and in `explain/silence.stet`. `explain/truth.stet` says just what's proved of each cause of silence. The tracing is also proved to end and never to panic. Nor can making the sound panic, unless a meter's count of samples overflows. The claims about changing a patch and loading it into the engine say nothing of a call that panics.
+The claims are under site/src, in `patch/patch.stet`, `schedule.stet`, `loops.stet` and `shelf.stet`, in `app.stet`, in `synth/engine.stet`, `monitor.stet`, `unit.stet` and `panel.stet`, in `scope/sight.stet`, and in `explain/silence.stet`. `explain/truth.stet` says just what's proved of each cause of silence. The tracing is also proved to end and never to panic. Nor can making the sound panic, unless a meter's count of samples overflows. The claims about changing a patch, loading it into the engine and scaling the picture say nothing of a call that panics.
 
-Three tests go on where the proofs stop. One rewires drawn patches while a note is held, and compares every output with a slow, plain engine. Another holds each explanation up against the samples that were really in the cords. The third edits, opens, undoes, renames and deletes in two tabs, and compares what's saved with a plain list.
+Five tests go on where the proofs stop. One rewires drawn patches while a note is held, and compares every output with a slow, plain engine. Another holds each explanation up against the samples that were really in the cords. The third edits, opens, undoes, renames and deletes in two tabs, and compares what's saved with a plain list. The fourth compares each cord's recording with what its input got, and the fifth finds the pitch of drawn waves through drawn filters.
 
-How the modules sound, the drawn waveforms, the tour, the view's framing and the gestures are only tested. Page tests have no audio thread, so test/sound.mjs plays the built page in Chromium, and measures what reaches its output. test/pause.mjs suspends the audio there, and reads what the page says. The sound has been measured, but nobody has yet listened to it.
+How the modules sound, the drawn waveforms, the tour, the view's framing and the gestures are only tested. Page tests have no audio thread, so test/sound.mjs plays the built page in Chromium, and measures what reaches its output. test/pause.mjs suspends the audio there, and reads what the page says, and test/listen.mjs listens to single cords. The sound has been measured, but nobody has yet listened to it.
 
 ## The close look
 
@@ -53,11 +55,15 @@ Looking and listening change nothing: not the patch, its marks or run order, any
 - A click or a tap opens the nearest cord, unless it lands on a jack, a knob or a button, or she has a plug in her hand. The panel closes by its button or Escape, when its cord is gone, or when another patch opens, even by Undo or Redo. While its own plug is in her hand it stays, and goes on with the signal in the loose cord.
 - A tone is drawn as three cycles that stand still, or two under 24 Hz. A sound with no steady pitch is drawn as its last 40 ms, and anything slower as its last three seconds, or what there is since the cord was plugged in or its mark changed. The scale is 1, 1.5, 2, 3 or 4, whichever holds those three seconds.
 - The lowest and highest values are those of the cord's own line. It's "Steady" once it has moved by no more than 0.0005 for half a second, and into a "pitch" input it adds the semitones. Otherwise it's "Moving slowly" under 20 Hz, or has a pitch, or has "No steady pitch".
-- **The pitch of a mixture is that of its lowest tone, provided that the wave repeats at that rate.**
+- A cord that has been still for all of its first half second has "No steady pitch", since it's too soon to tell. Every cord's recording starts again when the sound is first turned on.
+- One unwobbled sine, triangle, saw or square from 30 to 4,000 Hz, filtered or not, gets its pitch to within 5 cents. That takes a sixth of a second of it, so a new note shows about a tenth of a second late. The exception is when the cord really holds more of another tone. A Filter rings for a few seconds at a very low Cutoff with Ring right up. And the Oscillator's triangle comes with faint stray tones, which can outweigh a high note that a Filter has all but removed.
+- **A mixture has the pitch of its lowest tone, provided that the wave repeats at that rate.** So an octave has one, and Brass lead's two saws do, but a chord doesn't, nor does a tune with its echoes. The limit of this rule is that a much fainter tone is overlooked, and so is one far above the lowest. A pitch is kept for as long as the wave repeats at it, though that tone may have gone. Noise through a hard-ringing Filter can have a pitch for a moment, mostly under 200 Hz.
 - With a pitch, eight bars give the size of the wave at 1 to 8 times that pitch, where a full-size sine is 1.00. One at 24,000 Hz or more is zero.
 - A cord from a Filter, Amplifier, Folder or Echo also shows what's going into that module's "in", over the same instants, on the same scale and at the same pitch.
 - Freeze holds all of that until it's pressed again, or another cord is chosen.
 - Listen here plays the cord through the Speaker's Volume, and on its screen, in place of the patch. It moves with the panel and ends with it, and turns the sound on unless she has muted it. The status names the cord's output, marks no trail, and adds if the cord has no tone, the Volume is at zero or the sound is muted. Noise counts as something to hear. "Paused" comes first. The patch goes on being measured unheard, so it's never judged by what she was listening to.
+- The panel opens between the rack and the piano. On a phone or in a short window the bar above the rack makes way for it, and if the page still doesn't fit, it scrolls to show the panel and the piano together.
+- With the panel open, each frame takes about 6 ms longer on the machine that it was measured on. Recording the cords makes the engine about 5% slower, open or not.
 
 ## My patches
 
@@ -95,10 +101,11 @@ A saved patch changes only when she edits that very patch, and goes only when sh
 | In site/src | |
 |-|-|
 | patch/ | Modules, cords, their rules and their schedule, and the rules for saved patches |
-| synth/ | The engine, its circuits, and the probes that record each output |
+| synth/ | The engine, its circuits, the probes and tracks that record each output, and the monitor that chooses what's heard |
+| scope/ | The close look's pitch, bars and picture |
 | explain/ | Tracing a silence, and the tour |
 | */proofs/ | Lemmas, which never run |
 | board/ | The geometry of the rack, the cords and the piano |
 | state/, views/ | The page's vars and views. The folders above have neither |
 
-Of Stet's own parts, it uses the look, icons, dialog, menus, shortcuts, toasts, tooltips, extra/undo, extra/gestures, and the dragging helper of extra/sortable. It leaves out extra/zoomable, which is for a picture with fixed edges, and sortable lists, since modules go anywhere and have no order to arrange. It leaves out panes and tabs, since the drawer is one short list of a fixed width, and extra/data_table, since My patches is a list of names in one fixed order.
+Of Stet's own parts, it uses the look, icons, dialog, menus, shortcuts, toasts, tooltips, extra/undo, extra/gestures, and the dragging helper of extra/sortable. It leaves out extra/zoomable, which is for a picture with fixed edges, and sortable lists, since modules go anywhere and have no order to arrange. It leaves out panes and tabs, since the drawer is one short list of a fixed width and the close look has a fixed height, and extra/data_table, since My patches is a list of names in one fixed order. The close look isn't a dialog's sheet or a floating panel, since she has to go on playing and patching, and those would block or cover the rack.
