@@ -3,8 +3,9 @@ import random
 import ../patch/kinds { Band, Shape }
 import ../patch/knobs { Knob }
 import ../synth/effects { Filter }
-import ../synth/track { window }
+import ../synth/track { Recording, window }
 import ../synth/wave { Noise, Wave }
+import ./motion { Motion }
 
 fn tone(shape: Shape, hertz: F64, length: Size = window) -> List<F64> {
   var wave = Wave(1)
@@ -28,7 +29,8 @@ fn mixed(one: [F64], other: [F64], level: F64 = 1.0) -> List<F64> {
 }
 
 fn is_heard_as(samples: [F64], hertz: F64) -> Bool {
-  pitch_of(samples) is some(found) and (1200.0 * (found / hertz).log2()).abs() <= 5.0
+  motion = Motion.of(Recording { samples, history: [] }, none)
+  motion is :tone(found) and (1200.0 * (found / hertz).log2()).abs() <= 5.0
 }
 
 // How much of the wave's peak is a sine of this pitch, by the plain Fourier sum.
