@@ -65,6 +65,17 @@ Looking and listening change nothing: not the patch, its marks or run order, any
 - The panel opens between the rack and the piano. On a phone or in a short window the bar above the rack makes way for it, and if the page still doesn't fit, it scrolls to show the panel and the piano together.
 - With the panel open, each frame takes about 6 ms longer on the machine that it was measured on. Recording the cords makes the engine about 5% slower, open or not.
 
+## Bypass
+
+A bypassed module passes on what goes into its "in", unchanged. The switch changes nothing else: no cord, no knob and no other module.
+
+- The Filter, Amplifier, Folder and Echo have the switch, and a new module starts with it off.
+- It works from one sample to the next, either way, with no fade. So in the middle of a note it can make a tick, as plugging in a cord can.
+- The module goes on working unheard, so an Echo that's switched back in has the repeats of what was just played. Its knobs, its buttons and its "sweep" or "level" cord can still be changed, and count once it's switched back in.
+- It keeps its turn in the run order, and its cords keep their marks, even one that closes a loop through its "sweep" or "level".
+- A silence is traced through a bypassed module to its "in", and is never blamed on its knobs or its "level". The meters remember a second, so for that long the page may say that nothing has come through it yet.
+- It's dimmed and shows "Bypassed". Each press is one step of Undo, and is saved in My patches and in links. Older saves and links open with nothing bypassed.
+
 ## My patches
 
 A saved patch changes only when she edits that very patch, and goes only when she deletes it, however many tabs are open.
