@@ -65,6 +65,9 @@ pub table outputs_of(kind: Kind) -> List<Output> {
   else                    => [:out]
 }
 
+// These have both an "in" and an "out", so one can be passed straight to the other.
+pub fn Kind.has_bypass(self) -> Bool { self is :filter | :amplifier | :folder | :echo }
+
 pub table knobs_of(kind: Kind) -> List<Knob> {
   :oscillator => [:tune, :fine, :wobble]
   :noise      => [:size]

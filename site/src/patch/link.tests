@@ -34,3 +34,16 @@ test "a link can't turn a knob past its end" {
   patch = forged(`"turned":[]`, `"turned":[["volume",9000]]`) else panic("it's a patch")
   expect patch.modules.get(0)?.value(:volume) == 100.0
 }
+
+test "a link carries a bypass, but not on a module that has no switch" {
+  var patch = examples.Example.brass.patch()
+  patch.adjust(5, :bypass(true))
+  expect from_fragment(to_fragment(patch))?.modules.get(5)?.is_bypassed == true
+  expect forged(`"is_bypassed":false`, `"is_bypassed":true`) is none
+}
+
+test "a link from before there was a switch has nothing bypassed" {
+  older = json.encode(examples.Example.mallets.patch()).replace(`,"is_bypassed":false`, "")
+  expect not older.contains("bypass")
+  expect from_fragment(codec.base64_url(older)) == examples.Example.mallets.patch()
+}

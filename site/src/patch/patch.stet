@@ -31,6 +31,7 @@ pub data Module {
   shape: Shape = :sine,
   band: Band = :low,
   turned: Map<Knob, F64> = Map(),  // A knob that isn't here has its usual value.
+  is_bypassed: Bool = false,
 }
 
 pub fn Module.name(self) -> Text {
@@ -63,6 +64,8 @@ pub type Patch { pub readonly modules: Map<ModuleId, Module>, pub readonly cords
   claim every i, a in @modules {
     every j, b in @modules { i == j or a.kind != b.kind or a.number != b.number }
   }
+  // Only a module that has the switch is ever bypassed.
+  claim every _, module in @modules { not module.is_bypassed or module.kind.has_bypass() }
 
 pub Patch is Json
 
@@ -108,7 +111,7 @@ pub fn Patch.add(edit self, kind: Kind, place: Place) -> ModuleId? {
   claim if result is some(id) {
     not (old @modules).has(id)
       and @modules.get(id) is some(added)
-      and identical(added, Module { kind, number: added.number, place })
+      and identical(added, Module { kind, number: added.number, place, is_bypassed: false })
   } else {
     identical(self, old self)
   }
@@ -205,7 +208,7 @@ pub fn Patch.unplug(edit self, inlet: Inlet) {
 }
 
 // A change to one module's panel, or to where it sits.
-pub type Adjustment = turn(Knob, F64) | shape(Shape) | band(Band) | move(Place)
+pub type Adjustment = turn(Knob, F64) | shape(Shape) | band(Band) | bypass(Bool) | move(Place)
 
 pub fn Patch.adjust(edit self, id: ModuleId, adjustment: Adjustment) {
   claim @cords == old @cords
@@ -224,6 +227,7 @@ pub fn Patch.adjust(edit self, id: ModuleId, adjustment: Adjustment) {
       :turn(knob, value) => module.turned[knob] = knob.fit(value)
       :shape(shape) => module.shape = shape
       :band(band) => module.band = band
+      :bypass(is_on) => if module.kind.has_bypass() { module.is_bypassed = is_on }
       :move(place) => module.place = place
     }
   }
@@ -237,6 +241,11 @@ spec fn is_adjusted(before: Module, after: Module, adjustment: Adjustment) -> Bo
       and every other: Knob { other == knob or after.value(other) == before.value(other) }
     :shape(shape) => identical(after, Module { ..before, shape })
     :band(band) => identical(after, Module { ..before, band })
+    :bypass(is_on) => if before.kind is :filter | :amplifier | :folder | :echo {
+      identical(after, Module { ..before, is_bypassed: is_on })
+    } else {
+      identical(after, before)
+    }
     :move(place) => identical(after, Module { ..before, place })
   }
 }

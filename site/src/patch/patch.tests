@@ -40,6 +40,14 @@ test "a module keeps its name when another of its kind goes" {
   expect patch.name_of(second) == "Echo 2" and patch.name_of(third) == "Echo"
 }
 
+test "only a Filter, an Amplifier, a Folder or an Echo can be bypassed" {
+  var patch = Patch()
+  for kind in Kind.all { _ = patch.add(kind, Place { x: 0, y: 0 }) }
+  for id in patch.modules.keys() { patch.adjust(id, :bypass(true)) }
+  expect patch.modules.values().filter(it => it.is_bypassed).map(it => it.name())
+    == ["Filter", "Amplifier", "Folder", "Echo"]
+}
+
 test "the rack holds 24 modules" {
   var patch = Patch()
   for _ in 0..23 { _ = add(edit patch, :noise) }
