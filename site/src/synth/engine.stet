@@ -35,7 +35,7 @@ pub type Engine {
 
 pub fn Engine.new() -> Engine { Engine { signals: List.filled(slot_count, 0.0) } }
 
-// It has the schedule's order and marks, and each module is wired as the patch is.
+// It has the schedule's order and marks, and each module is wired and bypassed as the patch says.
 pub spec fn Engine.is_running(self, patch: Patch) -> Bool {
   @units.map(unit => unit.id) == Schedule.of(patch).order
     and @delayed == Schedule.of(patch).delayed
@@ -43,7 +43,9 @@ pub spec fn Engine.is_running(self, patch: Patch) -> Bool {
 }
 
 spec fn is_made_from(unit: Unit, patch: Patch) -> Bool {
-  patch.modules.get(unit.id)?.kind == unit.kind and are_wires_into(unit.panel.wires, patch, unit.id)
+  patch.modules.get(unit.id)?.kind == unit.kind
+    and patch.modules.get(unit.id)?.is_bypassed == unit.panel.is_bypassed
+    and are_wires_into(unit.panel.wires, patch, unit.id)
 }
 
 // There's a wire for each cord into the module, from that cord's own output, and there's no other.
@@ -198,6 +200,11 @@ fn Engine.tick(edit self) {
     if (old self).is_running(patch) { @has_carried(patch, old @signals) }
   }
 
+  // A bypassed module passes on what goes into its "in", unchanged.
+  claim every patch: Patch {
+    if (old self).is_running(patch) { @has_bypassed(patch) }
+  }
+
   spec units = @units
   spec signals = @signals
   for turn, edit unit in @units {
@@ -214,6 +221,14 @@ fn Engine.tick(edit self) {
       has_read(@units[at].panel, at, turn, units, signals, @signals)
     }
 
+    invariant every at in 0..turn {
+      if units[at].kind.has_bypass()
+          and units[at].panel.is_bypassed
+          and is_absent(units[at].id, units, at + 1, turn) {
+        @units[at].passes_through(@signals)
+      }
+    }
+
     unit.run(edit @signals, @playing)
   }
 
@@ -221,6 +236,12 @@ fn Engine.tick(edit self) {
     if (old self).is_running(patch) { @has_carried(patch, signals) }
   } by {
     reads_follow_marks(old self, self, patch)
+  }
+
+  prove every patch: Patch {
+    if (old self).is_running(patch) { @has_bypassed(patch) }
+  } by {
+    each_runs_once(units, patch)
   }
 
   starts_extent = @now % extent_length == 0
@@ -241,6 +262,7 @@ spec fn are_wired_alike(units: [Unit], others: [Unit]) -> Bool {
     unit.id == others[at].id
       and unit.kind == others[at].kind
       and unit.panel.wires == others[at].panel.wires
+      and unit.panel.is_bypassed == others[at].panel.is_bypassed
   }
 }
 
@@ -263,6 +285,12 @@ spec fn Engine.has_carried(self, patch: Patch, earlier: [F64]) -> Bool {
         unit.panel.input(input) == 0.0
           or any cord in patch.cords { cord.to == Inlet { module: unit.id, input } }
       }
+  }
+}
+
+spec fn Engine.has_bypassed(self, patch: Patch) -> Bool {
+  every unit in @units {
+    if patch.modules.get(unit.id)?.is_bypassed == true { unit.passes_through(@signals) }
   }
 }
 

@@ -1,4 +1,5 @@
 import random
+import ../patch/examples { Example }
 import ../patch/patch { Place, speaker_id }
 import ../patch/helpers { add, cord, tangle, turn }
 import ../patch/kinds { inputs_of }
@@ -171,7 +172,8 @@ test "a held note goes on while its gate is moved to another envelope and back" 
 }
 
 // A slow, plain engine, with no schedule and no shared slots. A module runs when its signal is
-// first asked for. It has the real circuits, which unit.tests covers.
+// first asked for. It has the real circuits, which unit.tests covers, but never tells them of a
+// bypass.
 type Model {
   patch: Patch,
   units: Map<ModuleId, Unit> = Map(),
@@ -190,7 +192,8 @@ fn Model.load(edit self, patch: Patch, playing: Playing) {
   @signals.retain((outlet, _) => @units.has(outlet.module))
   for id, module in patch.modules {
     wires = inputs_of(module.kind).map(input => Wire { input, slot: Int(input) })
-    @units.get_or_insert(id, Unit(id, module, playing)).panel.follow(module, wires)
+    working = Module { ..module, is_bypassed: false }
+    @units.get_or_insert(id, Unit(id, working, playing)).panel.follow(working, wires)
   }
 
   var prompt = List<Cord>()
@@ -220,8 +223,11 @@ fn Model.run(edit self, id: ModuleId, earlier: Map<Outlet, F64>, playing: Playin
     }
   }
 
+  going_in = own[Int(Input.sound)]
   @units[id].run(edit own, playing)
-  for outlet in outlets_of(id, @units[id].kind) { @signals[outlet] = own[slot_of(outlet)] }
+  for outlet in outlets_of(id, @units[id].kind) {
+    @signals[outlet] = if @patch.modules[id].is_bypassed { going_in } else { own[slot_of(outlet)] }
+  }
 }
 
 fn outlets_of(module: ModuleId, kind: Kind) -> List<Outlet> {
@@ -246,9 +252,11 @@ fn change_at_random(edit patch: Patch, edit dice: random.Rng) {
       patch.plug(cord(from, to, inputs[dice.below(inputs.size)], outputs[dice.below(outputs.size)]))
     }
   }
+
+  for id in ids { patch.adjust(id, :bypass(dice.below(3) == 0)) }
 }
 
-test "any patch that's rewired while a note is held plays just as the plain engine does" (
+test "any patch that's rewired and bypassed in mid-note plays just as the plain engine does" (
   seed: u32,
 ) {
   set_time_limit(120s)
@@ -340,4 +348,39 @@ test "a cord's history has the extent of each hundredth of a second, for three s
   recording = engine.capture(heard)?.signal else panic("it's plugged in")
   expect recording.history == extents[max(0, extents.size - 300)..]
   expect recording.samples == delivered[delivered.size - window..]
+}
+
+test "Brass lead's bypassed Filter passes on the Mixer's samples, and without its Amplifier it drones" {
+  var patch = Example.brass.patch(), engine = running(patch)
+  (mixer, filter, amplifier) = (4, 5, 7)
+  (before, after) = (cord(mixer, filter), cord(filter, amplifier))
+  engine.playing = Playing { note: 9, is_down: true, strikes: 1 }
+  _ = play(edit engine, 9600)
+  expect delivered_by(engine, after) != delivered_by(engine, before)
+  patch.adjust(filter, :bypass(true))
+  engine.load(patch)
+  _ = play(edit engine, window)
+  expect engine.capture(after)?.signal.samples == engine.capture(before)?.signal.samples
+  patch.adjust(amplifier, :bypass(true))
+  engine.load(patch)
+  engine.playing = Playing { note: 9, is_down: false, strikes: 1 }
+  _ = play(edit engine, 144_000)
+  expect peak(play(edit engine, 4800)) > 0.05
+}
+
+test "a module that's switched back in sounds as if it had never been out" {
+  var patch = Patch()
+  kind = each(Kind.filter, Kind.amplifier, Kind.folder, Kind.echo)
+  (hiss, effect) = (add(edit patch, :noise), add(edit patch, kind))
+  for input in inputs_of(kind) { patch.plug(cord(hiss, effect, input: input)) }
+  var switched = running(patch), untouched = running(patch)
+  for is_on in [true, false] {
+    patch.adjust(effect, :bypass(is_on))
+    switched.load(patch)
+    for _ in 0..15_000 {
+      switched.tick()
+      untouched.tick()
+      expect output_of(switched, effect) == output_of(untouched, if is_on { hiss } else { effect })
+    }
+  }
 }

@@ -20,6 +20,7 @@ data Turning { knob: Knob, target: F64 }
 pub type Panel {
   pub readonly shape: Shape,
   pub readonly band: Band,
+  pub readonly is_bypassed: Bool,
   values: List<F64>,
   turning: List<Turning> = [],
   pub readonly wires: List<Wire> = [],
@@ -43,6 +44,7 @@ pub fn Panel.new(module: Module) -> Panel {
   Panel {
     shape: module.shape,
     band: module.band,
+    is_bypassed: module.is_bypassed,
     values: Knob.all.map(knob => module.value(knob)),
     inputs: List.filled(Input.all.size, 0.0),
   }
@@ -51,10 +53,11 @@ pub fn Panel.new(module: Module) -> Panel {
 pub fn Panel.follow(edit self, module: Module, take wires: List<Wire>) {
   proved require has_one_to_an_input(wires)
   proved require every wire in wires { 0 <= wire.slot < slot_count }
-  claim @wires == old wires
+  claim @wires == old wires and @is_bypassed == module.is_bypassed
 
   @shape = module.shape
   @band = module.band
+  @is_bypassed = module.is_bypassed
   @turning = knobs_of(module.kind).map(knob => Turning { knob, target: module.value(knob) })
   @wires = wires
   @inputs.fill(0.0)
@@ -62,7 +65,7 @@ pub fn Panel.follow(edit self, module: Module, take wires: List<Wire>) {
 
 // Takes this sample's inputs.
 pub fn Panel.receive(edit self, signals: [F64]) {
-  claim @wires == old @wires
+  claim @wires == old @wires and @is_bypassed == old @is_bypassed
   claim every wire in @wires {
     0 <= wire.slot < signals.size and identical(@input(wire.input), signals[wire.slot])
   }

@@ -42,6 +42,7 @@ pub type Unit {
   pub panel: Panel,
   circuit: Circuit,
 }
+  claim if @circuit is :keyboard(_) | :sequencer(_) { not @kind.has_bypass() }
 
 pub fn Unit.new(id: ModuleId, module: Module, playing: Playing) -> Unit {
   claim result.id == id and result.kind == module.kind
@@ -70,6 +71,7 @@ pub fn Unit.run(edit self, edit signals: [F64], playing: Playing) {
   claim never panics
   claim if is_within_headroom(old signals) { is_within_headroom(signals) }
   claim @id == old @id and @kind == old @kind and @panel.wires == old @panel.wires
+  claim @panel.is_bypassed == old @panel.is_bypassed
 
   // Each input gets what was in its wire's slot, and no other module's output is touched.
   claim every wire in @panel.wires {
@@ -79,6 +81,8 @@ pub fn Unit.run(edit self, edit signals: [F64], playing: Playing) {
   claim every outlet: Outlet {
     outlet.module == @id or identical(signals[slot_of(outlet)], (old signals)[slot_of(outlet)])
   }
+
+  claim if @kind.has_bypass() and @panel.is_bypassed { @passes_through(signals) }
 
   @panel.receive(signals)
   panel = @panel
@@ -105,7 +109,19 @@ pub fn Unit.run(edit self, edit signals: [F64], playing: Playing) {
     }
   }
 
-  send(edit signals, Outlet { module: @id, output: :out }, signal)
+  // A bypassed circuit has still run, so that it's up to date when it's switched back in.
+  out = Outlet { module: @id, output: :out }
+  if panel.is_bypassed {
+    signals[slot_of(out)] = panel.input(:sound)
+  } else {
+    send(edit signals, out, signal)
+  }
+}
+
+// Its "out" has the very sample that its "in" got.
+pub spec fn Unit.passes_through(self, signals: [F64]) -> Bool {
+  signals.size == slot_count
+    and identical(signals[slot_of(Outlet { module: @id, output: :out })], @panel.input(:sound))
 }
 
 // Which of its steps a sequencer is playing.

@@ -94,3 +94,9 @@ proof fn read_follows_mark(
     is_absent(cord.from.module, units, at, units.size)
   }
 }
+
+// So nothing writes over a module's output later in the same sample.
+proof fn each_runs_once(units: [Unit], patch: Patch) {
+  require units.map(unit => unit.id) == Schedule.of(patch).order
+  claim every at, unit in units { is_absent(unit.id, units, at + 1, units.size) }
+}
