@@ -81,6 +81,7 @@ fn expect_true(patch: Patch, is_down: Bool, finding: Finding) {
     is_for_control = is_for_control or link.to.input is :level | :gate
     expect patch.cords.has(link) and link.to.module == outlet.module
     expect not is_plainly_live(tapes[link.from], is_for_control)
+    expect link.to.input == :sound or not patch.modules[link.to.module].is_bypassed
     outlet = link.from
   }
 
@@ -97,6 +98,7 @@ fn expect_true(patch: Patch, is_down: Bool, finding: Finding) {
     :filtered_out | :lost => expect has_signal
     :jammed => expect has_signal and tape[tape.size - 1].abs() >= 3.95
     :still_coming => expect has_signal and module.value(:time) >= 0.1
+    :just_bypassed => panic("the switch hasn't moved in this run")
     :too_deep => expect not is_plainly_a_tone(lately(tape), 0.001)
     :not_a_sound => expect not is_plainly_live(replayed(patch, is_down, id, :size)[outlet], false)
     :no_key => expect not is_down

@@ -28,6 +28,7 @@ pub type Cause =
   | stalled(Input)
   | jammed
   | still_coming
+  | just_bypassed
   | lost
 
 // `trail` has the dead cords that lead from the speaker back to `module`.
@@ -138,6 +139,12 @@ fn Search.examine(self, suspect: Suspect) -> Answer {
   claim @is_right(suspect, result)
 
   module = @module_of(suspect)
+
+  // Its output is its input, so their meters differ only while they remember the time before.
+  if module.is_bypassed {
+    return @dead_input(suspect, :sound) else :fault(:just_bypassed)
+  }
+
   match module.kind {
     :speaker => @examine_channels(suspect, [(:sound, :volume)])
     :mixer => @examine_channels(suspect, [(:a, :level_a), (:b, :level_b), (:c, :level_c)])
@@ -217,6 +224,7 @@ fn Search.is_shut_on_a_sound(self, suspect: Suspect) -> Bool {
 // This is for an amplifier that a signal reaches, and that isn't jammed.
 fn Search.examine_opening(self, suspect: Suspect) -> Answer {
   proved require @patch.modules.get(suspect.outlet.module)?.kind == some(:amplifier)
+  proved require not truth.is_bypassed(@patch, suspect.outlet.module)
   proved require truth.is_reached(@patch, @report, suspect.outlet.module, suspect.need == :lift)
   proved require @is_shut_on_a_sound(suspect) or not @is_jammed(suspect)
   claim @is_right(suspect, result)

@@ -259,6 +259,7 @@ fn spoiled(seed: u32) -> Patch {
     })
   }
 
+  for id in ids { patch.adjust(id, :bypass(dice.below(4) == 0)) }
   patch
 }
 
@@ -324,4 +325,43 @@ test "once an echo has had time to repeat, she's never told to wait for it" {
     expect diagnose(patch, report_after(patch, 61_000, false))
       is not :silent(Finding { cause: :still_coming, .. })
   }
+}
+
+test "a silence is traced through a bypassed module, whatever its knobs and its level" {
+  set_time_limit(120s)
+  kind = each(Kind.filter, Kind.amplifier, Kind.folder, Kind.echo)
+  var patch = chain([:noise, kind])
+  patch.plug(cord(add(edit patch, :envelope), 2, input: :level))
+  for knob in knobs_of(kind) { turn(edit patch, 2, knob, knob.low) }
+  patch.adjust(2, :bypass(true))
+  expect blame(patch) is none
+  turn(edit patch, 1, :size, 0.0)
+  expect blame(patch) == (1, :turned_down(:size))
+  patch.remove(1)
+  expect blame(patch) == (2, :unplugged(:sound))
+}
+
+test "a bypassed amplifier isn't shut, so a faint sound is followed back through it" {
+  var patch = chain([:noise, :amplifier])
+  turn(edit patch, 1, :size, 1.0)
+  turn(edit patch, speaker_id, :volume, 5.0)
+  expect blame(patch) == (2, :unplugged(:level))
+  patch.adjust(2, :bypass(true))
+  expect blame(patch) == (1, :turned_down(:size))
+}
+
+test "a sound that ended just before a bypass isn't blamed on the module, and is soon forgotten" {
+  var patch = chain([:noise, :amplifier]), engine = Engine(), block = List.filled(24_000, F32(0.0))
+  for size in [100.0, 0.0] {
+    turn(edit patch, 1, :size, size)
+    engine.load(patch)
+    engine.fill(edit block)
+  }
+
+  patch.adjust(2, :bypass(true))
+  engine.load(patch)
+  expect diagnose(patch, engine.report())
+    is :silent(Finding { module: 2, cause: :just_bypassed, .. })
+  for _ in 0..2 { engine.fill(edit block) }
+  expect diagnose(patch, engine.report()) is :silent(Finding { module: 1, .. })
 }

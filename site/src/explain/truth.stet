@@ -38,10 +38,16 @@ pub spec fn is_step_back(
 ) -> Bool {
   patch.cords.has(cord) and cord.to.module == id and match cord.to.input {
     :sound | :a | :b | :c => not is_reached(patch, report, id, is_for_control)
-    :level => is_reached(patch, report, id, is_for_control) and not is_live(report, cord.from, true)
+    :level => is_reached(patch, report, id, is_for_control)
+      and not is_bypassed(patch, id)
+      and not is_live(report, cord.from, true)
     :gate => is_for_control and not is_live(report, cord.from, true)
     else => false
   }
+}
+
+pub spec fn is_bypassed(patch: Patch, id: ModuleId) -> Bool {
+  patch.modules.get(id)?.is_bypassed == true
 }
 
 pub spec fn end_of(trail: [Cord]) -> Outlet {
@@ -87,7 +93,8 @@ pub spec fn cuts_off_a_sound(patch: Patch, report: Report, id: ModuleId) -> Bool
         (:mixer, :a) => module.value(:level_a) == 0.0
         (:mixer, :b) => module.value(:level_b) == 0.0
         (:mixer, :c) => module.value(:level_c) == 0.0
-        (:amplifier, :sound) => module.value(:open) == 0.0
+        (:amplifier, :sound) => not module.is_bypassed
+          and module.value(:open) == 0.0
           and (module.value(:depth) == 0.0 or not has_live_cord(patch, report, id, :level, true))
         else => false
       }
@@ -132,6 +139,10 @@ pub spec fn is_at_fault(
   has_signal = is_fed(patch, report, id, is_for_control)
   is_stuck = report.levels(outlet).latest.abs() >= 3.95
   is_gated = kind == :envelope and is_for_control and has_live_cord(patch, report, id, :gate, true)
+  if module.is_bypassed and cause is not :unplugged(:sound) {
+    return cause == :just_bypassed and has_signal
+  }
+
   match cause {
     :unplugged(input) => inputs_of(kind).has(input) and is_empty(patch, id, input) and match input {
       :sound => true
@@ -172,7 +183,7 @@ pub spec fn is_at_fault(
         }
       }
     }
-    :empty_loop | :stalled(_) => false
+    :empty_loop | :stalled(_) | :just_bypassed => false
   }
 }
 
@@ -235,5 +246,17 @@ pub proof fn a_true_finding_does_not_mislead(patch: Patch, report: Report, findi
         }
       }
     }
+  }
+}
+
+// She's never sent to a knob, a "sweep" or a "level" that makes no difference.
+pub proof fn a_true_finding_respects_a_bypass(patch: Patch, report: Report, finding: Finding) {
+  require is_true(patch, report, finding)
+  claim if is_bypassed(patch, finding.module) {
+    finding.cause is :unplugged(:sound) | :empty_loop | :just_bypassed
+  }
+
+  claim every cord in finding.trail {
+    if is_bypassed(patch, cord.to.module) { cord.to.input == :sound }
   }
 }

@@ -53,6 +53,10 @@ pub fn explain(module: Module, cause: Cause) -> Explanation {
       "{name} is holding the sound back until its first repeat.",
       "Wait a moment, or turn down Blend.",
     )
+    :just_bypassed => say(
+      "{name} is bypassed, but nothing has come through it yet.",
+      "Wait a moment, or play a key.",
+    )
     :lost => say(
       "A signal goes into {name}, but almost none comes out.",
       "What's in its inputs cancels out, or comes at different times. Try its knobs.",

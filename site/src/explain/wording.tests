@@ -26,6 +26,7 @@ test "each cause is put in its own words, with the module's name and its own rem
     (:envelope, :stalled(:gate), "“gate” comes from a loop", "Keyboard or a Sequencer"),
     (:mixer, :jammed, "overloaded", "Turn down what goes into it"),
     (:echo, :still_coming, "first repeat", "turn down Blend"),
+    (:filter, :just_bypassed, "is bypassed", "Wait a moment"),
     (:mixer, :lost, "almost none comes out", "Try its knobs"),
   ]
 

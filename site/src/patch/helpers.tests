@@ -41,5 +41,6 @@ pub fn tangle(seed: u32, most: Int = 9) -> Patch {
     }
   }
 
+  for id in patch.modules.keys() { patch.adjust(id, :bypass(dice.below(4) == 0)) }
   patch
 }
