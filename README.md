@@ -94,7 +94,7 @@ A saved patch changes only when she edits that very patch, and goes only when sh
 ## Choices where the brief is silent
 
 - It plays one note at a time, which is the newest key that's held.
-- A module's turn in the run order is at its foot, as in "runs 3rd".
+- A module's turn in the run order is on a strip along its foot, as in "runs 3rd".
 - The page scrolls if the window is too short for it.
 - When a patch is opened, and after Show all or Tidy, the zoom buttons cover no jack or control. If they would, the patch is fitted above or beside them, whichever leaves it larger. Until she pans or zooms, that's also done after Undo, Redo or plugging in a cord.
 - The rack holds 24 modules, so that the sound can keep up.

@@ -35,7 +35,8 @@ const screen_height = 72.0
 const knob_width = 54.0
 const knob_height = 74.0
 const jack_height = 30.0
-const foot_height = 8.0
+const jack_margin = 4.0
+const foot_height = 15.0
 
 const knobs_to_a_row = 5
 
@@ -55,7 +56,7 @@ pub fn area_of(kind: Kind, place: Place) -> Area {
     x: F64(place.x),
     y: F64(place.y),
     width: 10.0 + knob_width * F64(knobs_of(kind).size.clamp(3, knobs_to_a_row)),
-    height: panel_height(kind) + jack_height * F64(jack_rows) + foot_height,
+    height: panel_height(kind) + jack_height * F64(jack_rows) + 2.0 * jack_margin + foot_height,
   }
 }
 
@@ -88,7 +89,7 @@ pub data Socket { key jack: Jack, center: Point }
 // Inputs run down a module's left edge, and outputs down its right.
 pub fn sockets_of(id: ModuleId, module: Module) -> List<Socket> {
   area = area_of(module.kind, module.place)
-  top = area.y + panel_height(module.kind) + jack_height / 2.0 + foot_height / 2.0
+  top = area.y + panel_height(module.kind) + jack_margin + jack_height / 2.0
   var sockets = List<Socket>()
   for row, input in inputs_of(module.kind) {
     center = Point { x: area.x, y: top + jack_height * F64(row) }

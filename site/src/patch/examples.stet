@@ -41,7 +41,7 @@ pub fn Example.wired_as(cords: [Cord]) -> Example? {
 // Where a newcomer starts. For a narrow screen, it's folded into two rows, far enough apart for
 // the pitch cord to pass above the Oscillator's name.
 pub fn one_tone(is_narrow: Bool = false) -> Patch {
-  (speaker_x, tone_x, tone_y) = if is_narrow { (320.0, 50.0, 310.0) } else { (840.0, 360.0, 0.0) }
+  (speaker_x, tone_x, tone_y) = if is_narrow { (320.0, 50.0, 298.0) } else { (840.0, 360.0, 0.0) }
   var sketch = Sketch(speaker_x, 0)
   keys = sketch.add(:keyboard, 0, 0)
   tone = sketch.add(:oscillator, tone_x, tone_y, shape: :triangle)
@@ -54,7 +54,7 @@ fn brass_lead() -> Patch {
   var sketch = Sketch(1240, 0)
   keys = sketch.add(:keyboard, 0, 330, knobs: [(:glide, 0.06)])
   upper = sketch.add(:oscillator, 270, 0, shape: :saw, knobs: [(:tune, -12.0), (:fine, 8.0)])
-  lower = sketch.add(:oscillator, 270, 232, shape: :saw, knobs: [(:tune, -12.0), (:fine, -8.0)])
+  lower = sketch.add(:oscillator, 270, 247, shape: :saw, knobs: [(:tune, -12.0), (:fine, -8.0)])
   mixer = sketch.add(:mixer, 560, 30)
   filter = sketch.add(:filter, 850, 0, knobs: [(:cutoff, 260.0), (:sweep, 65.0)])
   envelope = sketch.add(:envelope, 600, 380, knobs: [(:attack, 0.07), (:sustain, 70.0)])

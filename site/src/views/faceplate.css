@@ -15,7 +15,7 @@
 .choices button[aria-pressed="true"] { background: var(--ink); color: var(--tint); }
 button:focus-visible { outline: 2px solid var(--ink); outline-offset: 1px; }
 .window { height: 72px; padding: 0 10px; }
-.turn { position: absolute; bottom: 2px; left: 50%; color: var(--faint-ink); font-size: 11px; line-height: 14px; white-space: nowrap; translate: -50%; }
+.turn { position: absolute; inset: auto 0 0; padding: 0 12px; border-radius: 0 0 10px 10px; background: #454a5c; color: #e4e2dc; font-size: 11px; line-height: 15px; text-align: center; }
 .module.blamed { outline: 3px solid var(--alarm); outline-offset: 3px; box-shadow: 0 0 36px #ff6b6b66; }
 
 /* Knobs come out from under the cords when they're wanted. */

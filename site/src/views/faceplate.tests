@@ -1,4 +1,4 @@
-import test_tabs { css, open_blank_tab, open_tab }
+import test_tabs { BrowserTab, css, open_blank_tab, open_tab }
 import ../patch/kinds { Kind, knobs_of }
 import ./helpers { knob_values, module_names }
 
@@ -96,4 +96,26 @@ test "a filter's band is chosen" {
   tab.click("Add Filter")
   tab.click("Filter high")
   expect tab.attribute(css(".kind-filter [aria-pressed=true]"), "aria-label") == "Filter high"
+}
+
+// The first patch, and one of each other module.
+fn add_the_rest(tab: BrowserTab) {
+  for kind in Kind.all {
+    if not module_names(tab).has(kind.label) { tab.click("Add {kind.label}") }
+  }
+}
+
+test "on every module, the run order has a strip of its own, well below the jacks' labels" {
+  set_time_limit(120s)
+  tab = open_tab("/")
+  tab.set_frame_rate(2)
+  tab.resize(each(390, 1400), 844)
+  add_the_rest(tab)
+  scale = tab.bounding_box(css(".module.kind-speaker")).width / 172.0
+  for kind in Kind.all {
+    strip = tab.bounding_box(css(".kind-{kind.name} .turn"))
+    for label in tab.bounding_boxes(css(".kind-{kind.name} .jack span")) {
+      expect strip.y - (label.y + label.height) > 9.0 * scale
+    }
+  }
 }
