@@ -1,7 +1,7 @@
 import test_tabs { BrowserTab, css, open_tab, wait }
 import ../patch/examples { Example, one_tone }
 import ../views/helpers {
-  NoAudio, connect, has_cord, looked_at, listed, open_example, points_of, shown_patch,
+  NoAudio, connect, has_cord, looked_at, listed, open_example, output_peak, shown_patch,
 }
 import ./player { Audio }
 
@@ -76,11 +76,6 @@ test "Escape that closes a menu or a dialog leaves the panel open" {
 // With no audio, the status ends by saying so.
 fn status(tab: BrowserTab) -> Text {
   tab.texts(css(".verdict p")).join(" | ").replace("This browser can't play the sound.", "").trim()
-}
-
-// The Speaker's screen has the limit of 0.5 at a height of 24.
-fn output_peak(tab: BrowserTab) -> F64 {
-  (points_of(tab, ".screen polyline").map(point => point.1.abs()).max() else 0.0) / 48.0
 }
 
 test "she can walk along a silent chain by ear, and it's then judged by its own sound" {

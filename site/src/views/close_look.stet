@@ -9,6 +9,7 @@ import ../state/looking
 import ../synth/track { Extent }
 import ./bars { Bars }
 import ./picture { Picture }
+import ./toggle { Toggle }
 
 pub view CloseLook() {
   // In a window that's too short for the whole page, the panel and the piano are shown together.
@@ -40,26 +41,6 @@ pub view CloseLook() {
       <Icon name={icons.x}/>
     </button>
   </section>
-}
-
-// A browser makes no click of a tap while another finger is on the piano.
-view Toggle(label: Str, is_on: Bool, on.press) {
-  var was_touched = false
-
-  fn lift(event: PointerEvent) {
-    @was_touched = event.touch
-    if event.touch and 0.0 <= event.x <= event.width and 0.0 <= event.y <= event.height {
-      on.press()
-    }
-  }
-
-  <button
-    aria-pressed={is_on}
-    on.pointerup={lift(event)}
-    on.click={if event.click_count == 0 or not @was_touched { on.press() }}
-  >
-    {label}
-  </button>
 }
 
 // This is the part that's drawn again at every frame.

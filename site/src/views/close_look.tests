@@ -1,7 +1,7 @@
 import test_tabs { BrowserTab, css, open_blank_tab, open_tab, wait }
 import ../state/player { Audio }
 import ./helpers {
-  NoAudio, click_at, connect, has_cord, looked_at, middle_of, open_example, points_of,
+  NoAudio, click_at, connect, has_cord, knob_values, looked_at, middle_of, open_example, points_of,
   wave_in_window,
 }
 
@@ -89,6 +89,57 @@ test "a Filter's cord is drawn whole, with what goes into the Filter behind it" 
   tab.press_in("Filter in", "delete")
   wait(200ms)
   expect looked_at(tab) == filter_cord and tab.count(css(".before")) == 0
+}
+
+test "a bypassed Filter's cord is what goes into it, and its knobs count once it's back in" {
+  set_time_limit(120s)
+  tab = filtered_square()
+  expect reaches(tab, 1.32)
+  tab.click("Filter Bypass")
+  for band in ["low", "middle", "high", "low"] {
+    wait(300ms)
+    expect looked_at(tab) == filter_cord and tab.is_visible("Bypassed")
+    expect motion(tab) == "440 Hz, A4, 0 cents" and reaches(tab, 1.0)
+    expect bars(tab, "signal") == "1.27 0.00 0.42 0.00 0.25 0.00 0.18 0.00"
+    expect bars(tab, "before") == bars(tab, "signal")
+    tab.type("Filter Cutoff", "0")
+    tab.click("Filter {band}")
+  }
+
+  tab.click("Filter Bypass")
+  wait(1s)
+  expect not tab.is_visible("Bypassed") and knob_values(tab, "Filter")[0] == "20 Hz"
+  expect reaches(tab, 0.0)
+}
+
+test "an Echo that's switched back in has the repeats of what it got while bypassed" {
+  set_time_limit(120s)
+  tab = start()
+  tab.click("Add Echo")
+  connect(tab, "Oscillator out", "Echo in")
+  connect(tab, "Echo out", "Speaker in")
+  for (knob, notch) in [("Time", 100), ("Repeats", 0), ("Blend", 100)] {
+    tab.type("Echo {knob}", "{notch}")
+  }
+
+  tab.click("Echo Bypass")
+  look_at(tab, "Echo out to Speaker in")
+  for is_back_in in [false, true] {
+    tab.key_down("a")
+    wait(2s)
+    tab.key_up("a")
+    tab.press("k")
+    if is_back_in {
+      tab.click("Echo Bypass")
+      for _ in 0..3 {
+        wait(300ms)
+        expect motion(tab) == "262 Hz, C4, 0 cents"
+      }
+    }
+
+    wait(if is_back_in { 400ms } else { 200ms })
+    expect motion(tab) == "523 Hz, C5, 0 cents"
+  }
 }
 
 fn shown(tab: BrowserTab) -> (List<Text>, List<F64>, List<F64>) {

@@ -18,5 +18,10 @@ button:focus-visible { outline: 2px solid var(--ink); outline-offset: 1px; }
 .turn { position: absolute; inset: auto 0 0; padding: 0 12px; border-radius: 0 0 10px 10px; background: #454a5c; color: #e4e2dc; font-size: 11px; line-height: 15px; text-align: center; }
 .module.blamed { outline: 3px solid var(--alarm); outline-offset: 3px; box-shadow: 0 0 36px #ff6b6b66; }
 
+/* A bypassed module's name and jacks keep their full ink, on a darker plate. */
+.module.bypassed { --plate: #b0b0b0; --faint-ink: var(--ink); }
+.bypassed :global(header) { background: color-mix(in oklab, var(--tint) 25%, #909090); }
+.bypassed :global(.dial), .bypassed .choices { opacity: 0.65; }
+
 /* Knobs come out from under the cords when they're wanted. */
 .face:hover, .face:has(:focus-visible) { position: relative; z-index: 1; }

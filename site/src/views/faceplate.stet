@@ -5,6 +5,7 @@ import ../patch/patch { Adjustment, Module, ModuleId }
 import ../state/diagnosis
 import ../state/editor
 import ../state/plugging
+import ./bypass { BypassSwitch }
 import ./dial { Dial }
 import ./glyphs { Glyph, band_outline, shape_outline }
 import ./ground { Ground }
@@ -18,6 +19,7 @@ pub view Faceplate(id: ModuleId, module: Module) {
   <section
     class="module kind-{module.kind.name}"
     class.blamed={diagnosis.fault?.module == id}
+    class.bypassed={module.is_bypassed}
     aria-label={module.name()}
     style.left="{area.x}px"
     style.top="{area.y}px"
@@ -35,6 +37,7 @@ pub view Faceplate(id: ModuleId, module: Module) {
         }
       </div>
     </div>
+    if module.kind.has_bypass() { <BypassSwitch id={id} module={module}/> }
     for socket in sockets_of(id, module) {
       <JackButton jack={socket.jack} x={socket.center.x - area.x} y={socket.center.y - area.y}/>
     }

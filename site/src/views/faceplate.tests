@@ -1,6 +1,6 @@
-import test_tabs { BrowserTab, css, open_blank_tab, open_tab }
+import test_tabs { css, open_blank_tab, open_tab }
 import ../patch/kinds { Kind, knobs_of }
-import ./helpers { knob_values, module_names }
+import ./helpers { add_the_rest, knob_values, module_names }
 
 with test_tabs
 
@@ -96,13 +96,6 @@ test "a filter's band is chosen" {
   tab.click("Add Filter")
   tab.click("Filter high")
   expect tab.attribute(css(".kind-filter [aria-pressed=true]"), "aria-label") == "Filter high"
-}
-
-// The first patch, and one of each other module.
-fn add_the_rest(tab: BrowserTab) {
-  for kind in Kind.all {
-    if not module_names(tab).has(kind.label) { tab.click("Add {kind.label}") }
-  }
 }
 
 test "on every module, the run order has a strip of its own, well below the jacks' labels" {

@@ -1,6 +1,7 @@
 // Steps and questions that the page's tests share.
 import json
 import test_tabs { BrowserTab, css }
+import ../patch/kinds { Kind }
 import ../patch/link
 import ../patch/patch { Patch }
 import ../patch/shelf { Entry }
@@ -129,4 +130,16 @@ pub fn rename_entry(tab: BrowserTab, name: Str, new_name: Str) {
 
 pub fn delete_entry(tab: BrowserTab, name: Str) {
   for button in ["My patches", "Delete {name}", "Delete", "Close"] { tab.click(button) }
+}
+
+// The first patch, and one of each other module.
+pub fn add_the_rest(tab: BrowserTab) {
+  for kind in Kind.all {
+    if not module_names(tab).has(kind.label) { tab.click("Add {kind.label}") }
+  }
+}
+
+// The Speaker's screen has the limit of 0.5 at a height of 24.
+pub fn output_peak(tab: BrowserTab) -> F64 {
+  (points_of(tab, ".screen polyline").map(point => point.1.abs()).max() else 0.0) / 48.0
 }

@@ -1,0 +1,22 @@
+// A button that's on or off, and can be pressed in the middle of a note.
+
+// A browser makes no click of a tap while another finger is on the piano.
+pub view Toggle(label: Str, is_on: Bool, on.press, ...button) {
+  var was_touched = false
+
+  fn lift(event: PointerEvent) {
+    @was_touched = event.touch
+    if event.touch and 0.0 <= event.x <= event.width and 0.0 <= event.y <= event.height {
+      on.press()
+    }
+  }
+
+  <button
+    ...
+    aria-pressed={is_on}
+    on.pointerup={lift(event)}
+    on.click={if event.click_count == 0 or not @was_touched { on.press() }}
+  >
+    {label}
+  </button>
+}
