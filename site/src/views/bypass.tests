@@ -112,14 +112,19 @@ test "four modules have the switch, the keyboard works it, and a new module's is
   expect bypassed(tab) == []
 }
 
-test "on a phone a tap works the switch and nothing else, even while a finger holds a key" {
-  set_time_limit(120s)
+fn mallets_on_a_phone() -> BrowserTab {
   tab = open_blank_tab()
   tab.add_touch_screen()
   tab.resize(390, 844)
   tab.visit("/#{link.to_fragment(Example.mallets.patch())}")
   tab.set_frame_rate(4)
   wait(500ms)
+  tab
+}
+
+test "on a phone a tap works the switch and nothing else, even while a finger holds a key" {
+  set_time_limit(120s)
+  tab = mallets_on_a_phone()
   places = tab.bounding_boxes(css(".module"))
   for name in ["Folder", "Amplifier", "Echo", "Amplifier"] { tab.tap("{name} Bypass") }
   expect bypassed(tab) == ["Folder", "Echo"]
@@ -128,6 +133,21 @@ test "on a phone a tap works the switch and nothing else, even while a finger ho
   tab.finger_up(finger: 2)
   expect bypassed(tab) == ["Folder"] and looked_at(tab) is none and tab.count(css(".loose")) == 0
   expect tab.bounding_boxes(css(".module")) == places
+}
+
+test "a tap that just misses a small switch works it, but a finger that slides away doesn't" {
+  set_time_limit(120s)
+  tab = mallets_on_a_phone()
+  (switch, module) =
+    (tab.bounding_box("Folder Bypass"), tab.bounding_box(css(".module.kind-folder")))
+  (x, y) = (switch.x + switch.width / 2.0 - module.x, switch.y + switch.height - module.y)
+  tab.finger_down(css(".module.kind-folder"), x, y + 3.0)
+  tab.finger_up()
+  expect bypassed(tab) == ["Folder"]
+  tab.finger_down("Folder Bypass", 8, 3)
+  tab.finger_move("Folder Bypass", 8, 50)
+  tab.finger_up()
+  expect bypassed(tab) == ["Folder"]
 }
 
 test "the switch covers no jack's label or knob, on any module that has one" {

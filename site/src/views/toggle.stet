@@ -1,14 +1,16 @@
 // A button that's on or off, and can be pressed in the middle of a note.
 
+// A browser gives a small button the taps that land this many pixels from it.
+const reach = 20.0
+
 // A browser makes no click of a tap while another finger is on the piano.
 pub view Toggle(label: Str, is_on: Bool, on.press, ...button) {
   var was_touched = false
 
   fn lift(event: PointerEvent) {
     @was_touched = event.touch
-    if event.touch and 0.0 <= event.x <= event.width and 0.0 <= event.y <= event.height {
-      on.press()
-    }
+    is_near = -reach <= event.x <= event.width + reach and -reach <= event.y <= event.height + reach
+    if event.touch and is_near { on.press() }
   }
 
   <button
