@@ -158,3 +158,10 @@ test "the switch covers no jack's label or knob, on any module that has one" {
   others = tab.bounding_boxes(css(".jack, .jack span, .dial, .turn"))
   for box in tab.bounding_boxes(css(".bypass")) { expect not others.any(it => it.overlaps(box)) }
 }
+
+test "the help explains it" {
+  tab = open_tab("/")
+  tab.click("Help")
+  expect tab.texts(css("dialog h3")).has("Bypass")
+  expect tab.has_text(css("dialog"), "its “out” carries just what goes into its “in”")
+}

@@ -59,6 +59,12 @@ view Topics() {
       </p>
     </div>
     <div>
+      <h3>"Bypass"</h3>
+      <p>
+        "To hear what a Filter, Amplifier, Folder or Echo does, press its Bypass switch as you play. "
+        "While it's bypassed, its “out” carries just what goes into its “in”. "
+        "It goes on working unheard, and any changes to it count once you switch it back in."
+      </p>
       <h3>"Keys"</h3>
       <p>
         "The row from A to L plays the white notes, and the row above it plays the black ones. "
