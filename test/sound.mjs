@@ -14,6 +14,15 @@ await play(async ({ run, eventually, hear, key, click }) => {
   await key("keyDown", "m")
   await hear("the tone again", isTone(261.6))
 
+  await click("Add Amplifier", "Oscillator out", "Amplifier in", "Amplifier out", "Speaker in")
+  await hear("nothing from a shut Amplifier", ({ peak }) => peak < 1e-5)
+  await click("Amplifier Bypass")
+  await hear("the tone through the bypassed Amplifier", isTone(261.6))
+  await click("Amplifier Bypass")
+  await hear("nothing once it's switched back in", ({ peak }) => peak < 1e-5)
+  await click("Amplifier Bypass")
+  await hear("the tone once more", isTone(261.6))
+
   await click("Add Mixer", "Mixer out", "Speaker in")
   await hear("nothing from an empty mixer", ({ peak }) => peak < 1e-5)
   await click("Oscillator out", "Mixer A in", "Mixer out", "Mixer B in")
