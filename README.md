@@ -17,6 +17,7 @@ You start with one tone wired to a speaker. The bar above the rack leads from th
 - **Add a module** by clicking it in the drawer, or dragging it out. Drag its knobs to turn them. A double click or Delete resets one.
 - **Plug in a cord** by dragging between two jacks, or clicking each. An input that has a cord gives you its plug. Put that on another input to move the cord there, or on an output to plug that output in instead. To remove a cord, drop its plug on the background, away from any jack. Enter and Delete do the same without a pointer.
 - **Click a cord**, or use Tab and Enter, for a **Close look** at its signal. There you can **Freeze** it, or **Listen here**.
+- **Bypass** a Filter, Amplifier, Folder or Echo by the switch between its "in" and "out", to hear the patch without it.
 - **Drag the background** or a cord to pan, and pinch to zoom. Without a pointer, the view follows Tab. **Tidy** lines the modules up.
 - Every change to the patch can be undone. It's saved at once in **My patches**, and the link button copies it for a friend.
 
@@ -27,6 +28,8 @@ You start with one tone wired to a speaker. The bar above the rack leads from th
 | An input holds at most one cord. | No patch has two cords in an input, or a cord to a jack that isn't there. Plugging in replaces only that input's cord. | That each gesture plugs in the cord that was meant. |
 | Removing a module removes exactly its own cords. | The module and its cords go, and every other module and cord is unchanged. The one speaker can't be removed. | That a module's button removes that module. |
 | Adding or adjusting a module changes nothing else. | Adding is refused only for a second speaker or a full rack. An adjustment changes one setting of one module. Neither touches a cord or another module. | That each control makes the change that was meant. |
+| A bypassed module passes on what goes into its "in", unchanged. | Once a patch is loaded, after every sample, each bypassed module's "out" has the very sample that its "in" got. | That it goes on working unheard, and sounds as usual once it's switched back in. That the page tells the engine of a press at once. |
+| The switch changes nothing else. | It sets that one module's bypass, and leaves its knobs, every other module and every cord as they were. Only a Filter, Amplifier, Folder or Echo is ever bypassed, and a new module isn't. | That a click, a tap or a key works it. The dimming, Undo, saving and links. |
 | A name means one module. | No two modules in a patch have the same name, and their numbers run from 1 to 24. | That an old save whose names clash is renumbered. |
 | Each module runs once per sample, after whatever feeds it. | Once a patch is loaded, the engine runs each of its modules once a sample, with the source of every unmarked cord before its target. Each input gets its own cord's output, or zero if it's empty. No module writes to another's outputs. | That the page loads the patch that it shows. What a module makes of its inputs, and which of its own outputs gets what. That it carries on undisturbed through a rewiring, though its last sample is proved to be kept. |
 | A marked one-sample delay breaks every loop. | Every loop has a marked cord. A marked cord brings the previous sample, and any other brings this one. | That the mark is drawn. |
@@ -35,16 +38,16 @@ You start with one tone wired to a speaker. The bar above the rack leads from th
 | Looking and listening change nothing. | After every block of sound, the engine's signals, meters, order and marks are just what they'd be if she weren't listening to a cord. Looking can only read the engine. | That the patch, Undo, My patches and links are left alone, and that the status goes back to the patch. |
 | What's shown and heard comes from the samples really in the cord. | The sample that's taken for listening is the very one that the cord's input got, whether or not it's marked. The picture's scale holds both its lines, to within 0.005, or else is the 4 that no signal passes. | That the sample is then played through the Volume. The recording that the picture is made from, the pitch, the numbers, the bars and the drawing. |
 | No signal goes past four times full size. | Every output is always a number from -4 to 4. What a module keeps inside it, such as an Echo's tape, isn't covered. | |
-| A silence is traced back to where the signal dies. | Going by the meters, every silence gets an explanation once its wiring has settled. The trail runs unbroken from the speaker, along dead cords only, though a dead cord may still have a faint sound in it. It never follows such a sound back past a Volume or Level knob at zero, or a shut Amplifier. The cause fits the module at its end: the jack is empty, the knob is low, the loop exists, and so on. A loop is called empty only if no live sound goes into a module on its trail. | That the meters and the settling time are right, within the limit on clicks that's given below. Which of several true causes comes first. The words, the remedy and the highlights. The causes that are inferred from a dead output: that Noise is turned down, a wave is too slow, a filter removed the sound, or an Echo's repeat is still to come. |
+| A silence is traced back to where the signal dies. | Going by the meters, every silence gets an explanation once its wiring has settled. The trail runs unbroken from the speaker, along dead cords only, though a dead cord may still have a faint sound in it. It never follows such a sound back past a Volume or Level knob at zero, or a shut Amplifier. The cause fits the module at its end: the jack is empty, the knob is low, the loop exists, and so on. It goes back through a bypassed module only by its "in", and never blames that module's knobs or "level". A loop is called empty only if no live sound goes into a module on its trail. | That the meters and the settling time are right, within the limit on clicks that's given below. Which of several true causes comes first. The words, the remedy and the highlights. The causes that are inferred from a dead output: that Noise is turned down, a wave is too slow, a filter removed the sound, an Echo's repeat is still to come, or a module has only just been bypassed. |
 | A saved patch changes only when she edits it. | Given the entries as they were just read, a save writes over nothing but the entry that the patch came from, and only if that still holds what this tab last saw. In that case it makes no second entry. It holds her patch exactly and counts as the last changed, unless the count of saves is at its limit, and the list is sorted by that count. A new entry's name isn't taken. Renaming is refused only for a blank or taken name or a missing entry, and changes only the name. | Reading and writing the browser's storage, and the notice when that fails. Which entry a patch came from, through opening, Undo and Redo. That a name's number is the lowest free one. |
 | A saved patch goes only when she deletes it. | The page calls its one function for deleting only after she has confirmed. The only other code that writes to the browser is that for saving, renaming, moving the old save and hiding the tour. | That it deletes the entry that she was asked about, and that the other code deletes no entry. |
 | The page never goes on saying that a patch is playing while the browser has paused it. | | All of it. |
 
-A saved or linked patch is checked at run time, as it's read, against the rules for cords, names and the speaker. A link that breaks one is refused.
+A saved or linked patch is checked at run time, as it's read, against the rules for cords, names, bypasses and the speaker. A link that breaks one is refused.
 
 The claims are under site/src, in `patch/patch.stet`, `schedule.stet`, `loops.stet` and `shelf.stet`, in `app.stet`, in `synth/engine.stet`, `monitor.stet`, `unit.stet` and `panel.stet`, in `scope/sight.stet`, and in `explain/silence.stet`. `explain/truth.stet` says just what's proved of each cause of silence. The tracing is also proved to end and never to panic. Nor can making the sound panic, unless a meter's count of samples overflows. The claims about changing a patch, loading it into the engine and scaling the picture say nothing of a call that panics.
 
-Five tests go on where the proofs stop. One rewires drawn patches while a note is held, and compares every output with a slow, plain engine. Another holds each explanation up against the samples that were really in the cords. The third edits, opens, undoes, renames and deletes in two tabs, and compares what's saved with a plain list. The fourth compares each cord's recording with what its input got, and the fifth finds the pitch of drawn waves through drawn filters.
+Five tests go on where the proofs stop. One rewires and bypasses drawn patches while a note is held, and compares every output with a slow, plain engine. Another holds each explanation up against the samples that were really in the cords. The third edits, opens, undoes, renames and deletes in two tabs, and compares what's saved with a plain list. The fourth compares each cord's recording with what its input got, and the fifth finds the pitch of drawn waves through drawn filters.
 
 How the modules sound, the drawn waveforms, the tour, the view's framing and the gestures are only tested. Page tests have no audio thread, so test/sound.mjs plays the built page in Chromium, and measures what reaches its output. test/pause.mjs suspends the audio there, and reads what the page says, and test/listen.mjs listens to single cords. The sound has been measured, but nobody has yet listened to it.
 
@@ -70,11 +73,11 @@ Looking and listening change nothing: not the patch, its marks or run order, any
 A bypassed module passes on what goes into its "in", unchanged. The switch changes nothing else: no cord, no knob and no other module.
 
 - The Filter, Amplifier, Folder and Echo have the switch, and a new module starts with it off.
-- It works from one sample to the next, either way, with no fade. So in the middle of a note it can make a tick, as plugging in a cord can.
+- It works from one sample to the next, either way, with no fade. So in the middle of a note it can make a tick, as plugging in a cord can. In Chromium a press reached the engine in about a hundredth of a second, even with 24 modules.
 - The module goes on working unheard, so an Echo that's switched back in has the repeats of what was just played. Its knobs, its buttons and its "sweep" or "level" cord can still be changed, and count once it's switched back in.
 - It keeps its turn in the run order, and its cords keep their marks, even one that closes a loop through its "sweep" or "level".
 - A silence is traced through a bypassed module to its "in", and is never blamed on its knobs or its "level". The meters remember a second, so for that long the page may say that nothing has come through it yet.
-- It's dimmed and shows "Bypassed". Each press is one step of Undo, and is saved in My patches and in links. Older saves and links open with nothing bypassed.
+- It's dimmed and shows "Bypassed". The switch takes a tap while another finger holds a key. Each press is one step of Undo, and is saved in My patches and in links. Older saves and links open with nothing bypassed.
 
 ## My patches
 
@@ -88,7 +91,7 @@ A saved patch changes only when she edits that very patch, and goes only when sh
 - Choosing an entry opens it, as a step of Undo. Undoing or redoing an edit is saved in that patch's entry, and undoing or redoing an opening saves nothing. An entry stays even if all its edits are undone.
 - If her entry has been deleted, or changed by another tab, her next change makes a new one, and Undo and Redo count as changes. The new entry takes over her earlier edits, so undoing those alters it. It's named after the old one's whole name, so a copy of "Take 5" is "Take 5 2".
 - Nothing is dropped to make room. If the browser can't save, the page says so and offers a link, and each later change tries again. An unreadable entry isn't listed, and is left in the browser as it is.
-- Each save looks at every entry. With 500 that adds about 4 ms to a knob's step. The browser is full at about 8,000 small ones, where a step takes a tenth of a second and the list takes five seconds to open.
+- Each save looks at every entry. With 500 that adds about 4 ms to a knob's step. The browser is full at about 7,000 small ones, where a step takes a tenth of a second and the list takes five seconds to open.
 - A browser has no lock on its storage, so if two tabs wrote one entry within a few milliseconds, the later would win. One that's killed may lose its last minute of saves.
 
 ## Choices where the brief is silent
@@ -119,4 +122,4 @@ A saved patch changes only when she edits that very patch, and goes only when sh
 | board/ | The geometry of the rack, the cords and the piano |
 | state/, views/ | The page's vars and views. The folders above have neither |
 
-Of Stet's own parts, it uses the look, icons, dialog, menus, shortcuts, toasts, tooltips, extra/undo, extra/gestures, and the dragging helper of extra/sortable. It leaves out extra/zoomable, which is for a picture with fixed edges, and sortable lists, since modules go anywhere and have no order to arrange. It leaves out panes and tabs, since the drawer is one short list of a fixed width and the close look has a fixed height, and extra/data_table, since My patches is a list of names in one fixed order. The close look isn't a dialog's sheet or a floating panel, since she has to go on playing and patching, and those would block or cover the rack.
+Of Stet's own parts, it uses the look, icons, dialog, menus, shortcuts, toasts, tooltips, extra/undo, extra/gestures, and the dragging helper of extra/sortable. It leaves out extra/zoomable, which is for a picture with fixed edges, and sortable lists, since modules go anywhere and have no order to arrange. It leaves out panes and tabs, since the drawer is one short list of a fixed width and the close look has a fixed height, and extra/data_table, since My patches is a list of names in one fixed order. The close look isn't a dialog's sheet or a floating panel, since she has to go on playing and patching, and those would block or cover the rack. Bypass is a toggle button, like Freeze, and not the look's checkbox switch, which would miss a tap while another finger is on the piano.
