@@ -15,9 +15,7 @@ pub proof fn every_loop_has_a_marked_cord(patch: Patch, ring: [Cord]) {
   planned = Schedule.of(patch)
 
   // No cord dangles, so each one's source has a turn.
-  prove every cord in patch.cords { planned.order.has(cord.from.module) } by {
-    prove patch.modules.keys().has(cord.from.module)
-  }
+  prove every cord in patch.cords { planned.order.has(cord.from.module) }
 
   if every cord in ring { not planned.delayed.has(cord) } {
     unmarked_cords_lead_onward(planned, ring)

@@ -76,6 +76,8 @@ pub fn Engine.load(edit self, patch: Patch) {
   for done, id in order {
     // The units are rebuilt in the schedule's order, out of those that were running.
     invariant units.map(unit => unit.id) == order[..done]
+
+    // Each one so far has its module's wires and bypass.
     invariant every unit in units { is_made_from(unit, patch) }
     invariant every later in order[done..] {
       every kind: Kind { @has_unit(later, kind) == (old self).has_unit(later, kind) }

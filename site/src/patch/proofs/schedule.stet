@@ -34,8 +34,6 @@ fn fed_by(feeding: Feeding, start: ModuleId) -> List<ModuleId> {
 
   var fed = List<ModuleId>()
   for id in 0..most_modules {
-    invariant fed.size <= id
-
     if feeding.feeds(start, id) { fed.push(id) }
   }
 
