@@ -23,29 +23,31 @@ You start with one tone wired to a speaker. The bar above the rack leads from th
 
 ## The rules
 
+The proofs are about the patch, the engine that plays it, the tracing of a silence and the plan for each save. What joins those to the page is only tested, for every rule: that a click, a tap or a key makes the change that was meant, that the engine is given the patch that's shown, and that the page draws the results, such as the marks and the run order.
+
 | Rule | Proved | Only tested |
 |-|-|-|
-| An input holds at most one cord. | No patch has two cords in an input, or a cord to a jack that isn't there. Plugging in replaces only that input's cord. | That each gesture plugs in the cord that was meant. |
-| Removing a module removes exactly its own cords. | The module and its cords go, and every other module and cord is unchanged. The one speaker can't be removed. | That a module's button removes that module. |
-| Adding or adjusting a module changes nothing else. | Adding is refused only for a second speaker or a full rack. An adjustment changes one setting of one module. Neither touches a cord or another module. | That each control makes the change that was meant. |
-| A bypassed module passes on what goes into its "in", unchanged. | Once a patch is loaded, after every sample, each bypassed module's "out" has the very sample that its "in" got. | That it goes on working unheard, and sounds as usual once it's switched back in. That the page tells the engine of a press at once. |
-| The switch changes nothing else. | It sets that one module's bypass, and leaves its knobs, every other module and every cord as they were. Only a Filter, Amplifier, Folder or Echo is ever bypassed, and a new module isn't. | That a click, a tap or a key works it. The dimming, Undo, saving and links. |
+| An input holds at most one cord. | No patch has two cords in an input, or a cord to a jack that isn't there. Plugging in replaces only that input's cord. | |
+| Removing a module removes exactly its own cords. | The module and its cords go, and every other module and cord is unchanged. The one speaker can't be removed. | |
+| Adding or adjusting a module changes nothing else. | Adding is refused only for a second speaker or a full rack. An adjustment changes one setting of one module. Neither touches a cord or another module. | |
+| A bypassed module passes on what goes into its "in", unchanged. | At every sample, its "out" has just what its "in" got. | That it goes on working unheard, and sounds as usual once it's switched back in. That a press takes effect at once. |
+| The Bypass switch changes nothing else. | It sets that one module's bypass, and leaves its knobs, every other module and every cord as they were. Only a Filter, Amplifier, Folder or Echo is ever bypassed, and a new module isn't. | That a press can be undone, and is kept in saves and links. |
 | A name means one module. | No two modules in a patch have the same name, and their numbers run from 1 to 24. | That an old save whose names clash is renumbered. |
-| Each module runs once per sample, after whatever feeds it. | Once a patch is loaded, the engine runs each of its modules once a sample, with the source of every unmarked cord before its target. Each input gets its own cord's output, or zero if it's empty. No module writes to another's outputs. | That the page loads the patch that it shows. What a module makes of its inputs, and which of its own outputs gets what. That it carries on undisturbed through a rewiring, though its last sample is proved to be kept. |
-| A marked one-sample delay breaks every loop. | Every loop has a marked cord. A marked cord brings the previous sample, and any other brings this one. | That the mark is drawn. |
+| Each module runs once per sample, after whatever feeds it. | Each runs once a sample, after every module that feeds it by an unmarked cord. Each input gets its own cord's signal, or zero if it's empty. No module writes to another's outputs. | What a module makes of its inputs, and which of its own outputs gets what. That it plays on undisturbed while the patch is rewired. |
+| A marked one-sample delay breaks every loop. | Every loop has a marked cord. A marked cord brings the previous sample, and any other brings this one. | |
 | The marked cord is the one that closed its loop. | A cord is marked exactly when it makes a loop with older cords that aren't marked. A new cord counts as the newest, and the rest keep their order. Plugging into an empty input never moves another cord's mark. | That a plug that's lifted and put back keeps its age. |
-| No patch can exceed the volume limit. | Every sample in a block that's handed to the browser is a number from -0.5 to 0.5, where it allows 1. That holds for any cord that she listens to, too. | That the block is the speaker's sound, which is proved only of its last sample. That nothing after the engine makes it louder. |
-| Looking and listening change nothing. | After every block of sound, the engine's signals, meters, order and marks are just what they'd be if she weren't listening to a cord. Looking can only read the engine. | That the patch, Undo, My patches and links are left alone, and that the status goes back to the patch. |
-| What's shown and heard comes from the samples really in the cord. | The sample that's taken for listening is the very one that the cord's input got, whether or not it's marked. The picture's scale holds both its lines, to within 0.005, or else is the 4 that no signal passes. | That the sample is then played through the Volume. The recording that the picture is made from, the pitch, the numbers, the bars and the drawing. |
+| No patch can exceed the volume limit. | Every sample that's handed to the browser is from -0.5 to 0.5, which is half of what the browser allows. That holds while she listens to one cord, too. | That those samples are the Speaker's sound. That nothing after the engine makes them louder. |
+| Looking and listening change nothing. | Listening to a cord leaves every signal, meter and mark, and the run order, just as they'd have been. Looking can only read them. | That the patch, Undo, My patches and links are left alone, and that the status goes back to the patch. |
+| What's shown and heard comes from the samples really in the cord. | A sample that's taken from a cord for listening is the very one that its input got, whether or not it's marked. The close look's scale is tall enough for both its lines, to within 0.005. | That what she hears is those samples, from the cord that she chose, through the Volume. The rest of what's shown: the recording, the waveforms, the pitch, the numbers and the bars. |
 | No signal goes past four times full size. | Every output is always a number from -4 to 4. What a module keeps inside it, such as an Echo's tape, isn't covered. | |
-| A silence is traced back to where the signal dies. | Going by the meters, every silence gets an explanation once its wiring has settled. The trail runs unbroken from the speaker, along dead cords only, though a dead cord may still have a faint sound in it. It never follows such a sound back past a Volume or Level knob at zero, or a shut Amplifier. The cause fits the module at its end: the jack is empty, the knob is low, the loop exists, and so on. It goes back through a bypassed module only by its "in", and never blames that module's knobs or "level". A loop is called empty only if no live sound goes into a module on its trail. | That the meters and the settling time are right, within the limit on clicks that's given below. Which of several true causes comes first. The words, the remedy and the highlights. The causes that are inferred from a dead output: that Noise is turned down, a wave is too slow, a filter removed the sound, an Echo's repeat is still to come, or a module has only just been bypassed. |
-| A saved patch changes only when she edits it. | Given the entries as they were just read, a save writes over nothing but the entry that the patch came from, and only if that still holds what this tab last saw. In that case it makes no second entry. It holds her patch exactly and counts as the last changed, unless the count of saves is at its limit, and the list is sorted by that count. A new entry's name isn't taken. Renaming is refused only for a blank or taken name or a missing entry, and changes only the name. | Reading and writing the browser's storage, and the notice when that fails. Which entry a patch came from, through opening, Undo and Redo. That a name's number is the lowest free one. |
-| A saved patch goes only when she deletes it. | The page calls its one function for deleting only after she has confirmed. The only other code that writes to the browser is that for saving, renaming, moving the old save and hiding the tour. | That it deletes the entry that she was asked about, and that the other code deletes no entry. |
+| A silence is traced back to where the signal dies. | If the meters find no sound at the speaker, there's an explanation once the wiring has settled. Its trail runs unbroken from the speaker, along cords that the meters find dead, which allows a faint sound. It never follows a faint sound back past a Volume or Level knob at zero, or a shut Amplifier. A jack that's called empty is empty, and a loop that's blamed exists. A knob that's blamed is low, except perhaps Noise's Size. A loop is called empty only if no live sound goes into a module on its trail. A bypassed module is traced only through its "in", and its knobs and "level" are never blamed. | That the meters agree with the ear: they can miss the low tones that are named below, and take a wave that's too high to hear for a sound. That the trail ends at the real fault: causes such as "moves too slowly", "is waiting for a note" or "is removing all that goes into it" are inferred from a module's dead output. Which of several causes comes first, the settling time, the words and the remedy. |
+| A saved patch changes only when she edits it. | Going by the entries as they were just read, a save writes over nothing but the entry that the patch came from, and only if that still holds what this tab last saw. Then it makes no second entry. Otherwise it makes one, under a name that's free. Either way the entry holds her patch exactly, and goes to the top of the list. Renaming changes only the name, and is refused only for a blank or taken name or a missing entry. | That only an edit causes a save, and just opening a patch doesn't. Which entry a patch came from, through opening, Undo and Redo. Reading and writing the browser's storage, and the notice when that fails. That a name's number is the lowest free one. |
+| A saved patch goes only when she deletes it. | The page runs its code for deleting only after she has confirmed. The only other code that writes to the browser is that for saving, renaming, moving the old save and hiding the tour. | That it deletes the entry that she was asked about, and that the other code deletes no entry. |
 | The page never goes on saying that a patch is playing while the browser has paused it. | | All of it. |
 
 A saved or linked patch is checked at run time, as it's read, against the rules for cords, names, bypasses and the speaker. A link that breaks one is refused.
 
-The claims are under site/src, in `patch/patch.stet`, `schedule.stet`, `loops.stet` and `shelf.stet`, in `app.stet`, in `synth/engine.stet`, `monitor.stet`, `unit.stet` and `panel.stet`, in `scope/sight.stet`, and in `explain/silence.stet`. `explain/truth.stet` says just what's proved of each cause of silence. The tracing is also proved to end and never to panic. Nor can making the sound panic, unless a meter's count of samples overflows. The claims about changing a patch, loading it into the engine and scaling the picture say nothing of a call that panics.
+The claims are under site/src, in `patch/patch.stet`, `schedule.stet`, `loops.stet` and `shelf.stet`, in `app.stet`, in `synth/engine.stet`, `monitor.stet`, `unit.stet` and `panel.stet`, in `scope/sight.stet`, and in `explain/silence.stet`. `explain/truth.stet` says just what's proved of each cause of silence. The tracing is also proved to end and never to panic. Nor can making the sound panic, short of thousands of years of playing. The other proofs don't rule out a panic, as in changing or saving a patch, loading it into the engine or drawing the close look.
 
 Five tests go on where the proofs stop. One rewires and bypasses drawn patches while a note is held, and compares every output with a slow, plain engine. Another holds each explanation up against the samples that were really in the cords. The third edits, opens, undoes, renames and deletes in two tabs, and compares what's saved with a plain list. The fourth compares each cord's recording with what its input got, and the fifth finds the pitch of drawn waves through drawn filters.
 
