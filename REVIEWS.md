@@ -52,3 +52,44 @@ README.md names the first three as limits. I tried each.
 - **Should Bypass fade?** Switching a low Filter on a sine made the output jump by up to 0.25 in one sample, which is half the volume limit. The ticket allows a twentieth of a second, and the switch is meant to be pressed while playing.
 - **Is Undo's limit of 1,000 steps enough?** README.md says that every change can be undone. After removing a module and pressing Bypass 1,200 times, Undo ran out before the module came back.
 - **Should opening a patch clear the last one's echoes?** Open Rubber mallets while Acid line plays, and Acid line's notes go on repeating in its Echo for over a second.
+
+## 2027-01-08, second review, at aed7fc3
+
+The code is as it was for the review above, so its six bugs are still open. I played the built page in Chromium where that review hadn't, and found three more. Positions are in pixels from the window's top left.
+
+These held up:
+- The tour from start to finish by mouse, Tab through a zoomed-in Brass lead, and letting go of a key while a dialog or a menu is open.
+- Odd and very long names, Ctrl+Z inside My patches, and a double click on a Delete button, which doesn't confirm it.
+- Five full racks, with up to 67 cords. The audio clock kept up, the page drew about 60 frames a second even with a close look open, and Tidy left no overlap.
+- Blocked storage, plain http, leaving the page and coming Back, and links with knobs out of range.
+- The close look's pitch, for about 27,000 random filtered waves from 31 to 3,951 Hz, tried outside the browser. Each was within 5 cents. I left out triangles above the Cutoff, which README.md names as a limit.
+
+I didn't try a real phone, another browser, or listening by ear.
+
+### Bugs, worst first
+
+1. **On a phone, tapping a cord can remove a module.**
+   - Input: at 390 by 844 with emulated touch, open Brass lead. Tap the middle of the cord from the Envelope to the Filter's "sweep", at (229, 402). That's on the cord, over bare background, and 9 pixels from the Envelope's ×.
+   - Right: the cord's close look opens, and the patch is unchanged. README.md says that a tap opens the nearest cord unless it lands on a jack, a knob or a button, and that looking changes nothing.
+   - Seen: the Envelope and its three cords are removed, and that's saved in My patches. No close look opens.
+   - I tapped the middle of all 39 cords in the six examples, and 12 opened no close look, though each of those taps was over bare background. Six removed a module, from up to 11 pixels away, and four picked up a cord. In Acid line, (109, 395) removes the Sequencer, and (322, 398) the Echo.
+
+2. **A double click on a saved patch's name, or on a cord, can reset a knob and save that.**
+   - Input: at 1400 by 900 in a fresh browser, open Brass lead, turn its Volume, and reload. Open My patches, and double-click the start of the name "Brass lead", at (540, 474). Reload again.
+   - Right: the patch opens as it was saved. README.md says that a saved patch changes only when she edits it.
+   - Seen: Oscillator 2's Fine has gone from -8 ct to 0 ct in the saved entry. Nothing draws her attention to it, and after the reload Undo can't bring it back. With six entries, double-clicking Rubber mallets took its Envelope's Sustain from 10% to 60%, or its Release from 1.2 s to 500 ms, depending on the spot.
+   - A cord does it too. Open Acid line, and double-click the cord from the Sequencer's "pitch" to the Oscillator, at (545, 395). The close look opens, but Tempo goes from 200 to 120 bpm, and My patches gains an entry.
+   - Both happened every time, with 80, 150 or 250 ms between the clicks. Of 117 double clicks along the examples' cords, four made an entry, and ten ended on another cord's close look.
+
+3. **A Folder is said to let almost nothing out, while its cord holds half of full size.**
+   - Input: in the first patch, put an Amplifier between the Oscillator and the Speaker. Add a Folder, plug the Keyboard's "gate" into its "in", and plug its "out" into the Amplifier's "level". Hold H.
+   - Right: the page says that the Folder's signal is too low to open the Amplifier, since it's below zero. It has such words for a Keyboard or a Slow wave.
+   - Seen: "A signal goes into Folder, but almost none comes out. What's in its inputs cancels out, or comes at different times." The Folder has one cord going in, so nothing cancels, and the close look at its "out" says "Steady at -0.53".
+
+### For the owner to decide
+
+- **Should the warning that a patch can't be saved come back?** In a full browser, add Noise, and press the warning's "Copy a link". The warning goes. Then add a Filter and an Echo. Neither is saved or in that link, the page says nothing more, and a reload loses them.
+- **Should a hard-folded square keep its note in the close look?** Put a square through a Folder with Fold at 85% or 100%, and hold H. The panel says "40.0 Hz, D♯1, +48 cents", with no bar over 0.02, for a full-size A4. There is a stray tone at 40 Hz, but it's about 34 dB under the note. With J held at 100%, it says "No steady pitch". At 80%, H reads 440 Hz.
+- **Should a Filter that an Envelope opens be blamed between notes?** Put a Filter after the first patch's Oscillator, made a sine, with Cutoff at 20 Hz and Sweep at 100%. Plug the Keyboard's "gate" into an Envelope, and that into "sweep". Each key plays, but between notes the page says "Filter is removing all that goes into it. Turn up Cutoff.", and not that the Keyboard is waiting.
+- **Should Octave down have a key on German and French keyboards?** The help says Z, but there Z plays a note, and the key beside X does nothing. I sent those layouts' key events, and didn't use a real one.
+- **Should README.md give the Oscillator's top pitch?** It stops at 12,000 Hz. With Tune at +36 and Octave up, the keys G6, A6 and C7 all play that one pitch.
