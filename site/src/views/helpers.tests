@@ -1,6 +1,6 @@
 // Steps and questions that the page's tests share.
 import json
-import test_tabs { BrowserTab, css }
+import test_tabs { BrowserTab, css, open_blank_tab, wait }
 import ../patch/kinds { Kind }
 import ../patch/link
 import ../patch/patch { Patch }
@@ -142,4 +142,20 @@ pub fn add_the_rest(tab: BrowserTab) {
 // The Speaker's screen has the limit of 0.5 at a height of 24.
 pub fn output_peak(tab: BrowserTab) -> F64 {
   (points_of(tab, ".screen polyline").map(point => point.1.abs()).max() else 0.0) / 48.0
+}
+
+// A fresh browser of this size, with a touch screen.
+pub fn touch_screen(width: Int = 390, height: Int = 844, address: Str = "/") -> BrowserTab {
+  tab = open_blank_tab()
+  tab.add_touch_screen()
+  tab.resize(width, height)
+  tab.visit(address)
+  tab.set_frame_rate(4)
+  wait(500ms)
+  tab
+}
+
+pub fn tap_at(tab: BrowserTab, point: (F64, F64), finger: Int = 1) {
+  tab.finger_down(css("body"), point.0, point.1, finger: finger)
+  tab.finger_up(finger: finger)
 }
