@@ -1,6 +1,12 @@
 // Which control a tap works.
 import test_tabs { BrowserTab, css, wait }
-import ./helpers { cord_count, listed, looked_at, module_names, open_example, tap_at, touch_screen }
+import ../board/layout { name_of_cord }
+import ../patch/examples { Example }
+import ../patch/link
+import ./helpers {
+  cord_count, listed, looked_at, middle_of, module_names, open_example, saved_patch, tap_at,
+  touch_screen,
+}
 
 with test_tabs
 
@@ -24,4 +30,82 @@ test "a tap right on the × removes the module" {
   tab = brass_on_a_phone()
   tab.tap("Remove Envelope")
   expect cord_count(tab) == 7 and not module_names(tab).has("Envelope")
+}
+
+fn on_a_phone(example: Example) -> BrowserTab {
+  touch_screen(address: "/#{link.to_fragment(example.patch())}")
+}
+
+// Puts back any plug, closes any look and undoes any change, so that the next tap starts afresh.
+fn put_back(tab: BrowserTab, example: Example) {
+  tab.press("escape")
+  if has_changed(tab, example) { tab.press("ctrl+z") }
+  wait(500ms)
+}
+
+fn has_changed(tab: BrowserTab, example: Example) -> Bool {
+  saved_patch(tab) is some(patch) and patch != example.patch()
+}
+
+test "a tap on the middle of any example's cord opens a close look, and does nothing else" {
+  set_time_limit(180s)
+  example = each(Example.all)
+  tab = on_a_phone(example)
+  var astray = List<Text>()
+  for cord in example.patch().cords {
+    name = name_of_cord(example.patch(), cord)
+    label = tab.attribute(css(".cord[aria-label^='{name}']"), "aria-label") else panic("it's drawn")
+    tap_at(tab, middle_of(tab, label))
+    if looked_at(tab) is none or tab.count(css(".loose")) > 0 or has_changed(tab, example) {
+      astray.push(name)
+    }
+
+    put_back(tab, example)
+  }
+
+  expect astray == []
+}
+
+test "a tap that's just outside a module changes nothing, whichever control it's beside" {
+  set_time_limit(180s)
+  tab = on_a_phone(:mallets)
+  modules = tab.bounding_boxes(css(".module"))
+  var astray = List<(F64, F64)>()
+  for control in tab.bounding_boxes(css(".remove, .bypass, .choices button:last-child")) {
+    module = modules.first_where(it => it.overlaps(control)) else panic("it's on a module")
+    (x, y) = (control.x + control.width / 2.0, control.y + control.height / 2.0)
+    for point in [
+      (x, module.y - 2.0),
+      (x, module.y + module.height + 2.0),
+      (module.x + module.width + 2.0, y),
+    ] {
+      tap_at(tab, point)
+      if has_changed(tab, :mallets) { astray.push(point) }
+      put_back(tab, :mallets)
+    }
+  }
+
+  expect astray == []
+}
+
+test "a tap that lands on a title or a knob isn't given to a small button beside it" {
+  set_time_limit(180s)
+  tab = on_a_phone(:mallets)
+  var astray = List<(F64, F64)>()
+  for box in tab.bounding_boxes(css(".grip, .dial:last-child")) {
+    point = (box.x + box.width - 2.0, box.y + 3.0)
+    tap_at(tab, point)
+    if has_changed(tab, :mallets) or tab.count(css(".loose")) > 0 { astray.push(point) }
+    put_back(tab, :mallets)
+  }
+
+  expect astray == []
+}
+
+test "a tap that just misses a jack still picks up a plug, if no cord is nearer" {
+  set_time_limit(120s)
+  tab = on_a_phone(:wind)
+  jack = tab.bounding_box("Slow wave speed in")
+  tap_at(tab, (jack.x - 3.0, jack.y + jack.height / 2.0))
+  expect tab.count(css(".loose")) == 1
 }
