@@ -53,11 +53,18 @@ Five tests go on where the proofs stop. One rewires and bypasses drawn patches w
 
 How the modules sound, the drawn waveforms, the tour, the view's framing and the gestures are only tested. Page tests have no audio thread, so test/sound.mjs plays the built page in Chromium, and measures what reaches its output. test/pause.mjs suspends the audio there, and reads what the page says, and test/listen.mjs listens to single cords. The sound has been measured, but nobody has yet listened to it.
 
+## Taps and clicks
+
+A tap or a double click changes the patch only through the control that she aimed at.
+
+- A tap goes to the jack, knob or button that it lands on. If there's none, it goes to the nearest cord within 14 pixels or control within 12, and a cord's own wave always wins.
+- A module's × has to be hit. From outside a module, only its jacks are within reach.
+
 ## The close look
 
 Looking and listening change nothing: not the patch, its marks or run order, any cord's signal, Undo, My patches or a link. What's shown and heard comes from the samples that are really in the cord, and no cord can be heard above the volume limit.
 
-- A click or a tap opens the nearest cord, unless it lands on a jack, a knob or a button, or she has a plug in her hand. The panel closes by its button or Escape, when its cord is gone, or when another patch opens, even by Undo or Redo. While its own plug is in her hand it stays, and goes on with the signal in the loose cord.
+- A click or a tap opens the nearest cord, unless it goes to a jack, a knob or a button, or she has a plug in her hand. The panel closes by its button or Escape, when its cord is gone, or when another patch opens, even by Undo or Redo. While its own plug is in her hand it stays, and goes on with the signal in the loose cord.
 - A tone is drawn as three cycles that stand still, or two under 24 Hz. A sound with no steady pitch is drawn as its last 40 ms, and anything slower as its last three seconds, or what there is since the cord was plugged in or its mark changed. The scale is 1, 1.5, 2, 3 or 4, whichever holds those three seconds.
 - The lowest and highest values are those of the cord's own line. It's "Steady" once it has moved by no more than 0.0005 for half a second, and into a "pitch" input it adds the semitones. Otherwise it's "Moving slowly" under 20 Hz, or has a pitch, or has "No steady pitch".
 - A cord that has been still for all of its first half second has "No steady pitch", since it's too soon to tell. Every cord's recording starts again when the sound is first turned on.

@@ -6,6 +6,7 @@ import ./state/commands
 import ./state/keys
 import ./state/library
 import ./state/player { Audio, BrowserAudio }
+import ./state/presses
 import ./views/close_look { CloseLook }
 import ./views/guide { Guide }
 import ./views/keyboard { Keyboard }
@@ -30,6 +31,7 @@ claim never uses Storage.set except [
 view Page() {
   <div
     class="playground dark"
+    on.mount={presses.watch()}
     on.keydown={commands.key_down(event)}
     on.keyup={keys.lift(:typed(event.code))}
   >

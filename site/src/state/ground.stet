@@ -3,6 +3,7 @@
 // Cords take no presses of their own, so that whatever is under one still does.
 import extra/gestures
 import ../board/curve { cord_near }
+import ../board/layout { Point }
 import ../patch/patch { Cord }
 import ./camera
 import ./looking
@@ -13,12 +14,18 @@ const wave_reach = 20.0
 const least_reach = 14.0
 
 var pointers = gestures.Pointers.new()
-var has_chosen = false
+
+pub live is_pressed = @pointers.count() > 0
 
 pub fn cord_under(event: PointerEvent) -> Cord? {
+  cord_at(Point { x: event.client_x, y: event.client_y })
+}
+
+// `point` is in the window.
+pub fn cord_at(point: Point, pixels: F64 = least_reach) -> Cord? {
   if plugging.held is not none { return none }
-  reach = max(wave_reach, least_reach / camera.placement.scale)
-  cord_near(plugging.patch, camera.point_under(event.client_x, event.client_y), reach)
+  reach = max(wave_reach, pixels / camera.placement.scale)
+  cord_near(plugging.patch, camera.point_under(point.x, point.y), reach)
 }
 
 // A press may be on a module, which moves with the view, so it's measured from the rack's corner.
@@ -35,14 +42,9 @@ pub fn move(event: PointerEvent) {
 }
 
 pub fn lift(event: PointerEvent) {
-  @has_chosen = false
   if not @pointers.lift(in_frame(event)) { return }
   cord = cord_under(event) else return plugging.click_bench(event)
   looking.choose(cord)
-  @has_chosen = true
 }
 
 pub fn cancel(event: PointerEvent) { @pointers.cancel(in_frame(event)) }
-
-// A tap is followed by a click on whatever is then under the finger, and the panel has moved that.
-pub live swallows_click = @has_chosen

@@ -17,6 +17,5 @@ pub view Ground(is_bench: Bool, ...div) {
     on.pointermove={follow(event)}
     on.pointerup={ground.lift(event)}
     on.pointercancel={ground.cancel(event)}
-    on.touchend={if ground.swallows_click { event.prevent_default() }}
   ></div>
 }
