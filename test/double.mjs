@@ -9,7 +9,7 @@ const knob = name => document.querySelector(`[aria-label="${name}"]`).getAttribu
 const lookedAt = () => document.querySelector(".close-look h2")?.textContent
 
 const atDesk = steps => play(async page => {
-  const { run, send, eventually } = page
+  const { run, send } = page
   async function clickAt(x, y, clickCount = 1) {
     for (const type of ["mousePressed", "mouseReleased"]) await send("Input.dispatchMouseEvent", { type, x, y, button: "left", clickCount })
   }
@@ -30,7 +30,10 @@ const atDesk = steps => play(async page => {
   async function reload() {
     await run(() => { window.isOld = true })
     await send("Page.reload")
-    await eventually("the page", () => !window.isOld && document.querySelector(".module") !== null, it => it)
+
+    // A question fails while the old page is going.
+    const hasLoaded = () => run(() => !window.isOld && document.querySelector(".module") !== null).catch(() => false)
+    for (let tries = 0; tries < 300 && !(await hasLoaded()); tries++) await sleep(100)
     await sleep(300)
   }
 
@@ -70,4 +73,31 @@ await atDesk(async ({ run, doubleClickAt, openExample }) => {
   assert.equal(await run(lookedAt), "Sequencer pitch out to Oscillator pitch in")
   assert.equal(await run(knob, "Sequencer Tempo"), "200 bpm")
   assert.equal(await run(stored), "[]")
+})
+
+// So does one anywhere along any cord, whatever the panel then moves under the pointer.
+await atDesk(async ({ run, send, clickAt, doubleClickAt, openExample }) => {
+  const bareSpots = () => [...document.querySelectorAll(".cord .core")]
+    .flatMap(path => [0.3, 0.5, 0.7].map(part => path.getPointAtLength(part * path.getTotalLength()).matrixTransform(path.getScreenCTM())))
+    .filter(({ x, y }) => document.elementFromPoint(x, y).matches(".bench"))
+    .map(({ x, y }) => [x, y])
+
+  async function outcome() {
+    const seen = { look: await run(lookedAt), stored: await run(stored), plugs: await run(() => document.querySelectorAll(".loose").length) }
+    for (let times = 0; times < 2; times++) await send("Input.dispatchKeyEvent", { type: "keyDown", key: "Escape", code: "Escape" })
+    await sleep(300)
+    return seen
+  }
+
+  await openExample("Acid line")
+  const spots = await run(bareSpots)
+  assert(spots.length > 15)
+  for (const [x, y] of spots) {
+    await clickAt(x, y)
+    await sleep(100)
+    const once = await outcome()
+    assert.notEqual(once.look, undefined)
+    await doubleClickAt(x, y, 150)
+    assert.deepEqual(await outcome(), once, `A double click at ${x}, ${y} did more than a click`)
+  }
 })

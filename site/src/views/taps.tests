@@ -1,11 +1,11 @@
-// Which control a tap works.
+// Which control a tap or a double click works.
 import test_tabs { BrowserTab, css, wait }
 import ../board/layout { name_of_cord }
 import ../patch/examples { Example }
 import ../patch/link
 import ./helpers {
-  cord_count, listed, looked_at, middle_of, module_names, open_example, saved_patch, tap_at,
-  touch_screen,
+  cord_count, knob_values, listed, looked_at, middle_of, module_names, open_example,
+  point_in_window, saved_patch, tap_at, touch_screen,
 }
 
 with test_tabs
@@ -108,4 +108,74 @@ test "a tap that just misses a jack still picks up a plug, if no cord is nearer"
   jack = tab.bounding_box("Slow wave speed in")
   tap_at(tab, (jack.x - 3.0, jack.y + jack.height / 2.0))
   expect tab.count(css(".loose")) == 1
+}
+
+fn center_of(tab: BrowserTab, target: Str) -> (F64, F64) {
+  box = tab.bounding_box(target)
+  (box.x + box.width / 2.0, box.y + box.height / 2.0)
+}
+
+// Drags the bench until one point of the rack has come to another.
+fn pan(tab: BrowserTab, from: (F64, F64), to: (F64, F64)) {
+  rack = tab.bounding_box(css("#rack"))
+  start = (rack.x + 5.0, rack.y + 5.0)
+  point_in_window(tab, start)
+  tab.pointer_down()
+  point_in_window(tab, (start.0 + to.0 - from.0, start.1 + to.1 - from.1))
+  tab.pointer_up()
+}
+
+test "a double click or tap that closes a dialog works nothing that was under it" {
+  set_time_limit(180s)
+  tab = touch_screen(width: 1000, height: 800)
+  is_finger = each(false, true)
+  open_example(tab, "Brass lead")
+  tab.click("My patches")
+  close = center_of(tab, "Close")
+  tab.press("escape")
+  var worked = List<Text>()
+  for target in [
+    "Remove Envelope",
+    "Filter Bypass",
+    "Filter high",
+    "Filter in",
+    css(".kind-filter .dial:first-child"),
+    css(".cord[aria-label='Mixer out to Filter in']"),
+  ] {
+    pan(tab, center_of(tab, target), close)
+    tab.click("My patches")
+    if is_finger {
+      for off in [0.0, 2.0] { tap_at(tab, (close.0 + off, close.1)) }
+    } else {
+      tab.double_click("Close")
+    }
+
+    if tab.count(css("dialog[open], .loose, .close-look")) > 0 or has_changed(tab, :brass) {
+      worked.push(target)
+    }
+
+    put_back(tab, :brass)
+  }
+
+  expect worked == []
+}
+
+test "a double tap resets the knob that it's on, but not one that only its second tap is on" {
+  set_time_limit(120s)
+  tab = on_a_phone(:brass)
+  (x, y) = center_of(tab, css(".kind-filter .dial:first-child"))
+  for point in [(x + 12.0, y), (x, y)] { tap_at(tab, point) }
+  expect knob_values(tab, "Filter")[0] == "260 Hz"
+  wait(1s)
+  for point in [(x, y), (x + 2.0, y)] { tap_at(tab, point) }
+  expect knob_values(tab, "Filter")[0] == "800 Hz"
+}
+
+test "quick taps on two small buttons side by side each count" {
+  set_time_limit(120s)
+  tab = on_a_phone(:brass)
+  for shape in ["square", "random"] { tab.tap("Oscillator {shape}") }
+  expect tab.attribute("Oscillator random", "aria-pressed") == "true"
+  tab.press("ctrl+z")
+  expect tab.attribute("Oscillator square", "aria-pressed") == "true"
 }
