@@ -2,44 +2,7 @@
 // Double-clicks in the built page in real time, so that the page can move between the two clicks.
 import assert from "node:assert"
 import { setTimeout as sleep } from "node:timers/promises"
-import { play } from "./support/playing.mjs"
-
-const stored = () => JSON.stringify(Object.entries(localStorage).filter(([key]) => key.startsWith("patches/")))
-const knob = name => document.querySelector(`[aria-label="${name}"]`).getAttribute("aria-valuetext")
-const lookedAt = () => document.querySelector(".close-look h2")?.textContent
-
-const atDesk = steps => play(async page => {
-  const { run, send } = page
-  async function clickAt(x, y, clickCount = 1) {
-    for (const type of ["mousePressed", "mouseReleased"]) await send("Input.dispatchMouseEvent", { type, x, y, button: "left", clickCount })
-  }
-
-  async function doubleClickAt(x, y, gap) {
-    await clickAt(x, y)
-    await sleep(gap)
-    await clickAt(x, y, 2)
-    await sleep(200)
-  }
-
-  async function openExample(title) {
-    await run(() => document.querySelector(".examples").click())
-    await run(name => [...document.querySelectorAll("[role=menuitem]")].find(it => it.textContent === name).click(), title)
-    await sleep(300)
-  }
-
-  async function reload() {
-    await run(() => { window.isOld = true })
-    await send("Page.reload")
-
-    // A question fails while the old page is going.
-    const hasLoaded = () => run(() => !window.isOld && document.querySelector(".module") !== null).catch(() => false)
-    for (let tries = 0; tries < 300 && !(await hasLoaded()); tries++) await sleep(100)
-    await sleep(300)
-  }
-
-  await send("Emulation.setDeviceMetricsOverride", { width: 1400, height: 900, deviceScaleFactor: 1, mobile: false })
-  await steps({ ...page, clickAt, doubleClickAt, openExample, reload })
-})
+import { atDesk, knob, lookedAt, plugs, stored } from "./support/pressing.mjs"
 
 // A double click on a name just opens that patch, and one on a knob still resets it.
 await atDesk(async ({ run, click, doubleClickAt, openExample, reload }) => {
@@ -76,16 +39,15 @@ await atDesk(async ({ run, doubleClickAt, openExample }) => {
 })
 
 // So does one anywhere along any cord, whatever the panel then moves under the pointer.
-await atDesk(async ({ run, send, clickAt, doubleClickAt, openExample }) => {
+await atDesk(async ({ run, escape, clickAt, doubleClickAt, openExample }) => {
   const bareSpots = () => [...document.querySelectorAll(".cord .core")]
     .flatMap(path => [0.3, 0.5, 0.7].map(part => path.getPointAtLength(part * path.getTotalLength()).matrixTransform(path.getScreenCTM())))
     .filter(({ x, y }) => document.elementFromPoint(x, y).matches(".bench"))
     .map(({ x, y }) => [x, y])
 
   async function outcome() {
-    const seen = { look: await run(lookedAt), stored: await run(stored), plugs: await run(() => document.querySelectorAll(".loose").length) }
-    for (let times = 0; times < 2; times++) await send("Input.dispatchKeyEvent", { type: "keyDown", key: "Escape", code: "Escape" })
-    await sleep(300)
+    const seen = { look: await run(lookedAt), stored: await run(stored), plugs: await run(plugs) }
+    await escape()
     return seen
   }
 

@@ -1,11 +1,12 @@
-// Which control a tap or a double click works.
+// Which control a tap or a double click works. These tests can't tap quickly, so test/touch.mjs has
+// the double taps.
 import test_tabs { BrowserTab, css, wait }
 import ../board/layout { name_of_cord }
 import ../patch/examples { Example }
 import ../patch/link
 import ./helpers {
-  cord_count, knob_values, listed, looked_at, middle_of, module_names, open_example,
-  point_in_window, saved_patch, tap_at, touch_screen,
+  cord_count, listed, looked_at, middle_of, module_names, open_example, point_in_window,
+  saved_patch, tap_at, touch_screen,
 }
 
 with test_tabs
@@ -125,10 +126,9 @@ fn pan(tab: BrowserTab, from: (F64, F64), to: (F64, F64)) {
   tab.pointer_up()
 }
 
-test "a double click or tap that closes a dialog works nothing that was under it" {
+test "a double click that closes a dialog works nothing that was under it" {
   set_time_limit(180s)
   tab = touch_screen(width: 1000, height: 800)
-  is_finger = each(false, true)
   open_example(tab, "Brass lead")
   tab.click("My patches")
   close = center_of(tab, "Close")
@@ -144,12 +144,7 @@ test "a double click or tap that closes a dialog works nothing that was under it
   ] {
     pan(tab, center_of(tab, target), close)
     tab.click("My patches")
-    if is_finger {
-      for off in [0.0, 2.0] { tap_at(tab, (close.0 + off, close.1)) }
-    } else {
-      tab.double_click("Close")
-    }
-
+    tab.double_click("Close")
     if tab.count(css("dialog[open], .loose, .close-look")) > 0 or has_changed(tab, :brass) {
       worked.push(target)
     }
@@ -158,24 +153,4 @@ test "a double click or tap that closes a dialog works nothing that was under it
   }
 
   expect worked == []
-}
-
-test "a double tap resets the knob that it's on, but not one that only its second tap is on" {
-  set_time_limit(120s)
-  tab = on_a_phone(:brass)
-  (x, y) = center_of(tab, css(".kind-filter .dial:first-child"))
-  for point in [(x + 12.0, y), (x, y)] { tap_at(tab, point) }
-  expect knob_values(tab, "Filter")[0] == "260 Hz"
-  wait(1s)
-  for point in [(x, y), (x + 2.0, y)] { tap_at(tab, point) }
-  expect knob_values(tab, "Filter")[0] == "800 Hz"
-}
-
-test "quick taps on two small buttons side by side each count" {
-  set_time_limit(120s)
-  tab = on_a_phone(:brass)
-  for shape in ["square", "random"] { tab.tap("Oscillator {shape}") }
-  expect tab.attribute("Oscillator random", "aria-pressed") == "true"
-  tab.press("ctrl+z")
-  expect tab.attribute("Oscillator square", "aria-pressed") == "true"
 }

@@ -1,0 +1,48 @@
+#!/usr/bin/env node
+// Taps twice in quick succession on a phone, which a page test can't do.
+import assert from "node:assert"
+import { setTimeout as sleep } from "node:timers/promises"
+import { knob, lookedAt, onPhone, plugs, stored } from "./support/pressing.mjs"
+
+const named = label => `[aria-label="${label}"]`
+const cutoff = ".kind-filter .dial:first-child"
+
+await onPhone(async ({ run, send, click, centerOf, tapTwice, openExample }) => {
+  await openExample("Brass lead")
+
+  // A double tap that closes a dialog works nothing that was under it, though the finger slips.
+  const under = ["Remove Envelope", "Filter Bypass", "Filter high", "Filter in", "Mixer out to Filter in"].map(named)
+  for (const selector of [...under, cutoff]) {
+    await click("My patches")
+    await sleep(500)
+    const [x, y] = await centerOf(named("Close")), slipped = [x - 9, y + 4]
+    await click("Close")
+    const [fromX, fromY] = await centerOf(selector)
+    await send("Input.dispatchMouseEvent", { type: "mouseWheel", x: 200, y: 300, deltaX: fromX - slipped[0], deltaY: fromY - slipped[1] })
+    await sleep(200)
+    const [toX, toY] = await centerOf(selector)
+    assert(Math.hypot(toX - slipped[0], toY - slipped[1]) < 1, `${selector} wasn't panned under the finger`)
+    await click("My patches")
+    await sleep(500)
+    await tapTwice([x, y], slipped)
+    const seen = [await run(() => document.querySelector("dialog[open]")), await run(stored), await run(plugs), await run(lookedAt)]
+    assert.deepEqual(seen, [null, "[]", 0, undefined], `The second tap worked ${selector}`)
+  }
+
+  // A double tap resets the knob that it's on, but not one that only its second tap is on.
+  await openExample("Acid line")
+  await openExample("Brass lead")
+  const [x, y] = await centerOf(cutoff)
+  await tapTwice([x + 12, y], [x, y])
+  assert.equal(await run(knob, "Filter Cutoff"), "260 Hz")
+  await sleep(500)
+  await tapTwice([x, y], [x + 2, y])
+  assert.equal(await run(knob, "Filter Cutoff"), "800 Hz")
+
+  // Quick taps on two small buttons side by side each count.
+  const isChosen = label => run(it => document.querySelector(it).ariaPressed === "true", named(label))
+  await tapTwice(await centerOf(named("Oscillator square")), await centerOf(named("Oscillator random")))
+  assert(await isChosen("Oscillator random"))
+  await click("Undo")
+  assert(await isChosen("Oscillator square"))
+})
