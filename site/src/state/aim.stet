@@ -1,8 +1,9 @@
-// What a finger is aimed at. A browser gives a touch to any small button that's near it, even if it
+// What a press is aimed at. A browser gives a touch to any small button that's near it, even if it
 // landed on a cord or on another control, so the page decides for itself.
 import browser
 import math { tau }
 import ../board/layout { Point }
+import ../patch/patch { Cord }
 import ./ground
 
 // The whole piano is one control.
@@ -15,14 +16,34 @@ const directions = 12
 // The control that an element is part of, or else the element itself.
 pub fn control_of(element: Element) -> Element { element.closest(controls) else element }
 
-pub fn finger_aim(point: Point) -> Element? {
-  under = control_of(try document.element_from_point(point.x, point.y))
+// Cords have no elements of their own to press, so on the ground it's the cord that's meant.
+pub data Aim { element: Element, cord: Cord? }
 
+pub fn Aim.of(target: Element, point: Point) -> Aim {
+  cord = if target.matches(".ground") { ground.cord_at(point) } else { none }
+  Aim { element: control_of(target), cord }
+}
+
+pub fn Aim.of_finger(point: Point) -> Aim? {
+  under = control_of(try document.element_from_point(point.x, point.y))
+  Aim.of(meant(point, under), point)
+}
+
+pub fn Aim.is_same(self, other: Aim) -> Bool {
+  @element.is_same_node(other.element) and @cord == other.cord
+}
+
+pub fn Aim.is_piano(self) -> Bool { @element.matches(".keys") }
+
+fn meant(point: Point, under: Element) -> Element {
   // The second finger of a pinch isn't aiming at anything.
   if under.matches(controls) or ground.is_pressed { return under }
   (control, gap) = just_missed(point, under) else return under
-  is_on_rack = under.closest("#rack") is not none
-  if is_on_rack and ground.cord_at(point, pixels: gap) is not none { under } else { control }
+  if under.matches(".ground") and ground.cord_at(point, pixels: gap) is not none {
+    under
+  } else {
+    control
+  }
 }
 
 // The nearest control that forgives a miss, and how far off it is.

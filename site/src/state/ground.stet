@@ -15,6 +15,9 @@ const least_reach = 14.0
 
 var pointers = gestures.Pointers.new()
 
+// The rack may move under a pointer before it's lifted, as when a close look opens.
+var pressed: Cord? = none
+
 pub live is_pressed = @pointers.count() > 0
 
 pub fn cord_under(event: PointerEvent) -> Cord? {
@@ -34,7 +37,9 @@ fn in_frame(event: PointerEvent) -> PointerEvent {
 }
 
 pub fn press(event: PointerEvent) {
-  if event.button != 2 { @pointers.press(in_frame(event)) }
+  if event.button == 2 { return }
+  @pointers.press(in_frame(event))
+  @pressed = cord_under(event)
 }
 
 pub fn move(event: PointerEvent) {
@@ -43,7 +48,7 @@ pub fn move(event: PointerEvent) {
 
 pub fn lift(event: PointerEvent) {
   if not @pointers.lift(in_frame(event)) { return }
-  cord = cord_under(event) else return plugging.click_bench(event)
+  cord = @pressed else return plugging.click_bench(event)
   looking.choose(cord)
 }
 

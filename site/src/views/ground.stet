@@ -12,6 +12,7 @@ pub view Ground(is_bench: Bool, ...div) {
 
   <div
     ...
+    class="ground"
     class.over-cord={@is_over_cord}
     on.pointerdown={if is_bench or ground.cord_under(event) is not none { ground.press(event) }}
     on.pointermove={follow(event)}
