@@ -154,3 +154,35 @@ test "a double click that closes a dialog works nothing that was under it" {
 
   expect worked == []
 }
+
+// Her first finger is on the piano.
+fn tap_with_another(tab: BrowserTab, target: Str) {
+  box = tab.bounding_box(target)
+  tab.finger_down(target, box.width / 2.0, box.height / 2.0, finger: 2)
+  tab.finger_up(finger: 2)
+}
+
+fn is_on(tab: BrowserTab, button: Str) -> Bool { tab.attribute(button, "aria-pressed") == "true" }
+
+test "while one finger holds a note, another patches, chooses, adds, undoes and holds" {
+  set_time_limit(120s)
+  tab = touch_screen()
+  tab.finger_down("A4", 10, 80)
+  always(
+    () => is_on(tab, "A4"),
+    () => {
+      for jack in ["Keyboard gate out", "Oscillator wobble in"] { tap_with_another(tab, jack) }
+      expect cord_count(tab) == 3
+      tap_with_another(tab, "Oscillator square")
+      expect is_on(tab, "Oscillator square")
+      tap_with_another(tab, "Add Noise")
+      expect module_names(tab)[3..] == ["Noise"]
+      tap_with_another(tab, "Undo")
+      expect module_names(tab).size == 3
+        and is_on(tab, "Oscillator square")
+        and cord_count(tab) == 3
+      tap_with_another(tab, "Hold")
+      expect is_on(tab, "Hold")
+    },
+  )
+}
