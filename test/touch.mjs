@@ -46,3 +46,25 @@ await onPhone(async ({ run, send, click, centerOf, tapTwice, openExample }) => {
   await click("Undo")
   assert(await isChosen("Oscillator square"))
 })
+
+// With a note held, a double tap still resets a knob, and a finger that only rests presses nothing.
+await onPhone(async ({ run, hear, touch, centerOf, tapTwice, openExample }) => {
+  await openExample("Brass lead")
+  const [x, y] = await centerOf(named("A4"))
+  await touch("touchStart", 1, [x, y + 25])
+  const dial = await centerOf(cutoff)
+  await tapTwice(dial, dial)
+  assert.equal(await run(knob, "Filter Cutoff"), "800 Hz")
+  await hear("the note", ({ peak }) => peak > 0.05)
+
+  const entry = await run(stored), remove = await centerOf(named("Remove Envelope"))
+  await touch("touchStart", 2, remove)
+  await sleep(1500)
+  await touch("touchEnd", 2, remove)
+  assert.equal(await run(stored), entry)
+
+  const mute = await centerOf(".sound")
+  for (const type of ["touchStart", "touchEnd"]) await touch(type, 2, mute)
+  await hear("nothing once it's muted", ({ peak }) => peak < 1e-5)
+  assert.equal(await run(it => document.querySelector(it).ariaPressed, named("A4")), "true")
+})

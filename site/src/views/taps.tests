@@ -1,11 +1,12 @@
 // Which control a tap or a double click works. These tests can't tap quickly, so test/touch.mjs has
 // the double taps.
-import test_tabs { BrowserTab, css, wait }
+import test_tabs { BoundingBox, BrowserTab, css, wait }
 import ../board/layout { name_of_cord }
 import ../patch/examples { Example }
 import ../patch/link
+import ../state/player { Audio }
 import ./helpers {
-  cord_count, listed, looked_at, middle_of, module_names, open_example, point_in_window,
+  NoAudio, cord_count, listed, looked_at, middle_of, module_names, open_example, point_in_window,
   saved_patch, tap_at, touch_screen,
 }
 
@@ -185,4 +186,68 @@ test "while one finger holds a note, another patches, chooses, adds, undoes and 
       expect is_on(tab, "Hold")
     },
   )
+}
+
+// Between them, these work every kind of control, including those of Stet's menus, dialogs and
+// toasts.
+const errands: List<List<Text>> = [
+  ["Add Filter", "Filter high", "Filter Bypass", "Oscillator out", "Filter in", "Remove Filter"],
+  ["Add Noise", "Undo", "Redo", "Zoom in", "Show all", "Zoom out", "Tidy", "Hide the tour"],
+  ["Examples", "Examples", "Examples", "North wind", "Help", "Close", "Hold"],
+  ["Copy a link to this patch", "Dismiss", "Oscillator saw", "My patches", "Rename One tone"]
+    + ["Cancel", "Delete One tone", "Cancel", "Delete One tone", "Delete", "Close"],
+  [
+    "Oscillator saw", "Examples", "Acid line", "My patches", "Rename One tone", "Rename",
+    "One tone",
+  ],
+]
+
+fn all_that_shows(tab: BrowserTab) -> (Text, List<BoundingBox>, Int) {
+  (tab.screen(), tab.bounding_boxes(css(".module")), tab.count(css(".loose")))
+}
+
+test "every control takes a tap just the same, whether or not a finger holds the note"
+    with Audio = NoAudio {} {
+  set_time_limit(240s)
+  (typed, fingered) = (touch_screen(browser: "typed"), touch_screen(browser: "fingered"))
+  typed.key_down("h")
+  fingered.finger_down("A4", 10, 80)
+  for target in each(errands) {
+    before = all_that_shows(typed)
+    typed.tap(target)
+    tap_with_another(fingered, target)
+    wait(500ms)
+    expect all_that_shows(typed) != before and all_that_shows(fingered) == all_that_shows(typed)
+  }
+
+  expect is_on(fingered, "A4")
+  fingered.finger_up()
+  expect is_on(fingered, "A4") == is_on(fingered, "Hold")
+}
+
+test "with a note held, a near miss counts, and so does a tap that outlasts the note" {
+  set_time_limit(120s)
+  tab = on_a_phone(:wind)
+  jack = tab.bounding_box("Slow wave speed in")
+  tab.finger_down("A4", 10, 80)
+  tap_at(tab, (jack.x - 3.0, jack.y + jack.height / 2.0), finger: 2)
+  expect tab.count(css(".loose")) == 1
+  tab.finger_down("Octave up", 10, 10, finger: 2)
+  tab.finger_up()
+  tab.finger_up(finger: 2)
+  expect tab.texts(css(".octave span")) == ["C5"]
+}
+
+test "a finger that slides, or is part of a pinch, presses nothing" {
+  set_time_limit(120s)
+  tab = touch_screen()
+  tab.finger_down("A4", 10, 80)
+  tab.finger_down("Remove Keyboard", 8, 8, finger: 2)
+  for x in [40.0, 8.0] { tab.finger_move("Remove Keyboard", x, 8, finger: 2) }
+  tab.finger_up(finger: 2)
+  tab.finger_up()
+  tab.finger_down("Remove Keyboard", 8, 8)
+  tab.finger_down(css(".bench"), 5, 5, finger: 2)
+  for finger in [2, 1] { tab.finger_up(finger: finger) }
+  expect module_names(tab).size == 3 and tab.is_disabled("Undo")
 }
