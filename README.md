@@ -55,11 +55,12 @@ How the modules sound, the drawn waveforms, the tour, the view's framing and the
 
 ## Taps and clicks
 
-A tap or a double click changes the patch only through the control that she aimed at.
+A tap or a double click changes the patch only through the control that she aimed at, whether or not she's holding a note.
 
 - A tap goes to the jack, knob or button that it lands on. If there's none, it goes to the nearest cord within 14 pixels or control within 12, and a cord's own wave always wins.
 - A module's × has to be hit. From outside a module, only its jacks are within reach.
 - The second click of a double click does nothing unless it's on the first one's control or cord. Two taps count as a double one if they're within 0.4 seconds and 6 pixels, or 20 pixels if the first has changed what's there. If the system allows a slower double click, its second click works no other button or knob, but may choose another cord or play a key.
+- Every control takes a tap while another finger is down, as on the piano. Such a tap has to end within a second and 15 pixels of where it began. It doesn't count if the other finger is on the background or a cord, since that's a pinch.
 
 ## The close look
 
@@ -87,7 +88,7 @@ A bypassed module passes on what goes into its "in", unchanged. The switch chang
 - The module goes on working unheard, so an Echo that's switched back in has the repeats of what was just played. Its knobs, its buttons and its "sweep" or "level" cord can still be changed, and count once it's switched back in.
 - It keeps its turn in the run order, and its cords keep their marks, even one that closes a loop through its "sweep" or "level".
 - A silence is traced through a bypassed module to its "in", and is never blamed on its knobs or its "level". The meters remember a second, so for that long the page may say that nothing has come through it yet.
-- It's dimmed and shows "Bypassed". The switch takes a tap while another finger holds a key. Each press is one step of Undo, and is saved in My patches and in links. Older saves and links open with nothing bypassed.
+- It's dimmed and shows "Bypassed". Each press is one step of Undo, and is saved in My patches and in links. Older saves and links open with nothing bypassed.
 
 ## My patches
 
@@ -132,4 +133,4 @@ A saved patch changes only when she edits that very patch, and goes only when sh
 | board/ | The geometry of the rack, the cords and the piano |
 | state/, views/ | The page's vars and views. The folders above have neither |
 
-Of Stet's own parts, it uses the look, icons, dialog, menus, shortcuts, toasts, tooltips, extra/undo, extra/gestures, and the dragging helper of extra/sortable. It leaves out extra/zoomable, which is for a picture with fixed edges, and sortable lists, since modules go anywhere and have no order to arrange. It leaves out panes and tabs, since the drawer is one short list of a fixed width and the close look has a fixed height, and extra/data_table, since My patches is a list of names in one fixed order. The close look isn't a dialog's sheet or a floating panel, since she has to go on playing and patching, and those would block or cover the rack. Bypass is a toggle button, like Freeze, and not the look's checkbox switch, which would miss a tap while another finger is on the piano.
+Of Stet's own parts, it uses the look, icons, dialog, menus, shortcuts, toasts, tooltips, extra/undo, extra/gestures, and the dragging helper of extra/sortable. It leaves out extra/zoomable, which is for a picture with fixed edges, and sortable lists, since modules go anywhere and have no order to arrange. It leaves out panes and tabs, since the drawer is one short list of a fixed width and the close look has a fixed height, and extra/data_table, since My patches is a list of names in one fixed order. The close look isn't a dialog's sheet or a floating panel, since she has to go on playing and patching, and those would block or cover the rack. Bypass is a toggle button, like Freeze, and not the look's checkbox switch, since it's drawn to fit between a module's jacks.

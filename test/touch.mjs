@@ -1,5 +1,5 @@
 #!/usr/bin/env node
-// Taps twice in quick succession on a phone, which a page test can't do.
+// Taps on a phone in ways that a page test can't: twice in quick succession, or with the sound on.
 import assert from "node:assert"
 import { setTimeout as sleep } from "node:timers/promises"
 import { knob, lookedAt, onPhone, plugs, stored } from "./support/pressing.mjs"
@@ -48,7 +48,7 @@ await onPhone(async ({ run, send, click, centerOf, tapTwice, openExample }) => {
 })
 
 // With a note held, a double tap still resets a knob, and a finger that only rests presses nothing.
-await onPhone(async ({ run, hear, touch, centerOf, tapTwice, openExample }) => {
+await onPhone(async ({ run, click, hear, touch, tapAt, centerOf, tapTwice, openExample }) => {
   await openExample("Brass lead")
   const [x, y] = await centerOf(named("A4"))
   await touch("touchStart", 1, [x, y + 25])
@@ -63,8 +63,16 @@ await onPhone(async ({ run, hear, touch, centerOf, tapTwice, openExample }) => {
   await touch("touchEnd", 2, remove)
   assert.equal(await run(stored), entry)
 
-  const mute = await centerOf(".sound")
-  for (const type of ["touchStart", "touchEnd"]) await touch(type, 2, mute)
+  // A tap also puts the caret in a field, closes a dialog from outside, and mutes the sound.
+  await click("My patches", "Rename Brass lead")
+  await sleep(500)
+  await run(() => document.activeElement.blur())
+  await tapAt(await centerOf(named("Name")))
+  assert.equal(await run(() => document.activeElement.ariaLabel), "Name")
+  await tapAt([195, 150])
+  await sleep(500)
+  assert.equal(await run(() => document.querySelector("dialog[open]")), null)
+  await tapAt(await centerOf(".sound"))
   await hear("nothing once it's muted", ({ peak }) => peak < 1e-5)
   assert.equal(await run(it => document.querySelector(it).ariaPressed, named("A4")), "true")
 })

@@ -69,5 +69,5 @@ export const onPhone = steps => inWindow(390, 844, true, page => {
   }, selector)
 
   const tapTwice = (...points) => twice(150, (at, time) => tapAt(points[at], time))
-  return steps({ ...page, touch, tapTwice, centerOf })
+  return steps({ ...page, touch, tapAt, tapTwice, centerOf })
 })

@@ -33,6 +33,7 @@ pub fn Aim.is_same(self, other: Aim) -> Bool {
   @element.is_same_node(other.element) and @cord == other.cord
 }
 
+pub fn Aim.is_ground(self) -> Bool { @element.matches(".ground") }
 pub fn Aim.is_piano(self) -> Bool { @element.matches(".keys") }
 
 fn meant(point: Point, under: Element) -> Element {

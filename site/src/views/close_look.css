@@ -26,7 +26,7 @@ strong { font-size: 18px; }
 .legend span::before { content: ""; display: inline-block; width: 12px; height: 3px; margin-right: 4px; background: var(--before); vertical-align: middle; }
 .legend .signal::before { background: var(--tint); }
 .buttons { display: flex; grid-area: buttons; gap: 6px; }
-.buttons :global([aria-pressed="true"]) { border-color: var(--amber); background: var(--amber); color: var(--ink); }
+.buttons [aria-pressed="true"] { border-color: var(--amber); background: var(--amber); color: var(--ink); }
 .close { grid-area: close; margin: -6px 0 0 -8px; }
 
 @media (width < 600px) {
@@ -47,7 +47,7 @@ strong { font-size: 18px; }
   strong { font-size: 14px; }
   .legend { z-index: 1; grid-area: bars; place-self: start end; padding: 2px 70px 0 0; font-size: 11px; line-height: 13px; }
   .buttons { align-items: center; gap: 4px; }
-  .buttons :global(button) { min-height: 36px; padding: 0 8px; font-size: 14px; }
+  .buttons button { min-height: 36px; padding: 0 8px; font-size: 14px; }
   .close { min-height: 32px; height: 32px; margin: 0 -6px 0 0; }
 }
 

@@ -9,7 +9,6 @@ import ../state/looking
 import ../synth/track { Extent }
 import ./bars { Bars }
 import ./picture { Picture }
-import ./toggle { Toggle }
 
 pub view CloseLook() {
   // In a window that's too short for the whole page, the panel and the piano are shown together.
@@ -30,12 +29,10 @@ pub view CloseLook() {
     </header>
     <Signal input={cord.to.input} source={source.name()}/>
     <div class="buttons">
-      <Toggle label="Freeze" is_on={looking.is_frozen} on.press={looking.toggle_freeze()}/>
-      <Toggle
-        label="Listen here"
-        is_on={looking.is_listening}
-        on.press={looking.toggle_listening()}
-      />
+      <button aria-pressed={looking.is_frozen} on.click={looking.toggle_freeze()}>"Freeze"</button>
+      <button aria-pressed={looking.is_listening} on.click={looking.toggle_listening()}>
+        "Listen here"
+      </button>
     </div>
     <button class="ghost icon close" aria-label="Close this look" on.click={looking.close()}>
       <Icon name={icons.x}/>

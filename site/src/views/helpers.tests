@@ -145,7 +145,12 @@ pub fn output_peak(tab: BrowserTab) -> F64 {
 }
 
 // A fresh browser of this size, with a touch screen.
-pub fn touch_screen(width: Int = 390, height: Int = 844, address: Str = "/", browser: Str = "tab") -> BrowserTab {
+pub fn touch_screen(
+  width: Int = 390,
+  height: Int = 844,
+  address: Str = "/",
+  browser: Str = "tab",
+) -> BrowserTab {
   tab = open_blank_tab(browser: browser)
   tab.add_touch_screen()
   tab.resize(width, height)

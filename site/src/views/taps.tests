@@ -193,7 +193,7 @@ test "while one finger holds a note, another patches, chooses, adds, undoes and 
 const errands: List<List<Text>> = [
   ["Add Filter", "Filter high", "Filter Bypass", "Oscillator out", "Filter in", "Remove Filter"],
   ["Add Noise", "Undo", "Redo", "Zoom in", "Show all", "Zoom out", "Tidy", "Hide the tour"],
-  ["Examples", "Examples", "Examples", "North wind", "Help", "Close", "Hold"],
+  ["Examples", css(".floating-backdrop"), "Examples", "North wind", "Help", "Close", "Hold"],
   ["Copy a link to this patch", "Dismiss", "Oscillator saw", "My patches", "Rename One tone"]
     + ["Cancel", "Delete One tone", "Cancel", "Delete One tone", "Delete", "Close"],
   [
