@@ -54,6 +54,23 @@ test "a full browser drops nothing and says so, and her next change saves all th
   expect saved_patch(tab) == shown_patch(tab)
 }
 
+test "the warning outlasts copying its link, offers her later changes, and ends with a save" {
+  set_time_limit(120s)
+  tab = open_tab("/")
+  tab.set_frame_rate(2)
+  tab.set_storage_full(true)
+  for button in ["Add Noise", "Copy a link", "Add Filter", "Add Echo"] { tab.click(button) }
+  expect tab.count(css(".toast", showing: warning)) == 1
+  tab.click("Copy a link")
+  friend = open_tab("/#{tab.copied()?.cut('#').1 else ""}", browser: "friend")
+  expect module_names(friend)[3..] == ["Noise", "Filter", "Echo"]
+  tab.set_storage_full(false)
+  tab.type("Speaker Volume", "25")
+  expect not tab.is_visible(warning)
+  tab.reload()
+  expect module_names(tab)[3..] == ["Noise", "Filter", "Echo"]
+}
+
 test "an unreadable entry costs her no other, and is left as it is" {
   set_time_limit(120s)
   tab = open_tab("/")
