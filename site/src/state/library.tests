@@ -1,11 +1,11 @@
 import random
-import test_tabs { BrowserTab, css, open_blank_tab, open_tab }
+import test_tabs { BrowserTab, css, open_blank_tab, open_tab, wait }
 import ../patch/examples { Example }
 import ../patch/link
 import ../patch/patch { speaker_id }
 import ../views/helpers {
   choose_entry, delete_entry, rename_entry, knob_values, listed, module_names, open_example,
-  saved_patch, shown_patch, stored_entries,
+  saved_patch, shown_patch, stored_entries, touch_screen,
 }
 
 with test_tabs
@@ -221,4 +221,70 @@ test "the list and both tabs follow a plain model, whatever she does in either" 
   }
 
   expect listed(tabs[0]) == list.map(it => it.name)
+}
+
+type Act = turn | undo | example | copy_link | dismiss | fill | free
+
+const acts: List<Act> = Act.all + [:turn, :turn, :fill]
+
+// This goes by what the browser really holds. Every turn sets the volume to a number of its own.
+test "whenever her latest change isn't saved, one warning says so and offers a link to it" {
+  set_time_limit(240s)
+  tab = open_tab("/")
+  tab.set_frame_rate(2)
+  tab.set_storage_full(true)
+  var dice = random.new(each(1, 2, 3))
+  var latest: F64? = none, is_dismissed = false, turns_to_undo = 0
+  warnings = css(".toast[data-kind=error]")
+  for count in 1..30 {
+    match acts[dice.below(acts.size)] {
+      :turn => {
+        tab.type("Speaker Volume", "{count}")
+        tab.press("tab")
+        (latest, is_dismissed) = (F64(count), false)
+        turns_to_undo += 1
+      }
+      :undo => if turns_to_undo > 1 {
+        tab.click("Undo")
+        latest = tab.value("Speaker Volume").to_float()
+        is_dismissed = false
+        turns_to_undo -= 1
+      }
+      :example => {
+        open_example(tab, "North wind")
+        turns_to_undo = 0
+      }
+      :copy_link => if tab.count(warnings) > 0 {
+        tab.click("Copy a link")
+        linked = link.from_fragment(tab.copied()?.cut('#').1 else "") else panic("it's no link")
+        expect volume_of(linked) == latest
+      }
+      :dismiss => if tab.count(warnings) > 0 {
+        tab.click(css(".toast[data-kind=error] [aria-label=Dismiss]"))
+        is_dismissed = true
+      }
+      :fill => tab.set_storage_full(true)
+      :free => tab.set_storage_full(false)
+    }
+
+    is_saved = latest is none or stored_entries(tab).any(it => volume_of(it.patch) == latest)
+    if not is_saved and not is_dismissed { expect tab.count(warnings) == 1 }
+    expect tab.count(warnings) <= 1
+  }
+
+  tab.set_storage_full(false)
+  tab.type("Speaker Volume", "99")
+  expect tab.count(warnings) == 0
+}
+
+test "the warning covers none of the toolbar, the drawer, the rack's controls or the piano" {
+  set_time_limit(120s)
+  (width, height) = each((390, 844), (844, 390), (1400, 900))
+  tab = touch_screen(width: width, height: height)
+  tab.set_storage_full(true)
+  tab.click("Add Noise")
+  wait(1s)
+  toast = tab.bounding_box(css(".toast"))
+  controls = css(".playground > header button, aside button, #rack button, .dial, .desk")
+  expect tab.bounding_boxes(controls).filter(it => it.overlaps(toast)) == []
 }
