@@ -101,7 +101,8 @@ A saved patch changes only when she edits that very patch, and goes only when sh
 - She can rename an entry, though not to a blank or a taken name, and delete one after confirming. Neither is a step of Undo. Renaming isn't a change to the patch, so the entry keeps its place, and other tabs go on saving to it.
 - Choosing an entry opens it, as a step of Undo. Undoing or redoing an edit is saved in that patch's entry, and undoing or redoing an opening saves nothing. An entry stays even if all its edits are undone.
 - If her entry has been deleted, or changed by another tab, her next change makes a new one, and Undo and Redo count as changes. The new entry takes over her earlier edits, so undoing those alters it. It's named after the old one's whole name, so a copy of "Take 5" is "Take 5 2".
-- Nothing is dropped to make room. If the browser can't save, the page says so and offers a link, and each later change tries again. An unreadable entry isn't listed, and is left in the browser as it is.
+- If her latest change isn't saved, one warning says so, and offers a link to that patch as it is now. Each later change tries again, and the warning goes once a save works. It stays when its link is copied, and when she opens another patch. If she dismisses it, it's back at her next change that isn't saved. It lies over the bar above the rack, or over the top of the rack if there's no bar.
+- Nothing is dropped to make room. An unreadable entry isn't listed, and is left in the browser as it is.
 - Each save looks at every entry. With 500 that adds about 4 ms to a knob's step. The browser is full at about 7,000 small ones, where a step takes a tenth of a second and the list takes five seconds to open.
 - A browser has no lock on its storage, so if two tabs wrote one entry within a few milliseconds, the later would win. One that's killed may lose its last minute of saves.
 

@@ -74,8 +74,13 @@
   .playground > header > .icon { flex: 0 1 auto; min-width: 28px; }
 }
 
-/* Notices stay clear of the piano. */
-.toasts { --toasts-inset: 60px 12px auto auto; }
+/* The warning that a patch isn't saved may stay, so notices fit over the guide, clear of the controls. */
+.toasts { --toasts-inset: 62px 56px auto auto; width: min(28rem, 100vw - 8px); max-width: none; margin: 0; padding: 0; }
+.toast { gap: 6px; padding: 2px 2px 2px 10px; font-size: 13px; line-height: 1.25; }
+.toast button { font-size: inherit; }
+
+@media (width < 900px) { .toasts { --toasts-inset: 112px 56px auto auto; } }
+@media (width < 600px) { .toasts { --toasts-inset: 104px 4px auto auto; } }
 
 /* The tour points at whatever its next step needs. */
 .suggested { outline: 2px solid white; animation: beckon 0.9s ease-in-out 6 alternate; }

@@ -22,10 +22,14 @@ var history = History<Version>.new()
 // For each finger, the knob that it's turning, or with no knob the module that it's moving.
 var sliding: List<(ModuleId, Knob?)> = []
 
+// The patch that she changed last, if the browser couldn't keep it.
+var last_unsaved: Patch? = none
+
 pub live current = @version.patch
 pub live opening = @version.opening
 pub live origin = @openings[@version.opening].origin
 pub live has_failed_to_save = @openings[@version.opening].has_failed_to_save
+pub live unsaved: Patch? = if @has_failed_to_save { @current } else { @last_unsaved }
 pub live can_undo = @history.can_undo()
 pub live can_redo = @history.can_redo()
 
@@ -54,6 +58,8 @@ fn save() {
     origin: saved else @origin,
     has_failed_to_save: saved is none,
   }
+
+  @last_unsaved = if saved is none { @current } else { none }
 }
 
 // Makes one of the many small changes of a drag, which are all undone together.

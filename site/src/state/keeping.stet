@@ -35,11 +35,18 @@ pub fn open_entry(id: Str) -> Bool {
   true
 }
 
+// Copying its link saves nothing, so the warning stays. Dismissed, it's back at her next change.
 task warn_of_failure {
-  run while editor.has_failed_to_save
+  run while editor.unsaved is not none
+  restart on editor.has_failed_to_save
 
-  warning = "The browser can't save this patch. It may be full, or set to keep nothing."
-  if await toasts.show_with_button(warning, "Copy a link", kind: :error, duration: 0s) { share() }
+  which = if editor.has_failed_to_save { "this patch" } else { "the patch you last changed" }
+  warning = "The browser can't save {which}. It may be full, or set to keep nothing."
+  loop {
+    wants_link = await toasts.show_with_button(warning, "Copy a link", kind: :error, duration: 0s)
+    patch = editor.unsaved else return
+    if wants_link { share(patch) } else { await until editor.unsaved != patch }
+  }
 }
 
 task leave_link {
@@ -61,15 +68,16 @@ task open_link {
   arranging.open(:unsaved("From a link"), patch)
 }
 
-pub action share() {
+pub action share(patch: Patch) {
   skip if running
 
-  if await Clipboard.write("{window.location.origin}/#{link.to_fragment(editor.current)}") {
-    toasts.show("A link to this patch has been copied.", kind: :success)
+  if await Clipboard.write("{window.location.origin}/#{link.to_fragment(patch)}") {
+    which = if patch == editor.current { "this" } else { "that" }
+    toasts.show("A link to {which} patch has been copied.", kind: :success)
   } else {
-    fragment = link.to_fragment(editor.current)
+    fragment = link.to_fragment(patch)
     @is_own_link = fragment != router.fragment()
-    @linked = editor.current
+    @linked = patch
     router.replace("/#{fragment}")
     toasts.show("The link couldn't be copied, so it's in the address bar.")
   }

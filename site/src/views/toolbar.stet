@@ -38,7 +38,7 @@ pub view Toolbar() {
       class="ghost icon"
       aria-label="Copy a link to this patch"
       data-tip="Copy a link to this patch"
-      on.click={keeping.share()}
+      on.click={keeping.share(editor.current)}
     >
       <Icon name={icons.link}/>
     </button>
