@@ -108,6 +108,25 @@ test "a square slow wave in the speaker is no tone, and she's told of its clicks
   }
 }
 
+test "a sound that's sent through an Envelope isn't playing, and the Envelope is marked" {
+  set_time_limit(120s)
+  tab = open_tab("/")
+  tab.set_frame_rate(10)
+  tab.click("Add Envelope")
+  connect(tab, "Oscillator out", "Envelope gate in")
+  connect(tab, "Envelope out", "Speaker in")
+  tab.key_down("a")
+  wait(1.5s)
+  expect verdict(tab).join(" ").contains("Use it to control another module")
+  expect tab.texts(css(".module.blamed h2")) == ["Envelope"]
+}
+
+test "the first tone is still playing with the Volume at 5%" {
+  tab = open_tab("/")
+  tab.type("Speaker Volume", "5")
+  expect verdict(tab) == ["Turn the sound on, or play a key, to hear it."]
+}
+
 // Each kind of output, alone in the speaker. The Oscillator is tuned too low to hear, and the Noise
 // meets a Volume of zero.
 fn lone_sources() -> List<Patch> {
