@@ -9,8 +9,9 @@ import ./silence { Finding, diagnose }
 
 const run_length = 61_000
 
-// The meters remember at least this much of a run.
+// The meters remember at least this much of a run, and at most this much.
 const remembered = 36_000
+const longest_memory = 49_000
 
 fn started(patch: Patch, is_down: Bool) -> Engine {
   var engine = Engine()
@@ -28,7 +29,10 @@ pub fn checked_finding(patch: Patch, is_down: Bool) -> Finding? {
       expect_true(patch, is_down, finding)
       finding
     }
-    :sounding => none
+    :sounding => {
+      expect spread(block[run_length - longest_memory..].map(it => F64(it))) >= 0.0149
+      none
+    }
     :listening => panic("a second is long enough to judge")
   }
 }

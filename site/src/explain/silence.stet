@@ -37,7 +37,7 @@ pub data Finding { module: ModuleId, cause: Cause, trail: List<Cord> = [] }
 pub type Verdict = sounding | listening | silent(Finding)
 
 pub fn diagnose(patch: Patch, report: Report) -> Verdict {
-  spec is_heard = report.levels(speaker_outlet).loudness >= 0.003
+  spec is_heard = report.levels(speaker_outlet).loudness >= 0.015
   claim (result == :sounding) == is_heard
 
   // Every silence is explained, once the wiring has been listened to, and the explanation is true.

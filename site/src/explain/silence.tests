@@ -365,3 +365,39 @@ test "a sound that ended just before a bypass isn't blamed on the module, and is
   for _ in 0..2 { engine.fill(edit block) }
   expect diagnose(patch, engine.report()) is :silent(Finding { module: 1, .. })
 }
+
+test "a sound through an envelope is blamed on it, whatever its shape and whatever follows" {
+  set_time_limit(120s)
+  var patch = chain([:oscillator, :envelope] + each([], [Kind.filter], [Kind.mixer, Kind.echo]))
+  patch.plug(cord(1, 2, input: :gate))
+  for (shape, tune, volume) in [
+    (Shape.sine, 0.0, 100.0),
+    (:saw, -12.0, 40.0),
+    (:square, 7.0, 40.0),
+  ] {
+    patch.adjust(1, :shape(shape))
+    turn(edit patch, 1, :tune, tune)
+    turn(edit patch, speaker_id, :volume, volume)
+
+    // The envelope's first rise makes a louder buzz, which takes a while to pass.
+    expect diagnose(patch, report_after(patch, 120_000, false))
+      is :silent(Finding { module: 2, cause: :not_a_sound, .. })
+  }
+}
+
+test "a tone is playing just when it swings by 0.015, and otherwise a low knob is blamed" {
+  set_time_limit(120s)
+  var patch = chain([:oscillator, :mixer])
+  for level in [1.0, 3.0, 9.0, 11.0, 16.0, 100.0] {
+    for volume in [1.0, 2.0, 14.0, 16.0, 40.0, 100.0] {
+      turn(edit patch, 2, :level_b, level)
+      turn(edit patch, speaker_id, :volume, volume)
+      verdict = diagnose(patch, report_after(patch, 24_000, false))
+      if level * volume > 150.0 {
+        expect verdict == :sounding
+      } else {
+        expect verdict is :silent(Finding { cause: :turned_down(_), .. })
+      }
+    }
+  }
+}
