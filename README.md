@@ -116,8 +116,9 @@ A saved patch changes only when she edits that very patch, and goes only when sh
 - A cord that closes a loop needs no mark if that loop has one already. A loop through an Echo is marked too.
 - Too much feedback can jam a loop at four times full size, which the page explains.
 - A patch is silent once the speaker has had nothing audible for about a second, or for 0.4 seconds after its cords change. Steady levels and waves under 20 Hz don't count as sound.
+- **A sound is too faint to hear if it swings by less than 0.015 at the output,** which is a peak of 0.0075, or the first tone at a Volume of 1.5%. A sound that's sent through an Envelope is usually under that, after a second's buzz as the Envelope first rises. But a very low or random one, or a quick Release, leaves a buzz that does count. At the very end of a quiet note, its Amplifier or Filter may be blamed for a moment.
 - Clicks don't count as a tone, since the page goes by the time between a wave's peaks. When the explanation is that something moves too slowly or is too low to hear, the heading is "No tone", and the page adds that she may hear clicks. A square or saw Slow wave's are nearly 80% of the limit. Every other explanation is headed "Silent". The limit of this measure is that it can miss a quiet, low tone on a steep slow wave, such as 65 Hz at 10% on a full-size 16 Hz triangle, and now and then a random Oscillator at its lowest Tune.
-- With several faults, the page follows dead cords as far back as they go. It explains the place where a live signal stops, or where none starts. A cord is live if it swings by a fortieth of a full-size wave, but a fainter sound is enough to blame a knob at zero or a shut Amplifier that it runs into. At a mixer with a live input, a jam comes first, and then an input that's turned down. Otherwise it follows the dead input that's turned up most.
+- With several faults, the page follows dead cords as far back as they go. It explains the place where a live signal stops, or where none starts. A cord is live if it swings by a tenth of a full-size wave, but a fainter sound is enough to blame a knob at zero or a shut Amplifier that it runs into. At a mixer with a live input, a jam comes first, and then an input that's turned down. Otherwise it follows the dead input that's turned up most.
 - A dead loop is blamed only if every way back ends in one. If an Amplifier or an Envelope is waiting for a loop to open it, that module is blamed instead.
 - The first note turns the sound on, unless it has been muted. The cords are live either way.
 - If the browser pauses the sound, as for a phone call, or won't start it, the page says so within a second, in place of any other status, and the cords stand still. "Turn sound on" or a note brings it back. If she had muted it, it stays muted through a note or the browser's own resuming, until she presses "Turn sound on".

@@ -74,13 +74,13 @@ fn is_plainly_a_tone(samples: [F64], swing: F64) -> Bool {
 }
 
 fn is_plainly_live(tape: [F64], is_for_control: Bool) -> Bool {
-  if is_for_control { highest(lately(tape)) > 0.1 } else { is_plainly_a_tone(lately(tape), 0.1) }
+  if is_for_control { highest(lately(tape)) > 0.1 } else { is_plainly_a_tone(lately(tape), 0.4) }
 }
 
 fn expect_true(patch: Patch, is_down: Bool, finding: Finding) {
   tapes = record(patch, is_down)
   var outlet = Outlet { module: speaker_id, output: :out }, is_for_control = false
-  expect not is_plainly_a_tone(lately(tapes[outlet]), 0.006)
+  expect not is_plainly_a_tone(lately(tapes[outlet]), 0.03)
   for link in finding.trail {
     is_for_control = is_for_control or link.to.input is :level | :gate
     expect patch.cords.has(link) and link.to.module == outlet.module
@@ -93,7 +93,7 @@ fn expect_true(patch: Patch, is_down: Bool, finding: Finding) {
   expect id == outlet.module
   arriving = patch.cords.filter(it => it.to.module == id and it.to.input is :sound | :a | :b | :c)
   has_signal = arriving.any(it => {
-    if is_for_control { highest(tapes[it.from]) > 0.1 } else { spread(tapes[it.from]) >= 0.05 }
+    if is_for_control { highest(tapes[it.from]) > 0.1 } else { spread(tapes[it.from]) >= 0.2 }
   })
 
   match finding.cause {

@@ -14,6 +14,8 @@ part proofs/silence
 // A knob can be blamed for silencing a live signal if it's at this percentage or less.
 const nearly_off = 15.0
 
+const least_jammed = headroom - 0.05
+
 pub type Cause =
   | unplugged(Input)
   | turned_down(Knob)
@@ -278,7 +280,7 @@ fn Search.jammed_or(self, suspect: Suspect, cause: Cause) -> Answer {
 }
 
 fn Search.is_jammed(self, suspect: Suspect) -> Bool {
-  @report.levels(suspect.outlet).latest.abs() >= headroom - least_alive
+  @report.levels(suspect.outlet).latest.abs() >= least_jammed
 }
 
 fn Search.module_of(self, suspect: Suspect) -> read Module {

@@ -133,7 +133,7 @@ test "a live input that's turned down is blamed before one that only gets faint"
   var patch = chain([:oscillator, :mixer])
   hiss = add(edit patch, :noise)
   patch.plug(cord(hiss, 2, input: :a))
-  for (id, knob, value) in [(hiss, Knob.size, 3.0), (2, :level_a, 16.0), (2, :level_b, 0.0)] {
+  for (id, knob, value) in [(hiss, Knob.size, 12.0), (2, :level_a, 16.0), (2, :level_b, 0.0)] {
     turn(edit patch, id, knob, value)
   }
 
@@ -185,7 +185,7 @@ test "a long echo with none of the direct sound is still on its way" {
 
   // A little of a quiet tone gets through at once, and that's no repeat.
   var quiet = chain([:oscillator, :mixer, :echo])
-  turn(edit quiet, 2, :level_b, 3.0)
+  turn(edit quiet, 2, :level_b, 12.0)
   turn(edit quiet, 3, :blend, 85.0)
   turn(edit quiet, 3, :time, 1.0)
   expect diagnose(quiet, report_after(quiet, 24_000, false))
@@ -202,7 +202,7 @@ test "a long echo with none of the direct sound is still on its way" {
 
 test "a sound that's lost where no knob is nearly off is only said to be lost" {
   var patch = chain([:noise, :mixer])
-  for (id, knob, value) in [(1, Knob.size, 3.0), (2, :level_b, 16.0)] {
+  for (id, knob, value) in [(1, Knob.size, 12.0), (2, :level_b, 16.0)] {
     turn(edit patch, id, knob, value)
   }
 
@@ -292,15 +292,15 @@ test "a voice whose filter opens with each note is only waiting for one" {
 
 test "a quiet tone that was heard dies at the shut amplifier that's put in its way" {
   var direct = chain([:oscillator, :filter]), shut = chain([:oscillator, :filter, :amplifier])
-  turn(edit direct, 2, :cutoff, 30.0)
-  turn(edit shut, 2, :cutoff, 30.0)
+  turn(edit direct, 2, :cutoff, 60.0)
+  turn(edit shut, 2, :cutoff, 60.0)
   expect blame(direct) is none
   expect blame(shut) == (3, :unplugged(:level))
 }
 
 test "an echo whose repeats cancel the sound isn't said to be holding it back" {
   var patch = chain([:oscillator, :mixer, :echo])
-  turn(edit patch, 2, :level_b, 3.0)
+  turn(edit patch, 2, :level_b, 12.0)
   turn(edit patch, speaker_id, :volume, 25.0)
 
   // The time is one and a half cycles of middle C.
@@ -315,7 +315,7 @@ test "an echo whose repeats cancel the sound isn't said to be holding it back" {
 test "once an echo has had time to repeat, she's never told to wait for it" {
   set_time_limit(120s)
   var patch = chain([:oscillator, :mixer, :echo])
-  turn(edit patch, 2, :level_b, 3.0)
+  turn(edit patch, 2, :level_b, 12.0)
   turn(edit patch, speaker_id, :volume, 2.0)
   patch.adjust(1, :shape(each(Shape.sine, Shape.square)))
   turn(edit patch, 3, :blend, each(85.0, 100.0))

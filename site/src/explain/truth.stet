@@ -65,7 +65,7 @@ pub spec fn is_control(trail: [Cord]) -> Bool {
 
 pub spec fn is_live(report: Report, outlet: Outlet, is_for_control: Bool) -> Bool {
   levels = report.levels(outlet)
-  if is_for_control { levels.high > 0.1 } else { levels.loudness >= 0.05 }
+  if is_for_control { levels.high > 0.1 } else { levels.loudness >= 0.2 }
 }
 
 // A live signal goes into one of the inputs that this module passes on.

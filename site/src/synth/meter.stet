@@ -7,11 +7,12 @@ import ./unit { samples_per_second }
 // A swing smaller than this can't be heard.
 pub const faintest = 0.0005
 
-// The speaker counts as silent below this swing, which is 50 decibels under the volume limit.
-pub const least_heard = 0.003
+// The speaker counts as silent below this swing, which is the first tone's at a Volume of 1.5%.
+pub const least_heard = 0.015
 
-// A cord counts as dead below this swing, so that the blame goes where a sound became faint.
-pub const least_alive = 0.05
+// A cord counts as dead below this swing, so that the blame goes where a sound became faint. A
+// live one is heard at any Volume that's too high to be blamed.
+pub const least_alive = 0.2
 
 // The ear hears nothing slower than about 20 cycles a second.
 pub const longest_cycle = samples_per_second / 20
