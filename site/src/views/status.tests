@@ -127,6 +127,37 @@ test "the first tone is still playing with the Volume at 5%" {
   expect verdict(tab) == ["Turn the sound on, or play a key, to hear it."]
 }
 
+test "a Folder that feeds itself is marked once its wave is too high to hear" {
+  set_time_limit(120s)
+  tab = open_tab("/")
+  tab.set_frame_rate(10)
+  tab.click("Add Folder")
+  connect(tab, "Oscillator out", "Folder in")
+  connect(tab, "Folder out", "Speaker in")
+  tab.press("a")
+  wait(300ms)
+  connect(tab, "Folder out", "Folder in")
+  expect verdict(tab).size > 0 and tab.count(css(".verdict.sounding")) == 1
+  tab.type("Folder Fold", each("17", "15"))
+  wait(1s)
+  expect verdict(tab).join(" ").contains("too high to hear")
+  expect tab.texts(css(".module.blamed h2")) == ["Folder"]
+  expect tab.texts(css(".verdict h2")) == ["Silent"]
+}
+
+test "noise is still playing, and so is the Oscillator's top pitch" {
+  set_time_limit(120s)
+  tab = open_tab("/")
+  tab.type("Oscillator Tune", "72")
+  tab.click("Octave up")
+  tab.press_in("C7", "enter")
+  wait(1s)
+  expect verdict(tab).size > 0 and tab.count(css(".verdict.sounding")) == 1
+  tab.click("Add Noise")
+  connect(tab, "Noise out", "Speaker in")
+  expect verdict(tab).size > 0 and tab.count(css(".verdict.sounding")) == 1
+}
+
 // Each kind of output, alone in the speaker. The Oscillator is tuned too low to hear, and the Noise
 // meets a Volume of zero.
 fn lone_sources() -> List<Patch> {
