@@ -1,5 +1,6 @@
 // The proof takes the meters at their word. This holds a finding up against the samples themselves,
 // and against what happens when a knob is turned up.
+import math { pi }
 import ../patch/helpers { turn }
 import ../patch/knobs { Knob }
 import ../patch/patch { Inlet, ModuleId, Outlet, Patch, speaker_id }
@@ -30,7 +31,8 @@ pub fn checked_finding(patch: Patch, is_down: Bool) -> Finding? {
       finding
     }
     :sounding => {
-      expect spread(block[run_length - longest_memory..].map(it => F64(it))) >= 0.0149
+      played = block[run_length - longest_memory..].map(it => F64(it))
+      expect spread(played) >= 0.0149 and spread(under(21_000.0, played)) >= 0.003
       none
     }
     :listening => panic("a second is long enough to judge")
@@ -54,8 +56,23 @@ fn record(patch: Patch, is_down: Bool) -> Map<Outlet, List<F64>> {
 fn lately(tape: [F64]) -> [F64] { tape[tape.size - remembered..] }
 fn highest(samples: [F64]) -> F64 { samples.max() else panic("there are no samples") }
 
-fn spread(samples: [F64]) -> F64 {
+pub fn spread(samples: [F64]) -> F64 {
   highest(samples) - (samples.min() else panic("there are no samples"))
+}
+
+// What's left of the samples once all that's above about this frequency has been taken out.
+pub fn under(frequency: F64, samples: [F64]) -> List<F64> {
+  weights = List.filled_by(49, at => {
+    from_middle = pi * F64(at - 24)
+    ideal = if at == 24 { frequency / 24_000.0 } else { (from_middle * frequency / 24_000.0).sin() / from_middle }
+    ideal * (0.42 + 0.5 * (from_middle / 24.0).cos() + 0.08 * (from_middle / 12.0).cos())
+  })
+
+  List.filled_by(samples.size - weights.size, start => {
+    var sum = 0.0
+    for at, weight in weights { sum += weight * samples[start + at] }
+    sum
+  })
 }
 
 // Whether it rises and falls by `swing` five times within a tenth of a second, whatever ripples

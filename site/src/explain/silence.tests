@@ -5,7 +5,8 @@ import ../patch/kinds { Kind, Shape, knobs_of }
 import ../patch/patch { speaker_id }
 import ../synth/engine { Engine }
 import ../synth/notes { Playing }
-import ./helpers as samples { checked_finding }
+import ./wording { explain }
+import ./helpers as samples { checked_finding, spread, under }
 
 fn report_after(patch: Patch, samples: Size, is_down: Bool) -> Report {
   var engine = Engine(), block = List.filled(samples, F32(0.0))
@@ -400,4 +401,60 @@ test "a tone is playing just when it swings by 0.015, and otherwise a low knob i
       }
     }
   }
+}
+
+// The Oscillator sets the Folder going, and then the patch is rewired so that it feeds itself.
+// Gives the last half second that's played, and the verdict on it.
+fn folded_back(take patch: Patch, feedback: [Cord]) -> (List<F64>, Verdict) {
+  var engine = Engine(), block = List.filled(1001, F32(0.0))
+  engine.load(patch)
+  engine.fill(edit block)
+  for link in feedback { patch.plug(link) }
+  engine.load(patch)
+  block = List.filled(72_000, F32(0.0))
+  engine.fill(edit block)
+  (block[48_000..].map(it => F64(it)), diagnose(patch, engine.report()))
+}
+
+fn says_too_high(patch: Patch, verdict: Verdict, id: ModuleId) -> Bool {
+  :silent(finding) = verdict else return false
+  finding.module == id and explain(patch.modules[id], finding.cause).problem.contains("too high")
+}
+
+test "at any Fold, a loop is playing if its output can be heard, or else said to be too high" {
+  set_time_limit(120s)
+  var patch = chain([:oscillator, :folder]), too_high = List<Int>()
+  for fold in 0..=100 {
+    turn(edit patch, 2, :fold, F64(fold))
+    (played, verdict) = folded_back(patch, [cord(2, 2)])
+    is_audible = spread(under(20_000.0, played)) >= 0.015
+    expect (verdict == :sounding) == is_audible
+    expect says_too_high(patch, verdict, 2) == (not is_audible and spread(played) >= 0.015)
+    if says_too_high(patch, verdict, 2) { too_high.push(fold) }
+  }
+
+  expect [15, 16, 17].all(fold => too_high.has(fold))
+}
+
+test "a wave that's too high is traced to the Folder, through what follows it or is in its loop" {
+  set_time_limit(120s)
+  kind = each(Kind.filter, Kind.amplifier, Kind.mixer, Kind.echo)
+  var patch = chain([:oscillator, :folder, kind])
+  turn(edit patch, 2, :fold, 17.0)
+  for knob in [Knob.open, Knob.level_b] { turn(edit patch, 3, knob, 100.0) }
+  expect says_too_high(patch, folded_back(patch, [cord(2, 2)]).1, 2)
+
+  // The Mixer gets another dead input, and the others are bypassed.
+  patch.plug(cord(add(edit patch, :envelope), 3, input: :a))
+  patch.adjust(3, :bypass(true))
+  for feedback in [cord(2, 2), cord(3, 2)] {
+    expect says_too_high(patch, folded_back(patch, [feedback]).1, 2)
+  }
+}
+
+test "a tone is heard though a wave that's too high is mixed with it" {
+  var patch = chain([:oscillator, :folder, :mixer])
+  turn(edit patch, 2, :fold, 17.0)
+  turn(edit patch, 3, :level_a, 5.0)
+  expect folded_back(patch, [cord(2, 2), cord(1, 3, input: :a)]).1 == :sounding
 }

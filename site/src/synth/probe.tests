@@ -61,3 +61,24 @@ test "a sound is remembered for about a second" {
   expect feed(edit probe, 0.7, _ => 0.0).levels.loudness > 1.9
   expect feed(edit probe, 0.3, _ => 0.0).levels == Levels {}
 }
+
+// A size of 0.4 is the most that the Speaker plays without bending it.
+test "no wave from 20,000 Hz up counts as sound, whatever it rides on" (at: u16, is_steady: Bool) {
+  frequency = 24_000.0 - F64(at % 4001)
+  reading = reading_of(0.2, time => {
+    0.4 * (tau * frequency * time).cos() + if is_steady { 0.1 } else { 0.1 * sine(8.0, time) }
+  })
+
+  expect reading.is_sound and reading.levels.loudness < 0.015
+}
+
+test "a tone up to 12,000 Hz counts in full, and one that's too high doesn't hide it" (at: u16) {
+  frequency = 30.0 * (400.0).pow(F64(at % 101) / 100.0)
+  for hidden_by in [0.0, 0.3] {
+    reading = reading_of(0.2, time => {
+      0.01 * sine(frequency, time) + hidden_by * (tau * 24_000.0 * time).cos()
+    })
+
+    expect reading.levels.loudness >= 0.018
+  }
+}
