@@ -64,7 +64,12 @@ pub fn spread(samples: [F64]) -> F64 {
 pub fn under(frequency: F64, samples: [F64]) -> List<F64> {
   weights = List.filled_by(49, at => {
     from_middle = pi * F64(at - 24)
-    ideal = if at == 24 { frequency / 24_000.0 } else { (from_middle * frequency / 24_000.0).sin() / from_middle }
+    ideal = if at == 24 {
+      frequency / 24_000.0
+    } else {
+      (from_middle * frequency / 24_000.0).sin() / from_middle
+    }
+
     ideal * (0.42 + 0.5 * (from_middle / 24.0).cos() + 0.08 * (from_middle / 12.0).cos())
   })
 
@@ -75,9 +80,14 @@ pub fn under(frequency: F64, samples: [F64]) -> List<F64> {
   })
 }
 
+// Taking out what's too high makes a click ring, so a tone has to be there both before and after.
+fn is_plainly_a_tone(samples: [F64], swing: F64) -> Bool {
+  keeps_swinging(samples, swing) and keeps_swinging(under(14_000.0, samples), swing)
+}
+
 // Whether it rises and falls by `swing` five times within a tenth of a second, whatever ripples
 // ride on it. That's well clear of the edge of hearing, where a meter may fairly go either way.
-fn is_plainly_a_tone(samples: [F64], swing: F64) -> Bool {
+fn keeps_swinging(samples: [F64], swing: F64) -> Bool {
   var peaks = List<Int>(), is_rising = false, low = samples[0], high = samples[0]
   for at, sample in samples {
     (low, high) = (min(low, sample), max(high, sample))
@@ -121,6 +131,8 @@ fn expect_true(patch: Patch, is_down: Bool, finding: Finding) {
     :still_coming => expect has_signal and module.value(:time) >= 0.1
     :just_bypassed => panic("the switch hasn't moved in this run")
     :too_deep => expect not is_plainly_a_tone(lately(tape), 0.001)
+    :too_high =>
+      expect spread(tape) >= 0.015 and spread(under(10_000.0, lately(tape))) < spread(tape) * 0.6
     :not_a_sound => expect not is_plainly_live(replayed(patch, is_down, id, :size)[outlet], false)
     :no_key => expect not is_down
     :spent => expect highest(tape) == 1.0

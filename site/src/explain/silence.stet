@@ -21,6 +21,7 @@ pub type Cause =
   | turned_down(Knob)
   | filtered_out
   | too_deep
+  | too_high
   | not_a_sound
   | no_key
   | spent
@@ -50,7 +51,9 @@ pub fn diagnose(patch: Patch, report: Report) -> Verdict {
 
   if report.levels(speaker_outlet).loudness >= least_heard { return :sounding }
   if report.settled_wiring != patch.cords { return :listening }
-  :silent(Search { patch, report }.trace_back())
+  search = Search { patch, report }
+  finding = search.trace_back()
+  :silent(search.blame_high_wave(finding.trail) else finding)
 }
 
 // What's missing from a dead cord: something to hear, or a level that would open or start
@@ -92,16 +95,50 @@ fn Search.trace_back(self) -> Finding {
     proof suspects_are_few(seen)
     match @examine(suspect) {
       :fault(cause) => return suspect.blamed(cause)
-      :dead(cords) => for at, cord in reverse cords {
-        invariant every it in waiting { @has_traced(it) }
-        invariant at == cords.size or feedback is not none or is_on_first_way(waiting, seen)
+      :dead(dead) => {
+        cords = @worth_following(suspect, dead)
+        for at, cord in reverse cords {
+          invariant every it in waiting { @has_traced(it) }
+          invariant at == cords.size or feedback is not none or is_on_first_way(waiting, seen)
 
-        waiting.push(@behind(suspect, cord))
+          waiting.push(@behind(suspect, cord))
+        }
       }
     }
   }
 
   feedback else panic("the first way back ends in a fault or a loop")
+}
+
+// A wave that's too high to hear is followed to where it comes from, and other dead cords can wait.
+fn Search.worth_following(self, suspect: Suspect, dead: [Cord]) -> List<Cord> {
+  claim dead.is_empty() or not result.is_empty()
+  claim every cord in result { dead.has(cord) }
+
+  high = dead.filter(cord => @report.levels(cord.from).is_too_high())
+  if high.is_empty() or not @report.levels(suspect.outlet).is_too_high() { dead } else { high }
+}
+
+// Such a wave is blamed on the module farthest back that sends it. In a loop that could be any of
+// them, and then it's a Folder that makes the wave.
+fn Search.blame_high_wave(self, trail: [Cord]) -> Finding? {
+  proved require truth.is_dead_trail(@patch, @report, trail)
+  claim if result is some(finding) { truth.is_true(@patch, @report, finding) }
+
+  var blamed: Finding? = none, is_folder_blamed = false
+  for at, cord in trail {
+    invariant if blamed is some(finding) { truth.is_true(@patch, @report, finding) }
+    invariant not truth.is_control(trail[..at])
+
+    if is_opener(cord) { break }
+    module = @patch.modules.get(cord.from.module) else continue
+    if module.is_bypassed or not @report.levels(cord.from).is_too_high() { continue }
+    if is_folder_blamed and module.kind != :folder { continue }
+    blamed = Finding { module: cord.from.module, cause: :too_high, trail: trail[..at + 1] }
+    is_folder_blamed = module.kind == :folder
+  }
+
+  blamed
 }
 
 fn Suspect.blamed(self, cause: Cause) -> Finding {

@@ -427,9 +427,16 @@ test "at any Fold, a loop is playing if its output can be heard, or else said to
   for fold in 0..=100 {
     turn(edit patch, 2, :fold, F64(fold))
     (played, verdict) = folded_back(patch, [cord(2, 2)])
-    is_audible = spread(under(20_000.0, played)) >= 0.015
-    expect (verdict == :sounding) == is_audible
-    expect says_too_high(patch, verdict, 2) == (not is_audible and spread(played) >= 0.015)
+
+    // Between 12,000 and 20,000 Hz a wave counts in part, and the cord's is five times the
+    // output's.
+    if spread(under(20_000.0, played)) < 0.015 { expect verdict != :sounding }
+    if spread(under(12_000.0, played)) >= 0.015 { expect verdict == :sounding }
+    if spread(played) >= 0.015 {
+      expect verdict == :sounding or says_too_high(patch, verdict, 2)
+    }
+
+    if spread(played) < 0.003 { expect not says_too_high(patch, verdict, 2) }
     if says_too_high(patch, verdict, 2) { too_high.push(fold) }
   }
 
@@ -442,6 +449,9 @@ test "a wave that's too high is traced to the Folder, through what follows it or
   var patch = chain([:oscillator, :folder, kind])
   turn(edit patch, 2, :fold, 17.0)
   for knob in [Knob.open, Knob.level_b] { turn(edit patch, 3, knob, 100.0) }
+
+  // An Echo would go on repeating the Oscillator.
+  turn(edit patch, 3, :repeats, 0.0)
   expect says_too_high(patch, folded_back(patch, [cord(2, 2)]).1, 2)
 
   // The Mixer gets another dead input, and the others are bypassed.

@@ -164,6 +164,9 @@ pub spec fn is_at_fault(
     }
     :filtered_out => kind == :filter and has_signal and not is_stuck
     :too_deep => kind == :oscillator and not is_for_control
+    :too_high => not is_for_control
+      and report.levels(outlet).swing >= 0.015
+      and report.levels(outlet).loudness < report.levels(outlet).swing / 2.0
     :not_a_sound => kind.family == :control and not is_for_control
     :no_key => kind == :keyboard and outlet.output == :gate and is_for_control
     :spent => is_gated and report.peaked.has(id) and module.value(:sustain) <= 15.0

@@ -18,6 +18,10 @@ pub fn explain(module: Module, cause: Cause) -> Explanation {
       "{name} is too low to hear, at under 20 cycles a second.",
       "Turn up Tune, or play higher.",
     )
+    :too_high => say(
+      "{name} is making a wave that's too high to hear.",
+      "Try its knobs, or take out any feedback that goes into it.",
+    )
     :not_a_sound => say(
       "{name} moves too slowly to be heard as a tone.",
       "Use it to control another module, and take the sound from an Oscillator.",

@@ -16,6 +16,7 @@ test "each cause is put in its own words, with the module's name and its own rem
     (:mixer, :turned_down(:level_b), "Level B knob at 60%", "Turn it up"),
     (:filter, :filtered_out, "removing all", "Turn up Cutoff"),
     (:oscillator, :too_deep, "too low to hear", "Turn up Tune"),
+    (:folder, :too_high, "too high to hear", "take out any feedback"),
     (:slow_wave, :not_a_sound, "too slowly", "from an Oscillator"),
     (:keyboard, :no_key, "waiting for a note", "Play a key"),
     (:envelope, :spent, "finished its note", "turn up Sustain"),

@@ -310,7 +310,7 @@ pub fn Engine.fill(edit self, edit block: [F32]) {
 
   // A panic here would end the sound for good. The exceptions work with a count of samples, which
   // would take thousands of years to overflow.
-  claim never panics except [meter.Meter.audible_swing, meter.Follower.swing_to]
+  claim never panics except [meter.Meter.quick_swings, meter.Follower.swing_to]
 
   for edit sample in block {
     @tick()

@@ -2,6 +2,7 @@
 //
 // Size alone can't say that, since a steady level or a slow wave may be large and still silent. So
 // this follows the signal from peak to trough, and counts only swings that come quickly enough.
+// It does the same for a dulled copy, in which nothing is left of a wave that's too high to hear.
 import ./unit { samples_per_second }
 
 // A swing smaller than this can't be heard.
@@ -17,13 +18,18 @@ pub const least_alive = 0.2
 // The ear hears nothing slower than about 20 cycles a second.
 pub const longest_cycle = samples_per_second / 20
 
-// What a signal has done lately. `loudness` is the largest of its swings that could be heard.
-pub data Levels { latest: F64 = 0.0, high: F64 = 0.0, loudness: F64 = 0.0 }
+// What a signal has done lately. `swing` is the largest of its quick swings, and `loudness` is how
+// much of that could be heard.
+pub data Levels { latest: F64 = 0.0, high: F64 = 0.0, swing: F64 = 0.0, loudness: F64 = 0.0 }
+
+// There's a wave here, and most of it is too high to hear.
+pub fn Levels.is_too_high(self) -> Bool { @swing >= least_heard and @loudness < @swing / 2.0 }
 
 fn Levels.after(self, earlier: Levels) -> Levels {
   Levels {
     latest: @latest,
     high: max(@high, earlier.high),
+    swing: max(@swing, earlier.swing),
     loudness: max(@loudness, earlier.loudness),
   }
 }
@@ -37,14 +43,33 @@ pub type Meter {
   span_age: Int = 0,
   earlier: List<Levels> = [],
   age: Int = 0,
+  whole: Followers = Followers {},
+  dulled: Followers = Followers {},
+  duller: Duller = Duller {},
+}
+  claim 0 <= @span_age <= span_length
 
-  // A ripple breaks a large swing into small ones. So at each size that matters, there's a follower
-  // that ignores anything smaller.
+// A ripple breaks a large swing into small ones. So at each size that matters, there's a follower
+// that ignores anything smaller.
+type Followers {
   fine: Follower = Follower { least: faintest },
   medium: Follower = Follower { least: least_heard },
   coarse: Follower = Follower { least: least_alive },
 }
-  claim 0 <= @span_age <= span_length
+
+// Adds each sample to the one before, four times over. A sharper filter would ring, and so make a
+// tone of a click. This one keeps 12,000 Hz at full size, and under a fiftieth of 20,000 Hz. Lower
+// tones come out larger, so a signal's loudness is the lesser of its own swing and its copy's.
+type Duller { once: F64 = 0.0, twice: F64 = 0.0, thrice: F64 = 0.0, last: F64 = 0.0 }
+
+const duller_length = 4
+
+fn Duller.next(edit self, sample: F64) -> F64 {
+  once = sample + replace(edit @last, sample)
+  twice = once + replace(edit @once, once)
+  thrice = twice + replace(edit @twice, twice)
+  (thrice + replace(edit @thrice, thrice)) / 4.0
+}
 
 // Goes from peak to trough of a signal, and takes no retreat of `least` or less for a turn.
 type Follower {
@@ -61,10 +86,10 @@ pub fn Meter.new() -> Meter { Meter {} }
 pub fn Meter.levels(self) -> Levels {
   var levels = @span
   for span in @earlier { levels = levels.after(span) }
-  levels
+  Levels { ..levels, loudness: min(levels.loudness, levels.swing) }
 }
 
-// Gives true if this sample ends a cycle that could be heard.
+// Gives true if this sample ends a quick cycle.
 pub fn Meter.measure(edit self, sample: F64) -> Bool {
   if @span_age == span_length {
     @earlier.insert(0, @span)
@@ -74,18 +99,25 @@ pub fn Meter.measure(edit self, sample: F64) -> Bool {
 
   if @span_age == 0 { @span = Levels { high: sample } }
   @span_age += 1
-  swing = @audible_swing(sample)
+  (swing, dulled_swing) = @quick_swings(sample)
   @span.latest = sample
   if sample > @span.high { @span.high = sample }
-  if swing > @span.loudness { @span.loudness = swing }
+  if swing > @span.swing { @span.swing = swing }
+  if dulled_swing > @span.loudness { @span.loudness = dulled_swing }
   swing > 0.0
 }
 
-// This is zero except just after a turn. The other followers need only see the turning points.
-fn Meter.audible_swing(edit self, sample: F64) -> F64 {
+// The copy means nothing until the duller has filled.
+fn Meter.quick_swings(edit self, sample: F64) -> (F64, F64) {
   @age += 1
+  dull = @duller.next(sample)
+  (@whole.follow(sample, @age), if @age > duller_length { @dulled.follow(dull, @age) } else { 0.0 })
+}
+
+// This is zero except just after a turn. The other followers need only see the turning points.
+fn Followers.follow(edit self, sample: F64, now: Int) -> F64 {
   point = @fine.turning_point(sample) else return 0.0
-  max(@fine.swing_to(point, @age), max(@medium.follow(point, @age), @coarse.follow(point, @age)))
+  max(@fine.swing_to(point, now), max(@medium.follow(point, now), @coarse.follow(point, now)))
 }
 
 fn Follower.follow(edit self, sample: F64, now: Int) -> F64 {
