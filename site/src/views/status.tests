@@ -5,7 +5,7 @@ import ../patch/knobs { steps }
 import ../patch/link
 import ../patch/patch { Patch }
 import ../state/player { Audio }
-import ./helpers { NoAudio, connect }
+import ./helpers { NoAudio, connect, open_example }
 
 with test_tabs, Audio = NoAudio {}
 
@@ -155,6 +155,22 @@ test "noise is still playing, and so is the Oscillator's top pitch" {
   expect verdict(tab).size > 0 and tab.count(css(".verdict.sounding")) == 1
   tab.click("Add Noise")
   connect(tab, "Noise out", "Speaker in")
+  expect verdict(tab).size > 0 and tab.count(css(".verdict.sounding")) == 1
+}
+
+test "with the Keyboard's pitch in an Envelope's gate, she's told to use its gate" {
+  set_time_limit(120s)
+  tab = open_tab("/")
+  tab.set_frame_rate(4)
+  open_example(tab, "Brass lead")
+  connect(tab, "Keyboard pitch out", "Envelope gate in")
+  tab.key_down("a")
+  wait(3s)
+  said = verdict(tab).join(" ")
+  expect said.contains("Use its “gate”") and not said.contains("Wait") and not said.contains("rise")
+  expect tab.texts(css(".module.blamed h2")) == ["Keyboard"]
+  tab.key_up("a")
+  tab.key_down("k")
   expect verdict(tab).size > 0 and tab.count(css(".verdict.sounding")) == 1
 }
 
