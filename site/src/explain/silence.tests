@@ -1,7 +1,7 @@
 import random
 import ../patch/examples { Example }
 import ../patch/helpers { add, cord, tangle, turn }
-import ../patch/kinds { Kind, Shape, knobs_of }
+import ../patch/kinds { Kind, Output, Shape, knobs_of, outputs_of }
 import ../patch/patch { speaker_id }
 import ../synth/engine { Engine }
 import ../synth/notes { Playing }
@@ -467,4 +467,38 @@ test "a tone is heard though a wave that's too high is mixed with it" {
   turn(edit patch, 2, :fold, 17.0)
   turn(edit patch, 3, :level_a, 5.0)
   expect folded_back(patch, [cord(2, 2), cord(1, 3, input: :a)]).1 == :sounding
+}
+
+// Every output in turn is to open an Amplifier, directly or by an Envelope, with its module's knobs
+// all at one place.
+test "whenever she's told to wait, the wait comes to an end" {
+  set_time_limit(240s)
+  (is_direct, part) = (each(true, false), each(0.0, 0.2, 0.5))
+  var in_vain = List<(Kind, Output)>()
+  for kind in Kind.all {
+    for output in outputs_of(kind) {
+      var patch = chain([:oscillator, :amplifier])
+      (envelope, source) = (add(edit patch, :envelope), add(edit patch, kind))
+      for knob in knobs_of(kind) { turn(edit patch, source, knob, knob.value_at(part)) }
+      patch.plug(cord(envelope, 2, input: :level))
+      patch.plug(cord(source, envelope, input: :gate, output: output))
+      if is_direct { patch.plug(cord(source, 2, input: :level, output: output)) }
+      var engine = Engine(), block = List.filled(24_000, F32(0.0)), waited = 0
+      engine.playing = Playing { is_down: true }
+      engine.load(patch)
+      engine.fill(edit block)
+      while diagnose(patch, engine.report()) is :silent(finding)
+          and explain(patch.modules[finding.module], finding.cause).remedy.contains("Wait") {
+        if waited == 30 {
+          in_vain.push((kind, output))
+          break
+        }
+
+        engine.fill(edit block)
+        waited += 1
+      }
+    }
+  }
+
+  expect in_vain == []
 }

@@ -171,8 +171,8 @@ pub spec fn is_at_fault(
     :no_key => kind == :keyboard and outlet.output == :gate and is_for_control
     :spent => is_gated and report.peaked.has(id) and module.value(:sustain) <= 15.0
     :slow_to_rise => is_gated and not report.peaked.has(id)
-    :stays_low =>
-      is_for_control and (is_gated or kind is :oscillator | :slow_wave | :sequencer | :keyboard)
+    :stays_low => is_for_control
+      and (is_gated or kind is :oscillator | :slow_wave or (kind == :sequencer and outlet.output != :pitch))
     :jammed => has_signal and is_stuck
     :still_coming => kind == :echo
       and has_signal
@@ -261,5 +261,14 @@ pub proof fn a_true_finding_respects_a_bypass(patch: Patch, report: Report, find
 
   claim every cord in finding.trail {
     if is_bypassed(patch, cord.to.module) { cord.to.input == :sound }
+  }
+}
+
+// She's never told to wait for a signal that only she can move, or for a note that's high enough.
+pub proof fn a_true_finding_asks_for_no_endless_wait(patch: Patch, report: Report, finding: Finding) {
+  require is_true(patch, report, finding)
+  claim if finding.cause == :stays_low {
+    patch.modules.get(finding.module)?.kind != some(:keyboard)
+      and end_of(finding.trail).output != :pitch
   }
 }
