@@ -40,7 +40,7 @@ The proofs are about the patch, the engine that plays it, the tracing of a silen
 | Looking and listening change nothing. | Listening to a cord leaves every signal, meter and mark, and the run order, just as they'd have been. Looking can only read them. | That the patch, Undo, My patches and links are left alone, and that the status goes back to the patch. |
 | What's shown and heard comes from the samples really in the cord. | A sample that's taken from a cord for listening is the very one that its input got, whether or not it's marked. The close look's scale is tall enough for both its lines, to within 0.005. | That what she hears is those samples, from the cord that she chose, through the Volume. The rest of what's shown: the recording, the waveforms, the pitch, the numbers and the bars. |
 | No signal goes past four times full size. | Every output is always a number from -4 to 4. What a module keeps inside it, such as an Echo's tape, isn't covered. | |
-| A silence is traced back to where the signal dies. | A patch is found to be playing just when the meters find an audible swing of 0.015 at the speaker. Otherwise there's an explanation once the wiring has settled. Its trail runs unbroken from the speaker, along cords that the meters find dead, which allows a faint sound. It never follows a faint sound back past a Volume or Level knob at zero, or a shut Amplifier. A jack that's called empty is empty, and a loop that's blamed exists. A knob that's blamed is low, except perhaps Noise's Size. A wave that's called too high is there, and the meters can hear less than half of it. A loop is called empty only if no live sound goes into a module on its trail. A bypassed module is traced only through its "in", and its knobs and "level" are never blamed. | That the meters agree with the ear: they leave out what's too high to hear, and find the rest, apart from the limits that are named below. That the trail ends at the real fault: causes such as "moves too slowly", "is waiting for a note" or "is removing all that goes into it" are inferred from a module's dead output. Which of several causes comes first, the settling time, the words and the remedy. |
+| A silence is traced back to where the signal dies. | A patch is found to be playing just when the meters find an audible swing of 0.015 at the speaker. Otherwise there's an explanation once the wiring has settled. Its trail runs unbroken from the speaker, along cords that the meters find dead, which allows a faint sound. It never follows a faint sound back past a Volume or Level knob at zero, or a shut Amplifier. A jack that's called empty is empty, and a loop that's blamed exists. A knob that's blamed is low, except perhaps Noise's Size. She's never told to wait for a Keyboard or a "pitch" to rise. A wave that's called too high is there, and the meters can hear less than half of it. A loop is called empty only if no live sound goes into a module on its trail. A bypassed module is traced only through its "in", and its knobs and "level" are never blamed. | That the meters agree with the ear: they leave out what's too high to hear, and find the rest, apart from the limits that are named below. That the trail ends at the real fault: causes such as "moves too slowly", "is waiting for a note" or "is removing all that goes into it" are inferred from a module's dead output. Which of several causes comes first, the settling time, the words and the remedy. |
 | A saved patch changes only when she edits it. | Going by the entries as they were just read, a save writes over nothing but the entry that the patch came from, and only if that still holds what this tab last saw. Then it makes no second entry. Otherwise it makes one, under a name that's free. Either way the entry holds her patch exactly, and goes to the top of the list. Renaming changes only the name, and is refused only for a blank or taken name or a missing entry. | That only an edit causes a save, and just opening a patch doesn't. Which entry a patch came from, through opening, Undo and Redo. Reading and writing the browser's storage, and the notice when that fails. That a name's number is the lowest free one. |
 | A saved patch goes only when she deletes it. | The page runs its code for deleting only after she has confirmed. The only other code that writes to the browser is that for saving, renaming, moving the old save and hiding the tour. | That it deletes the entry that she was asked about, and that the other code deletes no entry. |
 | The page never goes on saying that a patch is playing while the browser has paused it. | | All of it. |
@@ -120,6 +120,7 @@ A saved patch changes only when she edits that very patch, and goes only when sh
 - **A wave is too high to hear from 20,000 Hz up.** Up to 12,000 Hz it counts in full, and in between for less and less, down to a quarter at 16,000. It's blamed on the module farthest back that sends it, or in a loop on a Folder, if there's one. The limit of this measure is that a tone under such a wave counts as up to four times its size, and that the click of a sudden start may count for a second.
 - Clicks don't count as a tone, since the page goes by the time between a wave's peaks. When the explanation is that something moves too slowly or is too low to hear, the heading is "No tone", and the page adds that she may hear clicks. A square or saw Slow wave's are nearly 80% of the limit. Every other explanation is headed "Silent". The limit of this measure is that it can miss a quiet, low tone on a steep slow wave, such as 65 Hz at 10% on a full-size 16 Hz triangle, and now and then a random Oscillator at its lowest Tune.
 - With several faults, the page follows dead cords as far back as they go. It explains the place where a live signal stops, or where none starts. A cord is live if it swings by a tenth of a full-size wave, but a fainter sound is enough to blame a knob at zero or a shut Amplifier that it runs into. At a mixer with a live input, a jam comes first, and then an input that's turned down. Otherwise it follows the dead input that's turned up most.
+- If a Keyboard's or a Sequencer's "pitch" is too low to open an Envelope or an Amplifier, she's told to use its "gate".
 - A dead loop is blamed only if every way back ends in one. If an Amplifier or an Envelope is waiting for a loop to open it, that module is blamed instead.
 - The first note turns the sound on, unless it has been muted. The cords are live either way.
 - If the browser pauses the sound, as for a phone call, or won't start it, the page says so within a second, in place of any other status, and the cords stand still. "Turn sound on" or a note brings it back. If she had muted it, it stays muted through a note or the browser's own resuming, until she presses "Turn sound on".

@@ -135,6 +135,7 @@ fn expect_true(patch: Patch, is_down: Bool, finding: Finding) {
       expect spread(tape) >= 0.015 and spread(under(10_000.0, lately(tape))) < spread(tape) * 0.6
     :not_a_sound => expect not is_plainly_live(replayed(patch, is_down, id, :size)[outlet], false)
     :no_key => expect not is_down
+    :pitch_for_gate => expect is_for_control and outlet.output == :pitch
     :spent => expect highest(tape) == 1.0
       and is_plainly_live(replayed(patch, is_down, id, :sustain)[outlet], true)
     :slow_to_rise => expect highest(lately(tape)) > 0.0 and module.value(:attack) > 0.002

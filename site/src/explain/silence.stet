@@ -24,6 +24,7 @@ pub type Cause =
   | too_high
   | not_a_sound
   | no_key
+  | pitch_for_gate
   | spent
   | slow_to_rise
   | stays_low
@@ -289,7 +290,8 @@ fn Search.source_cause(self, suspect: Suspect) -> Cause {
     (:slow_wave, _) if module.value(:size) <= nearly_off => :turned_down(:size)
     (:envelope, _) if not @report.peaked.has(suspect.outlet.module) => :slow_to_rise
     (:envelope, _) if module.value(:sustain) <= nearly_off => :spent
-    (:keyboard, _) if suspect.outlet.output == :gate => :no_key
+    (:keyboard | :sequencer, _) if suspect.outlet.output != :gate => :pitch_for_gate
+    (:keyboard, _) => :no_key
     else => :stays_low
   }
 }

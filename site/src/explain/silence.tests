@@ -69,7 +69,7 @@ test "a shut amplifier is followed back through whatever should open it" {
   patch.plug(cord(envelope, 2, input: :level))
   expect blame(patch) == (envelope, :unplugged(:gate))
   patch.plug(cord(keys, envelope, input: :gate, output: :pitch))
-  expect blame(patch, is_down: true) == (keys, :stays_low)
+  expect blame(patch, is_down: true) == (keys, :pitch_for_gate)
   patch.plug(cord(keys, envelope, input: :gate, output: :gate))
   expect blame(patch) == (keys, :no_key)
   expect blame(patch, is_down: true) is none

@@ -169,10 +169,13 @@ pub spec fn is_at_fault(
       and report.levels(outlet).loudness < report.levels(outlet).swing / 2.0
     :not_a_sound => kind.family == :control and not is_for_control
     :no_key => kind == :keyboard and outlet.output == :gate and is_for_control
+    :pitch_for_gate => kind is :keyboard | :sequencer and outlet.output != :gate and is_for_control
     :spent => is_gated and report.peaked.has(id) and module.value(:sustain) <= 15.0
     :slow_to_rise => is_gated and not report.peaked.has(id)
     :stays_low => is_for_control
-      and (is_gated or kind is :oscillator | :slow_wave or (kind == :sequencer and outlet.output != :pitch))
+      and (is_gated
+        or kind is :oscillator | :slow_wave
+        or (kind == :sequencer and outlet.output == :gate))
     :jammed => has_signal and is_stuck
     :still_coming => kind == :echo
       and has_signal
@@ -265,7 +268,11 @@ pub proof fn a_true_finding_respects_a_bypass(patch: Patch, report: Report, find
 }
 
 // She's never told to wait for a signal that only she can move, or for a note that's high enough.
-pub proof fn a_true_finding_asks_for_no_endless_wait(patch: Patch, report: Report, finding: Finding) {
+pub proof fn a_true_finding_asks_for_no_endless_wait(
+  patch: Patch,
+  report: Report,
+  finding: Finding,
+) {
   require is_true(patch, report, finding)
   claim if finding.cause == :stays_low {
     patch.modules.get(finding.module)?.kind != some(:keyboard)

@@ -27,6 +27,10 @@ pub fn explain(module: Module, cause: Cause) -> Explanation {
       "Use it to control another module, and take the sound from an Oscillator.",
     )
     :no_key => say("{name} is waiting for a note.", "Play a key, or press Hold.")
+    :pitch_for_gate => say(
+      "{name} is sending its “pitch”, which only says how high a note is.",
+      "Use its “gate” instead, which opens for every note.",
+    )
     :spent => say(
       "{name} has finished its note, and its Sustain is too low to keep it going.",
       "Start a new note, or turn up Sustain.",

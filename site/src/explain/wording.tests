@@ -19,9 +19,10 @@ test "each cause is put in its own words, with the module's name and its own rem
     (:folder, :too_high, "too high to hear", "take out any feedback"),
     (:slow_wave, :not_a_sound, "too slowly", "from an Oscillator"),
     (:keyboard, :no_key, "waiting for a note", "Play a key"),
+    (:keyboard, :pitch_for_gate, "sending its “pitch”", "Use its “gate”"),
     (:envelope, :spent, "finished its note", "turn up Sustain"),
     (:envelope, :slow_to_rise, "too little time", "turn down Attack"),
-    (:sequencer, :stays_low, "too low a signal", "use a gate"),
+    (:slow_wave, :stays_low, "too low a signal", "use a gate"),
     (:echo, :empty_loop, "loop with no sound", "Feed the loop"),
     (:amplifier, :stalled(:level), "“level” comes from a loop", "Turn up Open"),
     (:envelope, :stalled(:gate), "“gate” comes from a loop", "Keyboard or a Sequencer"),
