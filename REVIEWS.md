@@ -1,5 +1,7 @@
 # Reviews
 
+Since these were written, the first review's bugs 1 and 2 and the second's 1 and 2 have been fixed, and the warning of an unsaved patch now comes back. The owner has left the rest as they are, and README.md gives them as limits.
+
 ## 2027-01-08, at 87e622f
 
 I played the built page in Chromium, by mouse, keyboard and emulated touch, and measured its output. I found six bugs, and none of them loses a saved patch or breaks a proved rule.
