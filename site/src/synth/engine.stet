@@ -308,9 +308,9 @@ pub fn Engine.fill(edit self, edit block: [F32]) {
     if (old self).is_running(patch) { @is_running(patch) }
   }
 
-  // A panic here would end the sound for good. The exceptions work with a count of samples, which
+  // A panic here would end the sound for good. The exception works with a count of samples, which
   // would take thousands of years to overflow.
-  claim never panics except [meter.Meter.quick_swings, meter.Follower.swing_to]
+  claim never panics except [meter.Follower.swing_to]
 
   for edit sample in block {
     @tick()

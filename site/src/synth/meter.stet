@@ -99,19 +99,17 @@ pub fn Meter.measure(edit self, sample: F64) -> Bool {
 
   if @span_age == 0 { @span = Levels { high: sample } }
   @span_age += 1
-  (swing, dulled_swing) = @quick_swings(sample)
+  @age.increment_capped()
+  swing = @whole.follow(sample, @age)
+
+  // The copy means nothing until the duller has filled.
+  dull = @duller.next(sample)
+  dulled_swing = if @age > duller_length { @dulled.follow(dull, @age) } else { 0.0 }
   @span.latest = sample
   if sample > @span.high { @span.high = sample }
   if swing > @span.swing { @span.swing = swing }
   if dulled_swing > @span.loudness { @span.loudness = dulled_swing }
   swing > 0.0
-}
-
-// The copy means nothing until the duller has filled.
-fn Meter.quick_swings(edit self, sample: F64) -> (F64, F64) {
-  @age += 1
-  dull = @duller.next(sample)
-  (@whole.follow(sample, @age), if @age > duller_length { @dulled.follow(dull, @age) } else { 0.0 })
 }
 
 // This is zero except just after a turn. The other followers need only see the turning points.

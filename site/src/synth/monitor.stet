@@ -29,7 +29,7 @@ pub fn Monitor.fill(edit self, edit block: [F32]) {
 
   // Listening changes nothing in the engine.
   claim identical(@engine, (old @engine).after(block.size))
-  claim never panics except [meter.Meter.quick_swings, meter.Follower.swing_to]
+  claim never panics except [meter.Follower.swing_to]
 
   if edit @earpiece is some(earpiece) {
     for edit sample in block {
