@@ -76,6 +76,7 @@ type Follower {
   least: F64,
   is_rising: Bool = true,
   extreme: F64 = 0.0,  // The farthest that the signal has gone since it last turned.
+  peak: F64 = 0.0,
   trough: F64 = 0.0,
   peaked_at: Int = -longest_cycle,
   was_quick: Bool = false,
@@ -132,7 +133,8 @@ fn Follower.turning_point(edit self, sample: F64) -> F64? {
   replace(edit @extreme, sample)
 }
 
-// Only a peak ends a swing. One quick cycle may be a click, so it takes two in a row.
+// Only a peak ends a swing. One quick cycle may be a click, so it takes two in a row. The swing is
+// the lesser of its fall and its rise, since the rest belongs to a slower wave.
 fn Follower.swing_to(edit self, point: F64, now: Int) -> F64 {
   if @is_rising {
     @trough = point
@@ -141,5 +143,6 @@ fn Follower.swing_to(edit self, point: F64, now: Int) -> F64 {
 
   is_quick = now - replace(edit @peaked_at, now) <= longest_cycle
   was_quick = replace(edit @was_quick, is_quick)
-  if is_quick and was_quick { point - @trough } else { 0.0 }
+  top = min(point, replace(edit @peak, point))
+  if is_quick and was_quick { top - @trough } else { 0.0 }
 }

@@ -52,7 +52,7 @@ test "a ripple doesn't hide the tone that it rides on, or make a slow wave a sou
   tone = reading_of(1.0, time => size * sine(30.0, time) + ripple * sine(4000.0, time))
   expect tone.levels.loudness.is_near(2.0 * (size + ripple), ripple / 10.0)
   slow = reading_of(1.0, time => size * sine(4.0, time) + ripple * sine(4000.0, time))
-  expect 2.0 * ripple <= slow.levels.loudness < 2.2 * ripple
+  expect 1.999 * ripple <= slow.levels.loudness < 2.2 * ripple
 }
 
 test "a sound is remembered for about a second" {
@@ -72,13 +72,23 @@ test "no wave from 20,000 Hz up counts as sound, whatever it rides on" (at: u16,
   expect reading.is_sound and reading.levels.loudness < 0.015
 }
 
-test "a tone up to 12,000 Hz counts in full, and one that's too high doesn't hide it" (at: u16) {
-  frequency = 30.0 * (400.0).pow(F64(at % 101) / 100.0)
+test "a tone up to 12,000 Hz counts in full, and one that's too high doesn't hide it" {
+  frequency = 30.0 * (400.0).pow(F64(each(0..101)) / 100.0)
   for hidden_by in [0.0, 0.3] {
     reading = reading_of(0.2, time => {
       0.01 * sine(frequency, time) + hidden_by * (tau * 24_000.0 * time).cos()
     })
 
     expect reading.levels.loudness >= 0.018
+  }
+}
+
+// Such a ripple shows only where the slow wave levels off, so its peaks are a whole rise apart.
+test "a slow wave's rise isn't counted with a ripple that's too high or too faint to hear" {
+  (frequency, size) = each((22_175.0, 0.4), (4000.0, 0.0005), (260.0, 0.002))
+  for speed in [8.0, 12.0, 16.0] {
+    reading =
+      reading_of(0.3, time => size * (tau * frequency * time).cos() + 0.1 * sine(speed, time))
+    expect reading.levels.loudness < 0.015
   }
 }
