@@ -62,7 +62,7 @@ A tap or a double click changes the patch only through the control that she aime
 - A tap goes to the jack, knob or button that it lands on. If there's none, it goes to the nearest cord within 14 pixels or control within 12, and a cord's own wave always wins.
 - A module's × has to be hit. From outside a module, only its jacks are within reach.
 - The second click of a double click does nothing unless it's on the first one's control or cord. Two taps count as a double one if they're within 0.4 seconds and 6 pixels, or 20 pixels if the first has changed what's there. If the system allows a slower double click, its second click works no other button or knob, but may choose another cord or play a key.
-- Every control takes a tap while another finger is down, as on the piano. Such a tap has to end within a second and 15 pixels of where it began. It doesn't count if the other finger is on the background or a cord, since that's a pinch.
+- Every control takes a tap while another finger is down, as on the piano. Such a tap has to end within two seconds and 15 pixels of where it began. It doesn't count if the other finger is on the background or a cord, since that's a pinch.
 
 ## The close look
 

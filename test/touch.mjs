@@ -59,7 +59,7 @@ await onPhone(async ({ run, click, hear, touch, tapAt, centerOf, tapTwice, openE
 
   const entry = await run(stored), remove = await centerOf(named("Remove Envelope"))
   await touch("touchStart", 2, remove)
-  await sleep(1500)
+  await sleep(2500)
   await touch("touchEnd", 2, remove)
   assert.equal(await run(stored), entry)
 

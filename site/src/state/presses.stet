@@ -6,7 +6,7 @@ import ./aim { Aim, control_of }
 // A press is a click or a tap if it slips by no more than this many pixels. A finger that's down
 // for more than this many milliseconds is only resting.
 const most_slip = 15.0
-const longest_tap = 1000.0
+const longest_tap = 2000.0
 
 // The two clicks of a double one are at most this many milliseconds apart, and this many pixels. A
 // finger is less exact, so its second tap may be farther off.

@@ -10,7 +10,7 @@ import ./helpers {
   saved_patch, tap_at, touch_screen,
 }
 
-with test_tabs
+with test_tabs, Audio = NoAudio {}
 
 fn brass_on_a_phone() -> BrowserTab {
   tab = touch_screen()
@@ -206,8 +206,7 @@ fn all_that_shows(tab: BrowserTab) -> (Text, List<BoundingBox>, Int) {
   (tab.screen(), tab.bounding_boxes(css(".module")), tab.count(css(".loose")))
 }
 
-test "every control takes a tap just the same, whether or not a finger holds the note"
-    with Audio = NoAudio {} {
+test "every control takes a tap just the same, whether or not a finger holds the note" {
   set_time_limit(240s)
   (typed, fingered) = (touch_screen(browser: "typed"), touch_screen(browser: "fingered"))
   typed.key_down("h")
