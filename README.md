@@ -121,7 +121,7 @@ A saved patch changes only when she edits that very patch, and goes only when sh
 - A cord that closes a loop needs no mark if that loop has one already. A loop through an Echo is marked too.
 - Too much feedback can jam a loop at four times full size, which the page explains.
 - A patch is silent once the speaker has had nothing audible for about a second, or for 0.4 seconds after its cords change. Steady levels and waves under 20 Hz don't count as sound.
-- **A sound is too faint to hear if it swings by less than 0.015 at the output,** which is a peak of 0.0075, or the first tone at a Volume of 1.5%. A sound that's sent through an Envelope is usually under that, after a second's buzz as the Envelope first rises. But a very low or random one, or a quick Release, leaves a buzz that does count. At the very end of a quiet note, its Amplifier or Filter may be blamed for a moment.
+- **A sound is too faint to hear if it swings by less than 0.015 at the output,** which is a peak of 0.0075, or the first tone at a Volume of 1.5%. A sound that's sent through an Envelope is usually under that, after a second's buzz as the Envelope first rises. But a very low or random one, or a quick Release, leaves a buzz that does count. At the very end of a quiet note, its Amplifier or Filter may be blamed for a moment. As a note fades with the Volume at 10%, the Volume too is blamed for a moment.
 - **A wave is too high to hear from 20,000 Hz up.** Up to 12,000 Hz it counts in full, and in between for less and less, down to a quarter at 16,000. It's blamed on the module farthest back that sends it, or in a loop on a Folder, if there's one. The limit of this measure is that a tone under such a wave counts as up to four times its size, and that the click of a sudden start may count for a second.
 - Clicks don't count as a tone, since the page goes by the time between a wave's peaks. When the explanation is that something moves too slowly or is too low to hear, the heading is "No tone", and the page adds that she may hear clicks. A square or saw Slow wave's are nearly 80% of the limit. Every other explanation is headed "Silent". The limit of this measure is that it can miss a quiet, low tone on a steep slow wave, such as 65 Hz at 10% on a full-size 16 Hz triangle, and now and then a random Oscillator at its lowest Tune.
 - With several faults, the page follows dead cords as far back as they go. It explains the place where a live signal stops, or where none starts. A cord is live if it swings by a tenth of a full-size wave, but a fainter sound is enough to blame a knob at zero or a shut Amplifier that it runs into. At a mixer with a live input, a jam comes first, and then an input that's turned down. Otherwise it follows a wave that's too high, or else the dead input that's turned up most.
