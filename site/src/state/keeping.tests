@@ -1,10 +1,10 @@
 import json
 import random
 import test_tabs { BrowserTab, open_tab }
-import ../patch/examples
+import ../patch/examples { Example }
 import ../views/helpers {
-  connect, has_cord, knob_values, listed, module_names, choose_entry, open_example, saved_patch,
-  shown_patch, stored_entries,
+  address_of, choose_entry, connect, has_cord, knob_values, listed, module_names, open_example,
+  saved_patch, shown_patch, stored_entries,
 }
 
 with test_tabs
@@ -80,12 +80,10 @@ test "her patch is still there after she has only listened to an example" {
   expect module_names(tab) == ["Speaker", "Keyboard", "Oscillator", "Noise"]
 }
 
-fn link_to(example: examples.Example) -> Text { "/#{link.to_fragment(example.patch())}" }
-
 test "going back and forth between her patch and a friend's saves neither" {
   set_time_limit(120s)
   own = open_tab("/")
-  visit = open_tab(link_to(:acid))
+  visit = open_tab(address_of(Example.acid.patch()))
   own.click("Add Noise")
   for button in ["Undo", "Redo"] {
     visit.click(button)
@@ -105,7 +103,7 @@ test "a broken link or a damaged save leaves a patch that works" {
 
 test "a saved patch whose names clash is kept, under names that don't" {
   tab = open_tab("/")
-  twins = json.encode(examples.Example.brass.patch()).replace(`"number":2`, `"number":1`)
+  twins = json.encode(Example.brass.patch()).replace(`"number":2`, `"number":1`)
   tab.store(:local, "patch", twins)
   tab.reload()
   expect module_names(tab)[..4] == ["Speaker", "Keyboard", "Oscillator 2", "Oscillator 3"]
@@ -179,7 +177,7 @@ test "no work is lost, whatever is opened or changed afterward, in either of two
         work = work.filter(it => it != showing[at]) + ["{volume}%"]
       }
       :example => open_example(tab, "North wind")
-      :link => tab.visit(link_to(:computer))
+      :link => tab.visit(address_of(Example.computer.patch()))
       :start_over => open_example(tab, "Start over with one tone")
       :reload => tab.reload()
     }

@@ -4,8 +4,8 @@ import ../patch/examples { Example }
 import ../patch/link
 import ../patch/patch { speaker_id }
 import ../views/helpers {
-  choose_entry, delete_entry, rename_entry, knob_values, listed, module_names, open_example,
-  saved_patch, shown_patch, stored_entries, touch_screen,
+  address_of, choose_entry, delete_entry, knob_values, listed, module_names, open_example,
+  rename_entry, saved_patch, shown_patch, stored_entries, touch_screen,
 }
 
 with test_tabs
@@ -102,7 +102,7 @@ test "a link to a patch that she has already is still a link" {
   own = open_tab("/")
   own.click("Add Echo")
   before = stored_entries(own)
-  visit = open_tab("/#{link.to_fragment(before[0].patch)}")
+  visit = open_tab(address_of(before[0].patch))
   visit.click("Add Noise")
   expect stored_entries(visit)[1..] == before and listed(visit) == ["From a link", "One tone"]
 }

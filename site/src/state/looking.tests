@@ -1,13 +1,12 @@
 import test_tabs { BrowserTab, css, open_tab, wait }
 import ../patch/examples { Example, one_tone }
 import ../views/helpers {
-  NoAudio, connect, has_cord, looked_at, listed, open_example, output_peak, shown_patch,
+  NoAudio, connect, has_cord, listed, looked_at, open_example, output_peak, pitch_cord, shown_patch,
+  tone_cord,
 }
 import ./player { Audio }
 
 with test_tabs, Audio = NoAudio {}
-
-const tone_cord = "Oscillator out to Speaker in"
 
 fn looking_at_tone() -> BrowserTab {
   tab = open_tab("/")
@@ -58,7 +57,7 @@ test "it closes when another patch opens, though that has the same cord" {
 test "with a plug in her hand, Escape only puts it back, and Enter chooses no cord" {
   tab = looking_at_tone()
   tab.click(each("Speaker in", "Keyboard gate out"))
-  tab.press_in("Keyboard pitch out to Oscillator pitch in", "enter")
+  tab.press_in(pitch_cord, "enter")
   expect looked_at(tab) == tone_cord
   tab.press("escape")
   expect tab.count(css(".loose")) == 0 and looked_at(tab) == tone_cord

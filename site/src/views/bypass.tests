@@ -1,10 +1,9 @@
-import test_tabs { BrowserTab, css, open_blank_tab, open_tab, wait }
+import test_tabs { BrowserTab, css, open_tab, wait }
 import ../patch/examples { Example }
-import ../patch/link
 import ../state/player { Audio }
 import ./helpers {
-  NoAudio, add_the_rest, connect, cord_count, drawn_wave, knob_values, listed, looked_at,
-  open_example, output_peak, shown_patch,
+  NoAudio, add_the_rest, address_of, connect, cord_count, drawn_wave, knob_values, listed,
+  looked_at, on_a_phone, open_example, output_peak, shown_patch,
 }
 
 with test_tabs, Audio = NoAudio {}
@@ -76,7 +75,7 @@ test "a bypass is undone, redone, saved and linked, and leaves the example alone
   expect bypassed(tab) == ["Folder"]
   tab.reload()
   shared = shown_patch(tab) else panic("there's no link")
-  friend = open_tab("/#{link.to_fragment(shared)}", browser: "friend")
+  friend = open_tab(address_of(shared), browser: "friend")
   for it in [tab, friend] {
     expect bypassed(it) == ["Folder"] and shown_patch(it) == expected
   }
@@ -112,19 +111,9 @@ test "four modules have the switch, the keyboard works it, and a new module's is
   expect bypassed(tab) == []
 }
 
-fn mallets_on_a_phone() -> BrowserTab {
-  tab = open_blank_tab()
-  tab.add_touch_screen()
-  tab.resize(390, 844)
-  tab.visit("/#{link.to_fragment(Example.mallets.patch())}")
-  tab.set_frame_rate(4)
-  wait(500ms)
-  tab
-}
-
 test "on a phone a tap works the switch and nothing else, even while a finger holds a key" {
   set_time_limit(120s)
-  tab = mallets_on_a_phone()
+  tab = on_a_phone(:mallets)
   places = tab.bounding_boxes(css(".module"))
   for name in ["Folder", "Amplifier", "Echo", "Amplifier"] { tab.tap("{name} Bypass") }
   expect bypassed(tab) == ["Folder", "Echo"]
@@ -137,7 +126,7 @@ test "on a phone a tap works the switch and nothing else, even while a finger ho
 
 test "a tap that just misses a small switch works it, but a finger that slides away doesn't" {
   set_time_limit(120s)
-  tab = mallets_on_a_phone()
+  tab = on_a_phone(:mallets)
   (switch, module) =
     (tab.bounding_box("Folder Bypass"), tab.bounding_box(css(".module.kind-folder")))
   (x, y) = (switch.x + switch.width / 2.0 - module.x, switch.y + switch.height - module.y)

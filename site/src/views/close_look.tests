@@ -1,13 +1,12 @@
-import test_tabs { BrowserTab, css, open_blank_tab, open_tab, wait }
+import test_tabs { BrowserTab, css, open_tab, wait }
 import ../state/player { Audio }
 import ./helpers {
-  NoAudio, click_at, connect, has_cord, knob_values, looked_at, middle_of, open_example, points_of,
-  wave_in_window,
+  NoAudio, click_at, connect, has_cord, knob_values, looked_at, middle_of, open_example, pitch_cord,
+  points_of, tap_at, tone_cord, touch_screen, wave_in_window,
 }
 
 with test_tabs, Audio = NoAudio {}
 
-const tone_cord = "Oscillator out to Speaker in"
 const filter_cord = "Filter out to Speaker in"
 
 fn start() -> BrowserTab {
@@ -56,7 +55,7 @@ test "the first patch's cords show an A's triangle, and the Keyboard's steady le
   wait(400ms)
   expect motion(tab) == "445 Hz, A4, +20 cents"
   tab.key_down("k")
-  look_at(tab, "Keyboard pitch out to Oscillator pitch in")
+  look_at(tab, pitch_cord)
   wait(300ms)
   expect motion(tab) == "Steady at 0.50, +12 semitones" and bars(tab, "signal") == ""
 
@@ -186,20 +185,8 @@ test "noise has no steady pitch, and a slow wave scrolls to the left" {
   expect (earlier[10].0 - later[10].0).is_near(1000.0, 40.0) and earlier[10].1 == later[10].1
 }
 
-fn phone(width: Int, height: Int) -> BrowserTab {
-  tab = open_blank_tab()
-  tab.add_touch_screen()
-  tab.resize(width, height)
-  tab.visit("/")
-  tab.set_frame_rate(10)
-  wait(300ms)
-  tab
-}
-
 fn tap_cord(tab: BrowserTab, cord: Str, finger: Int = 1) {
-  ((x, y), rack) = (middle_of(tab, cord), tab.bounding_box(css("#rack")))
-  tab.finger_down(css("#rack"), x - rack.x, y - rack.y, finger: finger)
-  tab.finger_up(finger: finger)
+  tap_at(tab, middle_of(tab, cord), finger: finger)
   wait(300ms)
 }
 
@@ -210,7 +197,7 @@ fn is_in_window(tab: BrowserTab, target: Str, width: Int, height: Int) -> Bool {
 
 test "on a phone, a tap on a cord and then on a key shows its pitch, with no scrolling" {
   set_time_limit(120s)
-  tab = phone(390, 844)
+  tab = touch_screen(frame_rate: 10)
   tap_cord(tab, tone_cord)
   for (note, words) in [("A4", "440 Hz, A4, 0 cents"), ("C5", "523 Hz, C5, 0 cents")] {
     tab.tap(note)
@@ -235,7 +222,7 @@ test "on a phone, a tap on a cord and then on a key shows its pitch, with no scr
 
 test "while one finger holds a key, another can choose a cord and freeze it" {
   set_time_limit(120s)
-  tab = phone(390, 844)
+  tab = touch_screen(frame_rate: 10)
   tab.finger_down("A4", 10, 80)
   tap_cord(tab, tone_cord, finger: 2)
   tab.finger_down("Freeze", 10, 10, finger: 2)
@@ -249,7 +236,7 @@ test "while one finger holds a key, another can choose a cord and freeze it" {
 test "the whole panel and the piano are in view together, at any size of window" {
   set_time_limit(180s)
   (width, height) = each((320, 560), (390, 664), (667, 375), (844, 390), (900, 700))
-  tab = phone(width, height)
+  tab = touch_screen(width: width, height: height, frame_rate: 10)
   open_example(tab, "Brass lead")
   tab.key_down("h")
   look_at(tab, "Filter out to Amplifier in")
@@ -268,7 +255,7 @@ test "the whole panel and the piano are in view together, at any size of window"
 
 test "a tap opens a cord that the panel will cover, presses nothing in it, and leaves it in view" {
   set_time_limit(120s)
-  tab = phone(390, 844)
+  tab = touch_screen(frame_rate: 10)
   tap_cord(tab, tone_cord)
   button = tab.bounding_box("Freeze")
   tab.tap("Close this look")
@@ -285,9 +272,7 @@ test "a tap opens a cord that the panel will cover, presses nothing in it, and l
   }
 
   tab.finger_up()
-  rack = tab.bounding_box(css("#rack"))
-  tab.finger_down(css("#rack"), to_x - rack.x, to_y - rack.y)
-  tab.finger_up()
+  tap_at(tab, (to_x, to_y))
   wait(300ms)
   expect looked_at(tab) == tone_cord and tab.attribute("Freeze", "aria-pressed") == "false"
   expect tab.bounding_box(css("#rack")).overlaps(tab.bounding_box("Speaker in"))

@@ -1,19 +1,17 @@
 import test_tabs { BoundingBox, css, open_blank_tab, open_tab, wait }
-import ./helpers { drawn_wave, points_of, wave_in_window, wavelength }
+import ./helpers { drawn_wave, pitch_cord, points_of, tone_cord, wave_in_window, wavelength }
 
 with test_tabs
-
-const tone_cord = "Oscillator out to Speaker in"
 
 test "a cord shows its own signal, and follows it as it changes" {
   tab = open_tab("/")
   wait(300ms)
   expect wavelength(drawn_wave(tab, tone_cord)).is_near(6000.0 / 261.6, 0.3)
-  pitch_cord = drawn_wave(tab, "Keyboard pitch out to Oscillator pitch in")
+  pitch_wave = drawn_wave(tab, pitch_cord)
   tab.type("Oscillator Tune", "48")
   wait(300ms)
   expect wavelength(drawn_wave(tab, tone_cord)).is_near(6000.0 / 523.3, 0.3)
-  expect drawn_wave(tab, "Keyboard pitch out to Oscillator pitch in") == pitch_cord
+  expect drawn_wave(tab, pitch_cord) == pitch_wave
 }
 
 test "a cord's plugs are in its jacks" {
@@ -43,7 +41,7 @@ test "no cord of the first patch crosses a module's name, on a phone or a desk" 
   tab.press(each("a", "p"))
   wait(300ms)
   names = tab.bounding_boxes(css(".module h2"))
-  for cord in ["Keyboard pitch out to Oscillator pitch in", tone_cord] {
+  for cord in [pitch_cord, tone_cord] {
     for (x, y) in wave_in_window(tab, cord) {
       sleeve = BoundingBox { x: x - 4.0, y: y - 4.0, width: 8.0, height: 8.0 }
       expect not names.any(name => name.overlaps(sleeve))

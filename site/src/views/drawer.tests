@@ -1,5 +1,5 @@
 import test_tabs { css, open_tab }
-import ./helpers { connect, cord_count, has_cord, module_names, shows_every_module }
+import ./helpers { connect, cord_count, has_cord, module_names, shows_every_module, tone_cord }
 
 with test_tabs
 
@@ -31,7 +31,7 @@ test "removing a module takes only its own cords, and Undo brings them back" {
   connect(tab, "Filter out", "Oscillator wobble in")
   tab.click("Filter out")
   tab.click("Remove Filter")
-  expect has_cord(tab, "Oscillator out to Speaker in") and cord_count(tab) == 2
+  expect has_cord(tab, tone_cord) and cord_count(tab) == 2
   expect tab.count(css(".loose, .inviting")) == 0
   tab.click("Undo")
   expect has_cord(tab, "Filter out to Oscillator wobble in, one sample late")

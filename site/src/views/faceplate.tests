@@ -1,6 +1,6 @@
-import test_tabs { css, open_blank_tab, open_tab }
+import test_tabs { css, open_tab }
 import ../patch/kinds { Kind, knobs_of }
-import ./helpers { add_the_rest, knob_values, module_names }
+import ./helpers { add_the_rest, knob_values, module_names, touch_screen }
 
 with test_tabs
 
@@ -72,9 +72,7 @@ test "every knob can be put back to its usual value without a pointer" {
 }
 
 test "turning two knobs at once takes no more than two steps to undo" {
-  tab = open_blank_tab()
-  tab.add_touch_screen()
-  tab.visit("/")
+  tab = touch_screen(width: 1280, height: 800)
   (volume, glide) = (css(".kind-speaker .dial"), css(".kind-keyboard .dial"))
   tab.finger_down(volume, 20, 60)
   tab.finger_down(glide, 20, 60, finger: 2)

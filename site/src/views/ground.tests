@@ -1,14 +1,13 @@
 import test_tabs { BrowserTab, css, open_blank_tab, wait }
 import ../patch/examples { one_tone }
 import ../patch/helpers as patches
-import ../patch/link
 import ../patch/patch { Place }
-import ./helpers { click_at, cord_count, looked_at, middle_of, point_in_window, wave_in_window }
+import ./helpers {
+  address_of, click_at, cord_count, looked_at, middle_of, pitch_cord, point_in_window, tone_cord,
+  wave_in_window,
+}
 
 with test_tabs
-
-const tone_cord = "Oscillator out to Speaker in"
-const pitch_cord = "Keyboard pitch out to Oscillator pitch in"
 
 fn open(address: Str = "/") -> BrowserTab {
   tab = open_blank_tab()
@@ -24,7 +23,7 @@ fn with_filter_under_cord(y: Int) -> BrowserTab {
   filter = patches.add(edit patch, :filter)
   patch.adjust(1, :move(Place { x: -300, y: 32 }))
   patch.adjust(filter, :move(Place { x: 30, y: 200 - y }))
-  open(address: "/#{link.to_fragment(patch)}")
+  open(address: address_of(patch))
 }
 
 fn cord_over(tab: BrowserTab, target: Str) -> (F64, F64) {

@@ -1,6 +1,7 @@
 // Steps and questions that the page's tests share.
 import json
 import test_tabs { BrowserTab, css, open_blank_tab, wait }
+import ../patch/examples { Example }
 import ../patch/kinds { Kind }
 import ../patch/link
 import ../patch/patch { Patch }
@@ -13,6 +14,10 @@ pub data NoAudio {}
 pub NoAudio is Audio {
   fn is_supported(self) -> Bool { false }
 }
+
+// The first patch's two cords.
+pub const pitch_cord = "Keyboard pitch out to Oscillator pitch in"
+pub const tone_cord = "Oscillator out to Speaker in"
 
 pub fn module_names(tab: BrowserTab) -> List<Text> { tab.texts(css(".module h2")) }
 
@@ -94,6 +99,8 @@ pub fn open_example(tab: BrowserTab, title: Str) {
   tab.click(title)
 }
 
+pub fn address_of(patch: Patch) -> Text { "/#{link.to_fragment(patch)}" }
+
 // The patch that the page shows, by way of its link.
 pub fn shown_patch(tab: BrowserTab) -> Patch? {
   tab.click("Copy a link to this patch")
@@ -144,20 +151,25 @@ pub fn output_peak(tab: BrowserTab) -> F64 {
   (points_of(tab, ".screen polyline").map(point => point.1.abs()).max() else 0.0) / 48.0
 }
 
-// A fresh browser of this size, with a touch screen.
+// A fresh browser with a touch screen, which is a phone's unless its size is given.
 pub fn touch_screen(
   width: Int = 390,
   height: Int = 844,
   address: Str = "/",
   browser: Str = "tab",
+  frame_rate: Int = 4,
 ) -> BrowserTab {
   tab = open_blank_tab(browser: browser)
   tab.add_touch_screen()
   tab.resize(width, height)
   tab.visit(address)
-  tab.set_frame_rate(4)
+  tab.set_frame_rate(frame_rate)
   wait(500ms)
   tab
+}
+
+pub fn on_a_phone(example: Example) -> BrowserTab {
+  touch_screen(address: address_of(example.patch()))
 }
 
 pub fn tap_at(tab: BrowserTab, point: (F64, F64), finger: Int = 1) {

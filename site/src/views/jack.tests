@@ -1,9 +1,7 @@
-import test_tabs { BrowserTab, css, open_blank_tab, open_tab, wait }
-import ./helpers { connect, cord_count, has_cord, points_of }
+import test_tabs { BrowserTab, css, open_tab, wait }
+import ./helpers { connect, cord_count, has_cord, pitch_cord, points_of, tone_cord, touch_screen }
 
 with test_tabs
-
-const tone_cord = "Oscillator out to Speaker in"
 
 fn pull_out_tone_cord(tab: BrowserTab) {
   tab.point_at("Speaker in", 15, 15)
@@ -63,13 +61,11 @@ test "moving a plug to another input is one step" {
   tab.drag("Oscillator pitch in", "Oscillator wobble in")
   expect has_cord(tab, "Keyboard pitch out to Oscillator wobble in") and cord_count(tab) == 2
   tab.click("Undo")
-  expect has_cord(tab, "Keyboard pitch out to Oscillator pitch in") and tab.is_disabled("Undo")
+  expect has_cord(tab, pitch_cord) and tab.is_disabled("Undo")
 }
 
 test "a touch that the browser interrupts leaves the cord where it was" {
-  tab = open_blank_tab()
-  tab.add_touch_screen()
-  tab.visit("/")
+  tab = touch_screen(width: 1280, height: 800)
   tab.finger_down("Speaker in", 15, 15)
   tab.finger_move(css(".bench"), 30, 10)
   expect not has_cord(tab, tone_cord)
@@ -113,9 +109,7 @@ test "a plug that's picked up by a click is dropped by a click on the background
 }
 
 test "a cord that's being dragged goes in, though another finger brushes a jack" {
-  tab = open_blank_tab()
-  tab.add_touch_screen()
-  tab.visit("/")
+  tab = touch_screen(width: 1280, height: 800)
   tab.finger_down("Keyboard gate out", 15, 15)
   tab.finger_move("Oscillator wobble in", 15, 15)
   tab.finger_down("Speaker in", 15, 15, finger: 2)
@@ -129,7 +123,7 @@ test "a drag from a full input to an output plugs that in, as one step" {
   tab.click("Add Noise")
   tab.drag("Speaker in", "Noise out")
   expect has_cord(tab, "Noise out to Speaker in") and cord_count(tab) == 2
-  expect has_cord(tab, "Keyboard pitch out to Oscillator pitch in")
+  expect has_cord(tab, pitch_cord)
   tab.click("Undo")
   expect has_cord(tab, tone_cord) and cord_count(tab) == 2
   tab.drag("Speaker in", "Oscillator out")

@@ -1,7 +1,7 @@
-import test_tabs { BrowserTab, css, open_blank_tab, open_tab, wait }
+import test_tabs { BrowserTab, css, open_tab, wait }
 import ../board/piano { note_name, piano_keys }
 import ../state/player { Audio }
-import ./helpers { NoAudio, connect, drawn_wave, has_cord, wavelength }
+import ./helpers { NoAudio, connect, drawn_wave, has_cord, tone_cord, touch_screen, wavelength }
 
 with test_tabs, Audio = NoAudio {}
 
@@ -12,7 +12,7 @@ fn lit_key(tab: BrowserTab) -> Text? {
 
 fn tone_frequency(tab: BrowserTab) -> F64 {
   wait(200ms)
-  6000.0 / wavelength(drawn_wave(tab, "Oscillator out to Speaker in"))
+  6000.0 / wavelength(drawn_wave(tab, tone_cord))
 }
 
 test "typing plays the note, in the octave that's chosen" {
@@ -60,9 +60,7 @@ test "Hold keeps a note down while a cord is plugged in" {
 }
 
 test "one finger holds a note while another drags a cord" {
-  tab = open_blank_tab()
-  tab.add_touch_screen()
-  tab.visit("/")
+  tab = touch_screen(width: 1280, height: 800)
   tab.finger_down("E4", 20, 100)
   tab.finger_down("Keyboard gate out", 15, 15, finger: 2)
   tab.finger_move("Oscillator wobble in", 15, 15, finger: 2)

@@ -1,7 +1,7 @@
 import test_tabs { BrowserTab, css, open_blank_tab, open_tab, wait }
 import ../patch/examples { Example }
 import ../patch/patch { Patch }
-import ./helpers { connect, open_example, saved_patch, shows_every_module }
+import ./helpers { connect, open_example, saved_patch, shows_every_module, touch_screen }
 
 with test_tabs
 
@@ -81,14 +81,6 @@ table Drag | start: Str                         | end: Str {
   title    | `[aria-label="Move Keyboard"]`     | `[aria-label="Move Oscillator"]`
 }
 
-fn touch_screen() -> BrowserTab {
-  tab = open_blank_tab()
-  tab.add_touch_screen()
-  tab.visit("/")
-  tab.set_frame_rate(2)
-  tab
-}
-
 // Gives the patch that the drag makes, and then undoes it. `other` is touched halfway through.
 fn dragged(tab: BrowserTab, drag: Drag, other: Str?) -> Patch? {
   tab.finger_down(css(drag.start), 15, 15)
@@ -108,7 +100,7 @@ fn dragged(tab: BrowserTab, drag: Drag, other: Str?) -> Patch? {
 
 test "a drag ends the same, whatever another finger touches meanwhile" {
   set_time_limit(180s)
-  tab = touch_screen()
+  tab = touch_screen(width: 1280, height: 800, frame_rate: 2)
   var spoiled = List<(Drag, Text)>()
   for drag in Drag.all {
     undisturbed = dragged(tab, drag, none)
@@ -123,7 +115,7 @@ test "a drag ends the same, whatever another finger touches meanwhile" {
 
 test "any two drags at once take no more than two steps to undo" {
   set_time_limit(180s)
-  tab = touch_screen()
+  tab = touch_screen(width: 1280, height: 800, frame_rate: 2)
   (first, second) = each((Drag.cord, Drag.knob), (Drag.cord, Drag.title), (Drag.knob, Drag.title))
   for finger, drag in [first, second] {
     tab.finger_down(css(drag.start), 15, 15, finger: finger + 1)

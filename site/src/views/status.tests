@@ -2,44 +2,50 @@ import test_tabs { BrowserTab, css, open_tab, wait }
 import ../patch/helpers as patches
 import ../patch/kinds { Kind, outputs_of }
 import ../patch/knobs { steps }
-import ../patch/link
 import ../patch/patch { Patch }
 import ../state/player { Audio }
-import ./helpers { NoAudio, connect, open_example }
+import ./helpers { NoAudio, address_of, connect, open_example }
 
 with test_tabs, Audio = NoAudio {}
 
-fn verdict(tab: BrowserTab) -> List<Text> {
+// Waits until the meters have forgotten the patch as it was.
+fn settle(tab: BrowserTab) {
   tab.set_frame_rate(10)
   wait(1.3s)
+}
+
+fn settled_verdict(tab: BrowserTab) -> List<Text> {
+  settle(tab)
   tab.texts(css(".verdict p"))
 }
+
+fn is_playing(tab: BrowserTab) -> Bool { tab.count(css(".verdict.sounding")) == 1 }
 
 test "a newcomer who follows each explanation gets her sound back" {
   set_time_limit(120s)
   tab = open_tab("/")
-  expect verdict(tab) == ["Turn the sound on, or play a key, to hear it."]
-  expect tab.count(css(".verdict.sounding")) == 1
+  expect settled_verdict(tab) == ["Turn the sound on, or play a key, to hear it."]
+  expect is_playing(tab)
   tab.click("Add Amplifier")
   connect(tab, "Amplifier out", "Speaker in")
-  expect verdict(tab)[..2] == ["Speaker ← Amplifier", "Amplifier has nothing in its “in”."]
+  expect settled_verdict(tab)[..2] == ["Speaker ← Amplifier", "Amplifier has nothing in its “in”."]
   connect(tab, "Oscillator out", "Amplifier in")
-  expect verdict(tab)[2] == "Plug an Envelope into its “level”, or turn up Open."
+  expect settled_verdict(tab)[2] == "Plug an Envelope into its “level”, or turn up Open."
   tab.click("Add Envelope")
   connect(tab, "Envelope out", "Amplifier level in")
-  expect verdict(tab)[1] == "Envelope has nothing in its “gate”, so it never starts."
+  expect settled_verdict(tab)[1] == "Envelope has nothing in its “gate”, so it never starts."
   expect tab.texts(css(".module.blamed h2")) == ["Envelope"]
   expect tab.attribute(css(".jack.blamed"), "aria-label") == "Envelope gate in"
   expect tab.count(css(".cord.dead")) == 2 and tab.count(css(".dead.kind-oscillator")) == 0
   connect(tab, "Keyboard gate out", "Envelope gate in")
-  expect verdict(tab) == [
+  expect settled_verdict(tab) == [
     "Speaker ← Amplifier ← Envelope ← Keyboard",
     "Keyboard is waiting for a note.",
     "Play a key, or press Hold.",
   ]
   expect tab.count(css(".blamed, .dead")) == 0
   tab.key_down("a")
-  expect verdict(tab) == ["This browser can't play the sound, but the cords still show it."]
+  expect settled_verdict(tab) == ["This browser can't play the sound, but the cords still show it."]
 }
 
 test "an amplifier that's wired to open itself is explained, and the remedy works" {
@@ -49,14 +55,14 @@ test "an amplifier that's wired to open itself is explained, and the remedy work
   connect(tab, "Oscillator out", "Amplifier in")
   connect(tab, "Amplifier out", "Amplifier level in")
   connect(tab, "Amplifier out", "Speaker in")
-  expect verdict(tab) == [
+  expect settled_verdict(tab) == [
     "Speaker ← Amplifier",
     "A signal reaches Amplifier, but nothing opens it. Its “level” comes from a loop that nothing sets going.",
     "Turn up Open, or take its “level” from outside the loop.",
   ]
   expect tab.attribute(css(".jack.blamed"), "aria-label") == "Amplifier level in"
   tab.type("Amplifier Open", "30")
-  expect verdict(tab)[0] == "Turn the sound on, or play a key, to hear it."
+  expect settled_verdict(tab)[0] == "Turn the sound on, or play a key, to hear it."
 }
 
 test "a fading note blames nothing on its way to silence" {
@@ -75,17 +81,17 @@ test "a fading note blames nothing on its way to silence" {
 test "the volume is blamed at zero, and said to be limited at full" {
   tab = open_tab("/")
   tab.type("Speaker Volume", "0")
-  expect verdict(tab) == ["Speaker", "Speaker has its Volume knob at 0%.", "Turn it up."]
+  expect settled_verdict(tab) == ["Speaker", "Speaker has its Volume knob at 0%.", "Turn it up."]
   expect tab.texts(css(".verdict h2")) == ["Silent"]
   expect tab.texts(css(".dial.blamed .name")) == ["Volume"]
   tab.type("Speaker Volume", "100")
-  expect verdict(tab)[1] == "Its peaks are being held under the volume limit."
+  expect settled_verdict(tab)[1] == "Its peaks are being held under the volume limit."
 }
 
 test "the page says so when the keys can't affect the sound" {
   tab = open_tab("/")
   tab.press_in("Oscillator pitch in", "delete")
-  expect verdict(tab)[1] == "No Keyboard is plugged in, so the keys won't change it."
+  expect settled_verdict(tab)[1] == "No Keyboard is plugged in, so the keys won't change it."
 }
 
 test "a square slow wave in the speaker is no tone, and she's told of its clicks" {
@@ -93,7 +99,7 @@ test "a square slow wave in the speaker is no tone, and she's told of its clicks
   tab.click("Add Slow wave")
   tab.click("Slow wave square")
   connect(tab, "Slow wave out", "Speaker in")
-  said = verdict(tab)
+  said = settled_verdict(tab)
   expect tab.texts(css(".verdict h2")) == ["No tone"]
   expect said == [
     "Speaker ← Slow wave",
@@ -117,14 +123,14 @@ test "a sound that's sent through an Envelope isn't playing, and the Envelope is
   connect(tab, "Envelope out", "Speaker in")
   tab.key_down("a")
   wait(1.5s)
-  expect verdict(tab).join(" ").contains("Use it to control another module")
+  expect settled_verdict(tab).join(" ").contains("Use it to control another module")
   expect tab.texts(css(".module.blamed h2")) == ["Envelope"]
 }
 
 test "the first tone is still playing with the Volume at 5%" {
   tab = open_tab("/")
   tab.type("Speaker Volume", "5")
-  expect verdict(tab) == ["Turn the sound on, or play a key, to hear it."]
+  expect settled_verdict(tab) == ["Turn the sound on, or play a key, to hear it."]
 }
 
 test "a Folder that feeds itself is marked once its wave is too high to hear" {
@@ -137,10 +143,11 @@ test "a Folder that feeds itself is marked once its wave is too high to hear" {
   tab.press("a")
   wait(300ms)
   connect(tab, "Folder out", "Folder in")
-  expect verdict(tab).size > 0 and tab.count(css(".verdict.sounding")) == 1
+  settle(tab)
+  expect is_playing(tab)
   tab.type("Folder Fold", each("17", "15"))
   wait(1s)
-  expect verdict(tab).join(" ").contains("too high to hear")
+  expect settled_verdict(tab).join(" ").contains("too high to hear")
   expect tab.texts(css(".module.blamed h2")) == ["Folder"]
   expect tab.texts(css(".verdict h2")) == ["Silent"]
 }
@@ -152,10 +159,12 @@ test "noise is still playing, and so is the Oscillator's top pitch" {
   tab.click("Octave up")
   tab.press_in("C7", "enter")
   wait(1s)
-  expect verdict(tab).size > 0 and tab.count(css(".verdict.sounding")) == 1
+  settle(tab)
+  expect is_playing(tab)
   tab.click("Add Noise")
   connect(tab, "Noise out", "Speaker in")
-  expect verdict(tab).size > 0 and tab.count(css(".verdict.sounding")) == 1
+  settle(tab)
+  expect is_playing(tab)
 }
 
 test "with the Keyboard's pitch in an Envelope's gate, she's told to use its gate" {
@@ -166,12 +175,13 @@ test "with the Keyboard's pitch in an Envelope's gate, she's told to use its gat
   connect(tab, "Keyboard pitch out", "Envelope gate in")
   tab.key_down("a")
   wait(3s)
-  said = verdict(tab).join(" ")
+  said = settled_verdict(tab).join(" ")
   expect said.contains("Use its “gate”") and not said.contains("Wait") and not said.contains("rise")
   expect tab.texts(css(".module.blamed h2")) == ["Keyboard"]
   tab.key_up("a")
   tab.key_down("k")
-  expect verdict(tab).size > 0 and tab.count(css(".verdict.sounding")) == 1
+  settle(tab)
+  expect is_playing(tab)
 }
 
 // Each kind of output, alone in the speaker. The Oscillator is tuned too low to hear, and the Noise
@@ -203,8 +213,8 @@ test "whatever is too slow or too low to hear is no tone and may click, and all 
   tab = open_tab("/")
   var wrong = List<Text>(), said = ""
   for patch in lone_sources() {
-    tab.visit("/#{link.to_fragment(patch)}")
-    words = verdict(tab).join(" ")
+    tab.visit(address_of(patch))
+    words = settled_verdict(tab).join(" ")
     may_click = words.contains("moves too slowly") or words.contains("too low to hear")
     heading = if may_click { "No tone" } else { "Silent" }
     if tab.texts(css(".verdict h2")) != [heading] or words.contains("clicks") != may_click {

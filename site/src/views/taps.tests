@@ -6,8 +6,8 @@ import ../patch/examples { Example }
 import ../patch/link
 import ../state/player { Audio }
 import ./helpers {
-  NoAudio, cord_count, listed, looked_at, middle_of, module_names, open_example, point_in_window,
-  saved_patch, tap_at, touch_screen,
+  NoAudio, cord_count, listed, looked_at, middle_of, module_names, on_a_phone, open_example,
+  point_in_window, saved_patch, tap_at, touch_screen,
 }
 
 with test_tabs, Audio = NoAudio {}
@@ -32,10 +32,6 @@ test "a tap right on the × removes the module" {
   tab = brass_on_a_phone()
   tab.tap("Remove Envelope")
   expect cord_count(tab) == 7 and not module_names(tab).has("Envelope")
-}
-
-fn on_a_phone(example: Example) -> BrowserTab {
-  touch_screen(address: "/#{link.to_fragment(example.patch())}")
 }
 
 // Puts back any plug, closes any look and undoes any change, so that the next tap starts afresh.

@@ -1,5 +1,5 @@
-import test_tabs { css, open_blank_tab, open_tab, wait }
-import ./helpers { cord_count, module_names, open_example, shows_every_module }
+import test_tabs { css, open_tab, wait }
+import ./helpers { cord_count, module_names, open_example, shows_every_module, touch_screen }
 
 with test_tabs
 
@@ -33,10 +33,7 @@ test "the help lists the shortcuts, and they work once it's closed" {
 
 test "the whole bar fits the window, even with the larger buttons of a touch screen" {
   set_time_limit(120s)
-  tab = open_blank_tab()
-  tab.add_touch_screen()
-  tab.visit("/")
-  tab.set_frame_rate(2)
+  tab = touch_screen(frame_rate: 2)
   for width in [320, 390, 440, 760, 844, 900] {
     tab.resize(width, 700)
     expect tab.is_visible("My patches") and not tab.overflows_horizontally(css("html"))
