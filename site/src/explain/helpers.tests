@@ -4,7 +4,7 @@ import math { pi }
 import ../patch/helpers { turn }
 import ../patch/knobs { Knob }
 import ../patch/patch { Inlet, ModuleId, Outlet, Patch, speaker_id }
-import ../synth/engine { Engine }
+import ../synth/helpers as engines { play, started }
 import ../synth/notes { Playing }
 import ./silence { Finding, diagnose }
 
@@ -14,17 +14,10 @@ const run_length = 61_000
 const remembered = 36_000
 const longest_memory = 49_000
 
-fn started(patch: Patch, is_down: Bool) -> Engine {
-  var engine = Engine()
-  engine.playing = Playing { is_down }
-  engine.load(patch)
-  engine
-}
-
 // Plays the patch for a little over a second. It gives none if that's still sounding.
 pub fn checked_finding(patch: Patch, is_down: Bool) -> Finding? {
-  var engine = started(patch, is_down), block = List.filled(run_length, F32(0.0))
-  engine.fill(edit block)
+  var engine = started(patch, playing: Playing { is_down })
+  block = play(edit engine, run_length)
   match diagnose(patch, engine.report()) {
     :silent(finding) => {
       expect_true(patch, is_down, finding)
@@ -41,12 +34,12 @@ pub fn checked_finding(patch: Patch, is_down: Bool) -> Finding? {
 
 // Every sample of the same run, at every output.
 fn record(patch: Patch, is_down: Bool) -> Map<Outlet, List<F64>> {
-  var engine = started(patch, is_down), block = [F32(0.0)]
+  var engine = started(patch, playing: Playing { is_down })
   outlets = Set.of(patch.cords.map(it => it.from) + [Outlet { module: speaker_id, output: :out }])
   var tapes = Map<Outlet, List<F64>>()
   for outlet in outlets { tapes[outlet] = [] }
   for _ in 0..run_length {
-    engine.fill(edit block)
+    _ = play(edit engine, 1)
     for outlet, edit tape in tapes { tape.push(engine.signal_at(outlet)) }
   }
 

@@ -3,17 +3,15 @@ import ../patch/examples { Example }
 import ../patch/helpers { add, cord, tangle, turn }
 import ../patch/kinds { Kind, Output, Shape, knobs_of, outputs_of }
 import ../patch/patch { speaker_id }
-import ../synth/engine { Engine }
+import ../synth/helpers as engines { play, started }
 import ../synth/notes { Playing }
 import ./wording { explain }
 import ./helpers as samples { checked_finding, spread, under }
 
-fn report_after(patch: Patch, samples: Size, is_down: Bool) -> Report {
-  var engine = Engine(), block = List.filled(samples, F32(0.0))
-  engine.playing = Playing { is_down }
-  engine.load(patch)
-  engine.fill(edit block)
-  engine.report()
+fn verdict_after(patch: Patch, samples: Size, is_down: Bool = false) -> Verdict {
+  var engine = started(patch, playing: Playing { is_down })
+  _ = play(edit engine, samples)
+  diagnose(patch, engine.report())
 }
 
 fn blame(patch: Patch, is_down: Bool = false) -> (ModuleId, Cause)? {
@@ -42,8 +40,10 @@ test "a tone through every effect is sounding" {
 
 test "nothing is blamed until the present wiring has been listened to" {
   patch = chain([:filter])
-  expect diagnose(patch, report_after(patch, 1000, false)) == :listening
-  expect diagnose(chain([:oscillator, :filter]), report_after(patch, 48_000, false)) == :listening
+  expect verdict_after(patch, 1000) == :listening
+  var engine = started(patch)
+  _ = play(edit engine, 48_000)
+  expect diagnose(chain([:oscillator, :filter]), engine.report()) == :listening
 }
 
 test "an empty input is found, however far back it is" {
@@ -181,16 +181,14 @@ test "a long echo with none of the direct sound is still on its way" {
   var patch = chain([:oscillator, :echo])
   turn(edit patch, 2, :blend, 100.0)
   turn(edit patch, 2, :time, 1.0)
-  expect diagnose(patch, report_after(patch, 24_000, false))
-    is :silent(Finding { cause: :still_coming, .. })
+  expect verdict_after(patch, 24_000) is :silent(Finding { cause: :still_coming, .. })
 
   // A little of a quiet tone gets through at once, and that's no repeat.
   var quiet = chain([:oscillator, :mixer, :echo])
   turn(edit quiet, 2, :level_b, 12.0)
   turn(edit quiet, 3, :blend, 85.0)
   turn(edit quiet, 3, :time, 1.0)
-  expect diagnose(quiet, report_after(quiet, 24_000, false))
-    is :silent(Finding { cause: :still_coming, .. })
+  expect verdict_after(quiet, 24_000) is :silent(Finding { cause: :still_coming, .. })
 
   // A second one makes the wait outlast a whole run.
   var longer = chain([:oscillator, :echo, :echo])
@@ -225,7 +223,7 @@ test "in any patch, the trail runs unbroken from the speaker to a fault that's r
 ) {
   set_time_limit(120s)
   patch = tangle(seed, most: 6)
-  :silent(finding) = diagnose(patch, report_after(patch, 19_200, seed % 2 == 0)) else return
+  :silent(finding) = verdict_after(patch, 19_200, is_down: seed % 2 == 0) else return
   var reached = speaker_id
   for link in finding.trail {
     expect patch.cords.has(link) and link.to.module == reached
@@ -309,8 +307,7 @@ test "an echo whose repeats cancel the sound isn't said to be holding it back" {
     turn(edit patch, 3, knob, value)
   }
 
-  expect diagnose(patch, report_after(patch, 96_000, false))
-    is :silent(Finding { module: 3, cause: :lost, .. })
+  expect verdict_after(patch, 96_000) is :silent(Finding { module: 3, cause: :lost, .. })
 }
 
 test "once an echo has had time to repeat, she's never told to wait for it" {
@@ -323,8 +320,7 @@ test "once an echo has had time to repeat, she's never told to wait for it" {
   turn(edit patch, 3, :repeats, each(0.0, 95.0))
   for notch in 0..12 {
     turn(edit patch, 3, :time, Knob.time.value_at(F64(notch) / 100.0))
-    expect diagnose(patch, report_after(patch, 61_000, false))
-      is not :silent(Finding { cause: :still_coming, .. })
+    expect verdict_after(patch, 61_000) is not :silent(Finding { cause: :still_coming, .. })
   }
 }
 
@@ -352,18 +348,18 @@ test "a bypassed amplifier isn't shut, so a faint sound is followed back through
 }
 
 test "a sound that ended just before a bypass isn't blamed on the module, and is soon forgotten" {
-  var patch = chain([:noise, :amplifier]), engine = Engine(), block = List.filled(24_000, F32(0.0))
+  var patch = chain([:noise, :amplifier]), engine = started(patch)
   for size in [100.0, 0.0] {
     turn(edit patch, 1, :size, size)
     engine.load(patch)
-    engine.fill(edit block)
+    _ = play(edit engine, 24_000)
   }
 
   patch.adjust(2, :bypass(true))
   engine.load(patch)
   expect diagnose(patch, engine.report())
     is :silent(Finding { module: 2, cause: :just_bypassed, .. })
-  for _ in 0..2 { engine.fill(edit block) }
+  _ = play(edit engine, 48_000)
   expect diagnose(patch, engine.report()) is :silent(Finding { module: 1, .. })
 }
 
@@ -381,8 +377,7 @@ test "a sound through an envelope is blamed on it, whatever its shape and whatev
     turn(edit patch, speaker_id, :volume, volume)
 
     // The envelope's first rise makes a louder buzz, which takes a while to pass.
-    expect diagnose(patch, report_after(patch, 120_000, false))
-      is :silent(Finding { module: 2, cause: :not_a_sound, .. })
+    expect verdict_after(patch, 120_000) is :silent(Finding { module: 2, cause: :not_a_sound, .. })
   }
 }
 
@@ -393,7 +388,7 @@ test "a tone is playing just when it swings by 0.015, and otherwise a low knob i
     for volume in [1.0, 2.0, 14.0, 16.0, 40.0, 100.0] {
       turn(edit patch, 2, :level_b, level)
       turn(edit patch, speaker_id, :volume, volume)
-      verdict = diagnose(patch, report_after(patch, 24_000, false))
+      verdict = verdict_after(patch, 24_000)
       if level * volume > 150.0 {
         expect verdict == :sounding
       } else {
@@ -406,13 +401,11 @@ test "a tone is playing just when it swings by 0.015, and otherwise a low knob i
 // The Oscillator sets the Folder going, and then the patch is rewired so that it feeds itself.
 // Gives the last half second that's played, and the verdict on it.
 fn folded_back(take patch: Patch, feedback: [Cord]) -> (List<F64>, Verdict) {
-  var engine = Engine(), block = List.filled(1001, F32(0.0))
-  engine.load(patch)
-  engine.fill(edit block)
+  var engine = started(patch)
+  _ = play(edit engine, 1001)
   for link in feedback { patch.plug(link) }
   engine.load(patch)
-  block = List.filled(72_000, F32(0.0))
-  engine.fill(edit block)
+  block = play(edit engine, 72_000)
   (block[48_000..].map(it => F64(it)), diagnose(patch, engine.report()))
 }
 
@@ -483,10 +476,8 @@ test "whenever she's told to wait, the wait comes to an end" {
       patch.plug(cord(envelope, 2, input: :level))
       patch.plug(cord(source, envelope, input: :gate, output: output))
       if is_direct { patch.plug(cord(source, 2, input: :level, output: output)) }
-      var engine = Engine(), block = List.filled(24_000, F32(0.0)), waited = 0
-      engine.playing = Playing { is_down: true }
-      engine.load(patch)
-      engine.fill(edit block)
+      var engine = started(patch, playing: Playing { is_down: true }), waited = 0
+      _ = play(edit engine, 24_000)
       while diagnose(patch, engine.report()) is :silent(finding)
           and explain(patch.modules[finding.module], finding.cause).remedy.contains("Wait") {
         if waited == 30 {
@@ -494,7 +485,7 @@ test "whenever she's told to wait, the wait comes to an end" {
           break
         }
 
-        engine.fill(edit block)
+        _ = play(edit engine, 24_000)
         waited += 1
       }
     }

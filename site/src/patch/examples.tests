@@ -1,15 +1,13 @@
 import ../board/layout { area_of }
-import ../synth/engine { Engine }
+import ../synth/helpers { play, started }
 import ../synth/notes { Playing }
 import ../synth/report { speaker_outlet }
 import ./schedule { Schedule }
 
 test "every example is loud enough, and uses all of its modules" {
   patch = Example.all[each(0..Example.all.size)].patch()
-  var engine = Engine(), block = List.filled(24_000, F32(0.0))
-  engine.playing = Playing { is_down: true }
-  engine.load(patch)
-  engine.fill(edit block)
+  var engine = started(patch, playing: Playing { is_down: true })
+  _ = play(edit engine, 24_000)
   expect 0.2 < engine.report().levels(speaker_outlet).loudness < 0.8
   for id, _ in patch.modules {
     expect id == speaker_id or patch.cords.any(cord => cord.from.module == id)

@@ -3,21 +3,14 @@ import ../patch/helpers { add, cord, tangle, turn }
 import ../patch/kinds { Kind, Shape }
 import ../patch/patch { Cord, ModuleId, Patch, speaker_id }
 import ../synth/engine { Engine }
+import ../synth/helpers as engines { holding, play, started }
 import ../synth/notes { Playing }
 
 const keys: ModuleId = 1
 const tone: ModuleId = 2
 
-fn playing(patch: Patch, note: Int) -> Engine {
-  var engine = Engine()
-  engine.playing = Playing { note, is_down: true, strikes: 1 }
-  engine.load(patch)
-  engine
-}
-
 fn look(edit engine: Engine, at: Cord, after: F64 = 0.3, earlier: Motion? = none) -> Sight {
-  var block = List.filled((after * 48_000.0).to_int_clamped(low: 0), F32(0.0))
-  engine.fill(edit block)
+  _ = play(edit engine, (after * 48_000.0).to_int_clamped(low: 0))
   Sight.of(engine.capture(at) else panic("it's plugged in"), earlier: earlier)
 }
 
@@ -34,7 +27,7 @@ fn range_of(line: Line) -> List<F64> {
 }
 
 test "the first patch's A is a full-size triangle, with only odd overtones" {
-  var patch = one_tone(), engine = playing(patch, 9)
+  var patch = one_tone(), engine = started(patch, playing: holding(9))
   sight = look(edit engine, cord(tone, speaker_id))
   expect sight.motion.words(:sound) == ["440 Hz", "A4", "0 cents"]
   expect are_near(range_of(sight.signal), [-1.0, 1.0], tolerance: 0.02) and sight.scale == 1.0
@@ -51,7 +44,7 @@ test "a filtered square is drawn whole, with the square behind it" {
   filter = add(edit patch, :filter)
   patch.adjust(tone, :shape(:square))
   for it in [cord(tone, filter), cord(filter, speaker_id)] { patch.plug(it) }
-  var engine = playing(patch, 9)
+  var engine = started(patch, playing: holding(9))
   sight = look(edit engine, cord(filter, speaker_id))
   expect sight.motion.words(:sound)[0] == "440 Hz" and sight.scale == 1.5
   expect are_near(range_of(sight.signal), [-1.32, 1.32])
@@ -66,7 +59,7 @@ test "a sine stands still at any pitch, and has one bar" {
   var patch = one_tone()
   patch.adjust(tone, :shape(:sine))
   (note, cycles) = each((-44, 2.0), (-37, 3.0), (0, 3.0), (47, 3.0), (66, 3.0))
-  var engine = playing(patch, note)
+  var engine = started(patch, playing: holding(note))
   for wait in [0.3, 0.0013, 0.0171] {
     sight = look(edit engine, cord(tone, speaker_id), after: wait)
     expect (sight.seconds * 261.63 * (F64(note) / 12.0).exp2()).is_near(cycles, 0.01)
@@ -82,14 +75,14 @@ test "a sine stands still at any pitch, and has one bar" {
 test "a bar is zero if its overtone is too high for the samples to hold" {
   var patch = one_tone()
   patch.adjust(tone, :shape(:saw))
-  var engine = playing(patch, 47)
+  var engine = started(patch, playing: holding(47))
   bars = look(edit engine, cord(tone, speaker_id)).signal.bars
   expect bars[..6].all(it => it > 0.03) and bars[6..] == [0.0, 0.0]
 }
 
 test "a level is steady after half a second, and its step scrolls away to the left" {
   pitch = cord(keys, tone, input: :pitch, output: :pitch)
-  var engine = playing(one_tone(), 0)
+  var engine = started(one_tone(), playing: holding(0))
   expect look(edit engine, pitch, after: 0.4).motion == :unpitched
   expect look(edit engine, pitch, after: 3.0).motion.words(:pitch)
     == ["Steady at 0.00", "0 semitones"]
@@ -112,7 +105,7 @@ fn alone(kind: Kind) -> (Patch, Cord) {
 
 test "noise has no steady pitch, and no bars" {
   (patch, heard) = alone(:noise)
-  var engine = playing(patch, 0)
+  var engine = started(patch, playing: holding(0))
   sight = look(edit engine, heard)
   expect sight.motion.words(:sound) == ["No steady pitch"] and sight.signal.bars == []
 }
@@ -123,7 +116,7 @@ test "a slow wave of any shape and speed is moving slowly, filtered or not" {
   turn(edit patch, heard.from.module, :speed, each(2.1, 4.0, 16.0))
   filter = add(edit patch, :filter)
   for it in [cord(heard.from.module, filter), cord(filter, speaker_id)] { patch.plug(it) }
-  var engine = playing(patch, 0)
+  var engine = started(patch, playing: holding(0))
   _ = look(edit engine, heard, after: 1.0)
   for _ in 0..20 {
     for it in patch.cords { expect look(edit engine, it, after: 0.013).motion == :slow }
@@ -134,7 +127,8 @@ test "Brass lead's two saws keep their pitch as they beat, before and after the 
   patch = Example.brass.patch()
   (note, hertz) = each((0, 130.8), (9, 220.0), (15, 311.1))
   heard = patch.cords.filter(it => it.to.input == :sound)[each(0, 1)]
-  var engine = playing(patch, note), motion = look(edit engine, heard, after: 0.9).motion
+  var engine = started(patch, playing: holding(note))
+  var motion = look(edit engine, heard, after: 0.9).motion
   for _ in 0..60 {
     motion = look(edit engine, heard, after: 0.016, earlier: motion).motion
     expect motion is :tone(found) and found.is_near(hertz, 0.015 * hertz)
@@ -144,7 +138,7 @@ test "Brass lead's two saws keep their pitch as they beat, before and after the 
 test "any cord of any patch has a picture that's within its frame" (seed: u32) {
   set_time_limit(120s)
   patch = tangle(seed)
-  var engine = playing(patch, Int(seed % 60) - 36)
+  var engine = started(patch, playing: holding(Int(seed % 60) - 36))
   for it in patch.cords {
     sight = look(edit engine, it, after: 0.04)
     for line in [sight.signal, sight.before else sight.signal] {

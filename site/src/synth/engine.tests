@@ -4,18 +4,7 @@ import ../patch/patch { Place, speaker_id }
 import ../patch/helpers { add, cord, tangle, turn }
 import ../patch/kinds { inputs_of }
 import ./track { Extent, window }
-
-fn running(patch: Patch) -> Engine {
-  var engine = Engine()
-  engine.load(patch)
-  engine
-}
-
-fn play(edit engine: Engine, samples: Size) -> List<F32> {
-  var block = List.filled(samples, F32(0.0))
-  engine.fill(edit block)
-  block
-}
+import ./helpers as engines { holding, peak, play, started }
 
 // It takes one sample more than a second's worth to see every crossing in a whole second.
 fn cycles_in_a_second(edit engine: Engine) -> Int {
@@ -28,8 +17,6 @@ fn cycles_in_a_second(edit engine: Engine) -> Int {
   count
 }
 
-fn peak(block: [F32]) -> F64 { F64(block.map(it => it.abs()).max() else 0.0) }
-
 fn output_of(engine: Engine, module: ModuleId) -> F64 {
   engine.signals[slot_of(Outlet { module, output: :out })]
 }
@@ -39,9 +26,9 @@ test "the keyboard plays an oscillator in tune" {
   (keys, tone) = (add(edit patch, :keyboard), add(edit patch, :oscillator))
   patch.plug(cord(tone, speaker_id))
   patch.plug(cord(keys, tone, input: :pitch, output: :pitch))
-  var engine = running(patch)
+  var engine = started(patch)
   expect cycles_in_a_second(edit engine) == 262
-  engine.playing = Playing { note: 9, is_down: true, strikes: 1 }
+  engine.playing = holding(9)
   expect cycles_in_a_second(edit engine) == 440
   turn(edit patch, tone, :tune, -12.0)
   engine.load(patch)
@@ -53,7 +40,7 @@ test "changing a patch doesn't interrupt the modules that stay" {
   var patch = Patch()
   tone = add(edit patch, :oscillator)
   patch.plug(cord(tone, speaker_id))
-  var changed = running(patch), untouched = running(patch)
+  var changed = started(patch), untouched = started(patch)
   _ = play(edit changed, 100)
   patch.plug(cord(tone, add(edit patch, :filter)))
   changed.load(patch)
@@ -64,7 +51,7 @@ test "an input falls silent when its cord is pulled out" {
   var patch = Patch()
   (hiss, mixer) = (add(edit patch, :noise), add(edit patch, :mixer))
   patch.plug(cord(hiss, mixer, input: :a))
-  var engine = running(patch)
+  var engine = started(patch)
   engine.tick()
   expect output_of(engine, mixer) != 0.0
   patch.remove(hiss)
@@ -83,7 +70,7 @@ test "an unmarked cord carries this sample, and a marked one the sample before" 
   }
 
   delayed = Schedule.of(patch).delayed
-  var engine = running(patch)
+  var engine = started(patch)
   for _ in 0..20 {
     before = copy engine
     engine.tick()
@@ -106,7 +93,7 @@ test "a module runs once a sample, however many inputs it feeds" {
   (tone, mixer) = (add(edit patch, :oscillator), add(edit patch, :mixer))
   for input in [Input.a, Input.b, Input.c] { patch.plug(cord(tone, mixer, input: input)) }
   patch.plug(cord(mixer, speaker_id))
-  var engine = running(patch)
+  var engine = started(patch)
   expect cycles_in_a_second(edit engine) == 262
 }
 
@@ -121,13 +108,13 @@ test "a runaway loop at full volume comes up to the limit, and no further" {
   if each(false, true) { patch.plug(cord(mixer, mixer, input: :c)) }
   patch.plug(cord(mixer, speaker_id))
   turn(edit patch, speaker_id, :volume, 100.0)
-  var engine = running(patch)
+  var engine = started(patch)
   expect 0.49 < peak(play(edit engine, 4800)) < 0.5
 }
 
 test "every signal in any patch stays a number within the headroom" (seed: u32) {
-  var engine = running(tangle(seed))
-  engine.playing = Playing { note: 40, is_down: true, strikes: 1 }
+  var engine = started(tangle(seed))
+  engine.playing = holding(40)
   for _ in 0..300 {
     engine.tick()
     expect engine.signals.all(it => it.abs() <= 4.0)
@@ -137,7 +124,7 @@ test "every signal in any patch stays a number within the headroom" (seed: u32) 
 test "each output has its own reading, and a new module doesn't inherit an old one's" {
   var patch = Patch()
   (keys, hiss) = (add(edit patch, :keyboard), add(edit patch, :noise))
-  var engine = running(patch)
+  var engine = started(patch)
   engine.playing = Playing { note: 6, is_down: true }
   _ = play(edit engine, 4800)
   expect engine.report().levels(Outlet { module: keys, output: :pitch }).high == 0.25
@@ -155,8 +142,8 @@ test "a held note goes on while its gate is moved to another envelope and back" 
     (add(edit patch, :envelope), add(edit patch, :envelope), add(edit patch, :keyboard))
   turn(edit patch, first, :decay, 0.01)
   patch.plug(cord(keys, first, input: :gate, output: :gate))
-  var engine = running(patch)
-  engine.playing = Playing { note: -6, is_down: true, strikes: 1 }
+  var engine = started(patch)
+  engine.playing = holding(-6)
   _ = play(edit engine, 4800)
 
   // The pitch is below zero, so it opens nothing. The first envelope mustn't start again.
@@ -296,7 +283,7 @@ test "a capture has just the samples that its cord delivered, however the patch 
   set_time_limit(120s)
   var dice = random.new(seed), patch = tangle(seed), engine = Engine()
   var delivered = Map<Cord, List<F64>>(), marked = List<Cord>()
-  engine.playing = Playing { note: 7, is_down: true, strikes: 1 }
+  engine.playing = holding(7)
   for _ in 0..4 {
     engine.load(patch)
 
@@ -328,7 +315,7 @@ test "a capture has just the samples that its cord delivered, however the patch 
 test "a cord's history has the extent of each hundredth of a second, for three seconds at most" {
   var patch = Patch()
   wave = add(edit patch, :slow_wave)
-  var engine = running(patch), delivered = List<F64>()
+  var engine = started(patch), delivered = List<F64>()
   _ = play(edit engine, 1000)
   heard = cord(wave, speaker_id)
   patch.plug(heard)
@@ -351,10 +338,10 @@ test "a cord's history has the extent of each hundredth of a second, for three s
 }
 
 test "Brass lead's bypassed Filter passes on the Mixer's samples, and without its Amplifier it drones" {
-  var patch = Example.brass.patch(), engine = running(patch)
+  var patch = Example.brass.patch(), engine = started(patch)
   (mixer, filter, amplifier) = (4, 5, 7)
   (before, after) = (cord(mixer, filter), cord(filter, amplifier))
-  engine.playing = Playing { note: 9, is_down: true, strikes: 1 }
+  engine.playing = holding(9)
   _ = play(edit engine, 9600)
   expect delivered_by(engine, after) != delivered_by(engine, before)
   patch.adjust(filter, :bypass(true))
@@ -373,7 +360,7 @@ test "a module that's switched back in sounds as if it had never been out" {
   kind = each(Kind.filter, Kind.amplifier, Kind.folder, Kind.echo)
   (hiss, effect) = (add(edit patch, :noise), add(edit patch, kind))
   for input in inputs_of(kind) { patch.plug(cord(hiss, effect, input: input)) }
-  var switched = running(patch), untouched = running(patch)
+  var switched = started(patch), untouched = started(patch)
   for is_on in [true, false] {
     patch.adjust(effect, :bypass(is_on))
     switched.load(patch)

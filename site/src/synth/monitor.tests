@@ -5,22 +5,13 @@ import ../patch/kinds { Input, knobs_of }
 import ../patch/patch { Inlet, Patch, speaker_id }
 import ../patch/schedule { Schedule }
 import ./notes { Playing }
+import ./helpers as engines { holding, peak, play, started }
 
-fn running(patch: Patch, heard: Cord? = none) -> Monitor {
-  var monitor = Monitor()
-  monitor.engine.playing = Playing { note: 9, is_down: true, strikes: 1 }
-  monitor.engine.load(patch)
+fn monitor_of(patch: Patch, heard: Cord? = none) -> Monitor {
+  var monitor = Monitor { engine: started(patch, playing: holding(9)) }
   monitor.listen_to(heard)
   monitor
 }
-
-fn play(edit monitor: Monitor, samples: Size) -> List<F32> {
-  var block = List.filled(samples, F32(0.0))
-  monitor.fill(edit block)
-  block
-}
-
-fn peak(block: [F32]) -> F64 { F64(block.map(it => it.abs()).max() else 0.0) }
 
 test "a cord sounds just as it would in the speaker, a sample late if it's marked" (seed: u32) {
   var patch = tangle(seed)
@@ -28,7 +19,7 @@ test "a cord sounds just as it would in the speaker, a sample late if it's marke
   heard = patch.cords[Int(seed) % patch.cords.size]
   var rewired = copy patch
   rewired.plug(Cord { from: heard.from, to: Inlet { module: speaker_id, input: :sound } })
-  var listening = running(patch, heard: heard), plain = running(rewired)
+  var listening = monitor_of(patch, heard: heard), plain = monitor_of(rewired)
   if Schedule.of(patch).delayed.has(heard) { expect play(edit listening, 1) == [0.0] }
   expect play(edit listening, 200) == play(edit plain, 200)
 }
@@ -41,7 +32,7 @@ test "three squares at full volume come up to the limit, and follow the Volume k
   for knob in knobs_of(:mixer) { turn(edit patch, mixer, knob, 100.0) }
   for it in [cord(mixer, amplifier), cord(amplifier, speaker_id)] { patch.plug(it) }
   turn(edit patch, speaker_id, :volume, 100.0)
-  var monitor = running(patch, heard: cord(mixer, amplifier))
+  var monitor = monitor_of(patch, heard: cord(mixer, amplifier))
   expect 0.45 < peak(play(edit monitor, 9600)) <= 0.5
   turn(edit patch, speaker_id, :volume, 0.0)
   monitor.engine.load(patch)
@@ -55,7 +46,7 @@ test "looking and listening leave every cord's samples and every meter as they'd
   set_time_limit(120s)
   var dice = random.new(seed)
   patch = if seed % 2 == 0 { Example.beast.patch() } else { tangle(seed) }
-  var curious = running(patch), plain = running(patch)
+  var curious = monitor_of(patch), plain = monitor_of(patch)
   for strikes, heard in patch.cords {
     playing = Playing { note: dice.below(24), is_down: true, strikes }
     curious.engine.playing = playing
