@@ -5,13 +5,9 @@ import { setTimeout as sleep } from "node:timers/promises"
 import { atDesk, knob, lookedAt, plugs, stored } from "./support/pressing.mjs"
 
 // A double click on a name just opens that patch, and one on a knob still resets it.
-await atDesk(async ({ run, click, doubleClickAt, openExample, reload }) => {
+await atDesk(async ({ run, turn, click, doubleClickAt, openExample, reload }) => {
   await openExample("Brass lead")
-  await run(() => {
-    const volume = document.querySelector(`[aria-label="Speaker Volume"]`)
-    volume.value = 30
-    volume.dispatchEvent(new Event("input", { bubbles: true }))
-  })
+  await turn("Speaker Volume", 30)
   const entry = await run(stored)
   for (const gap of [80, 150, 250]) {
     await reload()

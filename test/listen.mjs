@@ -2,13 +2,12 @@
 // Looks at cords and listens to them in the built page, and measures what reaches the output.
 import assert from "node:assert"
 import { setTimeout as sleep } from "node:timers/promises"
-import { isTone, play } from "./support/playing.mjs"
+import { isSilent, isTone, play } from "./support/playing.mjs"
 
 const status = () => [...document.querySelectorAll(".verdict p")].map(it => it.textContent.trim()).filter(Boolean).join(" | ")
 const numbers = () => [...document.querySelectorAll(".numbers p")].map(it => it.textContent).join(" | ")
 const press = label => [...document.querySelectorAll("button")].find(it => it.textContent.trim() === label).click()
 const choose = cord => document.querySelector(`[aria-label="${cord}"]`).dispatchEvent(new MouseEvent("click"))
-const isSilent = ({ peak }) => peak < 1e-5
 
 function keepEachStatus() {
   const verdict = document.querySelector(".verdict")
@@ -16,7 +15,7 @@ function keepEachStatus() {
   new MutationObserver(() => window.said.push(verdict.textContent)).observe(verdict, { subtree: true, childList: true, characterData: true })
 }
 
-await play(async ({ run, send, eventually, hear, key, click }) => {
+await play(async ({ run, send, eventually, hear, key, turn, click }) => {
   const says = words => eventually(words, status, it => it === words)
   const shows = pattern => eventually(pattern, numbers, it => pattern.test(it))
   const shut = "Speaker ← Amplifier | A signal reaches Amplifier, but nothing opens it. | Plug an Envelope into its “level”, or turn up Open."
@@ -59,13 +58,7 @@ await play(async ({ run, send, eventually, hear, key, click }) => {
   // Three squares at full volume.
   await click("Oscillator square", "Add Mixer", "Mixer out", "Amplifier in")
   for (const input of "ABC") await click("Oscillator out", `Mixer ${input} in`)
-  await run(() => {
-    for (const name of ["Speaker Volume", "Mixer Level A", "Mixer Level B", "Mixer Level C"]) {
-      const knob = document.querySelector(`[aria-label="${name}"]`)
-      knob.value = knob.max
-      knob.dispatchEvent(new Event("input", { bubbles: true }))
-    }
-  })
+  for (const knob of ["Speaker Volume", "Mixer Level A", "Mixer Level B", "Mixer Level C"]) await turn(knob, 100)
   await run(choose, "Mixer out to Amplifier in")
   await shows(/Lowest -3\.00, highest 3\.00$/)
   await run(press, "Listen here")

@@ -2,7 +2,7 @@
 // Has the browser pause the sound, as a phone call would, and reads what the page then says.
 import assert from "node:assert"
 import { setTimeout as sleep } from "node:timers/promises"
-import { isTone, play } from "./support/playing.mjs"
+import { isSilent, isTone, play } from "./support/playing.mjs"
 
 const paused = { status: "The browser has paused the sound.", button: "Turn sound on" }
 const playing = { status: "Your patch is playing.", button: "Mute" }
@@ -62,7 +62,7 @@ await play(async ({ run, eventually, hear, key }) => {
       await comeBack()
       const staysMuted = isMuted && ["note", "browser"].includes(way)
       await says(when, staysMuted ? muted : playing)
-      await hear(when, staysMuted ? ({ peak }) => peak < 1e-5 : isTone(261.6))
+      await hear(when, staysMuted ? isSilent : isTone(261.6))
       assert.equal(await run(() => window.ear.context.state), "running")
     }
   }

@@ -2,37 +2,31 @@
 // Page tests have no audio thread. So this plays the built page in real time, and listens to what
 // reaches the browser's output.
 import assert from "node:assert"
-import { isTone, play } from "./support/playing.mjs"
+import { isSilent, isTone, play } from "./support/playing.mjs"
 
-await play(async ({ run, eventually, hear, key, click }) => {
+await play(async ({ run, eventually, hear, key, turn, click }) => {
   await key("keyDown", "h")
   await hear("the A that the first key plays", isTone(440))
   await key("keyDown", "a")
   await hear("middle C", isTone(261.6))
   await key("keyDown", "m")
-  await hear("nothing while muted", ({ peak }) => peak < 1e-5)
+  await hear("nothing while muted", isSilent)
   await key("keyDown", "m")
   await hear("the tone again", isTone(261.6))
 
   await click("Add Amplifier", "Oscillator out", "Amplifier in", "Amplifier out", "Speaker in")
-  await hear("nothing from a shut Amplifier", ({ peak }) => peak < 1e-5)
+  await hear("nothing from a shut Amplifier", isSilent)
   await click("Amplifier Bypass")
   await hear("the tone through the bypassed Amplifier", isTone(261.6))
   await click("Amplifier Bypass")
-  await hear("nothing once it's switched back in", ({ peak }) => peak < 1e-5)
+  await hear("nothing once it's switched back in", isSilent)
   await click("Amplifier Bypass")
   await hear("the tone once more", isTone(261.6))
 
   await click("Add Mixer", "Mixer out", "Speaker in")
-  await hear("nothing from an empty mixer", ({ peak }) => peak < 1e-5)
+  await hear("nothing from an empty mixer", isSilent)
   await click("Oscillator out", "Mixer A in", "Mixer out", "Mixer B in")
-  await run(() => {
-    for (const name of ["Speaker Volume", "Mixer Level B"]) {
-      const knob = document.querySelector(`[aria-label="${name}"]`)
-      knob.value = knob.max
-      knob.dispatchEvent(new Event("input", { bubbles: true }))
-    }
-  })
+  for (const knob of ["Speaker Volume", "Mixer Level B"]) await turn(knob, 100)
   const { peak } = await hear("a runaway loop", ({ peak }) => peak > 0.49)
   assert(peak <= 0.5, `${peak} is over the volume limit`)
 

@@ -2,6 +2,7 @@
 // Taps on a phone in ways that a page test can't: twice in quick succession, or with the sound on.
 import assert from "node:assert"
 import { setTimeout as sleep } from "node:timers/promises"
+import { isSilent } from "./support/playing.mjs"
 import { knob, lookedAt, onPhone, plugs, stored } from "./support/pressing.mjs"
 
 const named = label => `[aria-label="${label}"]`
@@ -73,6 +74,6 @@ await onPhone(async ({ run, click, hear, touch, tapAt, centerOf, tapTwice, openE
   await sleep(500)
   assert.equal(await run(() => document.querySelector("dialog[open]")), null)
   await tapAt(await centerOf(".sound"))
-  await hear("nothing once it's muted", ({ peak }) => peak < 1e-5)
+  await hear("nothing once it's muted", isSilent)
   assert.equal(await run(it => document.querySelector(it).ariaPressed, named("A4")), "true")
 })

@@ -34,6 +34,13 @@ function listen() {
   return { peak: Math.max(...samples.map(Math.abs)), frequency: cycles * 48000 / samples.length }
 }
 
+function slide(name, notch) {
+  const slider = document.querySelector(`[aria-label="${name}"]`)
+  slider.value = notch
+  slider.dispatchEvent(new Event("input", { bubbles: true }))
+}
+
+export const isSilent = ({ peak }) => peak < 1e-5
 export const isTone = pitch => ({ peak, frequency }) => Math.abs(frequency - pitch) < 4 && Math.abs(peak - 0.2) < 0.01
 
 export const play = steps => withPage(chromium, process.env.SITE, tapTheOutput, async ({ run, send }) => {
@@ -48,10 +55,11 @@ export const play = steps => withPage(chromium, process.env.SITE, tapTheOutput, 
 
   const hear = (what, isRight) => eventually(what, listen, isRight)
   const key = (type, letter) => send("Input.dispatchKeyEvent", { type, key: letter, code: `Key${letter.toUpperCase()}` })
+  const turn = (knob, notch) => run(slide, knob, notch)
   async function click(...labels) {
     for (const label of labels) await run(name => document.querySelector(`[aria-label="${name}"]`).click(), label)
   }
 
   await eventually("the page", () => document.querySelectorAll(".module").length, count => count === 3)
-  await steps({ run, send, eventually, hear, key, click })
+  await steps({ run, send, eventually, hear, key, turn, click })
 })
