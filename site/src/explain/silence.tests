@@ -6,11 +6,11 @@ import ../patch/patch { speaker_id }
 import ../synth/helpers as engines { play, started }
 import ../synth/notes { Playing }
 import ./wording { explain }
-import ./helpers as samples { checked_finding, spread, under }
+import ./samples { checked_finding, spread, under }
 
-fn verdict_after(patch: Patch, samples: Size, is_down: Bool = false) -> Verdict {
+fn verdict_after(patch: Patch, length: Size, is_down: Bool = false) -> Verdict {
   var engine = started(patch, playing: Playing { is_down })
-  _ = play(edit engine, samples)
+  _ = play(edit engine, length)
   diagnose(patch, engine.report())
 }
 

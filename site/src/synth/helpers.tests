@@ -1,8 +1,10 @@
-// Short ways for tests to start an engine and play it.
+// Short ways for tests to play an engine, or to give a probe a signal.
+import math { tau }
 import ../patch/patch { Patch }
 import ./engine { Engine }
 import ./monitor { Monitor }
 import ./notes { Playing }
+import ./probe { Probe, Reading }
 
 // A key that has just been struck, and is still down.
 pub fn holding(note: Int) -> Playing { Playing { note, is_down: true, strikes: 1 } }
@@ -32,3 +34,16 @@ pub fn play<P: Playable>(edit source: P, samples: Size) -> List<F32> {
 }
 
 pub fn peak(block: [F32]) -> F64 { F64(block.map(it => it.abs()).max() else 0.0) }
+
+// Gives the probe `seconds` of a signal, which is a function of the time.
+pub fn feed(edit probe: Probe, seconds: F64, signal: fn(F64) -> F64) -> Reading {
+  for at in 0..(seconds * 48_000.0).to_int_clamped() { probe.record(signal(F64(at) / 48_000.0)) }
+  probe.reading()
+}
+
+pub fn reading_of(seconds: F64, signal: fn(F64) -> F64) -> Reading {
+  var probe = Probe()
+  feed(edit probe, seconds, signal)
+}
+
+pub fn sine(frequency: F64, time: F64) -> F64 { (tau * frequency * time).sin() }

@@ -2,20 +2,11 @@ import test_tabs { BrowserTab, css, open_tab, wait }
 import ../patch/examples { Example }
 import ../state/player { Audio }
 import ./helpers {
-  NoAudio, add_the_rest, address_of, connect, cord_count, drawn_wave, knob_values, listed,
-  looked_at, on_a_phone, open_example, output_peak, shown_patch,
+  NoAudio, add_the_rest, address_of, bypassed, connect, cord_count, drawn_wave, knob_values, listed,
+  open_example, output_peak, shown_patch,
 }
 
 with test_tabs, Audio = NoAudio {}
-
-// The modules that are dimmed, which have to be those that say so and whose switch is on.
-fn bypassed(tab: BrowserTab) -> List<Text> {
-  names = tab.texts(css(".module.bypassed h2"))
-  expect tab.texts(css(".module:has(.notice) h2")) == names
-  expect tab.texts(css(".module:has(.bypass[aria-pressed=true]) h2")) == names
-  expect tab.is_visible("Bypassed") == not names.is_empty()
-  names
-}
 
 // The output's peak at each tenth of a second, for half a second.
 fn peaks(tab: BrowserTab) -> List<F64> {
@@ -109,34 +100,6 @@ test "four modules have the switch, the keyboard works it, and a new module's is
   expect bypassed(tab) == ["Filter"] and tab.is_focused("Filter Bypass")
   for button in ["Remove Filter", "Add Filter"] { tab.click(button) }
   expect bypassed(tab) == []
-}
-
-test "on a phone a tap works the switch and nothing else, even while a finger holds a key" {
-  set_time_limit(120s)
-  tab = on_a_phone(:mallets)
-  places = tab.bounding_boxes(css(".module"))
-  for name in ["Folder", "Amplifier", "Echo", "Amplifier"] { tab.tap("{name} Bypass") }
-  expect bypassed(tab) == ["Folder", "Echo"]
-  tab.finger_down("A4", 10, 80)
-  tab.finger_down("Echo Bypass", 8, 3, finger: 2)
-  tab.finger_up(finger: 2)
-  expect bypassed(tab) == ["Folder"] and looked_at(tab) is none and tab.count(css(".loose")) == 0
-  expect tab.bounding_boxes(css(".module")) == places
-}
-
-test "a tap that just misses a small switch works it, but a finger that slides away doesn't" {
-  set_time_limit(120s)
-  tab = on_a_phone(:mallets)
-  (switch, module) =
-    (tab.bounding_box("Folder Bypass"), tab.bounding_box(css(".module.kind-folder")))
-  (x, y) = (switch.x + switch.width / 2.0 - module.x, switch.y + switch.height - module.y)
-  tab.finger_down(css(".module.kind-folder"), x, y + 3.0)
-  tab.finger_up()
-  expect bypassed(tab) == ["Folder"]
-  tab.finger_down("Folder Bypass", 8, 3)
-  tab.finger_move("Folder Bypass", 8, 50)
-  tab.finger_up()
-  expect bypassed(tab) == ["Folder"]
 }
 
 test "the switch covers no jack's label or knob, on any module that has one" {

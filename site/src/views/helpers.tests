@@ -176,3 +176,12 @@ pub fn tap_at(tab: BrowserTab, point: (F64, F64), finger: Int = 1) {
   tab.finger_down(css("body"), point.0, point.1, finger: finger)
   tab.finger_up(finger: finger)
 }
+
+// The modules that are dimmed, which have to be those that say so and whose switch is on.
+pub fn bypassed(tab: BrowserTab) -> List<Text> {
+  names = tab.texts(css(".module.bypassed h2"))
+  expect tab.texts(css(".module:has(.notice) h2")) == names
+  expect tab.texts(css(".module:has(.bypass[aria-pressed=true]) h2")) == names
+  expect tab.is_visible("Bypassed") == not names.is_empty()
+  names
+}

@@ -5,10 +5,7 @@ import ../board/layout { name_of_cord }
 import ../patch/examples { Example }
 import ../patch/link
 import ../state/player { Audio }
-import ./helpers {
-  NoAudio, cord_count, listed, looked_at, middle_of, module_names, on_a_phone, open_example,
-  point_in_window, saved_patch, tap_at, touch_screen,
-}
+import ./helpers { NoAudio, bypassed, cord_count, listed, looked_at, middle_of, module_names, on_a_phone, open_example, point_in_window, saved_patch, tap_at, touch_screen }
 
 with test_tabs, Audio = NoAudio {}
 
@@ -106,6 +103,21 @@ test "a tap that just misses a jack still picks up a plug, if no cord is nearer"
   jack = tab.bounding_box("Slow wave speed in")
   tap_at(tab, (jack.x - 3.0, jack.y + jack.height / 2.0))
   expect tab.count(css(".loose")) == 1
+}
+
+test "a tap that just misses a Bypass switch works it, but a finger that slides away doesn't" {
+  set_time_limit(120s)
+  tab = on_a_phone(:mallets)
+  (switch, module) =
+    (tab.bounding_box("Folder Bypass"), tab.bounding_box(css(".module.kind-folder")))
+  (x, y) = (switch.x + switch.width / 2.0 - module.x, switch.y + switch.height - module.y)
+  tab.finger_down(css(".module.kind-folder"), x, y + 3.0)
+  tab.finger_up()
+  expect bypassed(tab) == ["Folder"]
+  tab.finger_down("Folder Bypass", 8, 3)
+  tab.finger_move("Folder Bypass", 8, 50)
+  tab.finger_up()
+  expect bypassed(tab) == ["Folder"]
 }
 
 fn center_of(tab: BrowserTab, target: Str) -> (F64, F64) {
@@ -218,6 +230,19 @@ test "every control takes a tap just the same, whether or not a finger holds the
   expect is_on(fingered, "A4")
   fingered.finger_up()
   expect is_on(fingered, "A4") == is_on(fingered, "Hold")
+}
+
+test "a tap works a Bypass switch and nothing else, even while a finger holds a key" {
+  set_time_limit(120s)
+  tab = on_a_phone(:mallets)
+  places = tab.bounding_boxes(css(".module"))
+  for name in ["Folder", "Amplifier", "Echo", "Amplifier"] { tab.tap("{name} Bypass") }
+  expect bypassed(tab) == ["Folder", "Echo"]
+  tab.finger_down("A4", 10, 80)
+  tab.finger_down("Echo Bypass", 8, 3, finger: 2)
+  tab.finger_up(finger: 2)
+  expect bypassed(tab) == ["Folder"] and looked_at(tab) is none and tab.count(css(".loose")) == 0
+  expect tab.bounding_boxes(css(".module")) == places
 }
 
 test "with a note held, a near miss counts, and so does a tap that outlasts the note" {
