@@ -2,7 +2,7 @@
 // Double-clicks in the built page in real time, so that the page can move between the two clicks.
 import assert from "node:assert"
 import { setTimeout as sleep } from "node:timers/promises"
-import { atDesk, knob, lookedAt, plugs, stored } from "./support/pressing.mjs"
+import { atDesk, entryNames, knob, lookedAt, plugs, stored } from "./support/pressing.mjs"
 
 // A double click on a name just opens that patch, and one on a knob still resets it.
 await atDesk(async ({ run, turn, click, doubleClickAt, openExample, reload }) => {
@@ -58,4 +58,17 @@ await atDesk(async ({ run, escape, clickAt, doubleClickAt, openExample }) => {
     await doubleClickAt(x, y, 150)
     assert.deepEqual(await outcome(), once, `A double click at ${x}, ${y} did more than a click`)
   }
+})
+
+// A third click is as harmless as the second, and a later double click still resets a knob.
+await atDesk(async ({ run, centerOf, clicksAt, doubleClickAt, openExample }) => {
+  await openExample("Acid line")
+  await clicksAt(3, 545, 395, 120)
+  assert.equal(await run(lookedAt), "Sequencer pitch out to Oscillator pitch in")
+  assert.equal(await run(knob, "Sequencer Tempo"), "200 bpm")
+  assert.equal(await run(stored), "[]")
+  await sleep(1000)
+  await doubleClickAt(...await centerOf(`.dial:has([aria-label="Sequencer Tempo"])`), 120)
+  assert.equal(await run(knob, "Sequencer Tempo"), "120 bpm")
+  assert.deepEqual(await run(entryNames), ["Acid line"])
 })

@@ -14,6 +14,14 @@ await play(async ({ run, eventually, hear, key, turn, click }) => {
   await key("keyDown", "m")
   await hear("the tone again", isTone(261.6))
 
+  const heading = () => document.querySelector(".verdict h2").textContent
+  for (const [volume, size, status] of [[1, 0.005, "Silent"], [2, 0.01, "Signal at the speaker"]]) {
+    await turn("Speaker Volume", volume)
+    await hear(`the tone at ${volume}%`, ({ peak }) => Math.abs(peak - size) < 0.0005)
+    await eventually(status, heading, it => it === status)
+  }
+  await turn("Speaker Volume", 40)
+
   await click("Add Amplifier", "Oscillator out", "Amplifier in", "Amplifier out", "Speaker in")
   await hear("nothing from a shut Amplifier", isSilent)
   await click("Amplifier Bypass")

@@ -3,7 +3,7 @@
 import assert from "node:assert"
 import { setTimeout as sleep } from "node:timers/promises"
 import { isSilent } from "./support/playing.mjs"
-import { knob, lookedAt, onPhone, plugs, stored } from "./support/pressing.mjs"
+import { knob, lookedAt, modules, onPhone, plugs, stored } from "./support/pressing.mjs"
 
 const named = label => `[aria-label="${label}"]`
 const cutoff = ".kind-filter .dial:first-child"
@@ -46,6 +46,16 @@ await onPhone(async ({ run, send, click, centerOf, tapTwice, openExample }) => {
   assert(await isChosen("Oscillator random"))
   await click("Undo")
   assert(await isChosen("Oscillator square"))
+})
+
+// Both taps of a double one count, when they're on the same button.
+await onPhone(async ({ run, centerOf, tapTwice }) => {
+  await run(it => document.querySelector(it).scrollIntoView(), named("Add Noise"))
+  for (const [label, added] of [["Add Noise", ["Noise", "Noise 2"]], ["Undo", []]]) {
+    const point = await centerOf(named(label))
+    await tapTwice(point, point)
+    assert.deepEqual(await run(modules), ["Speaker", "Keyboard", "Oscillator", ...added])
+  }
 })
 
 // With a note held, a double tap still resets a knob, and a finger that only rests presses nothing.

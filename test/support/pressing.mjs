@@ -6,6 +6,8 @@ import { play } from "./playing.mjs"
 export const stored = () => JSON.stringify(Object.entries(localStorage).filter(([key]) => key.startsWith("patches/")))
 export const knob = name => document.querySelector(`[aria-label="${name}"]`).getAttribute("aria-valuetext")
 export const lookedAt = () => document.querySelector(".close-look h2")?.textContent
+export const modules = () => [...document.querySelectorAll(".module h2")].map(it => it.textContent)
+export const entryNames = () => Object.keys(localStorage).filter(key => key.startsWith("patches/")).map(key => JSON.parse(localStorage[key]).name)
 export const plugs = () => document.querySelectorAll(".loose").length
 
 const inWindow = (width, height, mobile, steps) => play(async page => {
@@ -31,18 +33,24 @@ const inWindow = (width, height, mobile, steps) => play(async page => {
     await sleep(400)
   }
 
+  const centerOf = selector => run(it => {
+    const { x, y, width, height } = document.querySelector(it).getBoundingClientRect()
+    return [x + width / 2, y + height / 2]
+  }, selector)
+
   await send("Emulation.setDeviceMetricsOverride", { width, height, deviceScaleFactor: 1, mobile })
   await send("Emulation.setTouchEmulationEnabled", { enabled: mobile, maxTouchPoints: 5 })
   await reload()
-  await steps({ ...page, openExample, reload, escape })
+  await steps({ ...page, openExample, reload, escape, centerOf })
 })
 
 // Each event says when it happened, so that a slow machine doesn't stretch a double click.
-async function twice(gap, press) {
+async function repeat(times, gap, press) {
   const start = Date.now() / 1000
-  await press(0, start)
-  await sleep(gap)
-  await press(1, start + gap / 1000)
+  for (let at = 0; at < times; at++) {
+    if (at > 0) await sleep(gap)
+    await press(at, start + at * gap / 1000)
+  }
   await sleep(200)
 }
 
@@ -53,8 +61,9 @@ export const atDesk = steps => inWindow(1400, 900, false, page => {
     }
   }
 
-  const doubleClickAt = (x, y, gap) => twice(gap, (at, time) => clickAt(x, y, at + 1, time))
-  return steps({ ...page, clickAt, doubleClickAt })
+  const clicksAt = (times, x, y, gap) => repeat(times, gap, (at, time) => clickAt(x, y, at + 1, time))
+  const doubleClickAt = (x, y, gap) => clicksAt(2, x, y, gap)
+  return steps({ ...page, clickAt, clicksAt, doubleClickAt })
 })
 
 export const onPhone = steps => inWindow(390, 844, true, page => {
@@ -63,11 +72,6 @@ export const onPhone = steps => inWindow(390, 844, true, page => {
     for (const type of ["touchStart", "touchEnd"]) await touch(type, 2, point, time)
   }
 
-  const centerOf = selector => page.run(it => {
-    const { x, y, width, height } = document.querySelector(it).getBoundingClientRect()
-    return [x + width / 2, y + height / 2]
-  }, selector)
-
-  const tapTwice = (...points) => twice(150, (at, time) => tapAt(points[at], time))
-  return steps({ ...page, touch, tapAt, tapTwice, centerOf })
+  const tapTwice = (...points) => repeat(2, 150, (at, time) => tapAt(points[at], time))
+  return steps({ ...page, touch, tapAt, tapTwice })
 })

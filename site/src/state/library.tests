@@ -12,6 +12,9 @@ with test_tabs
 
 const warning = "The browser can't save this patch. It may be full, or set to keep nothing."
 
+const earlier_warning =
+  "The browser can't save the patch you last changed. It may be full, or set to keep nothing."
+
 fn with_old_save(is_full: Bool = false) -> BrowserTab {
   tab = open_blank_tab()
   tab.store(:local, old_key, json.encode(Example.wind.patch()))
@@ -69,6 +72,42 @@ test "the warning outlasts copying its link, offers her later changes, and ends 
   expect not tab.is_visible(warning)
   tab.reload()
   expect module_names(tab)[3..] == ["Noise", "Filter", "Echo"]
+}
+
+test "the warning offers the patch that she last changed, while another is open" {
+  set_time_limit(120s)
+  tab = open_tab("/")
+  tab.set_frame_rate(2)
+  tab.set_storage_full(true)
+  tab.click("Add Noise")
+  open_example(tab, "North wind")
+  expect tab.is_visible(earlier_warning) and not tab.is_visible(warning)
+  tab.click("Copy a link")
+  expect tab.is_visible("A link to that patch has been copied.")
+  friend = open_tab("/#{tab.copied()?.cut('#').1 else ""}", browser: "friend")
+  tab.click("Undo")
+  for it in [tab, friend] {
+    expect module_names(it) == ["Speaker", "Keyboard", "Oscillator", "Noise"]
+  }
+
+  expect tab.is_visible(warning) and not tab.is_visible(earlier_warning)
+}
+
+test "the warning is back with a patch that wasn't saved, though a later one was" {
+  set_time_limit(120s)
+  tab = open_tab("/")
+  tab.set_frame_rate(2)
+  tab.set_storage_full(true)
+  tab.click("Add Noise")
+  open_example(tab, "North wind")
+  tab.set_storage_full(false)
+  tab.click("Add Echo")
+  tab.click("Undo")
+  expect not tab.is_visible(warning) and not tab.is_visible(earlier_warning)
+  tab.click("Undo")
+  expect tab.is_visible(warning)
+  tab.click("Redo")
+  expect not tab.is_visible(warning) and not tab.is_visible(earlier_warning)
 }
 
 test "an unreadable entry costs her no other, and is left as it is" {

@@ -12,6 +12,15 @@ test "each click adds a module with a name of its own, in view and clear of the 
   expect shows_every_module(tab)
 }
 
+test "a double click adds two modules, and one on Undo takes both away" {
+  tab = open_tab("/")
+  tab.resize(1400, 900)
+  tab.double_click("Add Noise")
+  expect module_names(tab)[3..] == ["Noise", "Noise 2"]
+  tab.double_click("Undo")
+  expect module_names(tab) == ["Speaker", "Keyboard", "Oscillator"]
+}
+
 test "a module lands where it's dropped, unless that's outside the rack" {
   tab = open_tab("/")
   tab.drag("Add Echo", css("h1"))

@@ -43,6 +43,22 @@ test "dragging a knob is one step to undo, and a double click resets it" {
   expect knob_values(tab, "Speaker") == ["40%"] and tab.is_disabled("Undo")
 }
 
+test "a knob is turned up by a drag to the right or upward, and stops at its end" {
+  tab = open_tab("/")
+  tab.resize(1400, 900)
+  dial = css(".kind-speaker .dial")
+  for (right, down, volume) in [(36.0, 0.0, "60%"), (-18.0, -18.0, "60%"), (0.0, 300.0, "0%")] {
+    tab.point_at(dial, 20, 30)
+    tab.pointer_down()
+    for part in [0.5, 1.0] { tab.point_at(dial, 20.0 + part * right, 30.0 + part * down) }
+    tab.pointer_up()
+    expect knob_values(tab, "Speaker") == [volume]
+  }
+
+  tab.click("Undo")
+  expect knob_values(tab, "Speaker") == ["60%"]
+}
+
 test "without a pointer, a knob is reset to a value that's between two notches" {
   tab = open_tab("/")
   tab.click("Add Filter")

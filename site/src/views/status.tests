@@ -4,7 +4,7 @@ import ../patch/kinds { Kind, outputs_of }
 import ../patch/knobs { steps }
 import ../patch/patch { Patch }
 import ../state/player { Audio }
-import ./helpers { NoAudio, address_of, connect, open_example }
+import ./helpers { NoAudio, address_of, connect, open_example, output_peak }
 
 with test_tabs, Audio = NoAudio {}
 
@@ -133,6 +133,17 @@ test "the first tone is still playing with the Volume at 5%" {
   expect settled_verdict(tab) == ["Turn the sound on, or play a key, to hear it."]
 }
 
+test "the first tone is playing with the Volume at 2%, and silent at 1%" {
+  set_time_limit(120s)
+  tab = open_tab("/")
+  tab.type("Speaker Volume", "2")
+  settle(tab)
+  expect is_playing(tab) and output_peak(tab).is_near(0.01, 0.002)
+  tab.type("Speaker Volume", "1")
+  expect settled_verdict(tab)[1] == "Speaker has its Volume knob at 1%."
+  expect tab.texts(css(".verdict h2")) == ["Silent"]
+}
+
 test "a Folder that feeds itself is marked once its wave is too high to hear" {
   set_time_limit(120s)
   tab = open_tab("/")
@@ -150,6 +161,33 @@ test "a Folder that feeds itself is marked once its wave is too high to hear" {
   expect settled_verdict(tab).join(" ").contains("too high to hear")
   expect tab.texts(css(".module.blamed h2")) == ["Folder"]
   expect tab.texts(css(".verdict h2")) == ["Silent"]
+}
+
+test "a wave that's too high is traced through an Amplifier, even with the Volume at zero" {
+  set_time_limit(120s)
+  tab = open_tab("/")
+  tab.set_frame_rate(10)
+  for name in ["Folder", "Amplifier"] { tab.click("Add {name}") }
+  tab.type("Amplifier Open", "100")
+  connect(tab, "Oscillator out", "Folder in")
+  connect(tab, "Folder out", "Amplifier in")
+  connect(tab, "Amplifier out", "Speaker in")
+  wait(1s)
+  connect(tab, "Folder out", "Folder in")
+  wait(1s)
+  tab.type("Folder Fold", "17")
+  wait(1s)
+  too_high: List<Text> = [
+    "Speaker ← Amplifier ← Folder ← Folder",
+    "Folder is making a wave that's too high to hear.",
+  ]
+  expect settled_verdict(tab)[..2] == too_high and tab.texts(css(".module.blamed h2")) == ["Folder"]
+  tab.press_in("Folder out to Amplifier in", "enter")
+  tab.click("Listen here")
+  expect settled_verdict(tab)[1].starts_with("This cord has no tone.")
+  tab.click("Close this look")
+  tab.type("Speaker Volume", "0")
+  expect settled_verdict(tab)[..2] == too_high and tab.texts(css(".module.blamed h2")) == ["Folder"]
 }
 
 test "noise is still playing, and so is the Oscillator's top pitch" {
@@ -180,6 +218,25 @@ test "with the Keyboard's pitch in an Envelope's gate, she's told to use its gat
   expect tab.texts(css(".module.blamed h2")) == ["Keyboard"]
   tab.key_up("a")
   tab.key_down("k")
+  settle(tab)
+  expect is_playing(tab)
+}
+
+test "a Sequencer's low pitch in an Envelope's gate is blamed, and its gate plays" {
+  set_time_limit(120s)
+  tab = open_tab("/")
+  tab.set_frame_rate(4)
+  open_example(tab, "Brass lead")
+  tab.click("Add Sequencer")
+  for step in steps { tab.press_in("Sequencer {step.label}", "home") }
+  connect(tab, "Sequencer pitch out", "Envelope gate in")
+  wait(1.5s)
+  expect settled_verdict(tab)[..2] == [
+    "Speaker ← Amplifier ← Envelope ← Sequencer",
+    "Sequencer is sending its “pitch”, which only says how high a note is.",
+  ]
+  expect tab.texts(css(".module.blamed h2")) == ["Sequencer"]
+  connect(tab, "Sequencer gate out", "Envelope gate in")
   settle(tab)
   expect is_playing(tab)
 }
