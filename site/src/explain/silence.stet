@@ -4,7 +4,7 @@ import ../patch/kinds { Input }
 import ../patch/knobs { Knob }
 import ../patch/patch { Cord, Inlet, Module, ModuleId, Outlet, Patch, most_modules }
 import ../synth/envelope { gate_threshold }
-import ../synth/meter { Levels, least_alive, least_heard }
+import ../synth/meter { Levels, hearing_threshold, live_cord_swing }
 import ../synth/report { Report, speaker_outlet }
 import ../synth/unit { headroom }
 import ./truth
@@ -50,7 +50,7 @@ pub fn diagnose(patch: Patch, report: Report) -> Verdict {
   claim never panics
   claim terminates
 
-  if report.levels(speaker_outlet).loudness >= least_heard { return :sounding }
+  if report.levels(speaker_outlet).loudness >= hearing_threshold { return :sounding }
   if report.settled_wiring != patch.cords { return :listening }
   search = Search { patch, report }
   finding = search.trace_back()
@@ -334,7 +334,7 @@ fn Search.cord_into(self, suspect: Suspect, input: Input) -> Cord? {
 fn Search.is_alive(self, cord: Cord, need: Need) -> Bool {
   levels = @report.levels(cord.from)
   match need {
-    :sound => levels.loudness >= least_alive
+    :sound => levels.loudness >= live_cord_swing
     :lift => levels.high > gate_threshold
   }
 }

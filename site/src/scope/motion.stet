@@ -1,7 +1,7 @@
 // What a cord's signal is doing, and the words for it.
 import ../board/piano { note_name }
 import ../patch/kinds { Input }
-import ../synth/meter { faintest, longest_cycle }
+import ../synth/meter { longest_cycle, steady_margin }
 import ../synth/notes { semitones_per_unit }
 import ../synth/track { Extent, Recording, extent_length, window }
 import ../synth/unit { middle_c, samples_per_second }
@@ -21,7 +21,7 @@ pub fn Motion.of(recording: Recording, earlier: Motion?) -> Motion {
   last_pitch = if earlier is some(:tone(hertz)) { some(hertz) } else { none }
   if is_sound and pitch_of(samples, earlier: last_pitch) is some(hertz) { return :tone(hertz) }
   lately = history[max(0, history.size - extents_to_be_steady)..]
-  if Extent.around(lately).swing() > faintest {
+  if Extent.around(lately).swing() > steady_margin {
     return if is_sound { :unpitched } else { :slow }
   }
 

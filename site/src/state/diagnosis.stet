@@ -1,7 +1,7 @@
 // What the page makes of the signals that it has measured.
 import ../explain/silence { Cause, Finding, Verdict, diagnose }
 import ../patch/patch { Cord, Inlet, ModuleId }
-import ../synth/meter { least_heard }
+import ../synth/meter { hearing_threshold }
 import ../synth/report { speaker_outlet }
 import ../synth/speaker { knee, volume_limit }
 import ./looking
@@ -32,7 +32,7 @@ pub live fault: Finding? = if @verdict is some(:silent(finding)) and finding.cau
 // A rewiring clears the meters, and they need a moment to find a tone again.
 pub fn has_no_tone(cord: Cord) -> Bool {
   player.signals.settled_wiring == plugging.patch.cords
-    and player.signals.levels(cord.from).loudness < least_heard
+    and player.signals.levels(cord.from).loudness < hearing_threshold
 }
 
 pub fn blames(module: ModuleId, cause: Cause) -> Bool {

@@ -5,15 +5,16 @@
 // It does the same for a dulled copy, in which nothing is left of a wave that's too high to hear.
 import ./unit { samples_per_second }
 
-// A swing smaller than this can't be heard.
-pub const faintest = 0.0005
+// A signal that moves by no more than this counts as steady, and has no swing at all.
+pub const steady_margin = 0.0005
 
-// The speaker counts as silent below this swing, which is the first tone's at a Volume of 1.5%.
-pub const least_heard = 0.015
+// The limit of hearing. The speaker counts as silent below this swing, which is the first tone's at
+// a Volume of 1.5%.
+pub const hearing_threshold = 0.015
 
-// A cord counts as dead below this swing, so that the blame goes where a sound became faint. A
-// live one is heard at any Volume that's too high to be blamed.
-pub const least_alive = 0.2
+// A cord counts as dead below this swing, though it may be heard, so that the blame goes where a
+// sound became faint. A live one is heard at any Volume that's too high to be blamed.
+pub const live_cord_swing = 0.2
 
 // The ear hears nothing slower than about 20 cycles a second.
 pub const longest_cycle = samples_per_second / 20
@@ -23,25 +24,28 @@ pub const longest_cycle = samples_per_second / 20
 pub data Levels { latest: F64 = 0.0, high: F64 = 0.0, swing: F64 = 0.0, loudness: F64 = 0.0 }
 
 // There's a wave here, and most of it is too high to hear.
-pub fn Levels.is_too_high(self) -> Bool { @swing >= least_heard and @loudness < @swing / 2.0 }
-
-fn Levels.after(self, earlier: Levels) -> Levels {
-  Levels {
-    latest: @latest,
-    high: max(@high, earlier.high),
-    swing: max(@swing, earlier.swing),
-    loudness: max(@loudness, earlier.loudness),
-  }
-}
+pub fn Levels.is_too_high(self) -> Bool { @swing >= hearing_threshold and @loudness < @swing / 2.0 }
 
 // A meter remembers about a second, in quarters, so that a gap between notes isn't called silence.
 const span_length = samples_per_second / 4
 const spans_kept = 3
 
+// The most that was seen in one span. The dulled copy's swing may be four times too large.
+data Span { high: F64 = 0.0, swing: F64 = 0.0, dulled_swing: F64 = 0.0 }
+
+fn Span.joined(self, other: Span) -> Span {
+  Span {
+    high: max(@high, other.high),
+    swing: max(@swing, other.swing),
+    dulled_swing: max(@dulled_swing, other.dulled_swing),
+  }
+}
+
 pub type Meter {
-  span: Levels = Levels {},
+  latest: F64 = 0.0,
+  span: Span = Span {},
   span_age: Int = 0,
-  earlier: List<Levels> = [],
+  earlier: List<Span> = [],
   age: Int = 0,
   whole: Followers = Followers {},
   dulled: Followers = Followers {},
@@ -52,23 +56,32 @@ pub type Meter {
 // A ripple breaks a large swing into small ones. So at each size that matters, there's a follower
 // that ignores anything smaller.
 type Followers {
-  fine: Follower = Follower { least: faintest },
-  medium: Follower = Follower { least: least_heard },
-  coarse: Follower = Follower { least: least_alive },
+  fine: Follower = Follower { least: steady_margin },
+  medium: Follower = Follower { least: hearing_threshold },
+  coarse: Follower = Follower { least: live_cord_swing },
 }
 
-// Adds each sample to the one before, four times over. A sharper filter would ring, and so make a
-// tone of a click. This one keeps 12,000 Hz at full size, and under a fiftieth of 20,000 Hz. Lower
-// tones come out larger, so a signal's loudness is the lesser of its own swing and its copy's.
-type Duller { once: F64 = 0.0, twice: F64 = 0.0, thrice: F64 = 0.0, last: F64 = 0.0 }
+// A chain of four stages, each of which adds what it's given to what it was given last time. A
+// sharper filter would ring, and so make a tone of a click. Each field is a stage's last input.
+type Duller {
+  into_first: F64 = 0.0,
+  into_second: F64 = 0.0,
+  into_third: F64 = 0.0,
+  into_fourth: F64 = 0.0,
+}
 
-const duller_length = 4
+const duller_stages = 4
+
+// Each stage makes 12,000 Hz larger by the square root of 2, so dividing by this brings that back
+// to full size. It leaves under a fiftieth of 20,000 Hz, and a low tone four times too large.
+const duller_gain = 4.0
 
 fn Duller.next(edit self, sample: F64) -> F64 {
-  once = sample + replace(edit @last, sample)
-  twice = once + replace(edit @once, once)
-  thrice = twice + replace(edit @twice, twice)
-  (thrice + replace(edit @thrice, thrice)) / 4.0
+  first = sample + replace(edit @into_first, sample)
+  second = first + replace(edit @into_second, first)
+  third = second + replace(edit @into_third, second)
+  fourth = third + replace(edit @into_fourth, third)
+  fourth / duller_gain
 }
 
 // Goes from peak to trough of a signal, and takes no retreat of `least` or less for a turn.
@@ -85,9 +98,12 @@ type Follower {
 pub fn Meter.new() -> Meter { Meter {} }
 
 pub fn Meter.levels(self) -> Levels {
-  var levels = @span
-  for span in @earlier { levels = levels.after(span) }
-  Levels { ..levels, loudness: min(levels.loudness, levels.swing) }
+  var most = @span
+  for span in @earlier { most = most.joined(span) }
+
+  // Dulling enlarges a low tone, and no more can be heard than is there.
+  loudness = min(most.dulled_swing, most.swing)
+  Levels { latest: @latest, high: most.high, swing: most.swing, loudness }
 }
 
 // Gives true if this sample ends a quick cycle.
@@ -98,18 +114,18 @@ pub fn Meter.measure(edit self, sample: F64) -> Bool {
     @span_age = 0
   }
 
-  if @span_age == 0 { @span = Levels { high: sample } }
+  if @span_age == 0 { @span = Span { high: sample } }
   @span_age += 1
   @age.increment_capped()
   swing = @whole.follow(sample, @age)
 
   // The copy means nothing until the duller has filled.
   dull = @duller.next(sample)
-  dulled_swing = if @age > duller_length { @dulled.follow(dull, @age) } else { 0.0 }
-  @span.latest = sample
+  dulled_swing = if @age > duller_stages { @dulled.follow(dull, @age) } else { 0.0 }
+  @latest = sample
   if sample > @span.high { @span.high = sample }
   if swing > @span.swing { @span.swing = swing }
-  if dulled_swing > @span.loudness { @span.loudness = dulled_swing }
+  if dulled_swing > @span.dulled_swing { @span.dulled_swing = dulled_swing }
   swing > 0.0
 }
 
