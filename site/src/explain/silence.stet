@@ -1,5 +1,8 @@
-// Finds out why a patch is silent. It starts at the speaker, and follows dead cords backward until
-// it comes to a module that has no dead cord to blame. It goes by what was measured in each cord.
+// Finds out why a patch is silent, going by what was measured in each cord. That takes two steps.
+//
+// The search starts at the speaker, and follows dead cords backward until it comes to a module that
+// has no dead cord to blame, or comes round a loop. Then the blame is placed. It goes to where the
+// trail ends, unless the trail has passed the source of a wave that's too high to hear.
 import ../patch/kinds { Input }
 import ../patch/knobs { Knob }
 import ../patch/patch { Cord, Inlet, Module, ModuleId, Outlet, Patch, most_modules }
@@ -7,6 +10,7 @@ import ../synth/envelope { gate_threshold }
 import ../synth/meter { Levels, hearing_threshold, live_cord_swing }
 import ../synth/report { Report, speaker_outlet }
 import ../synth/unit { headroom }
+import ./high_wave
 import ./truth
 
 part proofs/silence
@@ -14,6 +18,8 @@ part proofs/silence
 // A knob can be blamed for silencing a live signal if it's at this percentage or less.
 const nearly_off = 15.0
 
+// An overloaded output is held at the headroom. It's judged by a single sample, so this allows for
+// a faint ripple that has pulled that sample a little way off.
 const least_jammed = headroom - 0.05
 
 pub type Cause =
@@ -53,8 +59,7 @@ pub fn diagnose(patch: Patch, report: Report) -> Verdict {
   if report.levels(speaker_outlet).loudness >= hearing_threshold { return :sounding }
   if report.settled_wiring != patch.cords { return :listening }
   search = Search { patch, report }
-  finding = search.trace_back()
-  :silent(search.blame_high_wave(finding.trail) else finding)
+  :silent(search.place_blame(search.trace_back()))
 }
 
 // What's missing from a dead cord: something to hear, or a level that would open or start
@@ -96,8 +101,7 @@ fn Search.trace_back(self) -> Finding {
     proof suspects_are_few(seen)
     match @examine(suspect) {
       :fault(cause) => return suspect.blamed(cause)
-      :dead(dead) => {
-        cords = @worth_following(suspect, dead)
+      :dead(cords) => {
         for at, cord in reverse cords {
           invariant every it in waiting { @has_traced(it) }
           invariant at == cords.size or feedback is not none or is_on_first_way(waiting, seen)
@@ -111,35 +115,13 @@ fn Search.trace_back(self) -> Finding {
   feedback else panic("the first way back ends in a fault or a loop")
 }
 
-// A wave that's too high to hear is followed to where it comes from, and other dead cords can wait.
-fn Search.worth_following(self, suspect: Suspect, dead: [Cord]) -> List<Cord> {
-  claim dead.is_empty() or not result.is_empty()
-  claim every cord in result { dead.has(cord) }
+fn Search.place_blame(self, take dead_end: Finding) -> Finding {
+  proved require truth.is_true(@patch, @report, dead_end)
+  claim truth.is_true(@patch, @report, result)
 
-  high = dead.filter(cord => @report.levels(cord.from).is_too_high())
-  if high.is_empty() or not @report.levels(suspect.outlet).is_too_high() { dead } else { high }
-}
-
-// Such a wave is blamed on the module farthest back that sends it. In a loop that could be any of
-// them, and then it's a Folder that makes the wave.
-fn Search.blame_high_wave(self, trail: [Cord]) -> Finding? {
-  proved require truth.is_dead_trail(@patch, @report, trail)
-  claim if result is some(finding) { truth.is_true(@patch, @report, finding) }
-
-  var blamed: Finding? = none, is_folder_blamed = false
-  for at, cord in trail {
-    invariant if blamed is some(finding) { truth.is_true(@patch, @report, finding) }
-    invariant not truth.is_control(trail[..at])
-
-    if is_opener(cord) { break }
-    module = @patch.modules.get(cord.from.module) else continue
-    if module.is_bypassed or not @report.levels(cord.from).is_too_high() { continue }
-    if is_folder_blamed and module.kind != :folder { continue }
-    blamed = Finding { module: cord.from.module, cause: :too_high, trail: trail[..at + 1] }
-    is_folder_blamed = module.kind == :folder
-  }
-
-  blamed
+  trail = dead_end.trail
+  at = high_wave.source_on(@patch, @report, trail) else return dead_end
+  Finding { module: trail[at].from.module, cause: :too_high, trail: trail[..at + 1] }
 }
 
 fn Suspect.blamed(self, cause: Cause) -> Finding {
@@ -151,11 +133,9 @@ fn Search.behind(self, suspect: Suspect, cord: Cord) -> Suspect {
   claim @has_traced(result)
   claim result.trail == suspect.trail + [cord]
 
-  need: Need = if is_opener(cord) { :lift } else { suspect.need }
+  need: Need = if cord.to.input.is_opener() { :lift } else { suspect.need }
   Suspect { outlet: cord.from, need, trail: suspect.trail + [cord] }
 }
-
-fn is_opener(cord: Cord) -> Bool { cord.to.input is :level | :gate }
 
 fn Suspect.has_come_round(self) -> Bool { @trail.any(cord => cord.to.module == @outlet.module) }
 
@@ -166,7 +146,8 @@ fn Search.blame_loop(self, suspect: Suspect) -> Finding {
   claim truth.is_true(@patch, @report, result)
 
   trail = suspect.trail
-  opener = trail.last_where(cord => is_opener(cord)) else return suspect.blamed(:empty_loop)
+  opener =
+    trail.last_where(cord => cord.to.input.is_opener()) else return suspect.blamed(:empty_loop)
   at = trail.find(opener) else panic("it was found there")
   proof trail_is_cut(@patch, @report, trail, at)
 
@@ -247,9 +228,20 @@ fn Search.examine_channels(self, suspect: Suspect, channels: [(Input, Knob)]) ->
   if turned_down is some(knob) { return :fault(:turned_down(knob)) }
   if is_fed { return :fault(:lost) }
   if dead.is_empty() { return :fault(:unplugged(channels[0].0)) }
+  :dead(@to_follow(suspect, dead))
+}
 
-  // The channel that's turned up most is the one that's meant to be heard.
-  :dead(dead.sorted_by(((_, level)) => -level.to_int_clamped(0, 100)).map(((cord, _)) => cord))
+// The channel that's turned up most is the one that's meant to be heard, so it comes first. But if
+// any brings in a wave that's too high, only those are followed.
+fn Search.to_follow(self, suspect: Suspect, dead: [(Cord, F64)]) -> List<Cord> {
+  claim dead.is_empty() or not result.is_empty()
+  claim every cord in result {
+    any it in dead { it.0 == cord }
+  }
+
+  cords = dead.sorted_by(((_, level)) => -level.to_int_clamped(0, 100)).map(((cord, _)) => cord)
+  high = cords.filter(cord => high_wave.is_brought_by(@report, cord, suspect.outlet))
+  if high.is_empty() { cords } else { high }
 }
 
 // A faint sound might well be heard, if the amplifier let any of it through.

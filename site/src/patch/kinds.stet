@@ -36,6 +36,9 @@ pub table Input | label: Str | hint: Str {
   c             | "C"        | "One of the signals to add up"
 }
 
+// What goes into one of these opens or starts its module, and isn't passed on to be heard.
+pub fn Input.is_opener(self) -> Bool { self is :level | :gate }
+
 pub table Output | hint: Str {
   out            | "What this module makes. It can feed any number of inputs"
   pitch          | "Which note is being played"
