@@ -194,24 +194,10 @@ fn Search.examine_channels(self, suspect: Suspect, channels: [(Input, Knob)]) ->
 
   var dead = List<(Cord, F64)>(), is_fed = false, turned_down: Knob? = none
   for done, (input, knob) in channels {
-    invariant is_fed == any channel in channels[..done] {
-      truth.has_live_cord(@patch, @report, suspect.outlet.module, channel.0, suspect.need == :lift)
-    }
-
-    invariant match turned_down {
-      some(low) => any channel in channels { channel.1 == low and @holds_down(suspect, channel) }
-      none => every channel in channels[..done] { not @holds_down(suspect, channel) }
-    }
-
-    invariant every it in dead {
-      @patch.cords.has(it.0)
-        and it.0.to.module == suspect.outlet.module
-        and it.0.to.input is :sound | :a | :b | :c
-    }
-
-    invariant if dead.is_empty() and not is_fed {
-      every channel in channels[..done] { truth.is_empty(@patch, suspect.outlet.module, channel.0) }
-    }
+    invariant is_fed == @has_live_channel(suspect, channels[..done])
+    invariant @is_low_knob_found(suspect, channels, done, turned_down)
+    invariant @are_channel_cords(suspect, dead)
+    invariant is_fed or not dead.is_empty() or @are_empty(suspect, channels[..done])
 
     cord = @cord_into(suspect, input) else continue
     level = @module_of(suspect).value(knob)

@@ -29,6 +29,38 @@ spec fn Search.has_channels(self, suspect: Suspect, channels: [(Input, Knob)]) -
   }
 }
 
+spec fn Search.has_live_channel(self, suspect: Suspect, channels: [(Input, Knob)]) -> Bool {
+  any channel in channels {
+    truth.has_live_cord(@patch, @report, suspect.outlet.module, channel.0, suspect.need == :lift)
+  }
+}
+
+spec fn Search.are_empty(self, suspect: Suspect, channels: [(Input, Knob)]) -> Bool {
+  every channel in channels { truth.is_empty(@patch, suspect.outlet.module, channel.0) }
+}
+
+spec fn Search.are_channel_cords(self, suspect: Suspect, cords: [(Cord, F64)]) -> Bool {
+  every it in cords {
+    @patch.cords.has(it.0)
+      and it.0.to.module == suspect.outlet.module
+      and it.0.to.input is :sound | :a | :b | :c
+  }
+}
+
+// The knob that's been found holds its channel down. If there's none, no knob so far does.
+spec fn Search.is_low_knob_found(
+  self,
+  suspect: Suspect,
+  channels: [(Input, Knob)],
+  done: Int,
+  found: Knob?,
+) -> Bool {
+  match found {
+    some(low) => any channel in channels { channel.1 == low and @holds_down(suspect, channel) }
+    none => every channel in channels[..done] { not @holds_down(suspect, channel) }
+  }
+}
+
 spec fn Search.holds_down(self, suspect: Suspect, channel: (Input, Knob)) -> Bool {
   module = @patch.modules.get(suspect.outlet.module) else return false
   any cord in @patch.cords {
