@@ -49,7 +49,7 @@ The proofs are about the patch, the engine that plays it, the tracing of a silen
 
 A saved or linked patch is checked at run time, as it's read, against the rules for cords, names, bypasses and the speaker. A link that breaks one is refused.
 
-The claims are under site/src, in `patch/patch.stet`, `schedule.stet`, `loops.stet` and `shelf.stet`, in `app.stet`, in `synth/engine.stet`, `monitor.stet`, `unit.stet` and `panel.stet`, in `scope/sight.stet`, and in `explain/silence.stet`. `explain/truth.stet` says just what's proved of each cause of silence. The tracing is also proved to end and never to panic. Nor can making the sound panic, short of thousands of years of playing. The other proofs don't rule out a panic, as in changing or saving a patch, loading it into the engine or drawing the close look.
+The claims are under site/src, in `patch/patch.stet`, `schedule.stet`, `loops.stet` and `entries.stet`, in `app.stet`, in `synth/engine.stet`, `monitor.stet`, `unit.stet` and `panel.stet`, in `scope/sight.stet`, and in `explain/silence.stet`. `explain/truth.stet` says just what's proved of each cause of silence. The tracing is also proved to end and never to panic. Nor can making the sound panic, short of thousands of years of playing. The other proofs don't rule out a panic, as in changing or saving a patch, loading it into the engine or drawing the close look.
 
 Six tests go on where the proofs stop. One rewires and bypasses drawn patches while a note is held, and compares every output with a slow, plain engine. Another holds each explanation up against the samples that were really in the cords. The third edits, opens, undoes, renames and deletes in two tabs, and compares what's saved with a plain list. The fourth compares each cord's recording with what its input got, the fifth finds the pitch of drawn waves through drawn filters, and the sixth holds the warning of an unsaved change up against what the browser has.
 

@@ -3,8 +3,8 @@ import widgets/toasts
 import widgets/tooltips
 import ./state/coach
 import ./state/commands
+import ./state/entry_store
 import ./state/keys
-import ./state/library
 import ./state/player { Audio, BrowserAudio }
 import ./state/presses
 import ./views/close_look { CloseLook }
@@ -18,13 +18,13 @@ import ./views/toolbar { Toolbar }
 with Audio = BrowserAudio {}
 
 // A saved patch goes only once she has agreed to that, and no other code writes to the browser.
-claim before library.delete(_) { dialog.confirm returned true }
+claim before entry_store.delete(_) { dialog.confirm returned true }
 
 claim never uses Storage.set except [
-  library.save,
-  library.rename,
-  library.delete,
-  library.first_shelf,
+  entry_store.save,
+  entry_store.rename,
+  entry_store.delete,
+  entry_store.read_at_start,
   coach.show_tour,
 ]
 

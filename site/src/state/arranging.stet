@@ -2,9 +2,9 @@
 import ../board/layout { Point, area_of }
 import ../board/room { centered_on, free_place }
 import ../board/tidy { line_up }
+import ../patch/entries { Origin }
 import ../patch/kinds { Kind }
 import ../patch/patch { ModuleId, Patch, Place, most_modules }
-import ../patch/shelf { Origin }
 import ./camera
 import ./editor
 

@@ -3,7 +3,7 @@ import storage
 import ../explain/tour { Step, next_step }
 import ../patch/examples { Example }
 import ./editor
-import ./library
+import ./entry_store
 
 pub type Advice =
   | caption(tag: Text, title: Text, words: Text)
@@ -17,7 +17,8 @@ live example = Example.wired_as(editor.current.cords)
 
 pub live advice: Advice? = if @example is some(example) {
   match editor.origin {
-    :saved(id, _) => Advice.caption("Your patch", library.name_of(id), examples.caption_of(example))
+    :saved(id, _) =>
+      Advice.caption("Your patch", entry_store.name_of(id), examples.caption_of(example))
     :unsaved(_) => Advice.caption("Example", example.title, examples.caption_of(example))
   }
 } else if not @shows_tour.value {

@@ -1,10 +1,10 @@
 // The patch that's being worked on, and its history.
 import extra/undo { History }
+import ../patch/entries { Origin }
 import ../patch/knobs { Knob }
 import ../patch/patch { Adjustment, ModuleId, Patch }
-import ../patch/shelf { Origin }
+import ./entry_store
 import ./keeping
-import ./library
 
 // One opening of an example, a link or an entry. Undo doesn't rewind this, since it's about what
 // the browser holds now.
@@ -53,7 +53,7 @@ fn step_to(next: Version) {
 }
 
 fn save() {
-  saved = library.save(@origin, @current)
+  saved = entry_store.save(@origin, @current)
   @openings[@version.opening] = Opening {
     origin: saved else @origin,
     has_failed_to_save: saved is none,

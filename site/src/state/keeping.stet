@@ -2,13 +2,13 @@
 import browser
 import router
 import widgets/toasts
+import ../patch/entries { Origin }
 import ../patch/examples
 import ../patch/link
 import ../patch/patch { Patch }
-import ../patch/shelf { Origin }
 import ./arranging
 import ./editor
-import ./library
+import ./entry_store
 
 // The patch that a link in the address bar stands for.
 var linked: Patch = last_saved().1
@@ -16,7 +16,7 @@ var linked: Patch = last_saved().1
 // The link in the address bar is one that this tab has just made, so there's nothing to open.
 var is_own_link = false
 
-pub fn last_saved() -> (Origin, Patch) { library.last_changed() else first_patch() }
+pub fn last_saved() -> (Origin, Patch) { entry_store.last_changed() else first_patch() }
 
 fn first_patch() -> (Origin, Patch) {
   (Origin.unsaved("One tone"), examples.one_tone(is_narrow: Window.size().0 < 600))
@@ -29,8 +29,8 @@ pub fn start_over() {
 
 // Gives false if another tab has deleted it.
 pub fn open_entry(id: Str) -> Bool {
-  library.read_again()
-  (origin, patch) = library.find(id) else return false
+  entry_store.read_again()
+  (origin, patch) = entry_store.find(id) else return false
   arranging.open(origin, patch)
   true
 }

@@ -1,11 +1,11 @@
 // Steps and questions that the page's tests share.
 import json
 import test_tabs { BrowserTab, css, open_blank_tab, wait }
+import ../patch/entries { Entry }
 import ../patch/examples { Example }
 import ../patch/kinds { Kind }
 import ../patch/link
 import ../patch/patch { Patch }
-import ../patch/shelf { Entry }
 import ../state/player { Audio }
 
 // With no audio, the engine stays on the page's thread, where it follows a test's clock.

@@ -1,16 +1,16 @@
 // The button that opens the list of her saved patches.
 import icons { Icon }
 import widgets/dialog
-import ../patch/shelf { Refusal, Row }
+import ../patch/entries { Refusal, Row }
 import ../state/editor
+import ../state/entry_store
 import ../state/keeping
-import ../state/library
 
 pub view MyPatchesButton() {
   var is_open = false
 
   fn show() {
-    library.read_again()
+    entry_store.read_again()
     @is_open = true
   }
 
@@ -29,11 +29,11 @@ view MyPatches(on.close) {
         <Icon name={icons.x}/>
       </button>
     </div>
-    if library.rows.is_empty() {
+    if entry_store.rows.is_empty() {
       <p class="muted">"There are none yet. Change the patch on the rack, and it's kept here."</p>
     }
     <ul tabindex="-1">
-      for row in library.rows { <PatchRow row={row} on.open={on.close()}/> }
+      for row in entry_store.rows { <PatchRow row={row} on.open={on.close()}/> }
     </ul>
   </dialog.Dialog>
 }
@@ -46,7 +46,7 @@ view PatchRow(row: Row, on.open) {
 
     question = "Delete “{row.name}”?"
     if await dialog.confirm(question, accept: "Delete", is_destructive: true) {
-      library.delete(row.id)
+      entry_store.delete(row.id)
     }
   }
 
@@ -76,7 +76,7 @@ view NameForm(row: Row, on.done) {
   var refusal: Refusal? = none
 
   fn submit() {
-    library.rename(row.id, @typed) catch reason {
+    entry_store.rename(row.id, @typed) catch reason {
       @refusal = reason
       return
     }

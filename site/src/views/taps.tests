@@ -5,7 +5,10 @@ import ../board/layout { name_of_cord }
 import ../patch/examples { Example }
 import ../patch/link
 import ../state/player { Audio }
-import ./helpers { NoAudio, bypassed, cord_count, listed, looked_at, middle_of, module_names, on_a_phone, open_example, point_in_window, saved_patch, tap_at, touch_screen }
+import ./helpers {
+  NoAudio, bypassed, cord_count, listed, looked_at, middle_of, module_names, on_a_phone,
+  open_example, point_in_window, saved_patch, tap_at, touch_screen,
+}
 
 with test_tabs, Audio = NoAudio {}
 
