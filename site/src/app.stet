@@ -7,6 +7,7 @@ import ./state/entry_store
 import ./state/keys
 import ./state/player { Audio, BrowserAudio }
 import ./state/presses
+import ./state/warning  // Nothing calls this. Its task starts with the page.
 import ./views/close_look { CloseLook }
 import ./views/guide { Guide }
 import ./views/keyboard { Keyboard }

@@ -2,9 +2,8 @@
 import ../board/layout { Point, area_of }
 import ../board/room { centered_on, free_place }
 import ../board/tidy { line_up }
-import ../patch/entries { Origin }
 import ../patch/kinds { Kind }
-import ../patch/patch { ModuleId, Patch, Place, most_modules }
+import ../patch/patch { ModuleId, Place, most_modules }
 import ./camera
 import ./editor
 
@@ -31,12 +30,6 @@ fn put(kind: Kind, place: Place) {
 }
 
 pub fn remove(id: ModuleId) { editor.change((edit it) => it.remove(id)) }
-
-// Undo brings back the patch that this replaces.
-pub fn open(origin: Origin, patch: Patch) {
-  editor.open(origin, patch)
-  camera.show_all()
-}
 
 pub fn undo() {
   editor.step_back()

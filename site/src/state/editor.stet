@@ -4,7 +4,7 @@ import ../patch/entries { Origin }
 import ../patch/knobs { Knob }
 import ../patch/patch { Adjustment, ModuleId, Patch }
 import ./entry_store
-import ./keeping
+import ./starting
 
 // One opening of an example, a link or an entry. Undo doesn't rewind this, since it's about what
 // the browser holds now.
@@ -13,7 +13,7 @@ data Opening { origin: Origin, has_failed_to_save: Bool = false }
 // Two versions in a row have the same opening if the step between them is an edit.
 data Version { opening: Int, patch: Patch }
 
-var start = keeping.last_saved()
+var start = starting.first_patch()
 
 var openings: List<Opening> = [Opening { origin: @start.0 }]
 var version = Version { opening: 0, patch: @start.1 }

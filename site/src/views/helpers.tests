@@ -5,7 +5,7 @@ import ../patch/entries { Entry }
 import ../patch/examples { Example }
 import ../patch/kinds { Kind }
 import ../patch/link
-import ../patch/patch { Patch }
+import ../patch/patch { Patch, speaker_id }
 import ../state/player { Audio }
 
 // With no audio, the engine stays on the page's thread, where it follows a test's clock.
@@ -185,3 +185,5 @@ pub fn bypassed(tab: BrowserTab) -> List<Text> {
   expect tab.is_visible("Bypassed") == not names.is_empty()
   names
 }
+
+pub fn volume_of(patch: Patch) -> F64 { patch.modules[speaker_id].value(:volume) }

@@ -4,7 +4,7 @@ import widgets/dialog
 import ../patch/entries { Refusal, Row }
 import ../state/editor
 import ../state/entry_store
-import ../state/keeping
+import ../state/opening
 
 pub view MyPatchesButton() {
   var is_open = false
@@ -57,7 +57,7 @@ view PatchRow(row: Row, on.open) {
       <button
         class="ghost title"
         aria-current={editor.origin is :saved(id, _) and id == row.id}
-        on.click={if keeping.open_entry(row.id) { on.open() }}
+        on.click={if opening.open_entry(row.id) { on.open() }}
       >
         {row.name}
       </button>

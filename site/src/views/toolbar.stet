@@ -5,7 +5,8 @@ import ../patch/examples { Example }
 import ../state/arranging
 import ../state/coach
 import ../state/editor
-import ../state/keeping
+import ../state/links
+import ../state/opening
 import ../state/player
 import ./glyphs { Glyph, shape_outline }
 import ./help { HelpButton }
@@ -38,7 +39,7 @@ pub view Toolbar() {
       class="ghost icon"
       aria-label="Copy a link to this patch"
       data-tip="Copy a link to this patch"
-      on.click={keeping.share(editor.current)}
+      on.click={links.share(editor.current)}
     >
       <Icon name={icons.link}/>
     </button>
@@ -49,7 +50,7 @@ pub view Toolbar() {
 
 view ExampleMenu() {
   fn start_over() {
-    keeping.start_over()
+    opening.start_over()
     coach.show_tour(true)
   }
 
@@ -60,7 +61,7 @@ view ExampleMenu() {
     }
     <menus.MenuItem on.click={start_over()}>"Start over with one tone"</menus.MenuItem>
     for example in Example.all {
-      <menus.MenuItem on.click={arranging.open(:unsaved(example.title), example.patch())}>
+      <menus.MenuItem on.click={opening.open(:unsaved(example.title), example.patch())}>
         {example.title}
       </menus.MenuItem>
     }

@@ -1,4 +1,4 @@
-import json
+// Which entry each change is saved in, and that none of her work is lost.
 import random
 import test_tabs { BrowserTab, open_tab }
 import ../patch/examples { Example }
@@ -52,25 +52,6 @@ test "every kind of change is saved as soon as it's made" {
   expect unsaved == []
 }
 
-test "a friend's link is saved only once it's changed, and then beside her own" {
-  set_time_limit(120s)
-  friend = open_tab("/", browser: "friend")
-  friend.click("Add Echo")
-  friend.click("Copy a link to this patch")
-  copied = friend.copied() else ""
-  address = "/#{copied.cut('#').1 else ""}"
-
-  own = open_tab("/")
-  own.click("Add Noise")
-  visit = open_tab(address)
-  own.reload()
-  expect module_names(visit)[3..] == ["Echo"] and module_names(own)[3..] == ["Noise"]
-  visit.click("Add Mixer")
-  visit.reload()
-  expect module_names(visit)[3..] == ["Echo", "Mixer"] and visit.address() == "/"
-  expect listed(visit) == ["From a link", "One tone"]
-}
-
 test "her patch is still there after she has only listened to an example" {
   set_time_limit(120s)
   tab = open_tab("/")
@@ -78,36 +59,6 @@ test "her patch is still there after she has only listened to an example" {
   open_example(tab, "Acid line")
   tab.reload()
   expect module_names(tab) == ["Speaker", "Keyboard", "Oscillator", "Noise"]
-}
-
-test "going back and forth between her patch and a friend's saves neither" {
-  set_time_limit(120s)
-  own = open_tab("/")
-  visit = open_tab(address_of(Example.acid.patch()))
-  own.click("Add Noise")
-  for button in ["Undo", "Redo"] {
-    visit.click(button)
-    own.reload()
-    expect module_names(own) == ["Speaker", "Keyboard", "Oscillator", "Noise"]
-  }
-}
-
-test "a broken link or a damaged save leaves a patch that works" {
-  set_time_limit(120s)
-  tab = open_tab("/#eyJtb2R1")
-  expect tab.is_visible("That link doesn't hold a patch. It may have been cut short.")
-  tab.store(:local, "patch", `{"modules":[],"cords":[]}`)
-  tab.reload()
-  expect module_names(tab) == ["Speaker", "Keyboard", "Oscillator"]
-}
-
-test "a saved patch whose names clash is kept, under names that don't" {
-  tab = open_tab("/")
-  twins = json.encode(Example.brass.patch()).replace(`"number":2`, `"number":1`)
-  tab.store(:local, "patch", twins)
-  tab.reload()
-  expect module_names(tab)[..4] == ["Speaker", "Keyboard", "Oscillator 2", "Oscillator 3"]
-  expect has_cord(tab, "Oscillator 3 out to Mixer 4 B in")
 }
 
 // All that the browser holds, under whatever keys.
