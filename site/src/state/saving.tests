@@ -1,4 +1,3 @@
-// Which entry each change is saved in, and that none of her work is lost.
 import random
 import test_tabs { BrowserTab, open_tab }
 import ../patch/examples { Example }
