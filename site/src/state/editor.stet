@@ -28,9 +28,7 @@ pub fn open(from: Origin, patch: Patch) {
   record_step(replace(edit @version, opened))
 }
 
-pub fn change(make_change: fn(edit Patch)) {
-  record_step(apply(make_change) else return)
-}
+pub fn change(make_change: fn(edit Patch)) { record_step(apply(make_change) else return) }
 
 // Makes one of the many small changes of a drag, which are all undone together.
 pub fn slide(id: ModuleId, adjustment: Adjustment) {

@@ -2,37 +2,24 @@
 import browser
 import ../board/layout { Point }
 import ./aim { Aim, control_of }
+import ./double_clicks { Click, Relation }
 
 // A press is a click or a tap if it slips by no more than this many pixels. A finger that's down
 // for more than this many milliseconds is only resting.
 const most_slip = 15.0
 const longest_tap = 2000.0
 
-// The two clicks of a double one are at most this many milliseconds apart, and this many pixels. A
-// finger is less exact, so its second tap may be farther off.
-const longest_gap = 400.0
-const same_spot = 6.0
-const finger_spot = 20.0
-
-// `again` is a second click on the first one's control, and `stray` one on anything else.
-type Turn = first | again | stray
-
 data Press {
   aim: Aim,
   point: Point,
   time: F64,
   is_finger: Bool,
-  turn: Turn,
-  is_repeat: Bool,           // The click before had the same aim, however long ago.
+  relation: Relation,
   is_alone: Bool = true,     // No other finger has been down with this one.
   is_gesture: Bool = false,  // It's a drag, or part of a pinch.
 }
 
-// A click or a tap that another may follow.
-data Click { press: Press, time: F64 }
-
 var presses = Map<Int, Press>()
-var last: Click? = none
 
 // The press that began or ended last, which the browser's mouse events belong to.
 var latest: Press? = none
@@ -53,9 +40,8 @@ fn press(event: browser.PointerEvent) {
   (point, is_finger) = (point_of(event), event.pointer_type == "touch")
   target = event.target_element else return
   found = (if is_finger { Aim.of_finger(point) } else { Aim.of(target, point) }) else return
-  turn = turn_of(found, point, event.time_stamp, is_finger)
-  is_repeat = @last is some(last) and last.press.aim.is_same(found)
-  var begun = Press { aim: found, point, time: event.time_stamp, is_finger, turn, is_repeat }
+  relation = double_clicks.relation_of(found, point, event.time_stamp, is_finger)
+  var begun = Press { aim: found, point, time: event.time_stamp, is_finger, relation }
   for _, edit other in @presses {
     if is_finger and other.is_finger {
       other.share_screen_with(begun.aim)
@@ -65,7 +51,7 @@ fn press(event: browser.PointerEvent) {
 
   @presses[event.pointer_id] = begun
   @latest = begun
-  if turn == :stray { return event.stop_immediate_propagation() }
+  if relation == :stray { return event.stop_immediate_propagation() }
   if is_at(found, event) { return }
   event.stop_immediate_propagation()
   found.element.set_pointer_capture(event.pointer_id)
@@ -75,23 +61,6 @@ fn press(event: browser.PointerEvent) {
 fn Press.share_screen_with(edit self, other: Aim) {
   @is_alone = false
   if other.is_ground() { @is_gesture = true }
-}
-
-// On a phone, two buttons may be closer together than a double tap. So a tap that's a little way
-// off is stray only if the first has changed what's there.
-fn turn_of(found: Aim, point: Point, time: F64, is_finger: Bool) -> Turn {
-  Click { press: first, time: ended } = @last else return :first
-  distance = first.point.distance_to(point)
-  if time - ended > longest_gap or distance > if is_finger { finger_spot } else { same_spot } {
-    return :first
-  }
-
-  if first.aim.is_same(found) {
-    return if first.turn == :first { :again } else { :first }
-  }
-
-  has_changed = Aim.of_finger(first.point)?.is_same(first.aim) != true
-  if distance <= same_spot or has_changed { :stray } else { :first }
 }
 
 fn follow(event: browser.PointerEvent) {
@@ -104,13 +73,12 @@ fn follow(event: browser.PointerEvent) {
 fn lift(event: browser.PointerEvent) {
   @latest = @presses.swap_remove(event.pointer_id)
   press = @latest else return
-  if press.turn == :stray {
+  if press.relation == :stray {
     event.stop_immediate_propagation()
-
-    // A third click is no better aimed than the second.
-    if edit @last is some(last) { last.time = event.time_stamp }
+    double_clicks.prolong(event.time_stamp)
   } else if not press.is_gesture and not press.aim.is_piano() {
-    @last = Click { press, time: event.time_stamp }
+    Press { aim, point, relation, .. } = press
+    double_clicks.remember(Click { aim, point, relation, ended_at: event.time_stamp })
 
     // A browser makes no click of a tap while another finger is down, as on the piano.
     if not press.is_alone and event.time_stamp - press.time <= longest_tap {
@@ -127,11 +95,13 @@ fn vet(event: MouseEvent) {
   if press.is_finger { return vet_tap(event, press) }
 
   // The system says how slow a mouse's double click may be.
-  if event.detail > 1 and not (press.is_repeat and is_at(press.aim, event)) { swallow(event) }
+  if event.detail > 1 and not (press.relation is :repeated | :second and is_at(press.aim, event)) {
+    swallow(event)
+  }
 }
 
 fn vet_tap(event: MouseEvent, press: Press) {
-  if press.turn == :stray or not press.is_alone or event.type == "dblclick" {
+  if press.relation == :stray or not press.is_alone or event.type == "dblclick" {
     return swallow(event)
   }
 
@@ -143,7 +113,7 @@ fn vet_tap(event: MouseEvent, press: Press) {
 }
 
 fn Press.finish_double_tap(self, event: MouseEvent) {
-  if @turn == :again { pass_on(@aim.element, "dblclick", event, count: 2) }
+  if @relation == :second { pass_on(@aim.element, "dblclick", event, count: 2) }
 }
 
 fn swallow(event: Event) {
