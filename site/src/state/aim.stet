@@ -14,7 +14,7 @@ const reach = 12
 const directions = 12
 
 // The control that an element is part of, or else the element itself.
-pub fn control_of(element: Element) -> Element { element.closest(controls) else element }
+fn control_of(element: Element) -> Element { element.closest(controls) else element }
 
 // Cords have no elements of their own to press, so on the ground it's the cord that's meant.
 pub data Aim { element: Element, cord: Cord? }
@@ -31,6 +31,10 @@ pub fn Aim.of_finger(point: Point) -> Aim? {
 
 pub fn Aim.is_same(self, other: Aim) -> Bool {
   @element.is_same_node(other.element) and @cord == other.cord
+}
+
+pub fn Aim.is_target_of(self, event: Event) -> Bool {
+  event.target_element is some(target) and @element.is_same_node(control_of(target))
 }
 
 pub fn Aim.is_ground(self) -> Bool { @element.matches(".ground") }

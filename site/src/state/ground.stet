@@ -6,6 +6,7 @@ import ../board/curve { cord_near }
 import ../board/layout { Point }
 import ../patch/patch { Cord }
 import ./camera
+import ./events { point_of }
 import ./looking
 import ./plugging
 
@@ -20,9 +21,7 @@ var pressed: Cord? = none
 
 pub live is_pressed = @pointers.count() > 0
 
-pub fn cord_under(event: PointerEvent) -> Cord? {
-  cord_at(Point { x: event.client_x, y: event.client_y })
-}
+pub fn cord_under(event: PointerEvent) -> Cord? { cord_at(point_of(event)) }
 
 // `point` is in the window.
 pub fn cord_at(point: Point, pixels: F64 = least_reach) -> Cord? {

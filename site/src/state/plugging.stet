@@ -5,6 +5,7 @@ import ../patch/patch { Cord, Inlet, Patch }
 import ../patch/schedule { Schedule }
 import ./camera
 import ./editor
+import ./events { point_of }
 
 // These are in pixels of the screen.
 const least_drag = 6.0
@@ -63,14 +64,14 @@ pub fn cancel() {
 // A drag belongs to the pointer that began it, until that one is lifted.
 pub fn pointer_down(jack: Jack, event: PointerEvent) {
   if event.button != 0 or (@press is not none and @has_dragged) { return }
-  @press = Press { jack, pointer: event.id, start: Point { x: event.client_x, y: event.client_y } }
+  @press = Press { jack, pointer: event.id, start: point_of(event) }
   @has_dragged = false
 }
 
 pub fn pointer_move(event: PointerEvent) {
   if @press is some(press) {
     if press.pointer != event.id { return }
-    distance = press.start.distance_to(Point { x: event.client_x, y: event.client_y })
+    distance = press.start.distance_to(point_of(event))
     if not @has_dragged and distance >= least_drag {
       @has_dragged = true
       pick_up(press.jack)

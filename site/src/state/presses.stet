@@ -1,148 +1,104 @@
 // Sees each press before any control does, and keeps it to the one that it was aimed at.
+//
+// A press makes pointer events as it begins and ends. The browser then adds mouse events, such as a
+// click, even for a finger. This file follows every press through both, and has the one rule that's
+// only for a mouse. Those that are only for a finger are in taps.stet.
 import browser
 import ../board/layout { Point }
-import ./aim { Aim, control_of }
+import ./aim { Aim }
 import ./double_clicks { Click, Relation }
+import ./events { point_of_raw }
 
-// A press is a click or a tap if it slips by no more than this many pixels. A finger that's down
-// for more than this many milliseconds is only resting.
+part taps
+
+// A press is a click or a tap if it slips by no more than this many pixels.
 const most_slip = 15.0
-const longest_tap = 2000.0
 
 data Press {
   aim: Aim,
   point: Point,
-  time: F64,
+  began_at: F64,
   is_finger: Bool,
   relation: Relation,
   is_alone: Bool = true,     // No other finger has been down with this one.
   is_gesture: Bool = false,  // It's a drag, or part of a pinch.
 }
 
-var presses = Map<Int, Press>()
+// The press of each pointer that's down.
+var down = Map<Int, Press>()
 
-// The press that began or ended last, which the browser's mouse events belong to.
-var latest: Press? = none
+// The press that the browser's next mouse events belong to, which is the last to begin or end.
+var current: Press? = none
 
-// What's passed on from here isn't trusted, so it isn't taken for another press.
+// What taps.stet passes on isn't trusted, so it isn't taken for another press.
 pub fn watch() {
-  window.on_pointerdown(event => if event.is_trusted { press(event) }, capture: true)
+  window.on_pointerdown(event => if event.is_trusted { begin(event) }, capture: true)
   window.on_pointermove(event => follow(event), capture: true)
-  window.on_pointerup(event => lift(event), capture: true)
-  window.on_pointercancel(event => { _ = @presses.swap_remove(event.pointer_id) }, capture: true)
+  window.on_pointerup(event => end(event), capture: true)
+  window.on_pointercancel(event => { _ = @down.swap_remove(event.pointer_id) }, capture: true)
   window.on_mousedown(event => vet(event), capture: true)
   window.on_click(event => vet(event), capture: true)
   window.on_dblclick(event => vet(event), capture: true)
 }
 
-fn press(event: browser.PointerEvent) {
-  @latest = none
-  (point, is_finger) = (point_of(event), event.pointer_type == "touch")
-  target = event.target_element else return
-  found = (if is_finger { Aim.of_finger(point) } else { Aim.of(target, point) }) else return
-  relation = double_clicks.relation_of(found, point, event.time_stamp, is_finger)
-  var begun = Press { aim: found, point, time: event.time_stamp, is_finger, relation }
-  for _, edit other in @presses {
-    if is_finger and other.is_finger {
-      other.share_screen_with(begun.aim)
-      begun.share_screen_with(other.aim)
-    }
-  }
-
-  @presses[event.pointer_id] = begun
-  @latest = begun
-  if relation == :stray { return event.stop_immediate_propagation() }
-  if is_at(found, event) { return }
-  event.stop_immediate_propagation()
-  found.element.set_pointer_capture(event.pointer_id)
-  pass_on(found.element, "pointerdown", event, count: 0)
+fn Press.of(event: browser.PointerEvent) -> Press? {
+  target = try event.target_element
+  (point, is_finger) = (point_of_raw(event), event.pointer_type == "touch")
+  aimed = try (if is_finger { Aim.of_finger(point) } else { Aim.of(target, point) })
+  relation = double_clicks.relation_of(aimed, point, event.time_stamp, is_finger)
+  Press { aim: aimed, point, began_at: event.time_stamp, is_finger, relation }
 }
 
-fn Press.share_screen_with(edit self, other: Aim) {
-  @is_alone = false
-  if other.is_ground() { @is_gesture = true }
+fn begin(event: browser.PointerEvent) {
+  @current = none
+  var press = Press.of(event) else return
+  if press.is_finger { meet_other_fingers(edit press) }
+  @down[event.pointer_id] = press
+  @current = press
+  if press.relation == :stray { return event.stop_immediate_propagation() }
+  if press.is_finger { begin_tap(press, event) }
 }
 
 fn follow(event: browser.PointerEvent) {
-  if edit @presses.get(event.pointer_id) is some(press)
-      and press.point.distance_to(point_of(event)) > most_slip {
+  if edit @down.get(event.pointer_id) is some(press)
+      and press.point.distance_to(point_of_raw(event)) > most_slip {
     press.is_gesture = true
   }
 }
 
-fn lift(event: browser.PointerEvent) {
-  @latest = @presses.swap_remove(event.pointer_id)
-  press = @latest else return
+fn end(event: browser.PointerEvent) {
+  @current = @down.swap_remove(event.pointer_id)
+  press = @current else return
   if press.relation == :stray {
     event.stop_immediate_propagation()
-    double_clicks.prolong(event.time_stamp)
-  } else if not press.is_gesture and not press.aim.is_piano() {
-    Press { aim, point, relation, .. } = press
-    double_clicks.remember(Click { aim, point, relation, ended_at: event.time_stamp })
-
-    // A browser makes no click of a tap while another finger is down, as on the piano.
-    if not press.is_alone and event.time_stamp - press.time <= longest_tap {
-      pass_on(press.aim.element, "click", event)
-      press.finish_double_tap(event)
-    }
+    return double_clicks.prolong(event.time_stamp)
   }
+
+  if press.is_gesture or press.aim.is_piano() { return }
+  double_clicks.remember(press.as_click(event.time_stamp))
+  if press.is_finger { end_tap(press, event) }
 }
 
-// These events come after the press, and go to whatever the browser then finds there.
+fn Press.as_click(self, ended_at: F64) -> Click {
+  Click { aim: @aim, point: @point, relation: @relation, ended_at }
+}
+
+// A mouse event goes to whatever the browser finds there by then, which may not be what was
+// pressed. One with no count of clicks comes from a key, and not from a press.
 fn vet(event: MouseEvent) {
   if not event.is_trusted or event.detail == 0 { return }
-  press = @latest else return
-  if press.is_finger { return vet_tap(event, press) }
-
-  // The system says how slow a mouse's double click may be.
-  if event.detail > 1 and not (press.relation is :repeated | :second and is_at(press.aim, event)) {
-    swallow(event)
-  }
+  press = @current else return
+  if press.is_finger { vet_tap(press, event) } else { vet_click(press, event) }
 }
 
-fn vet_tap(event: MouseEvent, press: Press) {
-  if press.relation == :stray or not press.is_alone or event.type == "dblclick" {
-    return swallow(event)
-  }
-
-  is_astray = not is_at(press.aim, event)
-  if is_astray { swallow(event) }
-  if event.type != "click" { return }
-  if is_astray { pass_on(press.aim.element, "click", event) }
-  press.finish_double_tap(event)
-}
-
-fn Press.finish_double_tap(self, event: MouseEvent) {
-  if @relation == :second { pass_on(@aim.element, "dblclick", event, count: 2) }
+// The system says how slow a mouse's double click may be, so this goes by its count of clicks.
+fn vet_click(press: Press, event: MouseEvent) {
+  if event.detail <= 1 { return }
+  has_same_aim = press.relation is :repeated | :second
+  if not (has_same_aim and press.aim.is_target_of(event)) { swallow(event) }
 }
 
 fn swallow(event: Event) {
   event.stop_immediate_propagation()
   event.prevent_default()
-}
-
-fn point_of(event: MouseEvent) -> Point { Point { x: event.client_x, y: event.client_y } }
-
-fn is_at(wanted: Aim, event: Event) -> Bool {
-  event.target_element is some(target) and wanted.element.is_same_node(control_of(target))
-}
-
-action pass_on(element: Element, name: Text, like: MouseEvent, count: Int = 1) {
-  overlap if running
-
-  if name == "click" and element.matches("input") { element.focus() }
-  _ = await element.dispatch_event(
-    browser.PointerEvent(
-      name,
-      pointer_id: like.as<browser.PointerEvent>()?.pointer_id,
-      pointer_type: "touch",
-      is_primary: like.as<browser.PointerEvent>()?.is_primary,
-      buttons: like.buttons,
-      client_x: like.client_x,
-      client_y: like.client_y,
-      detail: count,
-      bubbles: true,
-      cancelable: true,
-    )
-  )
 }

@@ -3,12 +3,11 @@
 import test_tabs { BoundingBox, BrowserTab, css, wait }
 import ../board/layout { name_of_cord }
 import ../patch/examples { Example }
-import ../patch/link
-import ../state/player { Audio }
-import ./helpers {
+import ../views/helpers {
   NoAudio, bypassed, cord_count, listed, looked_at, middle_of, module_names, on_a_phone,
   open_example, point_in_window, saved_patch, tap_at, touch_screen,
 }
+import ./player { Audio }
 
 with test_tabs, Audio = NoAudio {}
 
