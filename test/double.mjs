@@ -2,7 +2,7 @@
 // Double-clicks in the built page in real time, so that the page can move between the two clicks.
 import assert from "node:assert"
 import { setTimeout as sleep } from "node:timers/promises"
-import { atDesk, entryNames, knob, lookedAt, plugs, stored } from "./support/pressing.mjs"
+import { atDesk, entryNames, knob, lookedAt, named, plugs, stored } from "./support/pressing.mjs"
 
 // A double click on a name just opens that patch, and one on a knob still resets it.
 await atDesk(async ({ run, turn, click, doubleClickAt, openExample, reload }) => {
@@ -68,7 +68,7 @@ await atDesk(async ({ run, centerOf, clicksAt, doubleClickAt, openExample }) => 
   assert.equal(await run(knob, "Sequencer Tempo"), "200 bpm")
   assert.equal(await run(stored), "[]")
   await sleep(1000)
-  await doubleClickAt(...await centerOf(`.dial:has([aria-label="Sequencer Tempo"])`), 120)
+  await doubleClickAt(...await centerOf(`.dial:has(${named("Sequencer Tempo")})`), 120)
   assert.equal(await run(knob, "Sequencer Tempo"), "120 bpm")
   assert.deepEqual(await run(entryNames), ["Acid line"])
 })

@@ -3,9 +3,8 @@
 import assert from "node:assert"
 import { setTimeout as sleep } from "node:timers/promises"
 import { isSilent } from "./support/playing.mjs"
-import { knob, lookedAt, modules, onPhone, plugs, stored } from "./support/pressing.mjs"
+import { knob, lookedAt, modules, named, onPhone, plugs, stored } from "./support/pressing.mjs"
 
-const named = label => `[aria-label="${label}"]`
 const cutoff = ".kind-filter .dial:first-child"
 
 await onPhone(async ({ run, send, click, centerOf, tapTwice, openExample }) => {

@@ -2,6 +2,8 @@
 import { setTimeout as sleep } from "node:timers/promises"
 import { play } from "./playing.mjs"
 
+export const named = label => `[aria-label="${label}"]`
+
 // These are run in the page.
 export const stored = () => JSON.stringify(Object.entries(localStorage).filter(([key]) => key.startsWith("patches/")))
 export const knob = name => document.querySelector(`[aria-label="${name}"]`).getAttribute("aria-valuetext")
