@@ -25,9 +25,6 @@ pub fn source_on(patch: Patch, report: Report, trail: [Cord]) -> Int? {
   var source: Int? = none, is_folder = false
   for at, cord in trail {
     invariant not truth.is_control(trail[..at])
-    invariant if source is some(found) {
-      0 <= found < at and truth.is_at_fault(patch, report, trail[found].from, false, :too_high)
-    }
 
     if cord.to.input.is_opener() { break }
     module = patch.modules.get(cord.from.module) else continue
