@@ -197,7 +197,7 @@ The page has only been tried in Chromium, and touch only by emulation. The sound
 
 - Between notes, two working patches are explained wrongly, though both only wait for a key. An Envelope that goes into an Amplifier's "in" is called too slow, and a shut Filter that an Envelope opens is blamed.
 - A Folder whose steady output is below zero, and so can't open an Amplifier, is wrongly said to let almost nothing out.
-- At the very end of a quiet note, its Amplifier or Filter may be blamed for a moment. As a note fades with the Volume at 10%, the Volume too is blamed for a moment.
+- At the very end of a quiet note, its Amplifier or Filter may be blamed for a moment. As a note fades with the Volume at 10%, the Volume too may be blamed for a moment, as it is in Rubber mallets.
 - A sound that's sent through an Envelope is called playing for its first second, since it buzzes as the Envelope first rises. After that it's usually too faint to count, but a very low or random sound, or a quick Release, leaves a buzz that goes on counting.
 - The meters can miss a quiet, low tone on a steep slow wave, such as 65 Hz at 10% on a full-size 16 Hz triangle. Now and then they miss a random Oscillator at its lowest Tune.
 - A tone under a wave that's too high counts as up to four times its size, and the click of such a wave's sudden start may count for a second.
